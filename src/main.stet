@@ -31,7 +31,7 @@ pub fn main() {
   http_config = http.Config {
     max_body: 65_536,
     staff_role: Role.editor.rank,
-    logged_params: ["city"],
+    logged_params: ["city", "id"],
   }
 
   // Check the settings first, since opening the data may upgrade it, and that can't be undone.

@@ -2,15 +2,25 @@
 import server/access_test { Customer }
 import server/request_search
 import server/scenarios
-import ./newsroom { editor, sign_up, with_server }
+import ./newsroom { contributor, editor, sign_up, with_server }
 
 with scenarios
 
 // The newsroom shares all of its data, so these tests are about roles.
 fn set_up_newsroom(name: Str) -> Customer {
-  (elena, reader) = (editor(), sign_up(name))
+  (elena, reporter, reader) = (editor(), contributor(name), sign_up("{name}-reader"))
+  password = `{"old_password":"NAME password","new_password":"another password"}`
+  expect sign_up("{name}-x").put("/password", password.replace("NAME", "{name}-x")).status() == 200
   expect elena.put("/cities/puebla", `{"name":"Puebla","min_matches":1}`).status() == 200
-  Customer { people: [elena, reader], refused: [(reader, "PUT /*")] }
+  Customer {
+    people: [elena, reporter, reader],
+    refused: [
+      (reader, "PUT /* except /password"),
+      (reader, "/members/*"),
+      (reporter, "/members/*"),
+      (reporter, "PUT /cities/:city"),
+    ],
+  }
 }
 
 test "each route refuses those whose role is too low" {

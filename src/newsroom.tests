@@ -17,3 +17,13 @@ pub fn log_in(name: Str) -> TestClient {
 }
 
 pub fn editor() -> TestClient { log_in("elena") }
+
+// Signs someone up, has the editor make them a contributor, and returns them with their id.
+pub fn hire(name: Str) -> (TestClient, Text) {
+  joined = anonymous().post("/join", "name={name}&password={name}+password", :form)
+  id = joined.text_at("id")
+  expect editor().put("/members/{id}/role", `{"role":"contributor"}`).status() == 200
+  (as_user(name).with_login(joined), id)
+}
+
+pub fn contributor(name: Str) -> TestClient { hire(name).0 }
