@@ -9,9 +9,8 @@ with scenarios
 // The newsroom shares all of its data, so these tests are about roles.
 fn set_up_newsroom(name: Str) -> Customer {
   (elena, reporter, reader) = (editor(), contributor(name), sign_up("{name}-reader"))
-  password = `{"old_password":"NAME password","new_password":"another password"}`
-  expect sign_up("{name}-x").put("/password", password.replace("NAME", "{name}-x")).status() == 200
   expect elena.put("/cities/puebla", `{"name":"Puebla","min_matches":1}`).status() == 200
+  expect elena.put("/basket", `{"weights":{"dairy":1,"grains":3}}`).status() == 200
   Customer {
     people: [elena, reporter, reader],
     refused: [
@@ -19,6 +18,7 @@ fn set_up_newsroom(name: Str) -> Customer {
       (reader, "/members/*"),
       (reporter, "/members/*"),
       (reporter, "PUT /cities/:city"),
+      (reporter, "PUT /basket"),
     ],
   }
 }
@@ -29,5 +29,6 @@ test "each route refuses those whose role is too low" {
 }
 
 test "no sequence of requests breaks a rule, panics or gets a 500" (seed: request_search.Seed) {
-  request_search.run(with_server, seed, set_up_newsroom)
+  // The search can't guess a password, so accounts.tests covers changing one.
+  request_search.run(with_server, seed, set_up_newsroom, except: ["PUT /password"])
 }

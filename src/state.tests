@@ -15,3 +15,8 @@ test "only an editor changes a city" {
   city = City { name: "Puebla", min_matches: 1 }
   expect is_allowed(role, state => state.cities.put("puebla", city)) == (role is :editor)
 }
+
+test "only an editor changes the basket" {
+  role = each(Role.all)
+  expect is_allowed(role, state => state.weights.put("dairy", 1)) == (role is :editor)
+}

@@ -1,0 +1,23 @@
+import server/scenarios { anonymous }
+import ./newsroom { editor, with_server }
+
+with scenarios
+
+test "a new basket replaces the whole of the old one" {
+  with_server(() => {
+    elena = editor()
+    expect anonymous().get("/basket").body == `{"weights":{}}`
+    expect elena.put("/basket", `{"weights":{"dairy":1,"meat":2}}`).status() == 200
+    expect elena.put("/basket", `{"weights":{"grains":3,"dairy":5}}`).status() == 200
+    expect anonymous().get("/basket").body == `{"weights":{"dairy":5,"grains":3}}`
+  })
+}
+
+test "a basket needs a category, and each needs a positive whole weight" {
+  with_server(() => {
+    elena = editor()
+    for weights in [`{}`, `{"dairy":0}`, `{"dairy":-1}`, `{"dairy":1.5}`, `{"Dairy":1}`] {
+      expect elena.put("/basket", `{"weights":` + weights + "}").status() == 400
+    }
+  })
+}
