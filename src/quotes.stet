@@ -1,0 +1,50 @@
+// A package's price and size, and how two of them compare.
+
+pub type Pesos = Decimal(2)
+pub type Price = Pesos where 0.01 <= it <= 100_000
+
+// What a product's size is counted in.
+pub type Measure = g | ml | piece
+
+// What a size may be written in.
+pub table Unit | measure: Measure | multiple: Int {
+  g            | :g               | 1
+  kg           | :g               | 1000
+  ml           | :ml              | 1
+  l            | :ml              | 1000
+  piece        | :piece           | 1
+}
+
+pub type Quantity = Decimal(3)
+pub type PackageSize = Quantity where 0.001 <= it <= 1_000_000
+
+// Returns a size in its unit's measure, or none if that's too large.
+pub fn Unit.convert(self, size: PackageSize) -> PackageSize? {
+  PackageSize.of(Quantity.units(size.units * @multiple))
+}
+
+// The size is in the product's measure.
+pub data Quote { price: Price, size: PackageSize }
+
+// It's at most the highest price in centavos times the largest size in thousandths.
+pub type Term = Int where 1 <= it <= 10_000_000_000_000_000
+
+pub data Ratio { numerator: Term, denominator: Term }
+
+pub fn Ratio.is_rise(self) -> Bool { @numerator > @denominator }
+
+// Returns the price of a gram, millilitre or piece `now` over its price `before`, in lowest terms.
+pub fn price_ratio(before: Quote, now: Quote) -> Ratio {
+  // Nothing is rounded.
+  claim result.numerator * (before.price.units * now.size.units)
+    == result.denominator * (now.price.units * before.size.units)
+
+  // A smaller package is a price increase, however little it shrank, unless its price fell.
+  claim if now.size < before.size and now.price >= before.price { result.is_rise() }
+  claim if now == before { result.numerator == result.denominator }
+
+  numerator = now.price.units * before.size.units
+  denominator = before.price.units * now.size.units
+  common = numerator.gcd(denominator)
+  Ratio { numerator: numerator / common, denominator: denominator / common }
+}

@@ -1,0 +1,23 @@
+fn quote(price: Price, size: PackageSize) -> Quote { Quote { price, size } }
+
+fn fraction(before: Quote, now: Quote) -> Text {
+  ratio = price_ratio(before, now)
+  "{ratio.numerator}/{ratio.denominator}"
+}
+
+test fraction {
+  quote(25, 1000), quote(25, 1000)              => "1/1"
+  quote(25, 1000), quote(25, 900)               => "10/9"
+  quote(25, 1000), quote(22.50, 900)            => "1/1"
+  quote(25, 1000), quote(25, 1100)              => "10/11"
+  quote(20, 500), quote(21, 450)                => "7/6"
+  quote(25, 1_000_000), quote(25, 999_999.999)  => "1000000000/999999999"
+  quote(0.01, 1_000_000), quote(100_000, 0.001) => "10000000000000000/1"
+}
+
+test "a size is converted to its measure exactly" {
+  expect Unit.kg.convert(0.907) == some(907)
+  expect Unit.l.convert(1.5) == some(1500)
+  expect Unit.g.convert(42.5) == some(42.5)
+  expect Unit.kg.convert(1000.001) is none
+}
