@@ -1,6 +1,9 @@
 // Who may do what. Anyone may read what's published, and anyone may make an account, but an account
 // can do nothing until an editor gives it a role.
+import error
 import server/http
+import server/saved_state { Tx }
+import server/verbs
 
 // Each role includes those above it in this table.
 pub table Role | rank: Int {
@@ -11,3 +14,18 @@ pub table Role | rank: Int {
 
 // main sets the server's staff role to the editor's.
 pub type Editor = http.Staff<Text>
+
+pub type Contributor = verbs.HasRole<Text, 1>
+
+// Returns whether whoever is making a change has at least this role.
+pub fn has_role(tx: Tx, role: Role) -> Bool { tx.role >= role.rank }
+
+// A contributor who gives a known id another name has most likely picked an id that's in use.
+pub fn permit_renaming(tx: Tx) {
+  if not has_role(tx, :editor) {
+    fail error.conflict(
+      "that id has another name, which only an editor can change",
+      code: "id_taken",
+    )
+  }
+}

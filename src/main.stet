@@ -12,12 +12,14 @@ import server/saved_state
 import ./access { Role }
 import ./accounts
 import ./basket
+import ./catalog
 import ./cities
 import ./state { database }
 
 fn add_routes(edit router: http.Router<Text>) {
   accounts.add_routes(edit router)
   basket.add_routes(edit router)
+  catalog.add_routes(edit router)
   cities.add_routes(edit router)
   router.health("/healthz", () => true)
 }

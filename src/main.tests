@@ -1,4 +1,5 @@
 // Tests that find every route by themselves.
+import json
 import server/access_test { Customer }
 import server/request_search
 import server/scenarios
@@ -11,6 +12,12 @@ fn set_up_newsroom(name: Str) -> Customer {
   (elena, reporter, reader) = (editor(), contributor(name), sign_up("{name}-reader"))
   expect elena.put("/cities/puebla", `{"name":"Puebla","min_matches":1}`).status() == 200
   expect elena.put("/basket", `{"weights":{"dairy":1,"grains":3}}`).status() == 200
+  expect reporter.put("/cities/puebla/stores/centro", `{"name":"Centro"}`).status() == 200
+  for (id, measure) in [("milk", "ml"), ("cheese", "g"), ("eggs", "piece")] {
+    product = json.object().put("name", id).put("category", "dairy").put("measure", measure)
+    expect reporter.put("/products/{id}", product.finish()).status() == 200
+  }
+
   Customer {
     people: [elena, reporter, reader],
     refused: [

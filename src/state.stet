@@ -1,8 +1,9 @@
 // The stored data, and the rules that every change to it follows.
 import server/saved_state { Tx }
 import server/store
-import ./access { Role }
-import ./names { Name }
+import ./access { has_role }
+import ./names { Name, Slug }
+import ./quotes { Measure }
 
 pub type MinMatches = Int where it >= 1
 
@@ -12,9 +13,21 @@ pub data City { name: Name, min_matches: MinMatches }
 // Only the proportions between weights matter.
 pub type Weight = Int where 1 <= it <= 1_000_000
 
+// One branch of a shop, or one stall in a market.
+pub data Store { name: Name }
+
+// One line of one brand, which stays the same product when its package changes size.
+pub data Product { name: Name, category: Slug, measure: Measure }
+
+pub fn Product.is_comparable_with(self, other: Product) -> Bool {
+  @category == other.category and @measure == other.measure
+}
+
 pub type State {
   pub cities: store.Table<Text, City> = store.Table(),
-  pub weights: store.Table<Text, Weight> = store.Table(),  // by category
+  pub weights: store.Table<Text, Weight> = store.Table(),        // by category
+  pub stores: store.Table<(Text, Text), Store> = store.Table(),  // by city and id
+  pub products: store.Table<Text, Product> = store.Table(),
 }
 
 pub State is store.Tables
@@ -26,13 +39,31 @@ pub State is saved_state.Stored {
 
   // This runs after every change, whichever route made it. If a rule is broken, nothing is saved.
   fn rules(before: State, after: State, edit tx: Tx) {
-    State { cities, weights } = after  // A new table won't compile until it's listed here.
-    is_editor = tx.role >= Role.editor.rank
+    // A new table won't compile until it's listed here.
+    State { cities, weights, stores, products } = after
+    (is_contributor, is_editor) = (has_role(tx, :contributor), has_role(tx, :editor))
 
     cities_by_editors = cities.all_changes(before.cities, (_, _, _) => is_editor)
     tx.guard_rule("only an editor changes a city", cities_by_editors)
 
     weights_by_editors = weights.all_changes(before.weights, (_, _, _) => is_editor)
     tx.guard_rule("only an editor changes the basket", weights_by_editors)
+
+    stores_kept = stores.all_changes(before.stores, (_, was, now) => match (was, now) {
+      (none, _) => is_contributor
+      (some(earlier), some(later)) => is_editor or earlier == later
+      (some(_), none) => false
+    })
+
+    tx.guard_rule("a contributor adds a store, and only an editor renames it", stores_kept)
+
+    products_kept = products.all_changes(before.products, (_, was, now) => match (was, now) {
+      (none, _) => is_contributor
+      (some(earlier), some(later)) =>
+        earlier.is_comparable_with(later) and (is_editor or earlier == later)
+      (some(_), none) => false
+    })
+
+    tx.guard_rule("a contributor adds a product, and an editor only renames it", products_kept)
   }
 }

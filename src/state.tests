@@ -1,9 +1,20 @@
 // These tests break each rule in `State.rules` on purpose. The routes never do, so nothing else
 // would notice if a rule were weakened or removed.
+import ./access { Role }
+
+const centro = Store { name: "Centro" }
+const milk = Product { name: "Leche", category: "dairy", measure: :ml }
+
+fn sample_state() -> State {
+  var state = State {}
+  state.stores.put(("puebla", "centro"), centro)
+  state.products.put("milk", milk)
+  state
+}
 
 // Returns whether the rules let Ana make this edit, if she has this role.
 fn is_allowed(role: Role, make_edit: fn(edit State)) -> Bool {
-  before = State {}
+  before = sample_state()
   var after = copy before, tx = saved_state.fake_tx("ana", Moment.epoch(), role: role.rank)
   make_edit(edit after)
   saved_state.run_rules(before, after, edit tx)
@@ -19,4 +30,27 @@ test "only an editor changes a city" {
 test "only an editor changes the basket" {
   role = each(Role.all)
   expect is_allowed(role, state => state.weights.put("dairy", 1)) == (role is :editor)
+}
+
+test "a contributor adds a store, and only an editor renames it" {
+  role = each(Role.all)
+  key: (Text, Text) = ("puebla", "centro")
+  expect is_allowed(role, state => state.stores.put(("puebla", "new"), centro))
+    == (role is not :reader)
+  expect is_allowed(role, state => state.stores.put(key, Store { name: "x" })) == (role is :editor)
+  expect not is_allowed(role, state => state.stores.remove(key))
+}
+
+test "a contributor adds a product, and an editor only renames it" {
+  role = each(Role.all)
+  expect is_allowed(role, state => state.products.put("new", milk)) == (role is not :reader)
+  expect is_allowed(role, state => state.products.put("milk", Product { ..milk, name: "x" }))
+    == (role is :editor)
+  expect not is_allowed(role, state => state.products.put("milk", Product { ..milk, measure: :g }))
+  expect not is_allowed(role, state => state.products.put("milk", Product {
+    ..milk,
+    category: "x",
+  }))
+
+  expect not is_allowed(role, state => state.products.remove("milk"))
 }
