@@ -14,6 +14,7 @@ import ./accounts
 import ./basket
 import ./catalog
 import ./cities
+import ./prices
 import ./state { database }
 
 fn add_routes(edit router: http.Router<Text>) {
@@ -21,6 +22,7 @@ fn add_routes(edit router: http.Router<Text>) {
   basket.add_routes(edit router)
   catalog.add_routes(edit router)
   cities.add_routes(edit router)
+  prices.add_routes(edit router)
   router.health("/healthz", () => true)
 }
 

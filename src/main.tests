@@ -10,18 +10,30 @@ with scenarios
 // The newsroom shares all of its data, so these tests are about roles.
 fn set_up_newsroom(name: Str) -> Customer {
   (elena, reporter, reader) = (editor(), contributor(name), sign_up("{name}-reader"))
-  expect elena.put("/cities/puebla", `{"name":"Puebla","min_matches":1}`).status() == 200
-  expect elena.put("/basket", `{"weights":{"dairy":1,"grains":3}}`).status() == 200
-  expect reporter.put("/cities/puebla/stores/centro", `{"name":"Centro"}`).status() == 200
-  for (id, measure) in [("milk", "ml"), ("cheese", "g"), ("eggs", "piece")] {
-    product = json.object().put("name", id).put("category", "dairy").put("measure", measure)
-    expect reporter.put("/products/{id}", product.finish()).status() == 200
+  newsroom.set_up_puebla(elena, min_matches: 1)
+  for (product, size, unit) in [
+    ("milk", 1000, "ml"),
+    ("milk", 1, "l"),
+    ("rice", 1000, "g"),
+    ("rice", 1, "kg"),
+    ("eggs", 12, "piece"),
+  ] {
+    price = json.object()
+      .put("city", "puebla")
+      .put("store", "centro")
+      .put("product", product)
+      .put("date", "2027-02-22")
+      .put("price", 30)
+      .put("size", size)
+      .put("unit", unit)
+    expect reporter.post("/prices", price.finish()).status() == 201
   }
 
   Customer {
     people: [elena, reporter, reader],
     refused: [
-      (reader, "PUT /* except /password"),
+      (reader, "PUT POST /* except /join /login /logout /password"),
+      (reader, "/cities/:city/weeks/:week/prices"),
       (reader, "/members/*"),
       (reporter, "/members/*"),
       (reporter, "PUT /cities/:city"),

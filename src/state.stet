@@ -1,9 +1,10 @@
 // The stored data, and the rules that every change to it follows.
+import time { Date }
 import server/saved_state { Tx }
 import server/store
 import ./access { has_role }
 import ./names { Name, Slug }
-import ./quotes { Measure }
+import ./quotes { Measure, Quote }
 
 pub type MinMatches = Int where it >= 1
 
@@ -23,14 +24,39 @@ pub fn Product.is_comparable_with(self, other: Product) -> Bool {
   @category == other.category and @measure == other.measure
 }
 
+// A shelf price, as a contributor posted it.
+pub data Entry {
+  city: Slug,
+  store: Slug,
+  product: Slug,
+  date: Date,
+  quote: Quote,
+  contributor: Text,
+  posted_at: Moment,
+}
+
+pub fn Entry.city_week(self) -> (Text, Date) { (@city, @date.monday()) }
+
+pub data EntryIndexes { week: store.Index<(Text, Date)> }
+
+pub EntryIndexes is store.Indexes<Text, Entry> {
+  fn add_keys(edit self, _id: Text, entry: Entry) { @week.add(entry.city_week()) }
+}
+
 pub type State {
   pub cities: store.Table<Text, City> = store.Table(),
   pub weights: store.Table<Text, Weight> = store.Table(),        // by category
   pub stores: store.Table<(Text, Text), Store> = store.Table(),  // by city and id
   pub products: store.Table<Text, Product> = store.Table(),
+  // By id, which is the order that they were posted in.
+  pub entries: store.Table<Text, Entry, store.InMemory, EntryIndexes> = store.Table(),
 }
 
 pub State is store.Tables
+
+pub fn State.product(self, id: Str) -> Product {
+  @products.get(id) else panic("a product that has a price is never removed")
+}
 
 pub const database = saved_state.Database<State>.new()
 
@@ -40,7 +66,7 @@ pub State is saved_state.Stored {
   // This runs after every change, whichever route made it. If a rule is broken, nothing is saved.
   fn rules(before: State, after: State, edit tx: Tx) {
     // A new table won't compile until it's listed here.
-    State { cities, weights, stores, products } = after
+    State { cities, weights, stores, products, entries } = after
     (is_contributor, is_editor) = (has_role(tx, :contributor), has_role(tx, :editor))
 
     cities_by_editors = cities.all_changes(before.cities, (_, _, _) => is_editor)
@@ -65,5 +91,12 @@ pub State is saved_state.Stored {
     })
 
     tx.guard_rule("a contributor adds a product, and an editor only renames it", products_kept)
+
+    entries_kept = entries.all_changes(before.entries, (_, was, now) => match (was, now) {
+      (none, some(posted)) => is_contributor and posted.contributor == tx.user_id
+      _ => was == now
+    })
+
+    tx.guard_rule("a contributor posts a price in their own name, and it stays", entries_kept)
   }
 }

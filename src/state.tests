@@ -5,10 +5,25 @@ import ./access { Role }
 const centro = Store { name: "Centro" }
 const milk = Product { name: "Leche", category: "dairy", measure: :ml }
 
+fn day(text: Str) -> Date { Date.read(text) else panic("that's a date") }
+
+fn entry(date: Str) -> Entry {
+  Entry {
+    city: "puebla",
+    store: "centro",
+    product: "milk",
+    date: day(date),
+    quote: Quote { price: 25, size: 1000 },
+    contributor: "ana",
+    posted_at: Moment.epoch(),
+  }
+}
+
 fn sample_state() -> State {
   var state = State {}
   state.stores.put(("puebla", "centro"), centro)
   state.products.put("milk", milk)
+  state.entries.put("open", entry("2027-01-12"))
   state
 }
 
@@ -53,4 +68,14 @@ test "a contributor adds a product, and an editor only renames it" {
   }))
 
   expect not is_allowed(role, state => state.products.remove("milk"))
+}
+
+test "a contributor posts a price in their own name, and it stays" {
+  role = each(Role.all)
+  own = entry("2027-01-12")
+  (forged, altered) = (Entry { ..own, contributor: "beto" }, Entry { ..own, store: "norte" })
+  expect is_allowed(role, state => state.entries.put("new", own)) == (role is not :reader)
+  expect not is_allowed(role, state => state.entries.put("new", forged))
+  expect not is_allowed(role, state => state.entries.put("open", altered))
+  expect not is_allowed(role, state => state.entries.remove("open"))
 }

@@ -1,0 +1,14 @@
+// Days and weeks in Mexico, whose clocks run from UTC-5 in Cancún to UTC-8 in Tijuana's winter.
+import time { Date }
+
+// A week runs from Monday to Sunday, and is named by its Monday.
+pub type Week = Date where it.weekday() == 1
+
+// Returns whether it's that day, or a later one, anywhere in the country.
+pub fn has_begun(day: Date, now: Moment) -> Bool { day <= time.date(now - 5h) }
+
+test "a day begins at midnight in Cancún" {
+  day = Date.of(2027, 3, 1) else panic("that's a date")
+  expect not has_begun(day, day.start_of_day() + 5h - 1ms)
+  expect has_begun(day, day.start_of_day() + 5h)
+}
