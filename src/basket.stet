@@ -3,8 +3,9 @@ import json { Json }
 import server/http { Anyone, Request, Response }
 import server/verbs { Verbs }
 import ./access { Editor }
+import ./chain { Weight }
 import ./names { Slug }
-import ./state { database, State, Weight }
+import ./state { database, State }
 
 pub fn add_routes(edit router: http.Router<Text>) {
   router.read("GET /basket", show)

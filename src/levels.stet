@@ -8,7 +8,7 @@ import ./quotes { Ratio }
 // A level counts billionths of an index point.
 pub const point = 1_000_000_000
 pub const starting_level = 100 * point
-const highest_level = 1_000_000 * point
+pub const highest_level = 1_000_000 * point
 
 pub type Level = Int where 1 <= it <= highest_level
 

@@ -3,6 +3,7 @@ import time { Date }
 import server/saved_state { Tx }
 import server/store
 import ./access { has_role }
+import ./chain { Weight }
 import ./names { Name, Slug }
 import ./quotes { Measure, Quote }
 
@@ -10,9 +11,6 @@ pub type MinMatches = Int where it >= 1
 
 // A week with fewer than `min_matches` matched prices gets no figure.
 pub data City { name: Name, min_matches: MinMatches }
-
-// Only the proportions between weights matter.
-pub type Weight = Int where 1 <= it <= 1_000_000
 
 // One branch of a shop, or one stall in a market.
 pub data Store { name: Name }

@@ -1,0 +1,184 @@
+// How one week's prices move a city's index.
+//
+// Each category has a level, which is the geometric mean of what its matched prices say. It also
+// has a share of the index's points, which starts from its weight and then moves with its level, as
+// the cost of a fixed amount of it would. The index is the sum of the shares. Applying the weights
+// afresh each week would make the index creep upward whenever prices bounced.
+import decimal
+import server/store
+import ./levels { Estimate, Level, starting_level }
+import ./quotes { Quote }
+
+// Only the proportions between weights matter.
+pub type Weight = Int where 1 <= it <= 1_000_000
+
+pub data BasketItem { category: Text, weight: Weight }
+
+// An earlier price of a product in a store, and its category's level that week. The level is what
+// lets a product come back after any gap, without the change in between being counted twice.
+pub data Baseline { quote: Quote, level: Level }
+
+// This week's price of a product in a store. It has no baseline if it's new there.
+pub data Observation { category: Text, quote: Quote, baseline: Baseline? }
+
+data Match { category: Text, estimate: Estimate }
+
+fn Observation.as_match(self) -> Match? {
+  baseline = try @baseline
+  ratio = quotes.price_ratio(baseline.quote, @quote)
+  Match { category: @category, estimate: Estimate { level: baseline.level, ratio } }
+}
+
+fn matches_in(week: [Observation]) -> List<Match> { week.filter_map(one => one.as_match()) }
+
+// The level of each category that has had one.
+pub data Levels { by_category: Map<Text, Level> = Map() }
+
+pub fn Levels.of_category(self, category: Str) -> Level {
+  @by_category.get(category) else starting_level
+}
+
+// A city's index as of its last figure. `shares` has the points of each item in `basket`.
+pub type Chain {
+  pub readonly index: Level = starting_level,
+  levels: Levels = Levels {},
+  basket: List<BasketItem> = [],
+  shares: List<Size> = [],
+}
+  claim @shares.size == @basket.size
+  claim @basket.is_empty() or @shares.sum() == @index
+
+pub Chain is store.Row
+
+pub fn Chain.new() -> Chain { Chain {} }
+
+pub data Figure { index: Level }
+
+// What a week does to a chain. A product that's new this week joins at its category's level in
+// `levels`, which is the best estimate that there is, even if it's too weak to publish.
+pub data Link { matched: Size, figure: Figure?, levels: Levels, chain: Chain }
+
+// The prices would take the index, or a category, to nothing or to over 10,000 times its start.
+pub data OutOfRange {}
+
+pub fn Chain.link(self, basket: [BasketItem], min_matches: Int, week: [Observation]) -> Link {
+  require not basket.is_empty(), min_matches >= 1
+  claim if succeeds {
+    result.matched == week.count(one => one.baseline is not none and covers(basket, one.category))
+  }
+
+  // A week gets a figure just when it has enough matched prices, and otherwise moves nothing.
+  claim if succeeds {
+    (result.figure is not none) == (result.matched >= min_matches)
+  }
+
+  claim if succeeds and result.figure is none { identical(result.chain, self) }
+
+  @link_matches(basket, min_matches, matches_in(week))
+}
+
+fn covers(basket: [BasketItem], category: Str) -> Bool {
+  claim result == any item in basket { item.category == category }
+
+  basket.any(item => item.category == category)
+}
+
+// A new store's prices have nothing to be compared with. So whatever they are, and wherever they
+// come among the others, the week turns out the same.
+pub proof fn new_prices_change_nothing(
+  chain: Chain,
+  basket: [BasketItem],
+  min_matches: Int,
+  without: [Observation],
+  with_new: [Observation],
+) {
+  require not basket.is_empty(), min_matches >= 1
+  require with_new.filter(one => one.baseline is not none) == without
+  claim if chain.link(basket, min_matches, with_new) returns one {
+    if chain.link(basket, min_matches, without) returns other { identical(one, other) }
+  }
+
+  same_matches(with_new)
+  prove matches_in(with_new) == matches_in(without)
+}
+
+proof fn same_matches(week: [Observation]) {
+  claim week.filter(one => one.baseline is not none).filter_map(one => one.as_match())
+    == week.filter_map(one => one.as_match())
+
+  if not week.is_empty() { same_matches(week[..week.size - 1]) }
+}
+
+fn Chain.link_matches(self, basket: [BasketItem], min_matches: Int, matches: [Match]) -> Link {
+  require not basket.is_empty(), min_matches >= 1
+
+  matched = matches.count(one => covers(basket, one.category))
+  measured = measure(matches)
+  if matched < min_matches {
+    var levels = copy @levels
+    for category, level in measured { levels.by_category[category] = level }
+    return Link { matched, figure: none, levels, chain: self }
+  }
+
+  shares = @shares_in(basket)
+  levels = @impute(basket, shares, measured)
+  moved = List<Size>.filled_by(basket.size, at => {
+    category = basket[at].category
+    scale(shares[at], levels.of_category(category), @levels.of_category(category))
+  })
+
+  index = to_level(moved.sum())
+  chain = Chain { index, levels, basket: copy basket, shares: moved }
+  Link { matched, figure: Figure { index }, levels, chain }
+}
+
+// Returns the level of each category that has a matched price.
+fn measure(matches: [Match]) -> Map<Text, Level> {
+  var estimates = Map<Text, List<Estimate>>(), measured = Map<Text, Level>()
+  for one in matches { estimates.get_or_insert(one.category, []).push(one.estimate) }
+  for category, found in estimates {
+    measured[category] = levels.geometric_mean(found) else fail OutOfRange {}
+  }
+
+  measured
+}
+
+// A new basket divides up the index as it stands, so new weights never move it by themselves.
+fn Chain.shares_in(self, basket: [BasketItem]) -> List<Size> {
+  require not basket.is_empty()
+
+  if @basket == basket { return @shares }
+  shares = decimal.split_by_weights(@index, basket.map(item => Int(item.weight)))
+    else panic("every weight is positive")
+  shares.map(share => Size(share))
+}
+
+// Returns every category's new level. One that wasn't measured moves as the measured part of the
+// basket did, since holding it still would understate every change.
+fn Chain.impute(self, basket: [BasketItem], shares: [Size], measured: Map<Text, Level>) -> Levels {
+  require shares.size == basket.size
+
+  var cost_before = 0, cost_now = 0
+  for at, item in basket {
+    level = measured.get(item.category) else continue
+    cost_before += shares[at]
+    cost_now += scale(shares[at], level, @levels.of_category(item.category))
+  }
+
+  var by_category = copy measured
+  for category in @levels.by_category.keys() + basket.map(item => item.category) {
+    if by_category.has(category) { continue }
+    by_category[category] = to_level(scale(@levels.of_category(category), cost_now, cost_before))
+  }
+
+  Levels { by_category }
+}
+
+// Returns `amount` times `now` over `before`.
+fn scale(amount: Size, now: Int, before: Int) -> Size {
+  scaled = amount.mul_div(now, before, :half_even) else fail OutOfRange {}
+  if not 0 <= scaled <= levels.highest_level { fail OutOfRange {} }
+  scaled
+}
+
+fn to_level(amount: Int) -> Level { Level.of(amount) else fail OutOfRange {} }

@@ -1,0 +1,55 @@
+import ./levels { point }
+import ./quotes { Price }
+
+const usual_basket: List<BasketItem> = [
+  BasketItem { category: "dairy", weight: 1 },
+  BasketItem { category: "grains", weight: 3 },
+]
+
+// A price that has gone from `before`, when its category was at `level` points, to `now`.
+fn moved(category: Str, before: Price, now: Price, level: Int = 100) -> Observation {
+  baseline = Baseline { quote: Quote { price: before, size: 1000 }, level: level * point }
+  Observation { category, quote: Quote { price: now, size: 1000 }, baseline }
+}
+
+fn Chain.after(self, week: [Observation]) -> Chain { @link(usual_basket, 1, week).chain }
+
+test "a category moves the index by its weight" {
+  expect Chain.new().after([moved("dairy", 10, 12), moved("grains", 10, 10)]).index == 105 * point
+}
+
+test "a category with no matched price moves with the others, until it has one" {
+  chain = Chain.new().after([moved("dairy", 10, 12)])
+  expect chain.index == 120 * point
+  expect chain.after([moved("dairy", 12, 12, level: 120), moved("grains", 10, 10)]).index
+    == 105 * point
+}
+
+test "a price that doubles and comes back leaves the index where it began" {
+  doubled = Chain.new().after([moved("dairy", 10, 20), moved("grains", 10, 10)])
+  expect doubled.index == 125 * point
+  expect doubled.after([moved("dairy", 20, 10, level: 200), moved("grains", 10, 10)]).index
+    == 100 * point
+}
+
+test "new weights don't move the index, and apply from then on" {
+  chain = Chain.new().after([moved("dairy", 10, 20), moved("grains", 10, 10)])
+  basket = [BasketItem { category: "dairy", weight: 1 }, BasketItem { category: "meat", weight: 4 }]
+  dairy = moved("dairy", 20, 20, level: 200)
+  expect chain.link(basket, 1, [dairy, moved("meat", 10, 10)]).chain.index == 125 * point
+  expect chain.link(basket, 1, [dairy, moved("meat", 10, 11)]).chain.index == 135 * point
+}
+
+test "only matched prices in the basket count toward the minimum" {
+  unmatched = Observation { ..moved("dairy", 10, 10), baseline: none }
+  week = [moved("dairy", 10, 12), moved("grains", 10, 10), moved("meat", 10, 10), unmatched]
+  expect Chain.new().link(usual_basket, 2, week).figure is not none
+
+  thin = Chain.new().link(usual_basket, 3, week)
+  expect thin.matched == 2 and thin.figure is none and thin.chain == Chain.new()
+  expect thin.levels.of_category("dairy") == 120 * point
+}
+
+test "a rise that's too large to hold is refused" {
+  expect Chain.new().after([moved("dairy", 0.01, 100_000)]) fails OutOfRange {}
+}
