@@ -7,6 +7,7 @@
 import decimal
 import server/store
 import ./levels { Estimate, Level, starting_level }
+import ./points { Points }
 import ./quotes { Quote }
 
 // Only the proportions between weights matter.
@@ -52,7 +53,18 @@ pub Chain is store.Row
 
 pub fn Chain.new() -> Chain { Chain {} }
 
-pub data Figure { index: Level }
+// How many points a category added to the index. With no matched prices, that's an estimate.
+pub data Contribution { category: Text, weight: Weight, matched: Size, points: Points }
+
+pub type Percent = Decimal(3)
+
+// The changes are since the city's last figure, or from 100 for its first.
+pub data Figure {
+  index: Points,
+  change: Points,
+  percent_change: Percent,
+  contributions: List<Contribution>,
+}
 
 // What a week does to a chain. A product that's new this week joins at its category's level in
 // `levels`, which is the best estimate that there is, even if it's too weak to publish.
@@ -73,6 +85,13 @@ pub fn Chain.link(self, basket: [BasketItem], min_matches: Int, week: [Observati
   }
 
   claim if succeeds and result.figure is none { identical(result.chain, self) }
+
+  // The published numbers agree with each other to the last digit.
+  claim if succeeds and result.figure is some(figure) {
+    figure.index.units == points.nearest_thousandth(result.chain.index)
+      and figure.change.units == figure.index.units - points.nearest_thousandth(@index)
+      and figure.contributions.sum(one => one.points.units) == figure.change.units
+  }
 
   @link_matches(basket, min_matches, matches_in(week))
 }
@@ -129,7 +148,27 @@ fn Chain.link_matches(self, basket: [BasketItem], min_matches: Int, matches: [Ma
 
   index = to_level(moved.sum())
   chain = Chain { index, levels, basket: copy basket, shares: moved }
-  Link { matched, figure: Figure { index }, levels, chain }
+  figure = Figure {
+    index: points.rounded(index),
+    change: points.rounded(index) - points.rounded(@index),
+    percent_change: Percent.from_ratio((index - @index) * 100, @index, :half_up)
+      else fail OutOfRange {},
+    contributions: contributions(basket, matches, points.rounded_changes(shares, moved)),
+  }
+
+  Link { matched, figure, levels, chain }
+}
+
+fn contributions(basket: [BasketItem], matches: [Match], changes: [Points]) -> List<Contribution> {
+  require changes.size == basket.size
+  claim result.map(one => one.points) == changes
+  claim result.sum(one => one.points.units) == changes.sum(change => change.units)
+
+  List<Contribution>.filled_by(basket.size, at => {
+    BasketItem { category, weight } = basket[at]
+    matched = matches.count(one => one.category == category)
+    Contribution { category, weight, matched, points: changes[at] }
+  })
 }
 
 // Returns the level of each category that has a matched price.
@@ -146,6 +185,7 @@ fn measure(matches: [Match]) -> Map<Text, Level> {
 // A new basket divides up the index as it stands, so new weights never move it by themselves.
 fn Chain.shares_in(self, basket: [BasketItem]) -> List<Size> {
   require not basket.is_empty()
+  claim result.size == basket.size and result.sum() == @index
 
   if @basket == basket { return @shares }
   shares = decimal.split_by_weights(@index, basket.map(item => Int(item.weight)))

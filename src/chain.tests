@@ -53,3 +53,16 @@ test "only matched prices in the basket count toward the minimum" {
 test "a rise that's too large to hold is refused" {
   expect Chain.new().after([moved("dairy", 0.01, 100_000)]) fails OutOfRange {}
 }
+
+test "a figure says what each category contributed, and from how many prices" {
+  week = [moved("dairy", 9, 10), moved("dairy", 9, 10), moved("grains", 10, 9)]
+  expect Chain.new().link(usual_basket, 1, week).figure == some(Figure {
+    index: 95.278,
+    change: -4.722,
+    percent_change: -4.722,
+    contributions: [
+      Contribution { category: "dairy", weight: 1, matched: 2, points: 2.778 },
+      Contribution { category: "grains", weight: 3, matched: 1, points: -7.5 },
+    ],
+  })
+}

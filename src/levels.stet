@@ -72,6 +72,8 @@ fn multiply(estimates: [Estimate]) -> Fraction {
 
   middle = estimates.size / 2
   proof products_split(estimates, middle)
+
+  // allow(may-not-terminate): each call has half of the list
   (left, right) = (multiply(estimates[..middle]), multiply(estimates[middle..]))
   Fraction {
     numerator: left.numerator.mul(right.numerator),
