@@ -15,6 +15,7 @@ import ./basket
 import ./catalog
 import ./cities
 import ./prices
+import ./publishing
 import ./state { database }
 
 fn add_routes(edit router: http.Router<Text>) {
@@ -23,6 +24,7 @@ fn add_routes(edit router: http.Router<Text>) {
   catalog.add_routes(edit router)
   cities.add_routes(edit router)
   prices.add_routes(edit router)
+  publishing.add_routes(edit router)
   router.health("/healthz", () => true)
 }
 
@@ -37,7 +39,7 @@ pub fn main() {
   http_config = http.Config {
     max_body: 65_536,
     staff_role: Role.editor.rank,
-    logged_params: ["city", "id"],
+    logged_params: ["city", "id", "week"],
   }
 
   // Check the settings first, since opening the data may upgrade it, and that can't be undone.

@@ -11,6 +11,15 @@ with scenarios
 fn set_up_newsroom(name: Str) -> Customer {
   (elena, reporter, reader) = (editor(), contributor(name), sign_up("{name}-reader"))
   newsroom.set_up_puebla(elena, min_matches: 1)
+
+  // This runs twice on one server, so it goes on from the weeks that are closed.
+  closed = elena.get("/cities/puebla/weeks").int_at("items.size")
+  for week in closed..closed + 2 {
+    _ = newsroom.post_prices(reporter, week, ["centro milk 25 1000"])
+    expect elena.get("{newsroom.week_path(week)}/draft").status() == 200
+    expect newsroom.publish_week(elena, week).status() == 201
+  }
+
   for (product, size, unit) in [
     ("milk", 1000, "ml"),
     ("milk", 1, "l"),
@@ -33,11 +42,15 @@ fn set_up_newsroom(name: Str) -> Customer {
     people: [elena, reporter, reader],
     refused: [
       (reader, "PUT POST /* except /join /login /logout /password"),
-      (reader, "/cities/:city/weeks/:week/prices"),
+      (reader, "/cities/:city/weeks/:week/* except /cities/:city/weeks/:week"),
       (reader, "/members/*"),
       (reporter, "/members/*"),
       (reporter, "PUT /cities/:city"),
       (reporter, "PUT /basket"),
+      (
+        reporter,
+        "/cities/:city/weeks/:week/* except /cities/:city/weeks/:week /cities/:city/weeks/:week/prices",
+      ),
     ],
   }
 }

@@ -1,7 +1,8 @@
 // Steps that the tests of the whole server share. They run it on a simulated network, disk and
 // clock, which starts on Monday 2027-03-01 at 09:00 UTC.
 import json
-import server/scenarios { TestClient, anonymous, as_user }
+import time { Date }
+import server/scenarios { Reply, TestClient, anonymous, as_user }
 import ./main
 
 pub fn with_server(scene: fn()) {
@@ -61,4 +62,47 @@ pub fn with_puebla(min_matches: Int, scene: fn(TestClient, TestClient)) {
     set_up_puebla(elena, min_matches)
     scene(elena, contributor("ana"))
   })
+}
+
+// Week 0 begins on 2027-01-04, and week 7 is the last that has ended when a scene starts.
+pub fn date_in(week: Int, day: Int = 0) -> Date {
+  Date.of(2027, 1, 4)?.plus_days(7 * week + day) else panic("that's a date")
+}
+
+pub fn week_path(week: Int) -> Text { "/cities/puebla/weeks/{date_in(week)}" }
+
+// Posts a price that's written as in "centro milk 25.50 1000", with its size in the product's
+// measure.
+pub fn post_price(client: TestClient, date: Date, line: Str) -> Reply {
+  [store, product, price, size] = line.words().list() else panic("a price has four words")
+  (_, _, unit) = products.first_where(known => known.0 == product) else panic("an unknown product")
+  body = json.object()
+    .put("city", "puebla")
+    .put("store", store)
+    .put("product", product)
+    .put("date", "{date}")
+    .put("price", number(price))
+    .put("size", number(size))
+    .put("unit", unit)
+  client.post("/prices", body.finish())
+}
+
+fn number(text: Str) -> json.RawJson {
+  json.try_decode<json.RawJson>(text) else panic("not a number")
+}
+
+// Posts prices for a week's Monday, and returns their ids.
+pub fn post_prices(client: TestClient, week: Int, lines: [Str]) -> List<Text> {
+  lines.map(line => post_price(client, date_in(week), line).text_at("id"))
+}
+
+pub fn publish_week(elena: TestClient, week: Int) -> Reply {
+  elena.post("{week_path(week)}/publish", "")
+}
+
+// Posts a week's prices and publishes it. Returns the index that readers get, which may be "null".
+pub fn index_after(elena: TestClient, week: Int, lines: [Str]) -> Text {
+  _ = post_prices(elena, week, lines)
+  expect publish_week(elena, week).status() == 201
+  anonymous().get(week_path(week)).json_at("index")
 }

@@ -1,9 +1,10 @@
 // The stored data, and the rules that every change to it follows.
+import error
 import time { Date }
 import server/saved_state { Tx }
 import server/store
 import ./access { has_role }
-import ./chain { Weight }
+import ./chain { Baseline, Chain, Figure, Weight }
 import ./names { Name, Slug }
 import ./quotes { Measure, Quote }
 
@@ -41,6 +42,12 @@ pub EntryIndexes is store.Indexes<Text, Entry> {
   fn add_keys(edit self, _id: Text, entry: Entry) { @week.add(entry.city_week()) }
 }
 
+// What closed weeks have shown of one product in one store.
+pub data Shelf { baseline: Baseline }
+
+pub data ClosedWeek { matched: Size, min_matches: MinMatches, figure: Figure? }
+  where (figure is not none) == (matched >= min_matches)
+
 pub type State {
   pub cities: store.Table<Text, City> = store.Table(),
   pub weights: store.Table<Text, Weight> = store.Table(),        // by category
@@ -48,12 +55,35 @@ pub type State {
   pub products: store.Table<Text, Product> = store.Table(),
   // By id, which is the order that they were posted in.
   pub entries: store.Table<Text, Entry, store.InMemory, EntryIndexes> = store.Table(),
+  pub closed_weeks: store.Table<(Text, Date), ClosedWeek> = store.Table(),  // by city and Monday
+  pub chains: store.Table<Text, Chain> = store.Table(),  // by city
+  pub shelves: store.Table<(Text, Text, Text), Shelf> = store.Table(),  // by city, store, product
 }
 
 pub State is store.Tables
 
 pub fn State.product(self, id: Str) -> Product {
   @products.get(id) else panic("a product that has a price is never removed")
+}
+
+pub fn State.last_closed_week(self, city: Str) -> Date? {
+  (try @closed_weeks.all().under(city).reversed().limit(1).keys().first()).1
+}
+
+// Closing a week also closes those before it.
+pub fn State.is_open(self, city: Str, week: Date) -> Bool {
+  last = @last_closed_week(city) else return true
+  week > last
+}
+
+pub fn State.check_is_open(self, city: Str, week: Date) {
+  if not @is_open(city, week) {
+    fail error.conflict("that week is closed", code: "week_closed")
+  }
+}
+
+fn State.has_closed_a_week(self, before: State, city: Str) -> Bool {
+  @closed_weeks.count_under(city) > before.closed_weeks.count_under(city)
 }
 
 pub const database = saved_state.Database<State>.new()
@@ -64,7 +94,7 @@ pub State is saved_state.Stored {
   // This runs after every change, whichever route made it. If a rule is broken, nothing is saved.
   fn rules(before: State, after: State, edit tx: Tx) {
     // A new table won't compile until it's listed here.
-    State { cities, weights, stores, products, entries } = after
+    State { cities, weights, stores, products, entries, closed_weeks, chains, shelves } = after
     (is_contributor, is_editor) = (has_role(tx, :contributor), has_role(tx, :editor))
 
     cities_by_editors = cities.all_changes(before.cities, (_, _, _) => is_editor)
@@ -96,5 +126,29 @@ pub State is saved_state.Stored {
     })
 
     tx.guard_rule("a contributor posts a price in their own name, and it stays", entries_kept)
+
+    in_open_weeks = entries.all_changes(
+      before.entries,
+      (_, _, now) => now is some(entry) and before.is_open(entry.city, entry.date.monday()),
+    )
+
+    tx.guard_rule("a closed week's prices never change", in_open_weeks)
+
+    weeks_are_final = closed_weeks.all_old_rows(before.closed_weeks, _ => false)
+    tx.guard_rule("a closed week never changes", weeks_are_final)
+
+    weeks_in_order = closed_weeks.all_changes(before.closed_weeks, ((city, week), _, now) => {
+      is_editor and before.is_open(city, week) and now?.min_matches == cities.get(city)?.min_matches
+    })
+
+    tx.guard_rule("an editor closes weeks in order, by the city's minimum", weeks_in_order)
+
+    chains_by_closing =
+      chains.all_changes(before.chains, (city, _, _) => after.has_closed_a_week(before, city))
+    tx.guard_rule("only closing a week moves a city's chain", chains_by_closing)
+
+    shelves_by_closing =
+      shelves.all_changes(before.shelves, (key, _, _) => after.has_closed_a_week(before, key.0))
+    tx.guard_rule("only closing a week changes a city's shelves", shelves_by_closing)
   }
 }

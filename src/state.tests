@@ -19,8 +19,12 @@ fn entry(date: Str) -> Entry {
   }
 }
 
+const thin_week = ClosedWeek { matched: 0, min_matches: 5, figure: none }
+
 fn sample_state() -> State {
   var state = State {}
+  state.cities.put("puebla", City { name: "Puebla", min_matches: 5 })
+  state.closed_weeks.put(("puebla", day("2027-01-04")), thin_week)
   state.stores.put(("puebla", "centro"), centro)
   state.products.put("milk", milk)
   state.entries.put("open", entry("2027-01-12"))
@@ -78,4 +82,41 @@ test "a contributor posts a price in their own name, and it stays" {
   expect not is_allowed(role, state => state.entries.put("new", forged))
   expect not is_allowed(role, state => state.entries.put("open", altered))
   expect not is_allowed(role, state => state.entries.remove("open"))
+}
+
+test "a closed week's prices never change" {
+  expect is_allowed(:editor, state => state.entries.put("new", entry("2027-01-11")))
+  for date in ["2027-01-10", "2026-06-01"] {
+    expect not is_allowed(:editor, state => state.entries.put("new", entry(date)))
+  }
+}
+
+fn close(edit state: State, week: Str, take closed: ClosedWeek = thin_week) {
+  state.closed_weeks.put(("puebla", day(week)), closed)
+}
+
+test "a closed week never changes" {
+  altered = ClosedWeek { ..thin_week, matched: 1 }
+  expect not is_allowed(:editor, state => close(edit state, "2027-01-04", altered))
+  expect not is_allowed(:editor, state => state.closed_weeks.remove(("puebla", day("2027-01-04"))))
+}
+
+test "an editor closes weeks in order, by the city's minimum" {
+  role = each(Role.all)
+  lax = ClosedWeek { ..thin_week, min_matches: 4 }
+  expect is_allowed(role, state => close(edit state, "2027-01-11")) == (role is :editor)
+  expect not is_allowed(role, state => close(edit state, "2026-12-28"))
+  expect not is_allowed(role, state => close(edit state, "2027-01-11", lax))
+}
+
+test "only closing a week moves a city's chain and shelves" {
+  city = each("puebla", "leon")
+  shelf = Shelf { baseline: Baseline { quote: Quote { price: 1, size: 1 }, level: 1 } }
+  expect is_allowed(:editor, state => {
+    close(edit state, "2027-01-11")
+    state.chains.put(city, Chain.new())
+  }) == (city == "puebla")
+
+  expect not is_allowed(:editor, state => state.chains.put(city, Chain.new()))
+  expect not is_allowed(:editor, state => state.shelves.put((city, "centro", "milk"), shelf))
 }
