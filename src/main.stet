@@ -16,6 +16,7 @@ import ./catalog
 import ./cities
 import ./prices
 import ./publishing
+import ./review
 import ./state { database }
 
 fn add_routes(edit router: http.Router<Text>) {
@@ -25,6 +26,7 @@ fn add_routes(edit router: http.Router<Text>) {
   cities.add_routes(edit router)
   prices.add_routes(edit router)
   publishing.add_routes(edit router)
+  review.add_routes(edit router)
   router.health("/healthz", () => true)
 }
 

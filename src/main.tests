@@ -38,6 +38,12 @@ fn set_up_newsroom(name: Str) -> Customer {
     expect reporter.post("/prices", price.finish()).status() == 201
   }
 
+  for verdict in ["accept", "reject", "restart"] {
+    ids = newsroom.post_prices(reporter, 7, ["centro milk 250 1000", "centro milk 260 1000"])
+    expect elena.get("{newsroom.week_path(7)}/suspicious").status() == 200
+    expect newsroom.give_verdict(elena, ids[0], verdict).status() == 200
+  }
+
   Customer {
     people: [elena, reporter, reader],
     refused: [
@@ -47,6 +53,7 @@ fn set_up_newsroom(name: Str) -> Customer {
       (reporter, "/members/*"),
       (reporter, "PUT /cities/:city"),
       (reporter, "PUT /basket"),
+      (reporter, "/prices/:id/review"),
       (
         reporter,
         "/cities/:city/weeks/:week/* except /cities/:city/weeks/:week /cities/:city/weeks/:week/prices",

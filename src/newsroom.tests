@@ -106,3 +106,7 @@ pub fn index_after(elena: TestClient, week: Int, lines: [Str]) -> Text {
   expect publish_week(elena, week).status() == 201
   anonymous().get(week_path(week)).json_at("index")
 }
+
+pub fn give_verdict(client: TestClient, id: Str, verdict: Str) -> Reply {
+  client.put("/prices/{id}/review", json.object().put("verdict", verdict).finish())
+}

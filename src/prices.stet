@@ -9,7 +9,7 @@ import ./calendar { Week }
 import ./names { Slug }
 import ./paging { Page, Wanted }
 import ./quotes { PackageSize, Price, Quote, Unit }
-import ./state { database, Entry, State }
+import ./state { database, Entry, Review, State }
 
 pub fn add_routes(edit router: http.Router<Text>) {
   router.write("POST /prices", post)
@@ -27,6 +27,7 @@ pub data EntryReply {
   unit: quotes.Measure,
   contributor: Text,
   posted_at: Moment,
+  review: Review?,
 }
 
 pub EntryReply is Json { writes_null = true }
@@ -43,6 +44,7 @@ pub fn reply(state: State, id: Str, entry: Entry) -> EntryReply {
     unit: state.product(entry.product).measure,
     contributor: entry.contributor,
     posted_at: entry.posted_at,
+    review: entry.review,
   }
 }
 

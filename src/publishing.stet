@@ -12,6 +12,7 @@ import ./paging { Page, Wanted }
 import ./points { Points }
 import ./shelves { Sighting }
 import ./state { ClosedWeek, database, State }
+import ./quotes
 
 pub fn add_routes(edit router: http.Router<Text>) {
   router.read("GET /cities/:city/weeks", list)
@@ -24,6 +25,14 @@ pub fn add_routes(edit router: http.Router<Text>) {
 data Draft { closed: ClosedWeek, link: Link, sightings: List<Sighting> }
 
 fn draft(state: State, city: Str, week: Week) -> Draft {
+  claim if succeeds {
+    every one in result.sightings {
+      if one.shelf is some(shelf) and quotes.suspicion(shelf.latest, one.entry.quote) is not none {
+        one.entry.review is not none
+      }
+    }
+  }
+
   min_matches = error.found(state.cities.get(city)).min_matches
   check_is_next(state, city, week)
   basket = state.weights.all().map(row => BasketItem { category: row.key(), weight: row.value() })
@@ -32,6 +41,10 @@ fn draft(state: State, city: Str, week: Week) -> Draft {
   }
 
   sightings = shelves.sightings(state, city, week)
+  if sightings.any(sighting => sighting.suspicion() is not none) {
+    fail error.conflict("that week has suspicious prices to review", code: "needs_review")
+  }
+
   observations = sightings.map(sighting => sighting.observation())
   chain = state.chains.get(city) else Chain.new()
   link = chain.link(basket, min_matches, observations) catch OutOfRange(_) {
@@ -45,7 +58,7 @@ fn draft(state: State, city: Str, week: Week) -> Draft {
 // Closing a week closes all of those before it, so only weeks with no prices may be passed over.
 fn check_is_next(state: State, city: Str, week: Week) {
   state.check_is_open(city, week)
-  var earlier = state.entries.all_by(it => it.week).under(city).before((city, week))
+  var earlier = state.entries.all_by(it => it.counted).under(city).before((city, week))
   if state.last_closed_week(city) is some(last) { earlier = earlier.after((city, last)) }
   if earlier.limit(1).values() is [entry] {
     // This is logged too, which is harmless for a date.

@@ -48,3 +48,26 @@ pub fn price_ratio(before: Quote, now: Quote) -> Ratio {
   common = numerator.gcd(denominator)
   Ratio { numerator: numerator / common, denominator: denominator / common }
 }
+
+pub type Suspicion = price_jump | size_jump
+
+// A change is suspicious if one side is more than one and a half times the other. A size that jumps
+// at the same unit price is most likely another package of the same brand.
+pub fn suspicion(before: Quote, now: Quote) -> Suspicion? {
+  claim (result is none)
+    == (is_near(now.price.units * before.size.units, before.price.units * now.size.units)
+      and is_near(now.size.units, before.size.units))
+
+  if price_ratio(before, now).is_jump() { return :price_jump }
+  if Ratio { numerator: now.size.units, denominator: before.size.units }.is_jump() {
+    return :size_jump
+  }
+
+  none
+}
+
+fn Ratio.is_jump(self) -> Bool {
+  2 * max(@numerator, @denominator) > 3 * min(@numerator, @denominator)
+}
+
+spec fn is_near(one: Int, other: Int) -> Bool { 2 * one <= 3 * other and 2 * other <= 3 * one }

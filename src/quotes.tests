@@ -21,3 +21,13 @@ test "a size is converted to its measure exactly" {
   expect Unit.g.convert(42.5) == some(42.5)
   expect Unit.kg.convert(1000.001) is none
 }
+
+test suspicion {
+  quote(20, 1000), quote(30, 1000)    => none
+  quote(20, 1000), quote(30.01, 1000) => some(:price_jump)
+  quote(30, 1000), quote(20, 1000)    => none
+  quote(30, 1000), quote(19.99, 1000) => some(:price_jump)
+  quote(20, 1000), quote(20, 900)     => none
+  quote(20, 1000), quote(20, 1)       => some(:price_jump)
+  quote(20, 1000), quote(10, 500)     => some(:size_jump)
+}

@@ -23,6 +23,11 @@ pub fn Product.is_comparable_with(self, other: Product) -> Bool {
   @category == other.category and @measure == other.measure
 }
 
+// `restart` says that a price is right but can't be compared with the shelf's earlier ones, as when
+// those were mistyped or the product's recipe has changed.
+pub type Verdict = accept | reject | restart
+pub data Review { verdict: Verdict, editor: Text, at: Moment }
+
 // A shelf price, as a contributor posted it.
 pub data Entry {
   city: Slug,
@@ -32,18 +37,24 @@ pub data Entry {
   quote: Quote,
   contributor: Text,
   posted_at: Moment,
+  review: Review? = none,
 }
 
 pub fn Entry.city_week(self) -> (Text, Date) { (@city, @date.monday()) }
 
-pub data EntryIndexes { week: store.Index<(Text, Date)> }
+// Both are by city and Monday. `counted` leaves out the rejected prices.
+pub data EntryIndexes { week: store.Index<(Text, Date)>, counted: store.Index<(Text, Date)> }
 
 pub EntryIndexes is store.Indexes<Text, Entry> {
-  fn add_keys(edit self, _id: Text, entry: Entry) { @week.add(entry.city_week()) }
+  fn add_keys(edit self, _id: Text, entry: Entry) {
+    @week.add(entry.city_week())
+    if entry.review?.verdict != some(:reject) { @counted.add(entry.city_week()) }
+  }
 }
 
-// What closed weeks have shown of one product in one store.
-pub data Shelf { baseline: Baseline }
+// What closed weeks have shown of one product in one store. `latest` is newer than the baseline if
+// it's from a week that got no figure.
+pub data Shelf { baseline: Baseline, latest: Quote }
 
 pub data ClosedWeek { matched: Size, min_matches: MinMatches, figure: Figure? }
   where (figure is not none) == (matched >= min_matches)
@@ -121,11 +132,17 @@ pub State is saved_state.Stored {
     tx.guard_rule("a contributor adds a product, and an editor only renames it", products_kept)
 
     entries_kept = entries.all_changes(before.entries, (_, was, now) => match (was, now) {
-      (none, some(posted)) => is_contributor and posted.contributor == tx.user_id
-      _ => was == now
+      (none, some(posted)) =>
+        is_contributor and posted.contributor == tx.user_id and posted.review is none
+      (some(earlier), some(later)) => is_editor
+        and later == Entry { ..earlier, review: later.review }
+      (_, none) => false
     })
 
-    tx.guard_rule("a contributor posts a price in their own name, and it stays", entries_kept)
+    tx.guard_rule(
+      "a contributor posts a price as themselves, and an editor only reviews it",
+      entries_kept,
+    )
 
     in_open_weeks = entries.all_changes(
       before.entries,

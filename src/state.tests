@@ -19,6 +19,7 @@ fn entry(date: Str) -> Entry {
   }
 }
 
+const accepted = Review { verdict: :accept, editor: "ana", at: Moment.epoch() }
 const thin_week = ClosedWeek { matched: 0, min_matches: 5, figure: none }
 
 fn sample_state() -> State {
@@ -28,6 +29,7 @@ fn sample_state() -> State {
   state.stores.put(("puebla", "centro"), centro)
   state.products.put("milk", milk)
   state.entries.put("open", entry("2027-01-12"))
+  state.entries.put("closed", entry("2027-01-05"))
   state
 }
 
@@ -74,7 +76,7 @@ test "a contributor adds a product, and an editor only renames it" {
   expect not is_allowed(role, state => state.products.remove("milk"))
 }
 
-test "a contributor posts a price in their own name, and it stays" {
+test "a contributor posts a price as themselves, and an editor only reviews it" {
   role = each(Role.all)
   own = entry("2027-01-12")
   (forged, altered) = (Entry { ..own, contributor: "beto" }, Entry { ..own, store: "norte" })
@@ -82,6 +84,10 @@ test "a contributor posts a price in their own name, and it stays" {
   expect not is_allowed(role, state => state.entries.put("new", forged))
   expect not is_allowed(role, state => state.entries.put("open", altered))
   expect not is_allowed(role, state => state.entries.remove("open"))
+
+  reviewed = Entry { ..own, review: accepted }
+  expect is_allowed(role, state => state.entries.put("open", reviewed)) == (role is :editor)
+  expect not is_allowed(role, state => state.entries.put("new", reviewed))
 }
 
 test "a closed week's prices never change" {
@@ -89,6 +95,9 @@ test "a closed week's prices never change" {
   for date in ["2027-01-10", "2026-06-01"] {
     expect not is_allowed(:editor, state => state.entries.put("new", entry(date)))
   }
+
+  reviewed = Entry { ..entry("2027-01-05"), review: accepted }
+  expect not is_allowed(:editor, state => state.entries.put("closed", reviewed))
 }
 
 fn close(edit state: State, week: Str, take closed: ClosedWeek = thin_week) {
@@ -111,7 +120,8 @@ test "an editor closes weeks in order, by the city's minimum" {
 
 test "only closing a week moves a city's chain and shelves" {
   city = each("puebla", "leon")
-  shelf = Shelf { baseline: Baseline { quote: Quote { price: 1, size: 1 }, level: 1 } }
+  quote = Quote { price: 1, size: 1 }
+  shelf = Shelf { baseline: Baseline { quote, level: 1 }, latest: quote }
   expect is_allowed(:editor, state => {
     close(edit state, "2027-01-11")
     state.chains.put(city, Chain.new())
