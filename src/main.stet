@@ -17,6 +17,7 @@ import ./cities
 import ./prices
 import ./publishing
 import ./review
+import ./shrinks
 import ./state { database }
 
 fn add_routes(edit router: http.Router<Text>) {
@@ -27,6 +28,7 @@ fn add_routes(edit router: http.Router<Text>) {
   prices.add_routes(edit router)
   publishing.add_routes(edit router)
   review.add_routes(edit router)
+  shrinks.add_routes(edit router)
   router.health("/healthz", () => true)
 }
 

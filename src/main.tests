@@ -15,7 +15,7 @@ fn set_up_newsroom(name: Str) -> Customer {
   // This runs twice on one server, so it goes on from the weeks that are closed.
   closed = elena.get("/cities/puebla/weeks").int_at("items.size")
   for week in closed..closed + 2 {
-    _ = newsroom.post_prices(reporter, week, ["centro milk 25 1000"])
+    _ = newsroom.post_prices(reporter, week, ["centro milk 25 {1000 - 10 * week}"])
     expect elena.get("{newsroom.week_path(week)}/draft").status() == 200
     expect newsroom.publish_week(elena, week).status() == 201
   }

@@ -11,6 +11,7 @@ import ./names { Slug }
 import ./paging { Page, Wanted }
 import ./points { Points }
 import ./shelves { Sighting }
+import ./shrinks { ShrinkReply }
 import ./state { ClosedWeek, database, State }
 import ./quotes
 
@@ -67,8 +68,18 @@ fn check_is_next(state: State, city: Str, week: Week) {
   }
 }
 
-fn preview(_: Editor, request: Request, city: Slug, week: Week) -> WeekReply {
-  database.read(request, state => reply(city, week, draft(state, city, week).closed))
+data DraftReply is Json { summary: WeekReply, shrinks: List<ShrinkReply> }
+
+// This has the shrinks too, so that an editor can check them before a brand is named in public.
+fn preview(_: Editor, request: Request, city: Slug, week: Week) -> DraftReply {
+  database.read(request, state => {
+    Draft { closed, sightings, .. } = draft(state, city, week)
+    shrunk = sightings.filter_map(one => {
+      shrinks.reply(state, city, one.entry.store, one.entry.product, try one.shrink())
+    })
+
+    DraftReply { summary: reply(city, week, closed), shrinks: shrunk }
+  })
 }
 
 fn publish(editor: Editor, request: Request, city: Slug, week: Week) -> Response {
@@ -81,7 +92,11 @@ fn publish(editor: Editor, request: Request, city: Slug, week: Week) -> Response
     state.closed_weeks.insert((city, week), closed)
     state.chains.put(city, link.chain)
     for sighting in sightings {
-      state.shelves.put(shelves.shelf_key(sighting.entry), sighting.shelf_after(link))
+      entry = sighting.entry
+      state.shelves.put(shelves.shelf_key(entry), sighting.shelf_after(link))
+      if sighting.shrink() is some(shrink) {
+        state.shrinks.insert((city, week, entry.store, entry.product), shrink)
+      }
     }
 
     Created(reply(city, week, closed)).respond()

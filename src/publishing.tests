@@ -9,10 +9,10 @@ test "readers get a week's index and contributions once it's published" {
   with_puebla(min_matches: 2, (elena, ana) => {
     expect index_after(elena, 0, ["centro milk 25 1000", "centro rice 30 1000"]) == "null"
     _ = post_prices(ana, 1, ["centro milk 30 1000", "centro rice 27 1000"])
-    drafted = elena.get("{week_path(1)}/draft")
+    drafted = elena.get("{week_path(1)}/draft").json_at("summary")
     expect anonymous().get(week_path(1)).status() == 404
 
-    expect publish_week(elena, 1).body == drafted.body
+    expect publish_week(elena, 1).body == drafted
     expect anonymous().get(week_path(1)).body
       == `{"city":"puebla","week":"2027-01-11","matched":2,"min_matches":2,"index":97.500,`
         + `"change":-2.500,"percent_change":-2.500,"contributions":[`
@@ -20,7 +20,7 @@ test "readers get a week's index and contributions once it's published" {
         + `{"category":"grains","weight":3,"matched":1,"points":-7.500}]}`
 
     newest = anonymous().get("/cities/puebla/weeks?limit=1")
-    expect newest.json_at("items") == "[{drafted.body}]"
+    expect newest.json_at("items") == "[{drafted}]"
     older = anonymous().get("/cities/puebla/weeks?from={newest.text_at("next")}")
     expect older.text_at("items.0.week") == "2027-01-04"
   })

@@ -49,6 +49,17 @@ pub fn price_ratio(before: Quote, now: Quote) -> Ratio {
   Ratio { numerator: numerator / common, denominator: denominator / common }
 }
 
+// A package has quietly shrunk if it's smaller, and its price hasn't fallen in proportion.
+pub fn has_quietly_shrunk(before: Quote, now: Quote) -> Bool {
+  claim if now.size < before.size and now.price >= before.price { result }
+  claim if result {
+    now.size < before.size
+      and now.price.units * before.size.units > before.price.units * now.size.units
+  }
+
+  now.size < before.size and price_ratio(before, now).is_rise()
+}
+
 pub type Suspicion = price_jump | size_jump
 
 // A change is suspicious if one side is more than one and a half times the other. A size that jumps

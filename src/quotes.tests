@@ -31,3 +31,11 @@ test suspicion {
   quote(20, 1000), quote(20, 1)       => some(:price_jump)
   quote(20, 1000), quote(10, 500)     => some(:size_jump)
 }
+
+test has_quietly_shrunk {
+  quote(20, 1000), quote(20, 999.999) => true
+  quote(20, 1000), quote(18.01, 900)  => true
+  quote(20, 1000), quote(18, 900)     => false
+  quote(20, 1000), quote(25, 1000)    => false
+  quote(20, 1000), quote(25, 1100)    => false
+}

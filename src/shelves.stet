@@ -2,7 +2,7 @@
 import ./calendar { Week }
 import ./chain { Baseline, Link, Observation }
 import ./quotes { Suspicion }
-import ./state { Entry, Shelf, State }
+import ./state { Entry, Shelf, Shrink, State }
 
 // The price that stands for a shelf in one week, and what's known of that shelf from closed weeks.
 // `shelf` is none if the product is new in that store, or an editor has restarted it.
@@ -32,6 +32,15 @@ pub fn sightings(state: State, city: Str, week: Week) -> List<Sighting> {
 pub fn Sighting.suspicion(self) -> Suspicion? {
   if @entry.review is not none { return none }
   quotes.suspicion(try @shelf?.latest, @entry.quote)
+}
+
+pub fn Sighting.shrink(self) -> Shrink? {
+  (before, after) = (try @shelf?.latest, @entry.quote)
+  if quotes.has_quietly_shrunk(before, after) {
+    Shrink { date: @entry.date, before, after }
+  } else {
+    none
+  }
 }
 
 pub fn Sighting.observation(self) -> Observation {

@@ -59,6 +59,9 @@ pub data Shelf { baseline: Baseline, latest: Quote }
 pub data ClosedWeek { matched: Size, min_matches: MinMatches, figure: Figure? }
   where (figure is not none) == (matched >= min_matches)
 
+// `date` is when the smaller package was seen.
+pub data Shrink { date: Date, before: Quote, after: Quote }
+
 pub type State {
   pub cities: store.Table<Text, City> = store.Table(),
   pub weights: store.Table<Text, Weight> = store.Table(),        // by category
@@ -69,6 +72,8 @@ pub type State {
   pub closed_weeks: store.Table<(Text, Date), ClosedWeek> = store.Table(),  // by city and Monday
   pub chains: store.Table<Text, Chain> = store.Table(),  // by city
   pub shelves: store.Table<(Text, Text, Text), Shelf> = store.Table(),  // by city, store, product
+  // By city, Monday, store and product.
+  pub shrinks: store.Table<(Text, Date, Text, Text), Shrink> = store.Table(),
 }
 
 pub State is store.Tables
@@ -105,7 +110,8 @@ pub State is saved_state.Stored {
   // This runs after every change, whichever route made it. If a rule is broken, nothing is saved.
   fn rules(before: State, after: State, edit tx: Tx) {
     // A new table won't compile until it's listed here.
-    State { cities, weights, stores, products, entries, closed_weeks, chains, shelves } = after
+    State { cities, weights, stores, products, entries, closed_weeks, chains, shelves, shrinks } =
+      after
     (is_contributor, is_editor) = (has_role(tx, :contributor), has_role(tx, :editor))
 
     cities_by_editors = cities.all_changes(before.cities, (_, _, _) => is_editor)
@@ -167,5 +173,11 @@ pub State is saved_state.Stored {
     shelves_by_closing =
       shelves.all_changes(before.shelves, (key, _, _) => after.has_closed_a_week(before, key.0))
     tx.guard_rule("only closing a week changes a city's shelves", shelves_by_closing)
+
+    shrinks_by_closing = shrinks.all_changes(before.shrinks, ((city, week, _, _), _, _) => {
+      closed_weeks.has((city, week)) and not before.closed_weeks.has((city, week))
+    })
+
+    tx.guard_rule("a week's shrinks are listed as it closes, and stay", shrinks_by_closing)
   }
 }

@@ -130,3 +130,16 @@ test "only closing a week moves a city's chain and shelves" {
   expect not is_allowed(:editor, state => state.chains.put(city, Chain.new()))
   expect not is_allowed(:editor, state => state.shelves.put((city, "centro", "milk"), shelf))
 }
+
+test "a week's shrinks are listed as it closes, and stay" {
+  week = each("2027-01-04", "2027-01-11", "2027-01-18")
+  (before, after) = (Quote { price: 1, size: 2 }, Quote { price: 1, size: 1 })
+  expect is_allowed(:editor, state => {
+    close(edit state, "2027-01-11")
+    state.shrinks.put(("puebla", day(week), "centro", "milk"), Shrink {
+      date: day(week),
+      before,
+      after,
+    })
+  }) == (week == "2027-01-11")
+}
