@@ -1,3 +1,4 @@
+import tasks
 import server/scenarios { anonymous }
 import ./newsroom {
   date_in, index_after, post_price, post_prices, publish_week, week_path, with_puebla,
@@ -53,5 +54,110 @@ test "a shelf counts once a week, by its latest date and then its last post" {
 
     published = publish_week(elena, 1)
     expect published.int_at("matched") == 1 and published.json_at("index") == "103.000"
+  })
+}
+
+test "an expensive store never raises the index by opening, staying, closing or coming back" {
+  with_puebla(min_matches: 1, (elena, _) => {
+    usual: List<Text> = ["centro milk 30 1000", "centro rice 33 1000"]
+    with_gourmet = usual + ["gourmet milk 90 1000", "gourmet rice 500 1000", "gourmet eggs 99 6"]
+    _ = index_after(elena, 0, ["centro milk 25 1000", "centro rice 30 1000"])
+    for at, lines in [usual, with_gourmet, with_gourmet, usual, with_gourmet] {
+      expect index_after(elena, at + 1, lines.map(line => line[..])) == "112.500"
+    }
+  })
+}
+
+test "a product that comes back doesn't count its category's rise a second time" {
+  with_puebla(min_matches: 1, (elena, _) => {
+    _ = index_after(elena, 0, ["centro milk 20 1000", "norte milk 30 1000"])
+    expect index_after(elena, 1, ["centro milk 22 1000"]) == "110.000"
+    expect index_after(elena, 2, ["centro milk 22 1000", "norte milk 33 1000"]) == "110.000"
+  })
+}
+
+test "a week with too few matches shows readers no figure, and its changes count in the next" {
+  with_puebla(min_matches: 2, (elena, _) => {
+    _ = index_after(elena, 0, ["centro milk 20 1000", "norte milk 20 1000"])
+    _ = index_after(elena, 1, [
+      "centro milk 24 1000",
+      "gourmet milk 50 1000",
+      "gourmet rice 50 1000",
+    ])
+    expect anonymous().get(week_path(1)).body
+      == `{"city":"puebla","week":"2027-01-11","matched":1,"min_matches":2,"index":null,`
+        + `"change":null,"percent_change":null,"contributions":[]}`
+
+    // The store that joined meanwhile doesn't hide the rise either.
+    expect index_after(elena, 2, ["centro milk 24 1000", "gourmet milk 50 1000"]) == "120.000"
+    expect anonymous().get(week_path(2)).json_at("change") == "20.000"
+  })
+}
+
+test "new weights and a new minimum leave published weeks alone" {
+  with_puebla(min_matches: 1, (elena, _) => {
+    _ = index_after(elena, 0, ["centro milk 20 1000", "centro rice 20 1000"])
+    _ = index_after(elena, 1, ["centro milk 24 1000", "centro rice 20 1000"])
+    published = anonymous().get("/cities/puebla/weeks").body
+    expect elena.put("/basket", `{"weights":{"dairy":9,"grains":1}}`).status() == 200
+    expect elena.put("/cities/puebla", `{"name":"Puebla","min_matches":3}`).status() == 200
+    expect anonymous().get("/cities/puebla/weeks").body == published
+  })
+}
+
+test "one city's prices and closed weeks don't reach another" {
+  with_puebla(min_matches: 1, (elena, _) => {
+    other = each("leon", "puebla-sur")
+    expect elena.put("/cities/{other}", `{"name":"Otra","min_matches":1}`).status() == 200
+    expect elena.put("/cities/{other}/stores/centro", `{"name":"Centro"}`).status() == 200
+    _ = index_after(elena, 1, ["centro milk 20 1000"])
+    expect index_after(elena, 2, ["centro milk 22 1000"]) == "110.000"
+    _ = post_prices(elena, 3, ["centro milk 24 1000"])
+
+    for (week, index) in [(0, "null"), (4, "100.000")] {
+      price = json.object()
+        .put("city", other)
+        .put("store", "centro")
+        .put("product", "milk")
+        .put("date", "{date_in(week)}")
+        .put("price", 25)
+        .put("size", 1)
+        .put("unit", "l")
+      expect elena.post("/prices", price.finish()).status() == 201
+      expect elena.post("/cities/{other}/weeks/{date_in(week)}/publish", "").json_at("index")
+        == index
+    }
+  })
+}
+
+test "a price that races with publishing is either counted or refused, and one editor wins" {
+  with_puebla(min_matches: 1, (elena, ana) => {
+    _ = index_after(elena, 0, ["centro milk 20 1000"])
+    _ = post_prices(ana, 1, ["centro milk 22 1000"])
+    statuses = simulate(only: [], () => tasks.map_index(3, caller => {
+      if caller == 0 {
+        post_price(ana, date_in(1), "centro milk 24 1000").status()
+      } else {
+        publish_week(elena, 1).status()
+      }
+    }))
+
+    expect statuses[1..].sorted() == [201, 409]
+    expect (statuses[0], anonymous().get(week_path(1)).json_at("index")[..]) is (201, "120.000")
+      | (409, "110.000")
+  })
+}
+
+test "whatever fails as a week is published, it's chained exactly once" {
+  with_puebla(min_matches: 1, (elena, ana) => {
+    _ = index_after(elena, 0, ["centro milk 20 1000"])
+    _ = post_prices(ana, 1, ["centro milk 20 800"])
+    attempt = simulate(() => publish_week(elena, 1))
+    is_saved = anonymous().get(week_path(1)).status() == 200
+    if attempt.end is :status(201) { expect is_saved }
+
+    expect publish_week(elena, 1).status() == if is_saved { 409 } else { 201 }
+    expect index_after(elena, 2, ["centro milk 24 800"]) == "150.000"
+    expect anonymous().get("/cities/puebla/shrinks").int_at("items.size") == 1
   })
 }
