@@ -1,0 +1,151 @@
+// Compares the whole server with a plain model of the method in README.md. The model works in
+// floats and logarithms, and calls none of the server's code.
+import json
+import random
+import server/scenarios { TestClient }
+import ./newsroom {
+  date_in, give_verdict, post_price, products, publish_week, week_path, with_puebla,
+}
+
+with scenarios
+
+data Posted {
+  store: Text,
+  product: Text,
+  category: Text,
+  day: Int,
+  pesos: Int,
+  size: Int,
+  verdict: Text,
+}
+
+data Remembered { unit_price: F64, level: F64 }
+
+data Model {
+  min_matches: Int,
+  index: F64 = 100.0,
+  levels: Map<Text, F64> = Map.of_pairs([("dairy", 100.0), ("grains", 100.0)]),
+  // How much of each category the basket holds, so that the index is what the basket costs.
+  amounts: Map<Text, F64> = Map.of_pairs([("dairy", 0.25), ("grains", 0.75)]),
+  shelves: Map<(Text, Text), Remembered> = Map(),
+}
+
+fn Model.set_weights(edit self, dairy: Int, grains: Int) {
+  for (category, weight) in [("dairy", dairy), ("grains", grains)] {
+    @amounts[category] = @index * F64(weight) / F64(dairy + grains) / @levels[category]
+  }
+}
+
+// Returns each category's contribution, or none if the week gets no figure.
+fn Model.close_week(edit self, posts: [Posted]) -> List<F64>? {
+  var standing = Map<(Text, Text), Posted>()
+  for post in posts.sorted_by(one => one.day) {
+    if post.verdict != "reject" { standing[(post.store, post.product)] = post }
+    if post.verdict == "restart" { _ = @shelves.swap_remove((post.store, post.product)) }
+  }
+
+  var logarithms = Map<Text, List<F64>>(), matched = 0
+  for key, post in standing {
+    earlier = @shelves.get(key) else continue
+    estimate = earlier.level * F64(post.pesos) / F64(post.size) / earlier.unit_price
+    logarithms.get_or_insert(post.category, []).push(estimate.ln())
+    matched += 1
+  }
+
+  has_figure = matched >= @min_matches
+  var levels = copy @levels, cost_before = 0.0, cost_now = 0.0
+  for category, found in logarithms {
+    levels[category] = (found.sum() / F64(found.size)).exp()
+    cost_before += @amounts[category] * @levels[category]
+    cost_now += @amounts[category] * levels[category]
+  }
+
+  for category, level in @levels {
+    if has_figure and not logarithms.has(category) {
+      levels[category] = level * cost_now / cost_before
+    }
+  }
+
+  for key, post in standing {
+    if has_figure or not @shelves.has(key) {
+      unit_price = F64(post.pesos) / F64(post.size)
+      @shelves[key] = Remembered { unit_price, level: levels[post.category] }
+    }
+  }
+
+  if not has_figure { return none }
+  contributions =
+    @amounts.map((category, amount) => amount * (levels[category] - @levels[category]))
+  @index += contributions.sum()
+  @levels = levels
+  contributions
+}
+
+fn random_post(edit rng: random.Rng) -> Posted {
+  (product, category, _) = products[rng.below(products.size)]
+  Posted {
+    store: ["centro", "norte", "gourmet"][rng.below(3)],
+    product,
+    category,
+    day: rng.below(7),
+    pesos: 20 + rng.below(20),
+    size: 800 + 100 * rng.below(3),
+    verdict: match rng.below(12) {
+      0 => "reject"
+      1 => "restart"
+      else => ""
+    },
+  }
+}
+
+// The model isn't told that the gourmet store charges 37 times as much, since that mustn't matter.
+fn send(elena: TestClient, week: Int, post: Posted) {
+  pesos = if post.store == "gourmet" { 37 * post.pesos } else { post.pesos }
+  line = "{post.store} {post.product} {pesos} {post.size}"
+  id = post_price(elena, date_in(week, post.day), line).text_at("id")
+  if post.verdict != "" { expect give_verdict(elena, id, post.verdict).status() == 200 }
+}
+
+fn accept_suspicious(elena: TestClient, week: Int) {
+  listed = elena.get("{week_path(week)}/suspicious")
+  for at in 0..listed.int_at("items.size") {
+    expect give_verdict(elena, listed.text_at("items.{at}.entry.id"), "accept").status() == 200
+  }
+}
+
+fn distance(reply: scenarios.Reply, path: Str, modeled: F64) -> F64 {
+  ((reply.json_at(path).to_float() else panic("that's a number")) - modeled).abs()
+}
+
+test "the server publishes what a plain model works out" (seed: u64) {
+  var rng = random.new(seed)
+  var model = Model { min_matches: 1 + rng.below(4) }
+  with_puebla(model.min_matches, (elena, _) => {
+    for week in 0..8 {
+      if rng.below(4) == 0 {
+        // Each week's weights differ from any before, so they always make a new basket.
+        (dairy, grains) = (2 + week, 1 + rng.below(9))
+        weights = json.object().put("dairy", dairy).put("grains", grains)
+        expect elena.put("/basket", json.object().object("weights", weights).finish()).status()
+          == 200
+        model.set_weights(dairy, grains)
+      }
+
+      var posts = List<Posted>()
+      for _ in 0..rng.below(12) { posts.push(random_post(edit rng)) }
+      for post in posts { send(elena, week, post) }
+      accept_suspicious(elena, week)
+      published = publish_week(elena, week)
+      contributions = model.close_week(posts) else {
+        expect published.json_at("index") == "null"
+        continue
+      }
+
+      // The index is rounded to the nearest thousandth, and a contribution to either neighbor.
+      expect distance(published, "index", model.index) < 0.000_501
+      for at, points in contributions {
+        expect distance(published, "contributions.{at}.points", points) < 0.001_001
+      }
+    }
+  })
+}
