@@ -157,6 +157,18 @@ pub State is saved_state.Stored {
 
     tx.guard_rule("a closed week's prices never change", in_open_weeks)
 
+    // A week is closed in one change, which other writers wait for. A request may break this rule,
+    // so it has a message, and gets 409.
+    within_limit = entries.all_changes(before.entries, (_, _, now) => {
+      now is some(entry) and entries.count_by(it => it.counted, entry.city_week()) <= 10_000
+    })
+
+    tx.guard_rule(
+      "a city has at most 10,000 prices a week that aren't rejected",
+      within_limit,
+      message: "That city already has 10,000 prices for that week.",
+    )
+
     weeks_are_final = closed_weeks.all_old_rows(before.closed_weeks, _ => false)
     tx.guard_rule("a closed week never changes", weeks_are_final)
 

@@ -143,3 +143,15 @@ test "a week's shrinks are listed as it closes, and stay" {
     })
   }) == (week == "2027-01-11")
 }
+
+test "a city has at most 10,000 prices a week that aren't rejected" {
+  // The sample has one already.
+  posted = entry("2027-01-13")
+  rejected = Entry { ..entry("2027-01-12"), review: Review { ..accepted, verdict: :reject } }
+  (added, rejects_one, fits) =
+    each((9_999, false, true), (10_000, false, false), (10_000, true, true))
+  expect is_allowed(:editor, state => {
+    for number in 0..added { state.entries.put("{number}", posted) }
+    if rejects_one { state.entries.put("open", rejected) }
+  }) == fits
+}

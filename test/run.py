@@ -1,12 +1,22 @@
 #!/usr/bin/env python3
-"""Tries the built server on real sockets and files.
+"""Tries the built server on real sockets and files, with the largest weeks that it allows.
 
 It runs in an empty folder, with the program's path in PROGRAM and a free port in PORT.
 """
 import http.client
 import json
+import math
 import os
+import random
 import subprocess
+import time
+from concurrent.futures import ThreadPoolExecutor
+from fractions import Fraction
+
+CITY = "/cities/puebla"
+STORES = [f"store-{n}".ljust(64, "x") for n in range(100)]
+PRODUCTS = [f"product-{n}".ljust(64, "x") for n in range(100)]
+CATEGORIES = [f"category-{n}".rjust(64, "x") for n in range(200)]
 
 
 def start():
@@ -33,17 +43,91 @@ class Client:
         return json.loads(text)
 
 
+def timed(client, method, path, status=200):
+    began = time.monotonic()
+    reply = client.call(method, path, status=status)
+    print(f"{method} {path}: {time.monotonic() - began:.2f} s")
+    return reply
+
+
+def set_up(editor):
+    """Puts every product in one category of a full basket, which makes the longest mean."""
+    editor.call("PUT", CITY, {"name": "Puebla"})
+    editor.call("PUT", "/basket", {"weights": {category: 1_000_000 for category in CATEGORIES}})
+    for store in STORES:
+        editor.call("PUT", f"{CITY}/stores/{store}", {"name": "ñ" * 200})
+    for product in PRODUCTS:
+        body = {"name": "ñ" * 200, "category": CATEGORIES[-1], "measure": "g"}
+        editor.call("PUT", f"/products/{product}", body)
+
+
+def price(date, store, product, centavos, milligrams):
+    return {
+        "city": "puebla",
+        "store": store,
+        "product": product,
+        "date": date,
+        "price": centavos / 100,
+        "size": milligrams / 1000,
+        "unit": "g",
+    }
+
+
+def post_week(token, date, quotes):
+    def visit(store):
+        client = Client(token)
+        for product in PRODUCTS:
+            client.call("POST", "/prices", price(date, store, product, *quotes[store, product]), 201)
+
+    with ThreadPoolExecutor(32) as pool:
+        list(pool.map(visit, STORES))
+
+
+def check_largest_weeks(token):
+    # Prices and sizes near their limits make the longest fractions, and every package shrinks.
+    draw = random.Random(1).randrange
+    shelves = [(store, product) for store in STORES for product in PRODUCTS]
+    before = {shelf: (draw(9_000_000, 9_500_000), draw(9 * 10**8, 10**9)) for shelf in shelves}
+    after = {shelf: (draw(9_500_000, 10**7), draw(8 * 10**8, 9 * 10**8)) for shelf in shelves}
+    ratios = {shelf: Fraction(*after[shelf]) / Fraction(*before[shelf]) for shelf in shelves}
+    post_week(token, "2024-01-01", before)
+    post_week(token, "2024-01-08", after)
+
+    editor = Client(token)
+    editor.call("POST", "/prices", price("2024-01-08", *shelves[0], 100, 1000), 409)
+    assert timed(editor, "POST", f"{CITY}/weeks/2024-01-01/publish", 201)["index"] is None
+    assert timed(editor, "GET", f"{CITY}/weeks/2024-01-08/suspicious")["items"] == []
+    draft = timed(editor, "GET", f"{CITY}/weeks/2024-01-08/draft")
+    published = timed(editor, "POST", f"{CITY}/weeks/2024-01-08/publish", 201)
+    assert published == draft["summary"] and published["matched"] == len(shelves)
+    mean = math.exp(math.fsum(map(math.log, ratios.values())) / len(shelves))
+    assert published["index"] == round(100 * mean, 3), published["index"]
+    return published, ratios
+
+
+def read_shrinks():
+    reader, found, cursor = Client(), {}, ""
+    while cursor is not None:
+        page = reader.call("GET", f"{CITY}/shrinks?limit=500&from={cursor}")
+        for shrink in page["items"]:
+            found[shrink["store"], shrink["product"]] = Fraction(shrink["unit_price_ratio"])
+        cursor = page["next"]
+    return found
+
+
 server = start()
 try:
     login = {"name": "elena", "password": "a long password"}
     token = Client().call("POST", "/login", login)["token"]
-    city = Client(token).call("PUT", "/cities/puebla", {"name": "Puebla"})
+    set_up(Client(token))
+    published, ratios = check_largest_weeks(token)
 
-    # The city is really on the disk.
+    # What was published is really on the disk.
     server.kill()
     server.wait()
     server = start()
-    assert Client().call("GET", "/cities")["items"] == [city]
+    assert Client().call("GET", f"{CITY}/weeks")["items"][0] == published
+    assert read_shrinks() == ratios
 
     server.terminate()
     assert server.wait(10) == 0, "the server didn't stop cleanly"
