@@ -66,3 +66,29 @@ test "a figure says what each category contributed, and from how many prices" {
     ],
   })
 }
+
+// These keep every change within a factor of 100, so that the index stays in range.
+type EverydayPrice = Price where 1 <= it <= 100
+type Aisle = dairy | grains | meat
+data Seen { aisle: Aisle, before: EverydayPrice, now: EverydayPrice }
+
+fn observed(week: [Seen]) -> List<Observation> {
+  week.map(one => moved(one.aisle.name, one.before, one.now))
+}
+
+test "a package that loses a gram raises the index, whatever else happens" (
+  others: List<Seen>,
+  price: EverydayPrice,
+) {
+  same = moved("dairy", price, price)
+  shrunk = Observation { ..same, quote: Quote { price, size: 999 } }
+  expect Chain.new().after(observed(others) + [shrunk]).index
+    > Chain.new().after(observed(others) + [same]).index
+}
+
+test "the index doesn't rise unless a price does, in whatever order they come" (week: List<Seen>) {
+  index = Chain.new().after(observed(week)).index
+  if week.all(one => one.now <= one.before) { expect index <= 100 * point }
+  if week.all(one => one.now >= one.before) { expect index >= 100 * point }
+  expect Chain.new().after(observed(week.reversed())).index == index
+}

@@ -155,7 +155,8 @@ pub State is saved_state.Stored {
       (_, _, now) => now is some(entry) and before.is_open(entry.city, entry.date.monday()),
     )
 
-    tx.guard_rule("a closed week's prices never change", in_open_weeks)
+    kept_in_open_weeks = tx.keeps_rule("a closed week's prices never change", in_open_weeks)
+    proved require kept_in_open_weeks
 
     // A week is closed in one change, which other writers wait for. A request may break this rule,
     // so it has a message, and gets 409.
@@ -170,7 +171,8 @@ pub State is saved_state.Stored {
     )
 
     weeks_are_final = closed_weeks.all_old_rows(before.closed_weeks, _ => false)
-    tx.guard_rule("a closed week never changes", weeks_are_final)
+    kept_weeks_are_final = tx.keeps_rule("a closed week never changes", weeks_are_final)
+    proved require kept_weeks_are_final
 
     weeks_in_order = closed_weeks.all_changes(before.closed_weeks, ((city, week), _, now) => {
       is_editor and before.is_open(city, week) and now?.min_matches == cities.get(city)?.min_matches
