@@ -118,6 +118,11 @@ WeekReply is Json { writes_null = true }
 
 fn reply(city: Str, week: Date, closed: ClosedWeek) -> WeekReply {
   claim (result.index is none) == (closed.matched < closed.min_matches)
+  claim if closed.figure is some(figure) {
+    result.index == some(figure.index)
+      and result.change == some(figure.change)
+      and result.contributions == figure.contributions
+  }
 
   WeekReply {
     city,
