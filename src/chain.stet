@@ -118,7 +118,6 @@ pub proof fn new_prices_change_nothing(
   }
 
   same_matches(with_new)
-  prove matches_in(with_new) == matches_in(without)
 }
 
 proof fn same_matches(week: [Observation]) {

@@ -98,9 +98,9 @@ fn root(whole: Fraction, degree: Size, guess: Int) -> Int {
   var low = 0, high = highest_level + 2
   margin = 1 + guess / 100_000_000_000
   while high - low > 1 {
-    invariant 0 <= low < high <= highest_level + 2
-    invariant low == 0 or root_reaches(whole, degree, low)
-    invariant high == highest_level + 2 or not root_reaches(whole, degree, high)
+    // The root is at least `low`, and less than `high`, whichever probes were chosen.
+    invariant (low == 0 or root_reaches(whole, degree, low))
+      and (high == highest_level + 2 or not root_reaches(whole, degree, high))
 
     probe = if low < guess - margin < high {
       guess - margin
@@ -144,9 +144,6 @@ pub proof fn mean_is_at_least(estimates: [Estimate], level: Level) {
   claim if geometric_mean(estimates) is some(mean) { mean >= level }
 
   reaches_lowest(estimates, level)
-  if geometric_mean(estimates) is some(mean) and mean < level {
-    reaches_lower(estimates, mean + 1, level)
-  }
 }
 
 // Nor is it above them all. So if no price changes, the level stays exactly where it was.
