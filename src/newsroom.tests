@@ -72,10 +72,10 @@ pub fn date_in(week: Int, day: Int = 0) -> Date {
 pub fn week_path(week: Int) -> Text { "/cities/puebla/weeks/{date_in(week)}" }
 
 // Posts a price that's written as in "centro milk 25.50 1000", with its size in the product's
-// measure.
+// measure. That's grams for a product that a test has added itself.
 pub fn post_price(client: TestClient, date: Date, line: Str) -> Reply {
   [store, product, price, size] = line.words().list() else panic("a price has four words")
-  (_, _, unit) = products.first_where(known => known.0 == product) else panic("an unknown product")
+  unit = products.first_where(known => known.0 == product).map(known => known.2) else "g"
   body = json.object()
     .put("city", "puebla")
     .put("store", store)

@@ -1,0 +1,94 @@
+// What a week with no figure, which is called thin here, leaves for later weeks to compare with.
+import json
+import server/scenarios { TestClient, anonymous }
+import ./newsroom { editor, give_verdict, index_after, post_prices, week_path, with_server }
+
+with scenarios
+
+// Runs a scene in a city that needs 10 matches, with the products p0 to p9 in one category.
+fn with_ten_products(scene: fn(TestClient)) {
+  with_server(() => {
+    elena = editor()
+    expect elena.put("/cities/puebla", `{"name":"Puebla","min_matches":10}`).status() == 200
+    expect elena.put("/basket", `{"weights":{"food":1}}`).status() == 200
+    for store in ["centro", "lujo"] {
+      expect elena.put("/cities/puebla/stores/{store}", `{"name":"Tienda"}`).status() == 200
+    }
+
+    product = `{"name":"Producto","category":"food","measure":"g"}`
+    for at in 0..10 { expect elena.put("/products/p{at}", product).status() == 200 }
+    scene(elena)
+  })
+}
+
+fn all_ten(store: Str, pesos: Int) -> List<Text> {
+  List.filled_by(10, at => "{store} p{at} {pesos} 1000")
+}
+
+const usual = all_ten("centro", 20)
+const dearer = all_ten("centro", 22)
+const lujo = all_ten("lujo", 60)
+
+// Publishes each list of prices as a week, and returns their indexes.
+fn indexes(elena: TestClient, weeks: [List<Text>], from: Int = 0) -> List<Text> {
+  List.filled_by(weeks.size, at => index_after(elena, from + at, weeks[at].map(line => line[..])))
+}
+
+fn matched_in(week: Int) -> Int { anonymous().get(week_path(week)).int_at("matched") }
+
+test "a store that's added in a thin week doesn't keep that week's passing rise or sale" {
+  holiday: List<Text> = ["centro p0 {each(28, 14)} 1000"]
+  with_ten_products(elena => {
+    expect indexes(elena, [usual, usual, holiday + lujo, usual + lujo, usual + lujo])
+      == ["null", "100.000", "null", "100.000", "100.000"]
+    expect matched_in(2) == 1 and matched_in(3) == 20
+  })
+}
+
+test "a thin week's rise that lasts counts for that product alone" {
+  risen: List<Text> = ["centro p0 28 1000"]
+  with_ten_products(elena => {
+    expect indexes(elena, [usual, usual, risen + lujo, risen + usual[1..] + lujo])
+      == ["null", "100.000", "null", "101.697"]
+  })
+}
+
+test "a store that's added before the city's first figure joins at 100" {
+  with_ten_products(elena => {
+    expect indexes(elena, [[usual[0]], lujo + ["centro p0 28 1000"], lujo + [usual[0]]])
+      == ["null", "null", "100.000"]
+    expect matched_in(2) == 11
+  })
+}
+
+test "a store that's added in a thin week joins at the last figure, and its later shrink counts" {
+  with_ten_products(elena => {
+    shrunk = dearer + ["lujo p0 60 900"] + lujo[1..]
+    expect indexes(elena, [usual, dearer, lujo + ["centro p0 28 1000"], shrunk])
+      == ["null", "110.000", "null", "110.581"]
+
+    listed = anonymous().get("/cities/puebla/shrinks")
+    expect listed.int_at("items.size") == 1 and listed.text_at("items.0.unit_price_ratio") == "10/9"
+    expect listed.text_at("items.0.store") == "lujo" and listed.text_at("items.0.product") == "p0"
+  })
+}
+
+test "a product that's restarted in a thin week joins at the last figure" {
+  with_ten_products(elena => {
+    expect indexes(elena, [usual, usual]) == ["null", "100.000"]
+    id = post_prices(elena, 2, ["centro p1 25 1000"])[0]
+    expect give_verdict(elena, id, "restart").status() == 200
+
+    afterward = usual[..1] + ["centro p1 25 1000"] + usual[2..]
+    expect indexes(elena, [["centro p0 28 1000"], afterward], from: 2) == ["null", "100.000"]
+    expect matched_in(3) == 10
+  })
+}
+
+test "a store that's added in a week with a figure joins at that figure" {
+  with_ten_products(elena => {
+    expect indexes(elena, [usual, usual, dearer + lujo, dearer + lujo])
+      == ["null", "100.000", "110.000", "110.000"]
+    expect matched_in(2) == 10 and matched_in(3) == 20
+  })
+}
