@@ -42,7 +42,7 @@ pub fn Levels.of_category(self, category: Str) -> Level {
 // A city's index as of its last figure. `shares` has the points of each item in `basket`.
 pub type Chain {
   pub readonly index: Level = starting_level,
-  levels: Levels = Levels {},
+  pub readonly levels: Levels = Levels {},
   basket: List<BasketItem> = [],
   shares: List<Size> = [],
 }

@@ -21,6 +21,10 @@ data Posted {
 
 data Remembered { unit_price: F64, level: F64 }
 
+fn Posted.remembered_at(self, levels: Map<Text, F64>) -> Remembered {
+  Remembered { unit_price: F64(@pesos) / F64(@size), level: levels[@category] }
+}
+
 data Model {
   min_matches: Int,
   index: F64 = 100.0,
@@ -52,7 +56,15 @@ fn Model.close_week(edit self, posts: [Posted]) -> List<F64>? {
     matched += 1
   }
 
-  has_figure = matched >= @min_matches
+  if matched < @min_matches {
+    // A newcomer is taken to have had its price at the last figure, and the rest is forgotten.
+    for key, post in standing {
+      if not @shelves.has(key) { @shelves[key] = post.remembered_at(@levels) }
+    }
+
+    return none
+  }
+
   var levels = copy @levels, cost_before = 0.0, cost_now = 0.0
   for category, found in logarithms {
     levels[category] = (found.sum() / F64(found.size)).exp()
@@ -61,19 +73,10 @@ fn Model.close_week(edit self, posts: [Posted]) -> List<F64>? {
   }
 
   for category, level in @levels {
-    if has_figure and not logarithms.has(category) {
-      levels[category] = level * cost_now / cost_before
-    }
+    if not logarithms.has(category) { levels[category] = level * cost_now / cost_before }
   }
 
-  for key, post in standing {
-    if has_figure or not @shelves.has(key) {
-      unit_price = F64(post.pesos) / F64(post.size)
-      @shelves[key] = Remembered { unit_price, level: levels[post.category] }
-    }
-  }
-
-  if not has_figure { return none }
+  for key, post in standing { @shelves[key] = post.remembered_at(levels) }
   contributions =
     @amounts.map((category, amount) => amount * (levels[category] - @levels[category]))
   @index += contributions.sum()

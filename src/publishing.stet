@@ -7,6 +7,7 @@ import server/verbs { Verbs }
 import ./access { Editor }
 import ./calendar { Week }
 import ./chain { BasketItem, Chain, Contribution, Link, OutOfRange, Percent }
+import ./levels { point }
 import ./names { Slug }
 import ./paging { Page, Wanted }
 import ./points { Points }
@@ -30,6 +31,20 @@ fn draft(state: State, city: Str, week: Week) -> Draft {
     every one in result.sightings {
       if one.shelf is some(shelf) and quotes.suspicion(shelf.latest, one.entry.quote) is not none {
         one.entry.review is not none
+      }
+    }
+  }
+
+  // Later figures start from the chain and the shelves' baselines. A week with no figure leaves
+  // those as they were, and takes a newcomer to have had its price at the city's last figure.
+  claim if succeeds and result.closed.figure is none {
+    last = state.chains.get(city) else Chain.new()
+    identical(result.link.chain, last) and every one in result.sightings {
+      baseline = one.shelf_after(result.link).baseline
+      match one.shelf {
+        some(known) => baseline == known.baseline
+        none => baseline.quote == one.entry.quote
+          and baseline.level == (last.levels.by_category.get(one.category) else (100 * point))
       }
     }
   }

@@ -1,5 +1,5 @@
 // What a week with no figure, which is called thin here, leaves for later weeks to compare with.
-import json
+import random
 import server/scenarios { TestClient, anonymous }
 import ./newsroom { editor, give_verdict, index_after, post_prices, week_path, with_server }
 
@@ -90,5 +90,47 @@ test "a store that's added in a week with a figure joins at that figure" {
     expect indexes(elena, [usual, usual, dearer + lujo, dearer + lujo])
       == ["null", "100.000", "110.000", "110.000"]
     expect matched_in(2) == 10 and matched_in(3) == 20
+  })
+}
+
+// Centro's ten products are shelves 0 to 9, and lujo's are 10 to 19.
+fn post_reviewed(elena: TestClient, week: Int, shelf: Int, pesos: Int, verdict: Str = "accept") {
+  store = if shelf < 10 { "centro" } else { "lujo" }
+  id = post_prices(elena, week, ["{store} p{shelf % 10} {pesos} 1000"])[0]
+  expect give_verdict(elena, id, verdict).status() == 200
+}
+
+test "if no price changes for good, no newcomer, restart or thin week moves the index" (seed: u64) {
+  var rng = random.new(seed)
+  with_ten_products(elena => {
+    // Each known shelf's regular price. The city may or may not have a figure to begin with.
+    var regular = Map<Int, Int>(), expected = "100.000"
+    has_figure = rng.below(2) == 0
+    if has_figure { _ = indexes(elena, [usual]) }
+    for shelf in 0..10 {
+      regular[shelf] = 10 + rng.below(30)
+      post_reviewed(elena, 1, shelf, regular[shelf])
+    }
+
+    first = index_after(elena, 1, [])
+    if has_figure { expected = first }
+    for week in 2..8 {
+      is_thin = week < 7 and rng.below(3) > 0
+      var known = regular.keys()
+      rng.shuffle(edit known)
+      matches = if is_thin { rng.below(10) } else { 10 + rng.below(known.size - 9) }
+      for shelf in known[..matches] {
+        post_reviewed(elena, week, shelf, if is_thin { 1 + rng.below(999) } else { regular[shelf] })
+      }
+
+      for shelf in 0..20 {
+        if known[..matches].has(shelf) or rng.below(4) > 0 { continue }
+        regular[shelf] = 1 + rng.below(999)
+        verdict = if known.has(shelf) { "restart" } else { "accept" }
+        post_reviewed(elena, week, shelf, regular[shelf], verdict)
+      }
+
+      expect index_after(elena, week, []) == if is_thin { "null" } else { expected }
+    }
   })
 }
