@@ -1,27 +1,19 @@
 # Notes
 
 ## Open questions for the owner
-- **How few matched prices are too few?** The spec gives no number, so an editor sets it for each
-  city, and it's 10 unless they do. It counts prices, and doesn't ask that they cover the basket.
-- **Is a national figure wanted?** It would need a weight for each city, and the spec only speaks of
-  the basket's. Each city has its own index, and they share one basket.
-- **May a published week be corrected?** The spec is silent. Here an editor closes each week, and
-  it's final from then on, so a price that's posted later is refused.
-- **May a product that comes back move the index in a week when no price changed?** Here it may.
-  While a product is missing, it's taken to move with its category. When it comes back, its real
-  change replaces that guess, in either direction. Treating it as new instead would miss a package
-  that left the shelf and came back smaller. The same goes for a whole store, cheap or expensive,
-  and like any store, a new one whose prices hold steady softens the others' rises and falls.
+None.
 
 ## Rules that must always hold
-1. Adding an expensive store never raises the index by itself. A product is only ever compared with
-   itself in the same store.
+1. Adding an expensive store never raises the index by itself, whichever week it's added in. A
+   product is only ever compared with itself in the same store.
 2. A smaller package at the same price counts as a price increase, compared as an exact fraction.
 3. A city with too few matched prices gets no published figure that week.
 4. The categories' contributions add up to the published change, to the last digit.
 5. A rejected price never reaches a figure, and nor does a suspicious one until an editor accepts it.
 6. What readers have been given for a week never changes, and nor do the prices behind it.
 7. Only the newsroom's contributors post prices, and only its editors set weights, review and publish.
+8. In a week with no figure, the prices of products already known in their stores, and not restarted,
+   make no difference to any later figure.
 
 ## Other rules
 - Anyone may make an account, but it can't write or see unpublished prices until an editor gives it
@@ -48,10 +40,18 @@
 - Prices in a category that has left the basket don't count toward the index or the minimum, but are
   still reviewed, and their shrinks are still listed.
 - 100 stands for the prices as they were first seen, before the city's first figure.
-- A product that's first seen in a week with no figure joins at the level that the week's few
-  matches suggest for its category, or else at the last one.
+- An editor sets each city's minimum of matches, which is 10 by default. It counts prices, and
+  doesn't ask that they cover the basket.
+- Each city has its own index, and they share one basket. There's no national figure.
+- While a product is missing, it's taken to move with its category. When it comes back, its real
+  change replaces that guess, which may move the index either way in a week when no price changed.
+  The same goes for a whole store, cheap or expensive, and like any store, a new one whose prices
+  hold steady softens the others' rises and falls.
+- The level at which a product joined is saved as its week closes, and is never worked out again.
+  So one that an earlier version saved still counts, even where it goes against rules 1 and 8.
 - A package has quietly shrunk if it's smaller than when it was last seen in that store, and costs
   more per unit. It's listed for each store when its week closes, even if that week has no figure.
 - Figures have three decimal places. A contribution may be rounded either way, so that they add up.
 - A week whose prices would take the index or a category to nothing, or past 1,000,000, is refused
-  with `out_of_range` until an editor rejects or restarts them.
+  with `out_of_range` until an editor rejects or restarts them. For a category, that holds even if
+  the week has too few matches for a figure.

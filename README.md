@@ -69,7 +69,11 @@ in lower-case letters, digits and hyphens. Lists take `?limit=`, and `?from=` wi
    categories. Each one's points then move with its level, and that move is its contribution. New
    weights divide up the index as it stands, so they don't move it.
 5. **Withhold.** A week with fewer than `min_matches` matches gets no figure. The next figure
-   compares with the prices from before that week.
+   compares with the prices from before that week, so a change that lasts counts when that product
+   is next in a week with a figure. A product that's first seen in a store, or restarted, in a week
+   with no figure is taken to have had that price at the city's last figure, or at 100 if there's
+   been none. That has a limit: whatever the newcomer's own price did before it was first seen is
+   missed.
 
 ## What's proved, and what's tested
 
@@ -82,6 +86,10 @@ Proved, apart from a week that's refused because it would take the index out of 
   expensive doesn't matter in later weeks.
 - A published week has a figure just when enough of its matched prices are in the basket. Otherwise the chain
   stays where it was, and the reply has no index.
+- A week with no figure doesn't change what the index will compare a known product's next price
+  with. A product that's new or restarted in that week joins with its own price, at its category's
+  level as of the last figure, or at 100 if it has none, whatever the week's other prices are.
+  Telling which products are new or restarted, and saving all this for the next week, are only tested.
 - The geometric mean is exact, rounded down to a billionth of a point, and is never above or below
   all of its inputs. Grouping by category, weighting and filling in for a category are only tested.
 - A figure's contributions add up to its change, which is the difference between this index and the

@@ -15,8 +15,9 @@ pub type Weight = Int where 1 <= it <= 1_000_000
 
 pub data BasketItem { category: Text, weight: Weight }
 
-// An earlier price of a product in a store, and its category's level that week. The level is what
-// lets a product come back after any gap, without the change in between being counted twice.
+// An earlier price of a product in a store, and its category's level at the city's latest figure as
+// of that week. The level is what lets a product come back after any gap, without the change in
+// between being counted twice.
 pub data Baseline { quote: Quote, level: Level }
 
 // This week's price of a product in a store. It has no baseline if it's new there.
@@ -66,9 +67,8 @@ pub data Figure {
   contributions: List<Contribution>,
 }
 
-// What a week does to a chain. A product that's new this week joins at its category's level in
-// `levels`, which is the best estimate that there is, even if it's too weak to publish.
-pub data Link { matched: Size, figure: Figure?, levels: Levels, chain: Chain }
+// What a week does to a chain.
+pub data Link { matched: Size, figure: Figure?, chain: Chain }
 
 // The prices would take the index, or a category, to nothing or to over 10,000 times its start.
 pub data OutOfRange {}
@@ -131,12 +131,8 @@ fn Chain.link_matches(self, basket: [BasketItem], min_matches: Int, matches: [Ma
   require not basket.is_empty(), min_matches >= 1
 
   matched = matches.count(one => covers(basket, one.category))
-  measured = measure(matches)
-  if matched < min_matches {
-    var levels = copy @levels
-    for category, level in measured { levels.by_category[category] = level }
-    return Link { matched, figure: none, levels, chain: self }
-  }
+  measured = measure(matches)  // Prices that are out of range are refused, however few they are.
+  if matched < min_matches { return Link { matched, figure: none, chain: self } }
 
   shares = @shares_in(basket)
   levels = @impute(basket, shares, measured)
@@ -155,7 +151,7 @@ fn Chain.link_matches(self, basket: [BasketItem], min_matches: Int, matches: [Ma
     contributions: contributions(basket, matches, points.rounded_changes(shares, moved)),
   }
 
-  Link { matched, figure, levels, chain }
+  Link { matched, figure, chain }
 }
 
 fn contributions(basket: [BasketItem], matches: [Match], changes: [Points]) -> List<Contribution> {

@@ -47,11 +47,11 @@ test "only matched prices in the basket count toward the minimum" {
 
   thin = Chain.new().link(usual_basket, 3, week)
   expect thin.matched == 2 and thin.figure is none and thin.chain == Chain.new()
-  expect thin.levels.of_category("dairy") == 120 * point
 }
 
-test "a rise that's too large to hold is refused" {
-  expect Chain.new().after([moved("dairy", 0.01, 100_000)]) fails OutOfRange {}
+test "a rise that's too large to hold is refused, even in a week with too few matches" {
+  week = [moved("dairy", 0.01, 100_000)]
+  expect Chain.new().link(usual_basket, each(1, 2), week) fails OutOfRange {}
 }
 
 test "a figure says what each category contributed, and from how many prices" {

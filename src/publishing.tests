@@ -88,9 +88,9 @@ test "a week with too few matches shows readers no figure, and its changes count
       == `{"city":"puebla","week":"2027-01-11","matched":1,"min_matches":2,"index":null,`
         + `"change":null,"percent_change":null,"contributions":[]}`
 
-    // The store that joined meanwhile doesn't hide the rise either.
-    expect index_after(elena, 2, ["centro milk 24 1000", "gourmet milk 50 1000"]) == "120.000"
-    expect anonymous().get(week_path(2)).json_at("change") == "20.000"
+    // Centro's rise of a fifth counts now, beside the new store's steady price.
+    expect index_after(elena, 2, ["centro milk 24 1000", "gourmet milk 50 1000"]) == "109.545"
+    expect anonymous().get(week_path(2)).json_at("change") == "9.545"
   })
 }
 

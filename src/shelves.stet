@@ -54,5 +54,6 @@ pub fn Sighting.shelf_after(self, link: Link) -> Shelf {
 
   quote = @entry.quote
   if link.figure is none and @shelf is some(shelf) { return Shelf { ..shelf, latest: quote } }
-  Shelf { baseline: Baseline { quote, level: link.levels.of_category(@category) }, latest: quote }
+  level = link.chain.levels.of_category(@category)
+  Shelf { baseline: Baseline { quote, level }, latest: quote }
 }
