@@ -2,7 +2,7 @@
 // floats and logarithms, and calls none of the server's code.
 import json
 import random
-import server/scenarios { TestClient }
+import server/scenarios { TestClient, anonymous }
 import ./newsroom {
   date_in, give_verdict, post_price, products, publish_week, week_path, with_puebla,
 }
@@ -10,6 +10,7 @@ import ./newsroom {
 with scenarios
 
 data Posted {
+  id: Text = "",
   store: Text,
   product: Text,
   category: Text,
@@ -17,6 +18,18 @@ data Posted {
   pesos: Int,
   size: Int,
   verdict: Text,
+}
+
+fn Posted.shelf(self) -> (Text, Text) { (@store, @product) }
+
+// Returns each shelf's last price of the week that isn't rejected.
+fn standing_in(posts: [Posted]) -> Map<(Text, Text), Posted> {
+  var standing = Map<(Text, Text), Posted>()
+  for post in posts.sorted_by(one => one.day) {
+    if post.verdict != "reject" { standing[post.shelf()] = post }
+  }
+
+  standing
 }
 
 data Remembered { unit_price: F64, level: F64 }
@@ -32,6 +45,41 @@ data Model {
   // How much of each category the basket holds, so that the index is what the basket costs.
   amounts: Map<Text, F64> = Map.of_pairs([("dairy", 0.25), ("grains", 0.75)]),
   shelves: Map<(Text, Text), Remembered> = Map(),
+  last_seen: Map<(Text, Text), Posted> = Map(),
+}
+
+// Returns each price that stands and has an earlier one, along with that.
+fn Model.compared(self, posts: [Posted]) -> List<(Posted, Posted)> {
+  standing_in(posts).filter_map((shelf, now) => {
+    if posts.any(post => post.shelf() == shelf and post.verdict == "restart") { return none }
+    (try @last_seen.get(shelf), now)
+  })
+}
+
+fn is_jump(before: Int, now: Int) -> Bool { F64(now) > 1.5 * F64(before) or 3 * now < 2 * before }
+
+// Returns the id of each price that holds up the week, and why, in the order of their ids.
+fn Model.suspicious(self, posts: [Posted]) -> List<(Text, Text)> {
+  found: List<(Text, Text)> = @compared(posts).filter_map(((before, now)) => {
+    if now.verdict != "" { return none }
+    if is_jump(before.pesos * now.size, now.pesos * before.size) { return (now.id, "price_jump") }
+    if is_jump(before.size, now.size) { (now.id, "size_jump") } else { none }
+  })
+
+  found.sorted()
+}
+
+// Returns a line for each package that quietly shrank, in alphabetical order.
+fn Model.shrinks(self, week: Int, posts: [Posted]) -> List<Text> {
+  found = @compared(posts).filter_map(((before, now)) => {
+    (cost, earlier_cost) = (now.pesos * before.size, before.pesos * now.size)
+    if now.size >= before.size or cost <= earlier_cost { return none }
+    common = cost.gcd(earlier_cost)
+    "{date_in(week, now.day)} {now.store} {now.product} {before.size}.000 {now.size}.000 "
+      + "{cost / common}/{earlier_cost / common}"
+  })
+
+  found.sorted()
 }
 
 fn Model.set_weights(edit self, dairy: Int, grains: Int) {
@@ -42,10 +90,10 @@ fn Model.set_weights(edit self, dairy: Int, grains: Int) {
 
 // Returns each category's contribution, or none if the week gets no figure.
 fn Model.close_week(edit self, posts: [Posted]) -> List<F64>? {
-  var standing = Map<(Text, Text), Posted>()
-  for post in posts.sorted_by(one => one.day) {
-    if post.verdict != "reject" { standing[(post.store, post.product)] = post }
-    if post.verdict == "restart" { _ = @shelves.swap_remove((post.store, post.product)) }
+  standing = standing_in(posts)
+  for key, post in standing { @last_seen[key] = post }
+  for post in posts {
+    if post.verdict == "restart" { _ = @shelves.swap_remove(post.shelf()) }
   }
 
   var logarithms = Map<Text, List<F64>>(), matched = 0
@@ -92,7 +140,7 @@ fn random_post(edit rng: random.Rng) -> Posted {
     category,
     day: rng.below(7),
     pesos: 20 + rng.below(20),
-    size: 800 + 100 * rng.below(3),
+    size: [600, 800, 900, 1000][rng.below(4)],
     verdict: match rng.below(12) {
       0 => "reject"
       1 => "restart"
@@ -102,18 +150,58 @@ fn random_post(edit rng: random.Rng) -> Posted {
 }
 
 // The model isn't told that the gourmet store charges 37 times as much, since that mustn't matter.
-fn send(elena: TestClient, week: Int, post: Posted) {
+fn send(elena: TestClient, week: Int, post: Posted) -> Posted {
   pesos = if post.store == "gourmet" { 37 * post.pesos } else { post.pesos }
   line = "{post.store} {post.product} {pesos} {post.size}"
   id = post_price(elena, date_in(week, post.day), line).text_at("id")
   if post.verdict != "" { expect give_verdict(elena, id, post.verdict).status() == 200 }
+  Posted { ..post, id }
 }
 
-fn accept_suspicious(elena: TestClient, week: Int) {
+fn listed_as_suspicious(elena: TestClient, week: Int) -> List<(Text, Text)> {
   listed = elena.get("{week_path(week)}/suspicious")
-  for at in 0..listed.int_at("items.size") {
-    expect give_verdict(elena, listed.text_at("items.{at}.entry.id"), "accept").status() == 200
+  List
+    .filled_by(listed.int_at("items.size"), at => {
+      (listed.text_at("items.{at}.entry.id"), listed.text_at("items.{at}.reason"))
+    })
+    .sorted()
+}
+
+// Gives verdicts until nothing holds up the week. Rejecting one price may uncover another.
+fn review(
+  elena: TestClient,
+  week: Int,
+  model: Model,
+  edit posts: List<Posted>,
+  edit rng: random.Rng,
+) {
+  loop {
+    suspicious = model.suspicious(posts)
+    expect listed_as_suspicious(elena, week) == suspicious
+    (id, _) = suspicious.first() else return
+    expect publish_week(elena, week).text_at("error") == "needs_review"
+
+    edit post = posts.first_where(one => one.id == id) else panic("the model found it there")
+    post.verdict = ["accept", "accept", "reject", "restart"][rng.below(4)]
+    expect give_verdict(elena, id, post.verdict).status() == 200
   }
+}
+
+// Returns the shrinks at `path`, as `Model.shrinks` writes them.
+fn shrinks_in(reply: scenarios.Reply, path: Str) -> List<Text> {
+  List
+    .filled_by(reply.int_at("{path}.size"), at => {
+      item = "{path}.{at}"
+      [
+        reply.text_at("{item}.date"),
+        reply.text_at("{item}.store"),
+        reply.text_at("{item}.product"),
+        reply.json_at("{item}.before.size"),
+        reply.json_at("{item}.after.size"),
+        reply.text_at("{item}.unit_price_ratio"),
+      ].join(" ")
+    })
+    .sorted()
 }
 
 fn distance(reply: scenarios.Reply, path: Str, modeled: F64) -> F64 {
@@ -124,6 +212,7 @@ test "the server publishes what a plain model works out" (seed: u64) {
   var rng = random.new(seed)
   var model = Model { min_matches: 1 + rng.below(4) }
   with_puebla(model.min_matches, (elena, _) => {
+    var all_shrinks = List<Text>()
     for week in 0..8 {
       if rng.below(4) == 0 {
         // Each week's weights differ from any before, so they always make a new basket.
@@ -135,10 +224,15 @@ test "the server publishes what a plain model works out" (seed: u64) {
       }
 
       var posts = List<Posted>()
-      for _ in 0..rng.below(12) { posts.push(random_post(edit rng)) }
-      for post in posts { send(elena, week, post) }
-      accept_suspicious(elena, week)
+      for _ in 0..rng.below(12) { posts.push(send(elena, week, random_post(edit rng))) }
+      review(elena, week, model, edit posts, edit rng)
+
+      shrinks = model.shrinks(week, posts)
+      expect shrinks_in(elena.get("{week_path(week)}/draft"), "shrinks") == shrinks
       published = publish_week(elena, week)
+      all_shrinks += shrinks
+      expect shrinks_in(anonymous().get("/cities/puebla/shrinks"), "items") == all_shrinks
+
       contributions = model.close_week(posts) else {
         expect published.json_at("index") == "null"
         continue
