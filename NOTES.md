@@ -38,7 +38,9 @@ None.
 - The basket and the minimum that apply to a week are those in force when it's published. Setting
   the same weights again does nothing.
 - Prices in a category that has left the basket don't count toward the index or the minimum, but are
-  still reviewed, and their shrinks are still listed.
+  still reviewed, and their shrinks are still listed. Like any category, it moves with the basket in
+  a week when it has no match, even if it has never had one. So when it comes back, it adds only how
+  it differed from the rest.
 - 100 stands for the prices as they were first seen, before the city's first figure.
 - An editor sets each city's minimum of matches, which is 10 by default. It counts prices, and
   doesn't ask that they cover the basket.

@@ -88,7 +88,7 @@ Proved, apart from a week that's refused because it would take the index out of 
   stays where it was, and the reply has no index.
 - A week with no figure doesn't change what the index will compare a known product's next price
   with. A product that's new or restarted in that week joins with its own price, at its category's
-  level as of the last figure, or at 100 if it has none, whatever the week's other prices are.
+  level as of the last figure, or at 100 if there's been none, whatever the week's other prices are.
   Telling which products are new or restarted, and saving all this for the next week, are only tested.
 - The geometric mean is exact, rounded down to a billionth of a point, and is never above or below
   all of its inputs. Grouping by category, weighting and filling in for a category are only tested.

@@ -33,11 +33,12 @@ fn Observation.as_match(self) -> Match? {
 
 fn matches_in(week: [Observation]) -> List<Match> { week.filter_map(one => one.as_match()) }
 
-// The level of each category that has had one.
-pub data Levels { by_category: Map<Text, Level> = Map() }
+// The categories that have never had a match in a figure are all at the level `unmatched`. That has
+// to move with the basket too, or one of them could come back and count the others' rise again.
+pub data Levels { by_category: Map<Text, Level> = Map(), unmatched: Level = starting_level }
 
 pub fn Levels.of_category(self, category: Str) -> Level {
-  @by_category.get(category) else starting_level
+  @by_category.get(category) else @unmatched
 }
 
 // A city's index as of its last figure. `shares` has the points of each item in `basket`.
@@ -52,7 +53,12 @@ pub type Chain {
 
 pub Chain is store.Row
 
-pub fn Chain.new() -> Chain { Chain {} }
+pub fn Chain.new() -> Chain {
+  claim result.index == 100 * levels.point
+  claim every category: Text { result.levels.of_category(category) == 100 * levels.point }
+
+  Chain {}
+}
 
 // How many points a category added to the index. With no matched prices, that's an estimate.
 pub data Contribution { category: Text, weight: Weight, matched: Size, points: Points }
@@ -201,12 +207,12 @@ fn Chain.impute(self, basket: [BasketItem], shares: [Size], measured: Map<Text, 
   }
 
   var by_category = copy measured
-  for category in @levels.by_category.keys() + basket.map(item => item.category) {
-    if by_category.has(category) { continue }
-    by_category[category] = to_level(scale(@levels.of_category(category), cost_now, cost_before))
+  for category, level in @levels.by_category {
+    if measured.has(category) { continue }
+    by_category[category] = to_level(scale(level, cost_now, cost_before))
   }
 
-  Levels { by_category }
+  Levels { by_category, unmatched: to_level(scale(@levels.unmatched, cost_now, cost_before)) }
 }
 
 // Returns `amount` times `now` over `before`.

@@ -36,8 +36,11 @@ test "new weights don't move the index, and apply from then on" {
   chain = Chain.new().after([moved("dairy", 10, 20), moved("grains", 10, 10)])
   basket = [BasketItem { category: "dairy", weight: 1 }, BasketItem { category: "meat", weight: 4 }]
   dairy = moved("dairy", 20, 20, level: 200)
-  expect chain.link(basket, 1, [dairy, moved("meat", 10, 10)]).chain.index == 125 * point
-  expect chain.link(basket, 1, [dairy, moved("meat", 10, 11)]).chain.index == 135 * point
+  expect chain.levels.of_category("meat") == 125 * point  // which is where its products join
+  expect chain.link(basket, 1, [dairy, moved("meat", 10, 10, level: 125)]).chain.index
+    == 125 * point
+  expect chain.link(basket, 1, [dairy, moved("meat", 10, 11, level: 125)]).chain.index
+    == 135 * point
 }
 
 test "only matched prices in the basket count toward the minimum" {

@@ -1,13 +1,15 @@
 // Compares the whole server with a plain model of the method in README.md. The model works in
 // floats and logarithms, and calls none of the server's code.
-import json
 import random
 import server/scenarios { TestClient, anonymous }
 import ./newsroom {
-  date_in, give_verdict, post_price, products, publish_week, week_path, with_puebla,
+  add_ham, set_basket, date_in, give_verdict, post_price, products, publish_week, week_path,
+  with_puebla,
 }
 
 with scenarios
+
+const categories: List<Text> = ["dairy", "grains", "meat"]
 
 data Posted {
   id: Text = "",
@@ -41,9 +43,9 @@ fn Posted.remembered_at(self, levels: Map<Text, F64>) -> Remembered {
 data Model {
   min_matches: Int,
   index: F64 = 100.0,
-  levels: Map<Text, F64> = Map.of_pairs([("dairy", 100.0), ("grains", 100.0)]),
+  levels: Map<Text, F64> = Map.of(categories, category => (category, 100.0)),
   // How much of each category the basket holds, so that the index is what the basket costs.
-  amounts: Map<Text, F64> = Map.of_pairs([("dairy", 0.25), ("grains", 0.75)]),
+  amounts: Map<Text, F64> = Map(),
   shelves: Map<(Text, Text), Remembered> = Map(),
   last_seen: Map<(Text, Text), Posted> = Map(),
 }
@@ -82,13 +84,15 @@ fn Model.shrinks(self, week: Int, posts: [Posted]) -> List<Text> {
   found.sorted()
 }
 
-fn Model.set_weights(edit self, dairy: Int, grains: Int) {
-  for (category, weight) in [("dairy", dairy), ("grains", grains)] {
-    @amounts[category] = @index * F64(weight) / F64(dairy + grains) / @levels[category]
+fn Model.set_weights(edit self, weights: Map<Text, Int>) {
+  total = weights.values().sum()
+  @amounts = Map()
+  for category, weight in weights {
+    @amounts[category] = @index * F64(weight) / F64(total) / @levels[category]
   }
 }
 
-// Returns each category's contribution, or none if the week gets no figure.
+// Returns the contribution of each category in the basket, or none if the week gets no figure.
 fn Model.close_week(edit self, posts: [Posted]) -> List<F64>? {
   standing = standing_in(posts)
   for key, post in standing { @last_seen[key] = post }
@@ -101,7 +105,7 @@ fn Model.close_week(edit self, posts: [Posted]) -> List<F64>? {
     earlier = @shelves.get(key) else continue
     estimate = earlier.level * F64(post.pesos) / F64(post.size) / earlier.unit_price
     logarithms.get_or_insert(post.category, []).push(estimate.ln())
-    matched += 1
+    if @amounts.has(post.category) { matched += 1 }
   }
 
   if matched < @min_matches {
@@ -116,8 +120,9 @@ fn Model.close_week(edit self, posts: [Posted]) -> List<F64>? {
   var levels = copy @levels, cost_before = 0.0, cost_now = 0.0
   for category, found in logarithms {
     levels[category] = (found.sum() / F64(found.size)).exp()
-    cost_before += @amounts[category] * @levels[category]
-    cost_now += @amounts[category] * levels[category]
+    amount = @amounts.get(category) else continue
+    cost_before += amount * @levels[category]
+    cost_now += amount * levels[category]
   }
 
   for category, level in @levels {
@@ -133,7 +138,7 @@ fn Model.close_week(edit self, posts: [Posted]) -> List<F64>? {
 }
 
 fn random_post(edit rng: random.Rng) -> Posted {
-  (product, category, _) = products[rng.below(products.size)]
+  (product, category, _) = products.get(rng.below(products.size + 1)) else ("ham", "meat", "g")
   Posted {
     store: ["centro", "norte", "gourmet"][rng.below(3)],
     product,
@@ -147,6 +152,18 @@ fn random_post(edit rng: random.Rng) -> Posted {
       else => ""
     },
   }
+}
+
+// Returns a basket of one to three categories. Each week's weights differ from any before, so they
+// always make a new basket.
+fn random_weights(week: Int, edit rng: random.Rng) -> Map<Text, Int> {
+  var weights = Map<Text, Int>()
+  kept = categories[rng.below(categories.size)]
+  for category in categories {
+    if category == kept or rng.below(2) == 0 { weights[category] = 1 + week + 8 * rng.below(3) }
+  }
+
+  weights
 }
 
 // The model isn't told that the gourmet store charges 37 times as much, since that mustn't matter.
@@ -212,15 +229,13 @@ test "the server publishes what a plain model works out" (seed: u64) {
   var rng = random.new(seed)
   var model = Model { min_matches: 1 + rng.below(4) }
   with_puebla(model.min_matches, (elena, _) => {
+    add_ham(elena)
     var all_shrinks = List<Text>()
     for week in 0..8 {
-      if rng.below(4) == 0 {
-        // Each week's weights differ from any before, so they always make a new basket.
-        (dairy, grains) = (2 + week, 1 + rng.below(9))
-        weights = json.object().put("dairy", dairy).put("grains", grains)
-        expect elena.put("/basket", json.object().object("weights", weights).finish()).status()
-          == 200
-        model.set_weights(dairy, grains)
+      if week == 0 or rng.below(3) == 0 {
+        weights = random_weights(week, edit rng)
+        set_basket(elena, weights)
+        model.set_weights(weights)
       }
 
       var posts = List<Posted>()
@@ -240,6 +255,7 @@ test "the server publishes what a plain model works out" (seed: u64) {
 
       // The index is rounded to the nearest thousandth, and a contribution to either neighbor.
       expect distance(published, "index", model.index) < 0.000_501
+      expect published.int_at("contributions.size") == contributions.size
       for at, points in contributions {
         expect distance(published, "contributions.{at}.points", points) < 0.001_001
       }

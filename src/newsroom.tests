@@ -55,6 +55,17 @@ pub fn set_up_puebla(elena: TestClient, min_matches: Int) {
   }
 }
 
+pub fn set_basket(elena: TestClient, weights: Map<Text, Int>) {
+  expect elena.put("/basket", json.object().put("weights", weights).finish()).status() == 200
+}
+
+// Puts meat in the basket, with one product.
+pub fn add_ham(elena: TestClient) {
+  expect elena.put("/basket", `{"weights":{"dairy":1,"grains":3,"meat":1}}`).status() == 200
+  expect elena.put("/products/ham", `{"name":"HAM","category":"meat","measure":"g"}`).status()
+    == 200
+}
+
 // Runs a scene in Puebla, which is given the editor and a contributor.
 pub fn with_puebla(min_matches: Int, scene: fn(TestClient, TestClient)) {
   with_server(() => {

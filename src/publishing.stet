@@ -7,7 +7,6 @@ import server/verbs { Verbs }
 import ./access { Editor }
 import ./calendar { Week }
 import ./chain { BasketItem, Chain, Contribution, Link, OutOfRange, Percent }
-import ./levels { point }
 import ./names { Slug }
 import ./paging { Page, Wanted }
 import ./points { Points }
@@ -44,7 +43,8 @@ fn draft(state: State, city: Str, week: Week) -> Draft {
       match one.shelf {
         some(known) => baseline == known.baseline
         none => baseline.quote == one.entry.quote
-          and baseline.level == (last.levels.by_category.get(one.category) else (100 * point))
+          and baseline.level
+            == (last.levels.by_category.get(one.category) else last.levels.unmatched)
       }
     }
   }

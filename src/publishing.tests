@@ -1,7 +1,8 @@
 import tasks
 import server/scenarios { anonymous }
 import ./newsroom {
-  date_in, index_after, post_price, post_prices, publish_week, week_path, with_puebla,
+  add_ham, date_in, set_basket, index_after, post_price, post_prices, publish_week, week_path,
+  with_puebla,
 }
 
 with scenarios
@@ -73,6 +74,24 @@ test "a product that comes back doesn't count its category's rise a second time"
     _ = index_after(elena, 0, ["centro milk 20 1000", "norte milk 30 1000"])
     expect index_after(elena, 1, ["centro milk 22 1000"]) == "110.000"
     expect index_after(elena, 2, ["centro milk 22 1000", "norte milk 33 1000"]) == "110.000"
+  })
+}
+
+test "a category that comes back to the basket doesn't count the others' rise a second time" {
+  // It leaves either before the city's first figure, or after it.
+  leaves_in = each(1, 2)
+  with_puebla(min_matches: 1, (elena, _) => {
+    add_ham(elena)
+    for week in 0..leaves_in {
+      _ = index_after(elena, week, ["centro milk 20 1000", "centro ham 20 1000"])
+    }
+
+    set_basket(elena, Map.of_pairs([("dairy", 1)]))
+    expect index_after(elena, 2, ["centro milk 30 1000"]) == "150.000"
+
+    // Every price has now risen by half since it was first seen.
+    set_basket(elena, Map.of_pairs([("dairy", 1), ("meat", 1)]))
+    expect index_after(elena, 3, ["centro milk 30 1000", "centro ham 30 1000"]) == "150.000"
   })
 }
 
