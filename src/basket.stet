@@ -24,7 +24,8 @@ type Weights = Map<Slug, Weight> where 1 <= it.size <= 200, "must have 1 to 200 
 data BasketForm is Json { weights: Weights }
 
 fn save(editor: Editor, request: Request, form: BasketForm) -> Response {
-  database.write(request, editor, (state, _) => {
+  database.write(request, editor, (state, tx) => {
+    access.permit(tx, :editor)
     _ = state.weights.remove_range(:all)
     for category, weight in form.weights { state.weights.put(category, weight) }
     http.json_of(200, reply(state))

@@ -40,6 +40,7 @@ fn save_store(
   form: StoreForm,
 ) -> Response {
   database.write(request, by.caller, (state, tx) => {
+    access.permit(tx, :contributor)
     _ = error.found(state.cities.get(city))
     if state.stores.get((city, id)) is some(known) and known.name != form.name {
       access.permit_renaming(tx)
@@ -68,6 +69,7 @@ data ProductForm is Json { name: Name, category: Slug, measure: Measure }
 fn save_product(by: Contributor, request: Request, id: Slug, form: ProductForm) -> Response {
   product = Product { name: form.name, category: form.category, measure: form.measure }
   database.write(request, by.caller, (state, tx) => {
+    access.permit(tx, :contributor)
     if state.products.get(id) is some(known) {
       if not known.is_comparable_with(product) {
         fail error.conflict("a product's category and measure can't change", code: "product_fixed")

@@ -29,7 +29,9 @@ const default_min_matches = 10
 data CityForm is Json { name: Name, min_matches: MinMatches? }
 
 fn save(editor: Editor, request: Request, city: Slug, form: CityForm) -> Response {
-  database.write(request, editor, (state, _) => {
+  database.write(request, editor, (state, tx) => {
+    access.permit(tx, :editor)
+
     // Correcting a city's name mustn't put its minimum back to the default.
     min_matches = form.min_matches else state.cities.get(city)?.min_matches else default_min_matches
     saved = City { name: form.name, min_matches }

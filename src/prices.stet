@@ -60,6 +60,7 @@ data PriceForm is Json {
 
 fn post(by: Contributor, request: Request, form: PriceForm) -> Response {
   database.write(request, by.caller, (state, tx) => {
+    access.permit(tx, :contributor)
     entry = checked_entry(state, form, tx.user_id, tx.now)
     state.check_is_open(entry.city, entry.date.monday())
     id = tx.new_id()

@@ -99,6 +99,7 @@ fn preview(_: Editor, request: Request, city: Slug, week: Week) -> DraftReply {
 
 fn publish(editor: Editor, request: Request, city: Slug, week: Week) -> Response {
   database.write(request, editor, (state, tx) => {
+    access.permit(tx, :editor)
     if not calendar.has_ended(week, tx.now) {
       fail error.conflict("that week hasn't ended yet", code: "week_not_over")
     }

@@ -39,6 +39,7 @@ data ReviewForm is Json { verdict: Verdict }
 // Any price can be reviewed, and reviewed again, until its week closes.
 fn decide(editor: Editor, request: Request, id: Str, form: ReviewForm) -> Response {
   database.write(request, editor, (state, tx) => {
+    access.permit(tx, :editor)
     var entry = error.found(state.entries.get(id))
     state.check_is_open(entry.city, entry.date.monday())
     entry.review = Review { verdict: form.verdict, editor: tx.user_id, at: tx.now }

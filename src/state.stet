@@ -117,10 +117,12 @@ pub State is saved_state.Stored {
     (is_contributor, is_editor) = (has_role(tx, :contributor), has_role(tx, :editor))
 
     cities_by_editors = cities.all_changes(before.cities, (_, _, _) => is_editor)
-    tx.guard_rule("only an editor changes a city", cities_by_editors)
+    kept_cities_by_editors = tx.keeps_rule("only an editor changes a city", cities_by_editors)
+    proved require kept_cities_by_editors
 
     weights_by_editors = weights.all_changes(before.weights, (_, _, _) => is_editor)
-    tx.guard_rule("only an editor changes the basket", weights_by_editors)
+    kept_weights_by_editors = tx.keeps_rule("only an editor changes the basket", weights_by_editors)
+    proved require kept_weights_by_editors
 
     stores_kept = stores.all_changes(before.stores, (_, was, now) => match (was, now) {
       (none, _) => is_contributor
@@ -128,7 +130,9 @@ pub State is saved_state.Stored {
       (some(_), none) => false
     })
 
-    tx.guard_rule("a contributor adds a store, and only an editor renames it", stores_kept)
+    kept_stores =
+      tx.keeps_rule("a contributor adds a store, and only an editor renames it", stores_kept)
+    proved require kept_stores
 
     products_kept = products.all_changes(before.products, (_, was, now) => match (was, now) {
       (none, _) => is_contributor
@@ -137,7 +141,9 @@ pub State is saved_state.Stored {
       (some(_), none) => false
     })
 
-    tx.guard_rule("a contributor adds a product, and an editor only renames it", products_kept)
+    kept_products =
+      tx.keeps_rule("a contributor adds a product, and an editor only renames it", products_kept)
+    proved require kept_products
 
     entries_kept = entries.all_changes(before.entries, (_, was, now) => match (was, now) {
       (none, some(posted)) =>
@@ -147,10 +153,11 @@ pub State is saved_state.Stored {
       (_, none) => false
     })
 
-    tx.guard_rule(
+    kept_entries = tx.keeps_rule(
       "a contributor posts a price as themselves, and an editor only reviews it",
       entries_kept,
     )
+    proved require kept_entries
 
     in_open_weeks = entries.all_changes(
       before.entries,
@@ -180,11 +187,15 @@ pub State is saved_state.Stored {
       is_editor and before.is_open(city, week) and now?.min_matches == cities.get(city)?.min_matches
     })
 
-    tx.guard_rule("an editor closes weeks in order, by the city's minimum", weeks_in_order)
+    kept_weeks_in_order =
+      tx.keeps_rule("an editor closes weeks in order, by the city's minimum", weeks_in_order)
+    proved require kept_weeks_in_order
 
     chains_by_closing =
       chains.all_changes(before.chains, (city, _, _) => after.has_closed_a_week(before, city))
-    tx.guard_rule("only closing a week moves a city's chain", chains_by_closing)
+    kept_chains_by_closing =
+      tx.keeps_rule("only closing a week moves a city's chain", chains_by_closing)
+    proved require kept_chains_by_closing
 
     shelves_by_closing =
       shelves.all_changes(before.shelves, (key, _, _) => after.has_closed_a_week(before, key.0))
