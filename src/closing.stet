@@ -4,12 +4,15 @@ import ./calendar { Week }
 import ./chain { BasketItem, Chain, Link, OutOfRange }
 import ./quotes
 import ./shelves { Sighting }
-import ./state { ClosedWeek, State }
+import ./state { ClosedWeek, Entry, ShelfKey, ShelfTable, ShrinkKey, ShrinkTable, State }
 
 // What closing a week would save.
 pub data Draft { closed: ClosedWeek, link: Link, sightings: List<Sighting> }
 
 pub fn draft(state: State, city: Str, week: Week) -> Draft {
+  claim if succeeds { shelves.stand_for(result.sightings, state, city, week) }
+
+  // No suspicious price gets through without a verdict.
   claim if succeeds {
     every one in result.sightings {
       if one.shelf is some(shelf) and quotes.suspicion(shelf.latest, one.entry.quote) is not none {
@@ -69,16 +72,105 @@ fn check_is_next(state: State, city: Str, week: Week) {
 
 // Saves the week's draft, and returns what readers are shown.
 pub fn close(edit state: State, city: Str, week: Week) -> ClosedWeek {
-  Draft { closed, link, sightings } = draft(state, city, week)
-  state.closed_weeks.insert((city, week), closed)
-  state.chains.put(city, link.chain)
-  for sighting in sightings {
-    entry = sighting.entry
-    state.shelves.put(shelves.shelf_key(entry), sighting.shelf_after(link))
-    if sighting.shrink() is some(shrink) {
-      state.shrinks.insert((city, week, entry.store, entry.product), shrink)
+  claim if succeeds { state.closed_weeks.row((city, week)) == some(result) }
+  claim if succeeds {
+    if draft(old state, city, week) returns drafted {
+      result == drafted.closed
+        and identical(chain_of(state, city), drafted.link.chain)
+        and are_shelves_saved(state.shelves, (old state).shelves, drafted.sightings, drafted.link)
+        and are_shrinks_saved(state.shrinks, (old state).shrinks, drafted.sightings, week)
     }
   }
 
+  // After a week with no figure, later ones start from the same chain and the same baselines, apart
+  // from those of the shelves that are new or restarted.
+  claim if succeeds and result.figure is none {
+    identical(chain_of(state, city), chain_of(old state, city)) and every key: ShelfKey {
+      if (old state).shelves.row(key) is some(known)
+          and not shelves.is_restarted(old state, key, week) {
+        state.shelves.row(key)?.baseline == some(known.baseline)
+      }
+    }
+  }
+
+  // A rejected price isn't kept for a later week to compare with, and nor is another shelf's.
+  claim every key: ShelfKey {
+    if succeeds
+        and state.shelves.row(key) is some(shelf)
+        and (old state).shelves.row(key) != some(shelf) {
+      key.0 == city and any id: Text {
+        (old state).entries.row(id) is some(entry)
+          and shelves.counts_for(entry, key, week)
+          and shelf.latest == entry.quote
+          and (shelf.baseline.quote == entry.quote
+            or some(shelf.baseline) == (old state).shelves.row(key)?.baseline)
+      }
+    }
+  }
+
+  Draft { closed, link, sightings } = draft(state, city, week)
+  state.closed_weeks.insert((city, week), closed)
+  state.chains.put(city, link.chain)
+  save_shelves(edit state.shelves, sightings, link)
+  save_shrinks(edit state.shrinks, sightings, week)
   closed
+}
+
+spec fn chain_of(state: State, city: Str) -> Chain { state.chains.row(city) else Chain.new() }
+
+fn save_shelves(edit table: ShelfTable, sightings: [Sighting], link: Link) {
+  proved require shelves.are_on_different_shelves(sightings)
+  claim are_shelves_saved(table, old table, sightings, link)
+
+  for at, one in sightings {
+    invariant are_shelves_saved(table, old table, sightings[..at], link)
+
+    table.put(shelves.shelf_key(one.entry), one.shelf_after(link))
+  }
+}
+
+// Whether each sighting's shelf has been saved, and every other is as it was.
+spec fn are_shelves_saved(
+  now: ShelfTable,
+  was: ShelfTable,
+  sightings: [Sighting],
+  link: Link,
+) -> Bool {
+  (every one in sightings {
+    now.row(shelves.shelf_key(one.entry)) == some(one.shelf_after(link))
+  })
+    and every key: ShelfKey {
+      now.row(key) == was.row(key) or any one in sightings { shelves.shelf_key(one.entry) == key }
+    }
+}
+
+fn save_shrinks(edit table: ShrinkTable, sightings: [Sighting], week: Week) {
+  claim are_shrinks_saved(table, old table, sightings, week)
+
+  for at, one in sightings {
+    invariant are_shrinks_saved(table, old table, sightings[..at], week)
+
+    if one.shrink() is some(shrink) { table.insert(shrink_key(one.entry, week), shrink) }
+  }
+}
+
+fn shrink_key(entry: Entry, week: Week) -> ShrinkKey {
+  (entry.city, week, entry.store, entry.product)
+}
+
+// Whether the list has gained the sightings' shrinks, and nothing else.
+spec fn are_shrinks_saved(
+  now: ShrinkTable,
+  was: ShrinkTable,
+  sightings: [Sighting],
+  week: Week,
+) -> Bool {
+  (every one in sightings {
+    if one.shrink() is some(shrink) { now.row(shrink_key(one.entry, week)) == some(shrink) }
+  })
+    and every key: ShrinkKey {
+      now.row(key) == was.row(key) or any one in sightings {
+        shrink_key(one.entry, week) == key and now.row(key) == one.shrink()
+      }
+    }
 }

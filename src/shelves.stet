@@ -2,14 +2,11 @@
 import ./calendar { Week }
 import ./chain { Baseline, Link, Observation }
 import ./quotes { Suspicion }
-import ./state { Entry, Shelf, Shrink, State }
+import ./state { Entry, Shelf, ShelfKey, Shrink, State }
 
 // The price that stands for a shelf in one week, and what's known of that shelf from closed weeks.
 // `shelf` is none if the product is new in that store, or an editor has restarted it.
 pub data Sighting { id: Text, entry: Entry, category: Text, shelf: Shelf? }
-
-// A shelf's city, store and product.
-pub type ShelfKey = (Text, Text, Text)
 
 pub fn shelf_key(entry: Entry) -> ShelfKey { (entry.city, entry.store, entry.product) }
 

@@ -62,6 +62,11 @@ pub data ClosedWeek { matched: Size, min_matches: MinMatches, figure: Figure? }
 // `date` is when the smaller package was seen.
 pub data Shrink { date: Date, before: Quote, after: Quote }
 
+pub type ShelfKey = (Text, Text, Text)  // city, store and product
+pub type ShelfTable = store.Table<ShelfKey, Shelf>
+pub type ShrinkKey = (Text, Date, Text, Text)  // city, Monday, store and product
+pub type ShrinkTable = store.Table<ShrinkKey, Shrink>
+
 pub type State {
   pub cities: store.Table<Text, City> = store.Table(),
   pub weights: store.Table<Text, Weight> = store.Table(),        // by category
@@ -70,10 +75,9 @@ pub type State {
   // By id, which is the order that they were posted in.
   pub entries: store.Table<Text, Entry, store.InMemory, EntryIndexes> = store.Table(),
   pub closed_weeks: store.Table<(Text, Date), ClosedWeek> = store.Table(),  // by city and Monday
-  pub chains: store.Table<Text, Chain> = store.Table(),  // by city
-  pub shelves: store.Table<(Text, Text, Text), Shelf> = store.Table(),  // by city, store, product
-  // By city, Monday, store and product.
-  pub shrinks: store.Table<(Text, Date, Text, Text), Shrink> = store.Table(),
+  pub chains: store.Table<Text, Chain> = store.Table(),                     // by city
+  pub shelves: ShelfTable = store.Table(),
+  pub shrinks: ShrinkTable = store.Table(),
 }
 
 pub State is store.Tables
@@ -199,12 +203,16 @@ pub State is saved_state.Stored {
 
     shelves_by_closing =
       shelves.all_changes(before.shelves, (key, _, _) => after.has_closed_a_week(before, key.0))
-    tx.guard_rule("only closing a week changes a city's shelves", shelves_by_closing)
+    kept_shelves_by_closing =
+      tx.keeps_rule("only closing a week changes a city's shelves", shelves_by_closing)
+    proved require kept_shelves_by_closing
 
     shrinks_by_closing = shrinks.all_changes(before.shrinks, ((city, week, _, _), _, _) => {
       closed_weeks.has((city, week)) and not before.closed_weeks.has((city, week))
     })
 
-    tx.guard_rule("a week's shrinks are listed as it closes, and stay", shrinks_by_closing)
+    kept_shrinks_by_closing =
+      tx.keeps_rule("a week's shrinks are listed as it closes, and stay", shrinks_by_closing)
+    proved require kept_shrinks_by_closing
   }
 }
