@@ -2,9 +2,9 @@
 import error
 import ./calendar { Week }
 import ./chain { BasketItem, Chain, Link, OutOfRange }
-import ./quotes
+import ./quotes { Quote }
 import ./shelves { Sighting }
-import ./state { ClosedWeek, Entry, ShelfKey, ShelfTable, ShrinkKey, ShrinkTable, State }
+import ./state { ClosedWeek, Entry, ShelfKey, ShelfTable, Shrink, ShrinkKey, ShrinkTable, State }
 
 // What closing a week would save.
 pub data Draft { closed: ClosedWeek, link: Link, sightings: List<Sighting> }
@@ -98,13 +98,38 @@ pub fn close(edit state: State, city: Str, week: Week) -> ClosedWeek {
     if succeeds
         and state.shelves.row(key) is some(shelf)
         and (old state).shelves.row(key) != some(shelf) {
-      key.0 == city and any id: Text {
-        (old state).entries.row(id) is some(entry)
-          and shelves.counts_for(entry, key, week)
-          and shelf.latest == entry.quote
-          and (shelf.baseline.quote == entry.quote
-            or some(shelf.baseline) == (old state).shelves.row(key)?.baseline)
+      key.0 == city
+        and was_posted(old state, key, week, shelf.latest)
+        and (shelf.baseline.quote == shelf.latest
+          or some(shelf.baseline) == (old state).shelves.row(key)?.baseline)
+    }
+  }
+
+  // A package that's smaller than when that store last had it, and no cheaper, is listed.
+  claim if succeeds and shelves.sightings(old state, city, week) returns chosen {
+    every one in chosen {
+      after = one.entry.quote
+      if one.shelf?.latest is some(before)
+          and after.size < before.size
+          and after.price >= before.price {
+        state.shrinks.row((city, week, one.entry.store, one.entry.product))
+          == some(Shrink { date: one.entry.date, before, after })
       }
+    }
+  }
+
+  // No brand is named but for its own shrink in that store, by a price that wasn't rejected.
+  claim every key: ShrinkKey {
+    shelf: ShelfKey = (city, key.2, key.3)
+    if succeeds
+        and state.shrinks.row(key) is some(shrink)
+        and (old state).shrinks.row(key) != some(shrink) {
+      key.0 == city
+        and key.1 == week
+        and quotes.is_quiet_shrink(shrink.before, shrink.after)
+        and (old state).shelves.row(shelf)?.latest == some(shrink.before)
+        and not shelves.is_restarted(old state, shelf, week)
+        and was_posted(old state, shelf, week, shrink.after)
     }
   }
 
@@ -114,6 +139,15 @@ pub fn close(edit state: State, city: Str, week: Week) -> ClosedWeek {
   save_shelves(edit state.shelves, sightings, link)
   save_shrinks(edit state.shrinks, sightings, week)
   closed
+}
+
+// Whether this price was posted for that shelf and week, and hasn't been rejected.
+spec fn was_posted(state: State, shelf: ShelfKey, week: Week, quote: Quote) -> Bool {
+  any id: Text {
+    state.entries.row(id) is some(entry)
+      and shelves.counts_for(entry, shelf, week)
+      and entry.quote == quote
+  }
 }
 
 spec fn chain_of(state: State, city: Str) -> Chain { state.chains.row(city) else Chain.new() }

@@ -52,12 +52,14 @@ pub fn price_ratio(before: Quote, now: Quote) -> Ratio {
 // A package has quietly shrunk if it's smaller, and its price hasn't fallen in proportion.
 pub fn has_quietly_shrunk(before: Quote, now: Quote) -> Bool {
   claim if now.size < before.size and now.price >= before.price { result }
-  claim if result {
-    now.size < before.size
-      and now.price.units * before.size.units > before.price.units * now.size.units
-  }
+  claim result == is_quiet_shrink(before, now)
 
   now.size < before.size and price_ratio(before, now).is_rise()
+}
+
+pub spec fn is_quiet_shrink(before: Quote, now: Quote) -> Bool {
+  now.size < before.size
+    and now.price.units * before.size.units > before.price.units * now.size.units
 }
 
 pub type Suspicion = price_jump | size_jump

@@ -135,6 +135,13 @@ pub fn Sighting.suspicion(self) -> Suspicion? {
 }
 
 pub fn Sighting.shrink(self) -> Shrink? {
+  claim result
+    == if @shelf is some(shelf) and quotes.is_quiet_shrink(shelf.latest, @entry.quote) {
+      some(Shrink { date: @entry.date, before: shelf.latest, after: @entry.quote })
+    } else {
+      none
+    }
+
   (before, after) = (try @shelf?.latest, @entry.quote)
   if quotes.has_quietly_shrunk(before, after) {
     Shrink { date: @entry.date, before, after }
@@ -149,8 +156,16 @@ pub fn Sighting.observation(self) -> Observation {
 
 // Returns the shelf as it is once the week has closed.
 pub fn Sighting.shelf_after(self, link: Link) -> Shelf {
+  claim result.latest == @entry.quote
+
   // A change in a week with no figure isn't lost: it counts when the shelf is next in one.
   claim if link.figure is none and @shelf is some(shelf) { result.baseline == shelf.baseline }
+
+  // Otherwise the next price is compared with this one, as of the level that it's part of.
+  claim if link.figure is not none or @shelf is none {
+    result.baseline.quote == @entry.quote
+      and result.baseline.level == link.chain.levels.of_category(@category)
+  }
 
   quote = @entry.quote
   if link.figure is none and @shelf is some(shelf) { return Shelf { ..shelf, latest: quote } }

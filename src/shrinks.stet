@@ -24,6 +24,11 @@ pub data ShrinkReply is Json {
 }
 
 pub fn reply(state: State, city: Str, store: Str, product: Str, shrink: Shrink) -> ShrinkReply {
+  claim result.store == store and result.product == product
+  claim Shrink { date: result.date, before: result.before, after: result.after } == shrink
+  spec exact = quotes.price_ratio(shrink.before, shrink.after)
+  claim result.unit_price_ratio == "{exact.numerator}/{exact.denominator}"
+
   ratio = quotes.price_ratio(shrink.before, shrink.after)
   ShrinkReply {
     date: shrink.date,
