@@ -31,7 +31,15 @@ fn Observation.as_match(self) -> Match? {
   Match { category: @category, estimate: Estimate { level: baseline.level, ratio } }
 }
 
-fn matches_in(week: [Observation]) -> List<Match> { week.filter_map(one => one.as_match()) }
+fn matches_in(week: [Observation]) -> List<Match> {
+  claim every category: Text {
+    estimates_in(result, category) == estimates_for(week, category)
+  } by {
+    same_estimates(week, category)
+  }
+
+  week.filter_map(one => one.as_match())
+}
 
 // The categories that have never had a match in a figure are all at the level `unmatched`. That has
 // to move with the basket too, or one of them could come back and count the others' rise again.
@@ -99,7 +107,68 @@ pub fn Chain.link(self, basket: [BasketItem], min_matches: Int, week: [Observati
       and figure.contributions.sum(one => one.points.units) == figure.change.units
   }
 
+  // The levels and the shares move as the top of this file says.
+  claim if succeeds and result.figure is not none {
+    result.chain.basket == basket and @moves_to(result.chain, @shares_in(basket), matches_in(week))
+  }
+
   @link_matches(basket, min_matches, matches_in(week))
+}
+
+// Whether a week's matches take this chain to `after`, if its categories began with `shares`.
+spec fn Chain.moves_to(self, after: Chain, shares: [Size], matches: [Match]) -> Bool {
+  basket = after.basket
+  shares.size == basket.size
+    and (every at in 0..basket.size {
+      category = basket[at].category
+      after.shares[at]
+        == scaled(shares[at], after.levels.of_category(category), @levels.of_category(category))
+    })
+    and every category: Text {
+      level = after.levels.of_category(category)
+      if has_match(matches, category) {
+        levels.is_mean(estimates_in(matches, category), level)
+      } else {
+        level == scaled(
+          @levels.of_category(category),
+          matched_points(basket, after.shares, matches),
+          matched_points(basket, shares, matches),
+        )
+      }
+    }
+}
+
+// The shares of the categories that have a match, added up.
+spec fn matched_points(basket: [BasketItem], shares: [Size], matches: [Match]) -> Int {
+  require shares.size == basket.size
+
+  range_list(0, basket.size)
+    .sum(at => if has_match(matches, basket[at].category) { shares[at] } else { 0 })
+}
+
+// What each of a category's matched prices says that its level is now.
+pub spec fn estimates_for(week: [Observation], category: Str) -> [Estimate] {
+  last = week.last() else return []
+  earlier = estimates_for(week[..week.size - 1], category)
+  baseline = last.baseline else return earlier
+  if last.category != category { return earlier }
+  earlier
+    + [Estimate { level: baseline.level, ratio: quotes.price_ratio(baseline.quote, last.quote) }]
+}
+
+spec fn has_match(matches: [Match], category: Str) -> Bool {
+  not estimates_in(matches, category).is_empty()
+}
+
+spec fn estimates_in(matches: [Match], category: Str) -> [Estimate] {
+  matches.filter(one => one.category == category).map(one => one.estimate)
+}
+
+proof fn same_estimates(week: [Observation], category: Str) {
+  claim estimates_in(week.filter_map(one => one.as_match()), category)
+    == estimates_for(week, category)
+
+  if not week.is_empty() { same_estimates(week[..week.size - 1], category) }
 }
 
 fn covers(basket: [BasketItem], category: Str) -> Bool {
@@ -135,6 +204,9 @@ proof fn same_matches(week: [Observation]) {
 
 fn Chain.link_matches(self, basket: [BasketItem], min_matches: Int, matches: [Match]) -> Link {
   require not basket.is_empty(), min_matches >= 1
+  claim if succeeds and result.figure is not none {
+    result.chain.basket == basket and @moves_to(result.chain, @shares_in(basket), matches)
+  }
 
   matched = matches.count(one => covers(basket, one.category))
   measured = measure(matches)  // Prices that are out of range are refused, however few they are.
@@ -146,6 +218,17 @@ fn Chain.link_matches(self, basket: [BasketItem], min_matches: Int, matches: [Ma
     category = basket[at].category
     scale(shares[at], levels.of_category(category), @levels.of_category(category))
   })
+
+  prove every at in 0..basket.size {
+    category = basket[at].category
+    moved[at] == scaled(shares[at], levels.of_category(category), @levels.of_category(category))
+  }
+
+  prove every category: Text { measured.has(category) == has_match(matches, category) }
+  prove measured_before(basket, shares, measured, basket.size)
+    == matched_points(basket, shares, matches)
+  prove measured_now(basket, shares, measured, @levels, basket.size)
+    == matched_points(basket, moved, matches)
 
   index = to_level(moved.sum())
   chain = Chain { index, levels, basket: copy basket, shares: moved }
@@ -174,8 +257,29 @@ fn contributions(basket: [BasketItem], matches: [Match], changes: [Points]) -> L
 
 // Returns the level of each category that has a matched price.
 fn measure(matches: [Match]) -> Map<Text, Level> {
+  claim every category: Text {
+    if succeeds {
+      found = estimates_in(matches, category)
+      match result.get(category) {
+        some(level) => not found.is_empty() and levels.is_mean(found, level)
+        none => found.is_empty()
+      }
+    }
+  }
+
   var estimates = Map<Text, List<Estimate>>(), measured = Map<Text, Level>()
-  for one in matches { estimates.get_or_insert(one.category, []).push(one.estimate) }
+  for at, one in matches {
+    invariant every category: Text {
+      found = estimates_in(matches[..at], category)
+      match estimates.get(category) {
+        some(listed) => listed == found and not found.is_empty()
+        none => found.is_empty()
+      }
+    }
+
+    estimates.get_or_insert(one.category, []).push(one.estimate)
+  }
+
   for category, found in estimates {
     measured[category] = levels.geometric_mean(found) else fail OutOfRange {}
   }
@@ -187,6 +291,13 @@ fn measure(matches: [Match]) -> Map<Text, Level> {
 fn Chain.shares_in(self, basket: [BasketItem]) -> List<Size> {
   require not basket.is_empty()
   claim result.size == basket.size and result.sum() == @index
+  claim if @basket == basket { result == @shares }
+
+  // Each share is the index times its part of the weights, to within a billionth of a point.
+  spec total = basket.sum(item => item.weight)
+  claim if @basket != basket {
+    every at, item in basket { -total < result[at] * total - @index * item.weight < total }
+  }
 
   if @basket == basket { return @shares }
   shares = decimal.split_by_weights(@index, basket.map(item => Int(item.weight)))
@@ -198,9 +309,22 @@ fn Chain.shares_in(self, basket: [BasketItem]) -> List<Size> {
 // basket did, since holding it still would understate every change.
 fn Chain.impute(self, basket: [BasketItem], shares: [Size], measured: Map<Text, Level>) -> Levels {
   require shares.size == basket.size
+  claim every category: Text {
+    if succeeds {
+      result.of_category(category)
+        == (measured.get(category) else scaled(
+          @levels.of_category(category),
+          measured_now(basket, shares, measured, @levels, basket.size),
+          measured_before(basket, shares, measured, basket.size),
+        ))
+    }
+  }
 
   var cost_before = 0, cost_now = 0
   for at, item in basket {
+    invariant cost_before == measured_before(basket, shares, measured, at)
+    invariant cost_now == measured_now(basket, shares, measured, @levels, at)
+
     level = measured.get(item.category) else continue
     cost_before += shares[at]
     cost_now += scale(shares[at], level, @levels.of_category(item.category))
@@ -208,6 +332,19 @@ fn Chain.impute(self, basket: [BasketItem], shares: [Size], measured: Map<Text, 
 
   var by_category = copy measured
   for category, level in @levels.by_category {
+    invariant every other: Text {
+      by_category.get(other)
+        == if measured.has(other) {
+          measured.get(other)
+        } else if @levels.by_category.get(other) is some(was) and not _rest.has(other) {
+          Level.of(scaled(was, cost_now, cost_before))
+        } else {
+          none
+        }
+    }
+
+    invariant every other, _ in @levels.by_category { _rest.has(other) or by_category.has(other) }
+
     if measured.has(category) { continue }
     by_category[category] = to_level(scale(level, cost_now, cost_before))
   }
@@ -215,11 +352,55 @@ fn Chain.impute(self, basket: [BasketItem], shares: [Size], measured: Map<Text, 
   Levels { by_category, unmatched: to_level(scale(@levels.unmatched, cost_now, cost_before)) }
 }
 
+spec fn measured_before(
+  basket: [BasketItem],
+  shares: [Size],
+  measured: Map<Text, Level>,
+  count: Int,
+) -> Int {
+  require count <= basket.size, count <= shares.size
+
+  range_list(0, count).sum(at => if measured.has(basket[at].category) { shares[at] } else { 0 })
+}
+
+spec fn measured_now(
+  basket: [BasketItem],
+  shares: [Size],
+  measured: Map<Text, Level>,
+  before: Levels,
+  count: Int,
+) -> Int {
+  require count <= basket.size, count <= shares.size
+
+  range_list(0, count).sum(at => {
+    category = basket[at].category
+    if measured.get(category) is some(level) {
+      scaled(shares[at], level, before.of_category(category))
+    } else {
+      0
+    }
+  })
+}
+
 // Returns `amount` times `now` over `before`.
 fn scale(amount: Size, now: Int, before: Int) -> Size {
-  scaled = amount.mul_div(now, before, :half_even) else fail OutOfRange {}
-  if not 0 <= scaled <= levels.highest_level { fail OutOfRange {} }
-  scaled
+  claim if succeeds and before >= 0 { before > 0 and result == scaled(amount, now, before) }
+
+  rounded = amount.mul_div(now, before, :half_even) else fail OutOfRange {}
+  if not 0 <= rounded <= levels.highest_level { fail OutOfRange {} }
+  rounded
+}
+
+// `amount` times `now` over `before`, to the nearest whole number. A half goes to the even one.
+spec fn scaled(amount: Int, now: Int, before: Int) -> Int {
+  opaque
+  if before <= 0 { return 0 }
+  (below, left) = ((amount * now).floor_div(before), (amount * now).floor_mod(before))
+  if 2 * left > before or (2 * left == before and below.floor_mod(2) == 1) {
+    below + 1
+  } else {
+    below
+  }
 }
 
 fn to_level(amount: Int) -> Level { Level.of(amount) else fail OutOfRange {} }

@@ -20,12 +20,17 @@ pub fn geometric_mean(estimates: [Estimate]) -> Level? {
   require not estimates.is_empty()
 
   claim match result {
-    some(mean) => mean_reaches(estimates, mean) and not mean_reaches(estimates, mean + 1)
+    some(mean) => is_mean(estimates, mean)
     none => not mean_reaches(estimates, 1) or mean_reaches(estimates, highest_level + 1)
   }
 
   whole = multiply(estimates)
   Level.of(root(whole, estimates.size, rough_mean(estimates)))
+}
+
+// Whether `level` is the exact geometric mean, rounded down.
+pub spec fn is_mean(estimates: [Estimate], level: Int) -> Bool {
+  mean_reaches(estimates, level) and not mean_reaches(estimates, level + 1)
 }
 
 // Whether the exact geometric mean is at least `level`.
