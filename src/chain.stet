@@ -112,6 +112,10 @@ pub fn Chain.link(self, basket: [BasketItem], min_matches: Int, week: [Observati
     result.chain.basket == basket and @moves_to(result.chain, @shares_in(basket), matches_in(week))
   }
 
+  claim if succeeds and result.figure is some(figure) {
+    result.chain.is_explained_by(figure.contributions, @shares_in(basket), matches_in(week))
+  }
+
   @link_matches(basket, min_matches, matches_in(week))
 }
 
@@ -136,6 +140,21 @@ spec fn Chain.moves_to(self, after: Chain, shares: [Size], matches: [Match]) -> 
         )
       }
     }
+}
+
+// Whether each category is shown with its own weight and number of matches, and with how far its
+// own share moved from `shares`, to within a thousandth of a point.
+spec fn Chain.is_explained_by(
+  self,
+  shown: [Contribution],
+  shares: [Size],
+  matches: [Match],
+) -> Bool {
+  shown.size == @basket.size and shares.size == @basket.size and every at, one in shown {
+    BasketItem { category: one.category, weight: one.weight } == @basket[at]
+      and one.matched == estimates_in(matches, one.category).size
+      and -1_000_000 < one.points.units * 1_000_000 - (@shares[at] - shares[at]) < 1_000_000
+  }
 }
 
 // The shares of the categories that have a match, added up.
@@ -208,6 +227,10 @@ fn Chain.link_matches(self, basket: [BasketItem], min_matches: Int, matches: [Ma
     result.chain.basket == basket and @moves_to(result.chain, @shares_in(basket), matches)
   }
 
+  claim if succeeds and result.figure is some(figure) {
+    result.chain.is_explained_by(figure.contributions, @shares_in(basket), matches)
+  }
+
   matched = matches.count(one => covers(basket, one.category))
   measured = measure(matches)  // Prices that are out of range are refused, however few they are.
   if matched < min_matches { return Link { matched, figure: none, chain: self } }
@@ -247,6 +270,10 @@ fn contributions(basket: [BasketItem], matches: [Match], changes: [Points]) -> L
   require changes.size == basket.size
   claim result.map(one => one.points) == changes
   claim result.sum(one => one.points.units) == changes.sum(change => change.units)
+  claim every at, one in result {
+    BasketItem { category: one.category, weight: one.weight } == basket[at]
+      and one.matched == estimates_in(matches, one.category).size
+  }
 
   List<Contribution>.filled_by(basket.size, at => {
     BasketItem { category, weight } = basket[at]

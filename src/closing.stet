@@ -21,10 +21,26 @@ pub fn draft(state: State, city: Str, week: Week) -> Draft {
     }
   }
 
+  // The figure comes from those prices alone, with the city's own chain and minimum.
+  claim if succeeds {
+    state.cities.row(city)?.min_matches == some(result.closed.min_matches)
+      and result.closed.figure == result.link.figure
+      and result.closed.matched == result.link.matched
+  }
+
+  claim if succeeds {
+    (basket, observations) = (basket_in(state), shelves.observations(result.sightings))
+    not basket.is_empty()
+      and if chain_of(state, city)
+          .link(basket, result.closed.min_matches, observations) returns link {
+            identical(result.link, link)
+          }
+  }
+
   // Later figures start from the chain and the shelves' baselines. A week with no figure leaves
   // those as they were, and takes a newcomer to have had its price at the city's last figure.
   claim if succeeds and result.closed.figure is none {
-    last = state.chains.get(city) else Chain.new()
+    last = chain_of(state, city)
     identical(result.link.chain, last) and every one in result.sightings {
       baseline = one.shelf_after(result.link).baseline
       match one.shelf {
@@ -38,7 +54,7 @@ pub fn draft(state: State, city: Str, week: Week) -> Draft {
 
   min_matches = error.found(state.cities.get(city)).min_matches
   check_is_next(state, city, week)
-  basket = state.weights.all().map(row => BasketItem { category: row.key(), weight: row.value() })
+  basket = basket_in(state)
   if basket.is_empty() {
     fail error.conflict("the basket has no weights yet", code: "no_basket")
   }
@@ -48,14 +64,23 @@ pub fn draft(state: State, city: Str, week: Week) -> Draft {
     fail error.conflict("that week has suspicious prices to review", code: "needs_review")
   }
 
-  observations = sightings.map(sighting => sighting.observation())
   chain = state.chains.get(city) else Chain.new()
-  link = chain.link(basket, min_matches, observations) catch OutOfRange(_) {
+  link = chain.link(basket, min_matches, shelves.observations(sightings)) catch OutOfRange(_) {
     fail error.conflict("these prices move the index further than it can go", code: "out_of_range")
   }
 
   closed = ClosedWeek { matched: link.matched, min_matches, figure: link.figure }
   Draft { closed, link, sightings }
+}
+
+fn basket_in(state: State) -> List<BasketItem> {
+  claim result.size == state.weights.entries().size
+  claim every item in result { state.weights.row(item.category) == some(item.weight) }
+  claim every category: Text {
+    state.weights.row(category) is none or any item in result { item.category == category }
+  }
+
+  state.weights.all().to_list().map(((category, weight)) => BasketItem { category, weight })
 }
 
 // Closing a week closes all of those before it, so only weeks with no prices may be passed over.

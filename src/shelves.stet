@@ -150,8 +150,16 @@ pub fn Sighting.shrink(self) -> Shrink? {
   }
 }
 
-pub fn Sighting.observation(self) -> Observation {
-  Observation { category: @category, quote: @entry.quote, baseline: @shelf?.baseline }
+pub fn observations(week: [Sighting]) -> List<Observation> {
+  claim result.size == week.size and every at, one in week {
+    result[at].category == one.category
+      and result[at].quote == one.entry.quote
+      and result[at].baseline == one.shelf?.baseline
+  }
+
+  week.map(one => {
+    Observation { category: one.category, quote: one.entry.quote, baseline: one.shelf?.baseline }
+  })
 }
 
 // Returns the shelf as it is once the week has closed.
