@@ -4,6 +4,8 @@
 // has a share of the index's points, which starts from its weight and then moves with its level, as
 // the cost of a fixed amount of it would. The index is the sum of the shares. Applying the weights
 // afresh each week would make the index creep upward whenever prices bounced.
+part proofs/chain
+
 import decimal
 import server/store
 import ./levels { Estimate, Level, starting_level }
@@ -183,13 +185,6 @@ spec fn estimates_in(matches: [Match], category: Str) -> [Estimate] {
   matches.filter(one => one.category == category).map(one => one.estimate)
 }
 
-proof fn same_estimates(week: [Observation], category: Str) {
-  claim estimates_in(week.filter_map(one => one.as_match()), category)
-    == estimates_for(week, category)
-
-  if not week.is_empty() { same_estimates(week[..week.size - 1], category) }
-}
-
 fn covers(basket: [BasketItem], category: Str) -> Bool {
   claim result == any item in basket { item.category == category }
 
@@ -214,11 +209,79 @@ pub proof fn new_prices_change_nothing(
   same_matches(with_new)
 }
 
-proof fn same_matches(week: [Observation]) {
-  claim week.filter(one => one.baseline is not none).filter_map(one => one.as_match())
-    == week.filter_map(one => one.as_match())
+// The index only rises if some price has, beyond what its category did since its baseline. So a
+// store whose prices hold steady from when it joined can't raise it, however high they are.
+pub proof fn no_rise_without_a_dearer_price(
+  chain: Chain,
+  basket: [BasketItem],
+  min_matches: Int,
+  week: [Observation],
+) {
+  require not basket.is_empty(), min_matches >= 1
+  require every one in week { not one.is_above(chain.levels.of_category(one.category)) }
+  claim if chain.link(basket, min_matches, week) returns link { link.chain.index <= chain.index }
 
-  if not week.is_empty() { same_matches(week[..week.size - 1]) }
+  if chain.link(basket, min_matches, week) returns link and link.figure is not none {
+    prove every category: Text {
+      are_under(estimates_for(week, category), chain.levels.of_category(category))
+    } by {
+      estimates_stay_under(week, category, chain.levels.of_category(category))
+    }
+
+    index_stays_under(chain, link.chain, chain.shares_in(basket), matches_in(week))
+  }
+}
+
+// Whether this price says that its category is above `level`.
+pub spec fn Observation.is_above(self, level: Level) -> Bool {
+  @baseline is some(Baseline { quote, level: earlier })
+    and earlier * (@quote.price.units * quote.size.units)
+      > level * (quote.price.units * @quote.size.units)
+}
+
+// Making packages smaller, or prices higher, never makes the week's index lower.
+pub proof fn smaller_packages_never_lower_it(
+  chain: Chain,
+  basket: [BasketItem],
+  min_matches: Int,
+  week: [Observation],
+  worse: [Observation],
+) {
+  require not basket.is_empty(), min_matches >= 1, are_no_cheaper(worse, week)
+  claim if chain.link(basket, min_matches, week) returns one and one.figure is some(low) {
+    if chain.link(basket, min_matches, worse) returns other and other.figure is some(high) {
+      one.chain.index <= other.chain.index and low.index <= high.index
+    }
+  }
+
+  if chain.link(basket, min_matches, week) returns one and one.figure is not none {
+    if chain.link(basket, min_matches, worse) returns other and other.figure is not none {
+      prove every category: Text {
+        levels.are_at_most(estimates_for(week, category), estimates_for(worse, category))
+      } by {
+        estimates_grow(week, worse, category)
+      }
+
+      index_grows(
+        chain,
+        one.chain,
+        other.chain,
+        chain.shares_in(basket),
+        matches_in(week),
+        matches_in(worse),
+      )
+    }
+  }
+}
+
+// Whether they're the same shelves as `week`'s, with no package larger and no price lower.
+pub spec fn are_no_cheaper(worse: [Observation], week: [Observation]) -> Bool {
+  worse.size == week.size and every at, one in worse {
+    one.category == week[at].category
+      and one.baseline == week[at].baseline
+      and one.quote.size <= week[at].quote.size
+      and one.quote.price >= week[at].quote.price
+  }
 }
 
 fn Chain.link_matches(self, basket: [BasketItem], min_matches: Int, matches: [Match]) -> Link {

@@ -160,10 +160,68 @@ pub proof fn mean_is_at_most(estimates: [Estimate], level: Level) {
 
   claim if geometric_mean(estimates) is some(mean) { mean <= level }
 
-  stays_under_highest(estimates, level)
-  if geometric_mean(estimates) is some(mean) and mean > level {
-    reaches_lower(estimates, level + 1, mean)
+  if geometric_mean(estimates) is some(mean) { mean_stays_under(estimates, mean, level) }
+}
+
+// Whether each of `lower` is at most the one in its place in `higher`.
+pub spec fn are_at_most(lower: [Estimate], higher: [Estimate]) -> Bool {
+  lower.size == higher.size and every at, one in lower {
+    one.level * one.ratio.numerator * higher[at].ratio.denominator
+      <= higher[at].level * higher[at].ratio.numerator * one.ratio.denominator
   }
+}
+
+// Higher estimates never have a lower mean.
+pub proof fn mean_grows(lower: [Estimate], higher: [Estimate], low: Level, high: Level) {
+  require are_at_most(lower, higher), is_mean(lower, low), is_mean(higher, high)
+  claim low <= high
+
+  products_grow(lower, higher)
+  if low > high {
+    reaches_lower(lower, high + 1, low)
+    order_carries(
+      big.power(high + 1, lower.size),
+      numerators(lower),
+      denominators(lower),
+      numerators(higher),
+      denominators(higher),
+    )
+  }
+}
+
+proof fn order_carries(bound: Int, a: Int, b: Int, c: Int, d: Int) {
+  require b >= 1, d >= 1, bound * b <= a, a * d <= c * b
+  claim bound * d <= c
+
+  prove bound * b * d <= a * d
+}
+
+proof fn products_grow(lower: [Estimate], higher: [Estimate]) {
+  require are_at_most(lower, higher)
+  claim numerators(lower) * denominators(higher) <= numerators(higher) * denominators(lower)
+
+  if not lower.is_empty() {
+    at = lower.size - 1
+    products_grow(lower[..at], higher[..at])
+    product_grows(
+      numerators(lower[..at]) * denominators(higher[..at]),
+      lower[at].level * lower[at].ratio.numerator * higher[at].ratio.denominator,
+      numerators(higher[..at]) * denominators(lower[..at]),
+      higher[at].level * higher[at].ratio.numerator * lower[at].ratio.denominator,
+    )
+  }
+}
+
+pub proof fn mean_stays_under(estimates: [Estimate], mean: Level, level: Level) {
+  require not estimates.is_empty(), is_mean(estimates, mean)
+  require every one in estimates {
+    one.level * one.ratio.numerator <= level * one.ratio.denominator
+  }
+
+  claim mean <= level
+
+  stays_under_highest(estimates, level)
+  if mean > level { reaches_lower(estimates, level + 1, mean) }
 }
 
 proof fn reaches_lowest(estimates: [Estimate], level: Level) {
