@@ -209,8 +209,37 @@ pub proof fn new_prices_change_nothing(
   same_matches(with_new)
 }
 
+// Whether two weeks have the same shelves, and the same proportional change on each.
+pub spec fn change_alike(week: [Observation], other: [Observation]) -> Bool {
+  week.size == other.size and every at, one in week {
+    one.category == other[at].category and match (one.baseline, other[at].baseline) {
+      (none, none) => true
+      (some(first), some(second)) => first.level == second.level
+        and quotes.price_ratio(first.quote, one.quote)
+          == quotes.price_ratio(second.quote, other[at].quote)
+      else => false
+    }
+  }
+}
+
+// A week turns out the same however high its prices are, if they've changed alike.
+pub proof fn only_changes_matter(
+  chain: Chain,
+  basket: [BasketItem],
+  min_matches: Int,
+  week: [Observation],
+  other: [Observation],
+) {
+  require not basket.is_empty(), min_matches >= 1, change_alike(week, other)
+  claim if chain.link(basket, min_matches, week) returns one {
+    if chain.link(basket, min_matches, other) returns another { identical(one, another) }
+  }
+
+  alike_matches(week, other)
+}
+
 // The index only rises if some price has, beyond what its category did since its baseline. So a
-// store whose prices hold steady from when it joined can't raise it, however high they are.
+// store whose prices are as they were at the last figure can't raise it, however high they are.
 pub proof fn no_rise_without_a_dearer_price(
   chain: Chain,
   basket: [BasketItem],

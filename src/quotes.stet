@@ -39,6 +39,8 @@ pub fn price_ratio(before: Quote, now: Quote) -> Ratio {
   claim result.numerator * (before.price.units * now.size.units)
     == result.denominator * (now.price.units * before.size.units)
 
+  claim is_in_lowest_terms(result.numerator, result.denominator)
+
   // A smaller package is a price increase, however little it shrank, unless its price fell.
   claim if now.size < before.size and now.price >= before.price { result.is_rise() }
   claim if now == before { result.numerator == result.denominator }
@@ -46,7 +48,111 @@ pub fn price_ratio(before: Quote, now: Quote) -> Ratio {
   numerator = now.price.units * before.size.units
   denominator = before.price.units * now.size.units
   common = numerator.gcd(denominator)
+  prove every factor: Int {
+    if factor > 1 {
+      not divides_both(factor, numerator / common, denominator / common)
+    }
+  } by {
+    if divides_both(factor, numerator / common, denominator / common) {
+      factor_grows(numerator, common, factor)
+      factor_grows(denominator, common, factor)
+      prove common % (common * factor) == 0
+    }
+  }
+
   Ratio { numerator: numerator / common, denominator: denominator / common }
+}
+
+spec fn is_in_lowest_terms(numerator: Int, denominator: Int) -> Bool {
+  every factor: Int {
+    if factor > 1 { not divides_both(factor, numerator, denominator) }
+  }
+}
+
+spec fn divides_both(factor: Int, one: Int, other: Int) -> Bool {
+  require factor > 0
+
+  one % factor == 0 and other % factor == 0
+}
+
+proof fn factor_grows(number: Int, common: Int, factor: Int) {
+  require number > 0, common > 0, factor > 0, number % common == 0, (number / common) % factor == 0
+  claim number % (common * factor) == 0 and common * factor <= number
+
+  prove number == (common * factor) * (number / common / factor)
+}
+
+// Equal fractions in lowest terms have the same terms. This follows Euclid's algorithm.
+proof fn terms_are_unique(a: Term, b: Term, c: Term, d: Term) {
+  require a * d == c * b, is_in_lowest_terms(a, b), is_in_lowest_terms(c, d)
+  claim a == c and b == d
+  decreases a + b
+
+  if a == b {
+    prove c == d
+    prove divides_both(a, a, b) and divides_both(c, c, d)
+  } else if a > b {
+    prove c > d
+    difference_is_lowest(a, b)
+    difference_is_lowest(c, d)
+    terms_are_unique(a - b, b, c - d, d)
+  } else {
+    prove c < d
+    difference_is_lowest(b, a)
+    difference_is_lowest(d, c)
+    terms_are_unique(b - a, a, d - c, c)
+  }
+}
+
+proof fn difference_is_lowest(a: Term, b: Term) {
+  require a > b, is_in_lowest_terms(a, b) or is_in_lowest_terms(b, a)
+  claim is_in_lowest_terms(a - b, b)
+
+  prove every factor: Int {
+    if factor > 1 and divides_both(factor, a - b, b) { divides_both(factor, a, b) }
+  } by {
+    prove a == factor * ((a - b) / factor + b / factor)
+  }
+}
+
+// Whether `dear` is the same package as `plain`, at `markup` times the price.
+pub spec fn is_marked_up(dear: Quote, plain: Quote, markup: Ratio) -> Bool {
+  dear.size == plain.size
+    and dear.price.units * markup.denominator == plain.price.units * markup.numerator
+}
+
+// Two prices compare in just the same way if both are marked up alike.
+pub proof fn markup_cancels(
+  before: Quote,
+  now: Quote,
+  dear_before: Quote,
+  dear_now: Quote,
+  markup: Ratio,
+) {
+  require is_marked_up(dear_before, before, markup), is_marked_up(dear_now, now, markup)
+  claim price_ratio(dear_before, dear_now) == price_ratio(before, now)
+  claim suspicion(dear_before, dear_now) == suspicion(before, now)
+  claim has_quietly_shrunk(dear_before, dear_now) == has_quietly_shrunk(before, now)
+
+  (plain, dear) = (price_ratio(before, now), price_ratio(dear_before, dear_now))
+  equality_carries(
+    dear_now.price.units, now.price.units, markup.numerator, markup.denominator,
+    dear_before.price.units, before.price.units,
+  )
+  (a, b) = (now.price.units * before.size.units, before.price.units * now.size.units)
+  (c, d) = (dear_now.price.units * before.size.units, dear_before.price.units * now.size.units)
+  prove a * d == b * c
+  equality_carries(plain.numerator, plain.denominator, a, b, c, d)
+  equality_carries(plain.numerator, plain.denominator, c, d, dear.numerator, dear.denominator)
+  terms_are_unique(plain.numerator, plain.denominator, dear.numerator, dear.denominator)
+}
+
+// If a / b and e / f both equal c / d, then they equal each other.
+proof fn equality_carries(a: Int, b: Int, c: Int, d: Int, e: Int, f: Int) {
+  require d >= 1, a * d == b * c, e * d == f * c
+  claim a * f == b * e
+
+  prove a * f * d == b * e * d
 }
 
 // A package has quietly shrunk if it's smaller, and its price hasn't fallen in proportion.

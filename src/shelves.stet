@@ -1,7 +1,7 @@
 // A shelf is one product in one store. It remembers what the next price there is compared with.
 import ./calendar { Week }
-import ./chain { Baseline, Link, Observation }
-import ./quotes { Suspicion }
+import ./chain { Baseline, BasketItem, Chain, Link, Observation }
+import ./quotes { Ratio, Suspicion }
 import ./state { Entry, Shelf, ShelfKey, Shrink, State }
 
 // The price that stands for a shelf in one week, and what's known of that shelf from closed weeks.
@@ -179,4 +179,78 @@ pub fn Sighting.shelf_after(self, link: Link) -> Shelf {
   if link.figure is none and @shelf is some(shelf) { return Shelf { ..shelf, latest: quote } }
   level = link.chain.levels.of_category(@category)
   Shelf { baseline: Baseline { quote, level }, latest: quote }
+}
+
+// Suppose that some stores had always charged more, each shelf by its own factor. Then the week has
+// the same figure, the same prices to review and the same shrinks. And it leaves the same chain,
+// and shelves that differ by just those factors, so this holds for every later week too.
+pub proof fn being_expensive_never_matters(
+  last: Chain,
+  basket: [BasketItem],
+  min_matches: Int,
+  plain: [Sighting],
+  dear: [Sighting],
+  markups: [Ratio],
+) {
+  require not basket.is_empty(),
+    min_matches >= 1,
+    dear.size == plain.size,
+    markups.size == plain.size
+  require every at, one in dear { one.is_marked_up(plain[at], markups[at]) }
+  claim every at, one in dear {
+    one.suspicion() == plain[at].suspicion()
+      and (one.shrink() is none) == (plain[at].shrink() is none)
+  }
+
+  claim if last.link(basket, min_matches, observations(plain)) returns link {
+    if last.link(basket, min_matches, observations(dear)) returns dear_link {
+      identical(dear_link, link) and every at, one in dear {
+        is_shelf_marked_up(one.shelf_after(dear_link), plain[at].shelf_after(link), markups[at])
+      }
+    }
+  }
+
+  prove every at in 0..dear.size { dear[at].compares_like(plain[at]) } by {
+    markup_cancels(plain[at], dear[at], markups[at])
+  }
+
+  chain.only_changes_matter(last, basket, min_matches, observations(plain), observations(dear))
+}
+
+pub spec fn Sighting.is_marked_up(self, plain: Sighting, markup: Ratio) -> Bool {
+  @category == plain.category
+    and @entry.review == plain.entry.review
+    and quotes.is_marked_up(@entry.quote, plain.entry.quote, markup)
+    and match (@shelf, plain.shelf) {
+      (none, none) => true
+      (some(dear), some(usual)) => is_shelf_marked_up(dear, usual, markup)
+      else => false
+    }
+}
+
+pub spec fn is_shelf_marked_up(dear: Shelf, plain: Shelf, markup: Ratio) -> Bool {
+  dear.baseline.level == plain.baseline.level
+    and quotes.is_marked_up(dear.baseline.quote, plain.baseline.quote, markup)
+    and quotes.is_marked_up(dear.latest, plain.latest, markup)
+}
+
+spec fn Sighting.compares_like(self, other: Sighting) -> Bool {
+  @suspicion() == other.suspicion()
+    and (@shrink() is none) == (other.shrink() is none)
+    and if @shelf is some(own) and other.shelf is some(its) {
+      quotes.price_ratio(own.baseline.quote, @entry.quote)
+        == quotes.price_ratio(its.baseline.quote, other.entry.quote)
+    }
+}
+
+proof fn markup_cancels(plain: Sighting, dear: Sighting, markup: Ratio) {
+  require dear.is_marked_up(plain, markup)
+  claim dear.compares_like(plain)
+
+  if plain.shelf is some(usual) and dear.shelf is some(shelf) {
+    quotes.markup_cancels(usual.latest, plain.entry.quote, shelf.latest, dear.entry.quote, markup)
+    quotes.markup_cancels(
+      usual.baseline.quote, plain.entry.quote, shelf.baseline.quote, dear.entry.quote, markup,
+    )
+  }
 }

@@ -186,3 +186,10 @@ proof fn index_grows(
 
   total_grows(low.shares, high.shares)
 }
+
+proof fn alike_matches(week: [Observation], other: [Observation]) {
+  require change_alike(week, other)
+  claim week.filter_map(one => one.as_match()) == other.filter_map(one => one.as_match())
+
+  if not week.is_empty() { alike_matches(week[..week.size - 1], other[..week.size - 1]) }
+}
