@@ -15,6 +15,7 @@ import ./basket
 import ./catalog
 import ./cities
 import ./prices
+import ./privacy
 import ./publishing
 import ./review
 import ./shrinks

@@ -12,7 +12,7 @@ import ./names { Slug }
 import ./paging { Page, Wanted }
 import ./points { Points }
 import ./shrinks { ShrinkReply }
-import ./state { ClosedWeek, database }
+import ./state { ClosedWeek, database, State }
 
 pub fn add_routes(edit router: http.Router<Text>) {
   router.read("GET /cities/:city/weeks", list)
@@ -47,7 +47,7 @@ fn publish(editor: Editor, request: Request, city: Slug, week: Week) -> Response
   })
 }
 
-data WeekReply {
+pub data WeekReply {
   city: Text,
   week: Date,
   matched: Int,
@@ -81,16 +81,19 @@ fn reply(city: Str, week: Date, closed: ClosedWeek) -> WeekReply {
 }
 
 fn show(_: Anyone, request: Request, city: Slug, week: Week) -> WeekReply {
-  database.read(
-    request,
-    state => reply(city, week, error.found(state.closed_weeks.get((city, week)))),
-  )
+  database.read(request, state => published_week(state, city, week))
+}
+
+pub fn published_week(state: State, city: Str, week: Week) -> WeekReply {
+  reply(city, week, error.found(state.closed_weeks.get((city, week))))
 }
 
 fn list(_: Anyone, request: Request, city: Slug, wanted: Wanted) -> Page<WeekReply> {
-  database.read(request, state => {
-    _ = error.found(state.cities.get(city))
-    rows = state.closed_weeks.all().under(city).reversed()
-    Page.of(rows.page(wanted.from, wanted.limit, ((_, week), closed) => reply(city, week, closed)))
-  })
+  database.read(request, state => published_weeks(state, city, wanted))
+}
+
+pub fn published_weeks(state: State, city: Str, wanted: Wanted) -> Page<WeekReply> {
+  _ = error.found(state.cities.get(city))
+  rows = state.closed_weeks.all().under(city).reversed()
+  Page.of(rows.page(wanted.from, wanted.limit, ((_, week), closed) => reply(city, week, closed)))
 }

@@ -44,11 +44,13 @@ pub fn reply(state: State, city: Str, store: Str, product: Str, shrink: Shrink) 
 }
 
 fn list(_: Anyone, request: Request, city: Slug, wanted: Wanted) -> Page<ShrinkReply> {
-  database.read(request, state => {
-    _ = error.found(state.cities.get(city))
-    rows = state.shrinks.all().under(city).reversed()
-    Page.of(rows.page(wanted.from, wanted.limit, ((_, _, store, product), shrink) => {
-      reply(state, city, store, product, shrink)
-    }))
-  })
+  database.read(request, state => published(state, city, wanted))
+}
+
+pub fn published(state: State, city: Str, wanted: Wanted) -> Page<ShrinkReply> {
+  _ = error.found(state.cities.get(city))
+  rows = state.shrinks.all().under(city).reversed()
+  Page.of(rows.page(wanted.from, wanted.limit, ((_, _, store, product), shrink) => {
+    reply(state, city, store, product, shrink)
+  }))
 }

@@ -1,0 +1,65 @@
+// Each scene runs in two worlds, and readers have to get the same from every route in both.
+import server/scenarios { TestClient, anonymous }
+import server/two_worlds
+import ./newsroom {
+  contributor, date_in, editor, give_verdict, index_after, post_price, publish_week, set_up_puebla,
+  sign_up, week_path, with_server,
+}
+
+with scenarios
+
+// Publishes two weeks and a shrink, and returns the editor.
+fn open_newsroom() -> TestClient {
+  elena = editor()
+  set_up_puebla(elena, min_matches: 1)
+  _ = index_after(elena, 0, ["centro rice 30 1000"])
+  expect index_after(elena, 1, ["centro rice 30 900"]) == "111.111"
+  elena
+}
+
+// The library can't make up this request by itself.
+fn try_to_review(readers: [TestClient], posted: scenarios.Reply) {
+  for reader in readers { _ = give_verdict(reader, posted.text_at("id"), "accept") }
+}
+
+fn pages_for(week: Int) -> List<Text> { [week_path(week), "{week_path(week)}/prices"] }
+
+test "readers can't tell that a price has been posted until its week is published" {
+  two_worlds.run(with_server, worlds => {
+    (elena, readers) = (open_newsroom(), [sign_up("rita"), anonymous()])
+    posted =
+      worlds.secretly(elena, readers, () => post_price(elena, date_in(2), "centro rice 30 800"))
+    try_to_review(readers, posted)
+    worlds.also_get(pages_for(2))
+  })
+}
+
+test "readers can't tell who posted a price, even once it's published" {
+  two_worlds.run(with_server, worlds => {
+    (elena, readers) = (open_newsroom(), [sign_up("rita"), anonymous()])
+    (ana, beto) = (contributor("ana"), contributor("beto"))
+    posted = worlds.secretly_either(
+      elena,
+      readers,
+      () => post_price(ana, date_in(2), "centro rice 30 800"),
+      () => post_price(beto, date_in(2), "centro rice 30 800"),
+    )
+
+    try_to_review(readers, posted)
+    expect publish_week(elena, 2).json_at("index") == "125.000"
+    worlds.also_get(pages_for(2))
+  })
+}
+
+test "a rejected price leaves no trace in what readers get, that week or the next" {
+  two_worlds.run(with_server, worlds => {
+    (elena, readers) = (open_newsroom(), [sign_up("rita"), anonymous()])
+    _ = worlds.secretly(elena, readers, () => {
+      posted = post_price(elena, date_in(2, 6), "centro rice 30 700")
+      give_verdict(elena, posted.text_at("id"), "reject")
+    })
+
+    for week in [2, 3] { _ = index_after(elena, week, ["centro rice 30 800"]) }
+    worlds.also_get(pages_for(2))
+  })
+}
