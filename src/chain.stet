@@ -471,36 +471,6 @@ fn Chain.impute(self, basket: [BasketItem], shares: [Size], measured: Map<Text, 
   Levels { by_category, unmatched: to_level(scale(@levels.unmatched, cost_now, cost_before)) }
 }
 
-spec fn measured_before(
-  basket: [BasketItem],
-  shares: [Size],
-  measured: Map<Text, Level>,
-  count: Int,
-) -> Int {
-  require count <= basket.size, count <= shares.size
-
-  range_list(0, count).sum(at => if measured.has(basket[at].category) { shares[at] } else { 0 })
-}
-
-spec fn measured_now(
-  basket: [BasketItem],
-  shares: [Size],
-  measured: Map<Text, Level>,
-  before: Levels,
-  count: Int,
-) -> Int {
-  require count <= basket.size, count <= shares.size
-
-  range_list(0, count).sum(at => {
-    category = basket[at].category
-    if measured.get(category) is some(level) {
-      scaled(shares[at], level, before.of_category(category))
-    } else {
-      0
-    }
-  })
-}
-
 // Returns `amount` times `now` over `before`.
 fn scale(amount: Size, now: Int, before: Int) -> Size {
   claim if succeeds and before >= 0 { before > 0 and result == scaled(amount, now, before) }

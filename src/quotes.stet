@@ -1,4 +1,5 @@
 // A package's price and size, and how two of them compare.
+part proofs/quotes
 
 pub type Pesos = Decimal(2)
 pub type Price = Pesos where 0.01 <= it <= 100_000
@@ -75,46 +76,6 @@ spec fn divides_both(factor: Int, one: Int, other: Int) -> Bool {
   one % factor == 0 and other % factor == 0
 }
 
-proof fn factor_grows(number: Int, common: Int, factor: Int) {
-  require number > 0, common > 0, factor > 0, number % common == 0, (number / common) % factor == 0
-  claim number % (common * factor) == 0 and common * factor <= number
-
-  prove number == (common * factor) * (number / common / factor)
-}
-
-// Equal fractions in lowest terms have the same terms. This follows Euclid's algorithm.
-proof fn terms_are_unique(a: Term, b: Term, c: Term, d: Term) {
-  require a * d == c * b, is_in_lowest_terms(a, b), is_in_lowest_terms(c, d)
-  claim a == c and b == d
-  decreases a + b
-
-  if a == b {
-    prove c == d
-    prove divides_both(a, a, b) and divides_both(c, c, d)
-  } else if a > b {
-    prove c > d
-    difference_is_lowest(a, b)
-    difference_is_lowest(c, d)
-    terms_are_unique(a - b, b, c - d, d)
-  } else {
-    prove c < d
-    difference_is_lowest(b, a)
-    difference_is_lowest(d, c)
-    terms_are_unique(b - a, a, d - c, c)
-  }
-}
-
-proof fn difference_is_lowest(a: Term, b: Term) {
-  require a > b, is_in_lowest_terms(a, b) or is_in_lowest_terms(b, a)
-  claim is_in_lowest_terms(a - b, b)
-
-  prove every factor: Int {
-    if factor > 1 and divides_both(factor, a - b, b) { divides_both(factor, a, b) }
-  } by {
-    prove a == factor * ((a - b) / factor + b / factor)
-  }
-}
-
 // Whether `dear` is the same package as `plain`, at `markup` times the price.
 pub spec fn is_marked_up(dear: Quote, plain: Quote, markup: Ratio) -> Bool {
   dear.size == plain.size
@@ -145,14 +106,6 @@ pub proof fn markup_cancels(
   equality_carries(plain.numerator, plain.denominator, a, b, c, d)
   equality_carries(plain.numerator, plain.denominator, c, d, dear.numerator, dear.denominator)
   terms_are_unique(plain.numerator, plain.denominator, dear.numerator, dear.denominator)
-}
-
-// If a / b and e / f both equal c / d, then they equal each other.
-proof fn equality_carries(a: Int, b: Int, c: Int, d: Int, e: Int, f: Int) {
-  require d >= 1, a * d == b * c, e * d == f * c
-  claim a * f == b * e
-
-  prove a * f * d == b * e * d
 }
 
 // A package has quietly shrunk if it's smaller, and its price hasn't fallen in proportion.

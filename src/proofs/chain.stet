@@ -193,3 +193,34 @@ proof fn alike_matches(week: [Observation], other: [Observation]) {
 
   if not week.is_empty() { alike_matches(week[..week.size - 1], other[..week.size - 1]) }
 }
+
+// What the first `count` items add to `cost_before` and `cost_now` in `Chain.impute`.
+spec fn measured_before(
+  basket: [BasketItem],
+  shares: [Size],
+  measured: Map<Text, Level>,
+  count: Int,
+) -> Int {
+  require count <= basket.size, count <= shares.size
+
+  range_list(0, count).sum(at => if measured.has(basket[at].category) { shares[at] } else { 0 })
+}
+
+spec fn measured_now(
+  basket: [BasketItem],
+  shares: [Size],
+  measured: Map<Text, Level>,
+  before: Levels,
+  count: Int,
+) -> Int {
+  require count <= basket.size, count <= shares.size
+
+  range_list(0, count).sum(at => {
+    category = basket[at].category
+    if measured.get(category) is some(level) {
+      scaled(shares[at], level, before.of_category(category))
+    } else {
+      0
+    }
+  })
+}
