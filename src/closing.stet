@@ -181,9 +181,7 @@ fn save_shelves(edit table: ShelfTable, sightings: [Sighting], link: Link) {
   proved require shelves.are_on_different_shelves(sightings)
   claim are_shelves_saved(table, old table, sightings, link)
 
-  for at, one in sightings {
-    invariant are_shelves_saved(table, old table, sightings[..at], link)
-
+  for one in sightings {
     table.put(shelves.shelf_key(one.entry), one.shelf_after(link))
   }
 }
@@ -206,9 +204,7 @@ spec fn are_shelves_saved(
 fn save_shrinks(edit table: ShrinkTable, sightings: [Sighting], week: Week) {
   claim are_shrinks_saved(table, old table, sightings, week)
 
-  for at, one in sightings {
-    invariant are_shrinks_saved(table, old table, sightings[..at], week)
-
+  for one in sightings {
     if one.shrink() is some(shrink) { table.insert(shrink_key(one.entry, week), shrink) }
   }
 }

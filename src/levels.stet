@@ -192,8 +192,6 @@ pub proof fn mean_grows(lower: [Estimate], higher: [Estimate], low: Level, high:
 proof fn order_carries(bound: Int, a: Int, b: Int, c: Int, d: Int) {
   require b >= 1, d >= 1, bound * b <= a, a * d <= c * b
   claim bound * d <= c
-
-  prove bound * b * d <= a * d
 }
 
 proof fn products_grow(lower: [Estimate], higher: [Estimate]) {

@@ -49,6 +49,8 @@ pub fn price_ratio(before: Quote, now: Quote) -> Ratio {
   numerator = now.price.units * before.size.units
   denominator = before.price.units * now.size.units
   common = numerator.gcd(denominator)
+
+  // A factor of both terms would make a common divisor that's greater than the greatest.
   prove every factor: Int {
     if factor > 1 {
       not divides_both(factor, numerator / common, denominator / common)

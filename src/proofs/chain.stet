@@ -18,15 +18,11 @@ proof fn same_estimates(week: [Observation], category: Str) {
 proof fn scaled_grows(amount: Int, low: Int, high: Int, before: Int) {
   require amount >= 0, low <= high
   claim scaled(amount, low, before) <= scaled(amount, high, before)
-
-  prove amount * low <= amount * high
 }
 
 proof fn scaled_stays_under(amount: Int, now: Int, before: Int) {
   require amount >= 0, now <= before
   claim scaled(amount, now, before) <= amount
-
-  scaled_grows(amount, now, before, before)
 }
 
 proof fn total_grows(low: [Size], high: [Size]) {
@@ -66,9 +62,6 @@ proof fn estimates_stay_under(week: [Observation], category: Str, level: Level) 
 proof fn order_is_kept(x: Int, y: Int, a: Int, b: Int, c: Int, d: Int) {
   require b >= 1, d >= 1, a * d == b * c, x * c <= y * d
   claim x * a <= y * b
-
-  prove x * c * b <= y * d * b
-  prove x * a * d <= y * b * d
 }
 
 proof fn index_stays_under(before: Chain, after: Chain, shares: [Size], matches: [Match]) {
@@ -86,22 +79,17 @@ proof fn index_stays_under(before: Chain, after: Chain, shares: [Size], matches:
     category = basket[at].category
     (was, now) = (before.levels.of_category(category), after.levels.of_category(category))
     levels.mean_stays_under(estimates_in(matches, category), now, was)
-    scaled_stays_under(shares[at], now, was)
   }
 
   (cost_before, cost_now) =
     (matched_points(basket, shares, matches), matched_points(basket, after.shares, matches))
-  prove cost_now <= cost_before
   prove every at in 0..basket.size {
     if not has_match(matches, basket[at].category) { after.shares[at] <= shares[at] }
   } by {
     category = basket[at].category
     (was, now) = (before.levels.of_category(category), after.levels.of_category(category))
     scaled_stays_under(was, cost_now, cost_before)
-    scaled_stays_under(shares[at], now, was)
   }
-
-  total_grows(after.shares, shares)
 }
 
 proof fn estimates_grow(week: [Observation], worse: [Observation], category: Str) {
@@ -132,9 +120,9 @@ proof fn ratio_grows(baseline: Baseline, now: Quote, worse: Quote) {
     worse.price.units * size,
     price * worse.size.units,
   )
-  prove a <= c and d <= b
-  product_grows(a, d, c, b)
-  order_is_kept(d, c, low.numerator, low.denominator, a, b)
+
+  // The lower ratio equals a / b, which is at most c / d, which equals the higher one.
+  prove a * d <= c * b by { product_grows(a, d, c, b) }
   order_is_kept(low.numerator, low.denominator, high.denominator, high.numerator, d, c)
 }
 
@@ -169,7 +157,6 @@ proof fn index_grows(
   (low_cost, high_cost) =
     (matched_points(basket, low.shares, matches), matched_points(basket, high.shares, worse))
   prove cost == matched_points(basket, shares, worse)
-  prove low_cost <= high_cost
   prove every at in 0..basket.size {
     if not has_match(matches, basket[at].category) { low.shares[at] <= high.shares[at] }
   } by {

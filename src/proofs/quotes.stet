@@ -4,8 +4,6 @@ part of quotes
 proof fn factor_grows(number: Int, common: Int, factor: Int) {
   require number > 0, common > 0, factor > 0, number % common == 0, (number / common) % factor == 0
   claim number % (common * factor) == 0 and common * factor <= number
-
-  prove number == (common * factor) * (number / common / factor)
 }
 
 // Equal fractions in lowest terms have the same terms. This follows Euclid's algorithm.
@@ -15,29 +13,11 @@ proof fn terms_are_unique(a: Term, b: Term, c: Term, d: Term) {
   decreases a + b
 
   if a == b {
-    prove c == d
     prove divides_both(a, a, b) and divides_both(c, c, d)
   } else if a > b {
-    prove c > d
-    difference_is_lowest(a, b)
-    difference_is_lowest(c, d)
     terms_are_unique(a - b, b, c - d, d)
   } else {
-    prove c < d
-    difference_is_lowest(b, a)
-    difference_is_lowest(d, c)
     terms_are_unique(b - a, a, d - c, c)
-  }
-}
-
-proof fn difference_is_lowest(a: Term, b: Term) {
-  require a > b, is_in_lowest_terms(a, b) or is_in_lowest_terms(b, a)
-  claim is_in_lowest_terms(a - b, b)
-
-  prove every factor: Int {
-    if factor > 1 and divides_both(factor, a - b, b) { divides_both(factor, a, b) }
-  } by {
-    prove a == factor * ((a - b) / factor + b / factor)
   }
 }
 
@@ -45,6 +25,4 @@ proof fn difference_is_lowest(a: Term, b: Term) {
 proof fn equality_carries(a: Int, b: Int, c: Int, d: Int, e: Int, f: Int) {
   require d >= 1, a * d == b * c, e * d == f * c
   claim a * f == b * e
-
-  prove a * f * d == b * e * d
 }
