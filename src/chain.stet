@@ -109,6 +109,12 @@ pub fn Chain.link(self, basket: [BasketItem], min_matches: Int, week: [Observati
       and figure.contributions.sum(one => one.points.units) == figure.change.units
   }
 
+  // The percentage is of the unrounded index, to the nearest thousandth.
+  claim if succeeds and result.figure is some(figure) {
+    excess = figure.percent_change.units * @index - (result.chain.index - @index) * 100_000
+    2 * max(excess, -excess) <= @index
+  }
+
   // The levels and the shares move as the top of this file says.
   claim if succeeds and result.figure is not none {
     result.chain.basket == basket and @moves_to(result.chain, @shares_in(basket), matches_in(week))

@@ -30,11 +30,9 @@ pub fn draft(state: State, city: Str, week: Week) -> Draft {
 
   claim if succeeds {
     (basket, observations) = (basket_in(state), shelves.observations(result.sightings))
+    (last, minimum) = (chain_of(state, city), result.closed.min_matches)
     not basket.is_empty()
-      and if chain_of(state, city)
-          .link(basket, result.closed.min_matches, observations) returns link {
-            identical(result.link, link)
-          }
+      and if last.link(basket, minimum, observations) returns link { identical(result.link, link) }
   }
 
   // Later figures start from the chain and the shelves' baselines. A week with no figure leaves

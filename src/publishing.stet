@@ -65,6 +65,7 @@ fn reply(city: Str, week: Date, closed: ClosedWeek) -> WeekReply {
   claim if closed.figure is some(figure) {
     result.index == some(figure.index)
       and result.change == some(figure.change)
+      and result.percent_change == some(figure.percent_change)
       and result.contributions == figure.contributions
   }
 

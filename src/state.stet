@@ -93,6 +93,7 @@ pub fn State.last_closed_week(self, city: Str) -> Date? {
 // Closing a week also closes those before it.
 pub fn State.is_open(self, city: Str, week: Date) -> Bool {
   claim if result { not @closed_weeks.has((city, week)) }
+  claim result == every other: Date { other < week or @closed_weeks.row((city, other)) is none }
 
   last = @last_closed_week(city) else return true
   week > last
