@@ -40,7 +40,8 @@ None.
 - Prices in a category that has left the basket don't count toward the index or the minimum, but are
   still reviewed, and their shrinks are still listed. Like any category, it moves with the basket in
   a week when it has no match, even if it has never had one. So when it comes back, it adds only how
-  it differed from the rest.
+  it differed from the rest. Earlier versions held one that had never had a match at 100, and what it
+  missed then still counts when it comes back.
 - 100 stands for the prices as they were first seen, before the city's first figure.
 - An editor sets each city's minimum of matches, which is 10 by default. It counts prices, and
   doesn't ask that they cover the basket.
@@ -54,6 +55,8 @@ None.
 - A package has quietly shrunk if it's smaller than when it was last seen in that store, and costs
   more per unit. It's listed for each store when its week closes, even if that week has no figure.
 - Figures have three decimal places. A contribution may be rounded either way, so that they add up.
+- A category's points are kept to a billionth. So if the categories that have a match weigh under a
+  millionth of the basket, the move that's filled in for the rest can be off in its last digits.
 - A week whose prices would take the index or a category to nothing, or past 1,000,000, is refused
   with `out_of_range` until an editor rejects or restarts them. For a category, that holds even if
   the week has too few matches for a figure.

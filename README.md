@@ -77,30 +77,69 @@ in lower-case letters, digits and hyphens. Lists take `?limit=`, and `?from=` wi
 
 ## What's proved, and what's tested
 
-Proved, apart from a week that's refused because it would take the index out of range:
-- The comparison of two prices is the exact fraction, and a smaller package at the same or a higher
-  price is an increase and counts as a quiet shrink. Carrying that into the index and the list is
-  only tested.
-- Prices that have no earlier match, such as a new store's, change nothing in that week's figure,
-  whatever they are. Finding each price's match is only tested, and so is that a store's being
-  expensive doesn't matter in later weeks.
-- A published week has a figure just when enough of its matched prices are in the basket. Otherwise the chain
-  stays where it was, and the reply has no index.
-- A week with no figure doesn't change what the index will compare a known product's next price
-  with. A product that's new or restarted in that week joins with its own price, at its category's
-  level as of the last figure, or at 100 if there's been none, whatever the week's other prices are.
-  Telling which products are new or restarted, and saving all this for the next week, are only tested.
-- The geometric mean is exact, rounded down to a billionth of a point, and is never above or below
-  all of its inputs. Grouping by category, weighting and filling in for a category are only tested.
-- A figure's contributions add up to its change, which is the difference between this index and the
-  last as they're published.
-- A week can't be drafted or published while a price that was chosen for it is suspicious and has no
-  verdict. Choosing the prices, which leaves out the rejected ones, is only tested.
-- No route changes a published week's figure, or adds or alters a price in that week.
+The proofs about a week cover one that's drafted or closed. That a valid week isn't refused, and that
+one which would take the index out of range is, are only tested. So is that each route calls the
+proved function and sends its answer. The proofs take the store's word for its tables and indexes.
 
-Checked on every write, and tested: who may change what, that weeks close in order, and that a closed
-week's shrinks stay as they were.
+**Which prices count** (src/shelves.stet, src/closing.stet)
+- A week's figure comes from the saved weights, the city's chain and one price for each product and
+  store that has any. That's a price of that city and week, which isn't rejected, and has the latest
+  date. That the last one posted wins a tie is only tested.
+- It's compared with the same product in the same store, and with nothing if that's new or restarted.
+- A week can't be drafted or published while one of those prices is suspicious and has no verdict.
+- Closing a week saves just its draft. A rejected price is never kept for a later week to compare with.
 
-Only tested: the whole server against a separate model of the method, each route against each role,
-races, crashes and disk failures while posting and publishing, and two weeks of 10,000 prices through
-the built program, where publishing takes about a tenth of a second.
+**An expensive store** (src/chain.stet, src/shelves.stet)
+- Prices that have no earlier match, such as a new store's, change nothing in that week's figure.
+- If a store had always charged more, by any factor for each product, the week's figure, suspicious
+  prices and shrunken products would be the same. What's saved would differ only by those factors,
+  so the same goes for the next week. This is proved for one week, from its chosen prices on. A whole
+  history is only tested, and so is that both are refused alike if they're out of range.
+- The index doesn't rise unless some matched price has risen by more, or fallen by less, than its
+  category has since the price that it's compared with.
+
+**A smaller package** (src/quotes.stet, src/chain.stet, src/closing.stet)
+- The comparison of two prices is the exact fraction, in lowest terms. A smaller package at the same
+  or a higher price is an increase, and goes into its category's mean as that fraction.
+- Making any packages smaller never makes that week's index lower. A tiny rise can be rounded away,
+  so that it ends up strictly higher is only tested.
+- Closing a week saves a shrink for just the chosen prices whose package is smaller than when it was
+  last seen in that store, and costs more per unit. Its reply has those prices and their fraction.
+  Reading the list a page at a time is only tested.
+
+**The figure** (src/levels.stet, src/chain.stet)
+- A category's level is the exact geometric mean of what its own matches say, rounded down to a
+  billionth of a point. One with no match, in the basket or out of it, moves as the matched part of
+  the basket did.
+- New weights divide up the index in proportion. Each category's points then move with its level,
+  and the index is their sum.
+- A contribution is that category's own move, to within a thousandth. They add up to the change, which
+  is the difference between this index and the last as they're published. The percentage is of the
+  unrounded indexes.
+
+**A week with no figure** (src/chain.stet, src/closing.stet)
+- A week has a figure just when enough of its matched prices are in the basket. Otherwise its reply has
+  no index.
+- Closing it leaves the saved chain as it was, and what each known product's next price will be compared
+  with, unless that's restarted. One that's new or restarted is saved with its own price, at its
+  category's level as of the last figure, or at 100 if there's been none.
+
+**Every route** (src/state.stet). These are also checked on every write.
+- Only a contributor or an editor posts a price, as themselves, or adds a store or a product. Only an
+  editor sets the basket or a city, renames anything, reviews a price or closes a week. Signing in,
+  giving roles, and which role may read what are only tested.
+- Weeks close in order, and only closing one moves that city's chain and what its prices are compared
+  with. That no week with prices is passed over is only tested.
+- Nothing changes a closed week's figure or its shrinks, or adds or alters a price in it.
+
+**What readers see** (src/privacy.stet)
+- Posting or altering a price makes no difference to the replies or refusals for a week, the list of
+  weeks or the list of shrinks, until a week is closed. That no other route gives a price away, and
+  that a published week doesn't show who posted one, are only tested.
+
+Checked on every write, and tested, but not proved: the limit of 10,000 prices a week.
+
+Also tested: the whole server against a separate model of the method, with its suspicious prices and
+shrinks, and with categories that leave the basket and come back; each route against each role; races,
+crashes and disk failures while posting and publishing; and two weeks of 10,000 prices through the
+built program, where publishing takes about a tenth of a second.
