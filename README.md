@@ -127,7 +127,7 @@ proved function and sends its answer. The proofs take the store's word for its t
 **Every route** (src/state.stet). These are also checked on every write.
 - Only a contributor or an editor posts a price, as themselves, or adds a store or a product. Only an
   editor sets the basket or a city, renames anything, reviews a price or closes a week. Signing in,
-  giving roles, and which role may read what are only tested.
+  giving and ranking roles, and which role may read what are only tested.
 - Weeks close in order, and only closing one moves that city's chain and what its prices are compared
   with. That no week with prices is passed over is only tested.
 - Nothing changes a closed week's figure or its shrinks, or adds or alters a price in it.

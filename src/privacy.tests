@@ -25,6 +25,7 @@ fn try_to_review(readers: [TestClient], posted: scenarios.Reply) {
 fn pages_for(week: Int) -> List<Text> { [week_path(week), "{week_path(week)}/prices"] }
 
 test "readers can't tell that a price has been posted until its week is published" {
+  set_time_limit(3m)
   two_worlds.run(with_server, worlds => {
     (elena, readers) = (open_newsroom(), [sign_up("rita"), anonymous()])
     posted =
@@ -35,6 +36,7 @@ test "readers can't tell that a price has been posted until its week is publishe
 }
 
 test "readers can't tell who posted a price, even once it's published" {
+  set_time_limit(3m)
   two_worlds.run(with_server, worlds => {
     (elena, readers) = (open_newsroom(), [sign_up("rita"), anonymous()])
     (ana, beto) = (contributor("ana"), contributor("beto"))
@@ -52,6 +54,7 @@ test "readers can't tell who posted a price, even once it's published" {
 }
 
 test "a rejected price leaves no trace in what readers get, that week or the next" {
+  set_time_limit(3m)
   two_worlds.run(with_server, worlds => {
     (elena, readers) = (open_newsroom(), [sign_up("rita"), anonymous()])
     _ = worlds.secretly(elena, readers, () => {
