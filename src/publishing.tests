@@ -95,6 +95,19 @@ test "a category that comes back to the basket doesn't count the others' rise a 
   })
 }
 
+test "a smaller package raises the index even if only a very light category has a match" {
+  with_puebla(min_matches: 1, (elena, _) => {
+    var weights = Map<Text, Int>()
+    weights["dairy"] = 1
+    for at in 1..200 { weights["other-{at}"] = 1_000_000 }
+    set_basket(elena, weights)
+    _ = index_after(elena, 0, ["centro milk 20 1000"])
+    expect index_after(elena, 1, ["centro milk 20 999.5"]) == "100.050"
+    expect index_after(elena, 2, ["centro milk 20 999"]) == "100.100"
+    expect index_after(elena, 3, ["centro milk 20 900"]) == "111.111"
+  })
+}
+
 test "a week with too few matches shows readers no figure, and its changes count in the next" {
   with_puebla(min_matches: 2, (elena, _) => {
     _ = index_after(elena, 0, ["centro milk 20 1000", "norte milk 20 1000"])
