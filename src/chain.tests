@@ -1,5 +1,6 @@
+import random
 import ./levels { point }
-import ./quotes { Price }
+import ./quotes { PackageSize, Price, Quantity }
 
 const usual_basket: List<BasketItem> = [
   BasketItem { category: "dairy", weight: 1 },
@@ -94,4 +95,37 @@ test "the index doesn't rise unless a price does, in whatever order they come" (
   if week.all(one => one.now <= one.before) { expect index <= 100 * point }
   if week.all(one => one.now >= one.before) { expect index >= 100 * point }
   expect Chain.new().after(observed(week.reversed())).index == index
+}
+
+// Returns up to 200 categories, which are often as light or as heavy as they can be.
+fn random_basket(edit rng: random.Rng) -> List<BasketItem> {
+  var basket = List<BasketItem>()
+  for at in 0..=rng.below(200) {
+    weight = Weight([1, 1 + rng.below(1000), 1_000_000][rng.below(3)])
+    basket.push(BasketItem { category: "{at}", weight })
+  }
+
+  basket
+}
+
+test "prices that all move alike move the index just as much, whatever the weights" (seed: u64) {
+  var rng = random.new(seed), chain = Chain.new()
+  basket = random_basket(edit rng)
+  for _ in 0..8 {
+    // A few categories have a match, and each of their packages changes by the same few grams.
+    grams = 990 + rng.below(21)
+    quote = Quote { price: 20, size: PackageSize(Quantity.units(1000 * grams)) }
+    var week = List<Observation>()
+    for _ in 0..=rng.below(3) {
+      category = basket[rng.below(basket.size)].category
+      level = chain.levels.of_category(category)
+      baseline = Baseline { quote: Quote { price: 20, size: 1000 }, level }
+      week.push(Observation { category, quote, baseline })
+    }
+
+    // Each category's points are rounded to a billionth, which adds up to well under a millionth.
+    exact = chain.index * 1000 / grams
+    chain = chain.link(basket, 1, week).chain
+    expect (chain.index - exact).abs() < point / 1_000_000
+  }
 }
