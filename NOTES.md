@@ -55,8 +55,8 @@ None.
 - A package has quietly shrunk if it's smaller than when it was last seen in that store, and costs
   more per unit. It's listed for each store when its week closes, even if that week has no figure.
 - Figures have three decimal places. A contribution may be rounded either way, so that they add up.
-- A category's points are kept to a billionth. So if the categories that have a match weigh under a
-  millionth of the basket, the move that's filled in for the rest can be off in its last digits.
+- A category's points are kept to a billionth. So if the only categories with a match each weigh
+  under a millionth of the basket, and move differently, they're weighed against each other roughly.
 - A week whose prices would take the index or a category to nothing, or past 1,000,000, is refused
   with `out_of_range` until an editor rejects or restarts them. For a category, that holds even if
   the week has too few matches for a figure.

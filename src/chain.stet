@@ -130,12 +130,14 @@ pub fn Chain.link(self, basket: [BasketItem], min_matches: Int, week: [Observati
 // Whether a week's matches take this chain to `after`, if its categories began with `shares`.
 spec fn Chain.moves_to(self, after: Chain, shares: [Size], matches: [Match]) -> Bool {
   basket = after.basket
-  shares.size == basket.size
-    and (every at in 0..basket.size {
-      category = basket[at].category
-      after.shares[at]
-        == scaled(shares[at], after.levels.of_category(category), @levels.of_category(category))
-    })
+  if shares.size != basket.size { return false }
+  matched = matched_points(basket, shares, matches)
+  factor = @index / max(matched, 1)
+  (every at in 0..basket.size {
+    category = basket[at].category
+    after.shares[at]
+      == scaled(shares[at], after.levels.of_category(category), @levels.of_category(category))
+  })
     and every category: Text {
       level = after.levels.of_category(category)
       if has_match(matches, category) {
@@ -143,8 +145,8 @@ spec fn Chain.moves_to(self, after: Chain, shares: [Size], matches: [Match]) -> 
       } else {
         level == scaled(
           @levels.of_category(category),
-          matched_points(basket, after.shares, matches),
-          matched_points(basket, shares, matches),
+          @matched_points_in(after, shares, matches, factor),
+          matched * factor,
         )
       }
     }
@@ -171,6 +173,26 @@ spec fn matched_points(basket: [BasketItem], shares: [Size], matches: [Match]) -
 
   range_list(0, basket.size)
     .sum(at => if has_match(matches, basket[at].category) { shares[at] } else { 0 })
+}
+
+// What `factor` times those shares comes to, once each has moved to its level in `after`.
+spec fn Chain.matched_points_in(
+  self,
+  after: Chain,
+  shares: [Size],
+  matches: [Match],
+  factor: Int,
+) -> Int {
+  require shares.size == after.basket.size
+
+  range_list(0, after.basket.size).sum(at => {
+    category = after.basket[at].category
+    if has_match(matches, category) {
+      scaled(shares[at] * factor, after.levels.of_category(category), @levels.of_category(category))
+    } else {
+      0
+    }
+  })
 }
 
 // What each of a category's matched prices says that its level is now.
@@ -348,11 +370,13 @@ fn Chain.link_matches(self, basket: [BasketItem], min_matches: Int, matches: [Ma
   prove every category: Text { measured.has(category) == has_match(matches, category) }
   prove measured_before(basket, shares, measured, basket.size)
     == matched_points(basket, shares, matches)
-  prove measured_now(basket, shares, measured, @levels, basket.size)
-    == matched_points(basket, moved, matches)
 
   index = to_level(moved.sum())
   chain = Chain { index, levels, basket: copy basket, shares: moved }
+  spec factor = @index / max(matched_points(basket, shares, matches), 1)
+  prove measured_now(basket, shares, measured, @levels, factor, basket.size)
+    == @matched_points_in(chain, shares, matches, factor)
+
   figure = Figure {
     index: points.rounded(index),
     change: points.rounded(index) - points.rounded(@index),
@@ -435,24 +459,35 @@ fn Chain.shares_in(self, basket: [BasketItem]) -> List<Size> {
 fn Chain.impute(self, basket: [BasketItem], shares: [Size], measured: Map<Text, Level>) -> Levels {
   require shares.size == basket.size
   claim every category: Text {
+    total = measured_before(basket, shares, measured, basket.size)
+    times = @index / max(total, 1)
     if succeeds {
       result.of_category(category)
         == (measured.get(category) else scaled(
           @levels.of_category(category),
-          measured_now(basket, shares, measured, @levels, basket.size),
-          measured_before(basket, shares, measured, basket.size),
+          measured_now(basket, shares, measured, @levels, times, basket.size),
+          total * times,
         ))
     }
   }
 
-  var cost_before = 0, cost_now = 0
+  var measured_points = 0
   for at, item in basket {
-    invariant cost_before == measured_before(basket, shares, measured, at)
-    invariant cost_now == measured_now(basket, shares, measured, @levels, at)
+    invariant measured_points == measured_before(basket, shares, measured, at)
+
+    if measured.has(item.category) { measured_points += shares[at] }
+  }
+
+  // A light category's share has so few digits that a small move would be rounded away, for the
+  // whole basket. So the measured shares are multiplied up to about the size of the index.
+  factor = @index / max(measured_points, 1)
+  cost_before = measured_points * factor
+  var cost_now = 0
+  for at, item in basket {
+    invariant cost_now == measured_now(basket, shares, measured, @levels, factor, at)
 
     level = measured.get(item.category) else continue
-    cost_before += shares[at]
-    cost_now += scale(shares[at], level, @levels.of_category(item.category))
+    cost_now += scale(shares[at] * factor, level, @levels.of_category(item.category))
   }
 
   var by_category = copy measured

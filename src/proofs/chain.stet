@@ -64,6 +64,23 @@ proof fn order_is_kept(x: Int, y: Int, a: Int, b: Int, c: Int, d: Int) {
   claim x * a <= y * b
 }
 
+proof fn points_multiply(
+  basket: [BasketItem],
+  shares: [Size],
+  matches: [Match],
+  factor: Int,
+  count: Int,
+) {
+  require 0 <= count <= basket.size, shares.size == basket.size
+  claim range_list(0, count)
+      .sum(at => if has_match(matches, basket[at].category) { shares[at] * factor } else { 0 })
+    == range_list(0, count)
+        .sum(at => if has_match(matches, basket[at].category) { shares[at] } else { 0 })
+      * factor
+
+  if count > 0 { points_multiply(basket, shares, matches, factor, count - 1) }
+}
+
 proof fn index_stays_under(before: Chain, after: Chain, shares: [Size], matches: [Match]) {
   require before.moves_to(after, shares, matches), not after.basket.is_empty()
   require every category: Text {
@@ -81,8 +98,26 @@ proof fn index_stays_under(before: Chain, after: Chain, shares: [Size], matches:
     levels.mean_stays_under(estimates_in(matches, category), now, was)
   }
 
-  (cost_before, cost_now) =
-    (matched_points(basket, shares, matches), matched_points(basket, after.shares, matches))
+  factor = before.index / max(matched_points(basket, shares, matches), 1)
+  cost_before = matched_points(basket, shares, matches) * factor
+  cost_now = before.matched_points_in(after, shares, matches, factor)
+  prove every at in 0..basket.size {
+    category = basket[at].category
+    (was, now) = (before.levels.of_category(category), after.levels.of_category(category))
+    if has_match(matches, category) { scaled(shares[at] * factor, now, was) <= shares[at] * factor }
+  } by {
+    category = basket[at].category
+    (was, now) = (before.levels.of_category(category), after.levels.of_category(category))
+    if has_match(matches, category) {
+      levels.mean_stays_under(estimates_in(matches, category), now, was)
+      scaled_stays_under(shares[at] * factor, now, was)
+    }
+  }
+
+  prove cost_now <= cost_before by {
+    points_multiply(basket, shares, matches, factor, basket.size)
+  }
+
   prove every at in 0..basket.size {
     if not has_match(matches, basket[at].category) { after.shares[at] <= shares[at] }
   } by {
@@ -153,10 +188,33 @@ proof fn index_grows(
     scaled_grows(shares[at], lower, higher, before.levels.of_category(category))
   }
 
-  cost = matched_points(basket, shares, matches)
-  (low_cost, high_cost) =
-    (matched_points(basket, low.shares, matches), matched_points(basket, high.shares, worse))
-  prove cost == matched_points(basket, shares, worse)
+  prove matched_points(basket, shares, matches) == matched_points(basket, shares, worse)
+  factor = before.index / max(matched_points(basket, shares, matches), 1)
+  cost = matched_points(basket, shares, matches) * factor
+  low_cost = before.matched_points_in(low, shares, matches, factor)
+  high_cost = before.matched_points_in(high, shares, worse, factor)
+  prove every at in 0..basket.size {
+    category = basket[at].category
+    was = before.levels.of_category(category)
+    if has_match(matches, category) {
+      scaled(shares[at] * factor, low.levels.of_category(category), was)
+        <= scaled(shares[at] * factor, high.levels.of_category(category), was)
+    }
+  } by {
+    category = basket[at].category
+    (lower, higher) = (low.levels.of_category(category), high.levels.of_category(category))
+    if has_match(matches, category) {
+      levels.mean_grows(
+        estimates_in(matches, category),
+        estimates_in(worse, category),
+        lower,
+        higher,
+      )
+      scaled_grows(shares[at] * factor, lower, higher, before.levels.of_category(category))
+    }
+  }
+
+  prove low_cost <= high_cost
   prove every at in 0..basket.size {
     if not has_match(matches, basket[at].category) { low.shares[at] <= high.shares[at] }
   } by {
@@ -181,7 +239,7 @@ proof fn alike_matches(week: [Observation], other: [Observation]) {
   if not week.is_empty() { alike_matches(week[..week.size - 1], other[..week.size - 1]) }
 }
 
-// What the first `count` items add to `cost_before` and `cost_now` in `Chain.impute`.
+// What the first `count` items add to `measured_points` and `cost_now` in `Chain.impute`.
 spec fn measured_before(
   basket: [BasketItem],
   shares: [Size],
@@ -198,6 +256,7 @@ spec fn measured_now(
   shares: [Size],
   measured: Map<Text, Level>,
   before: Levels,
+  factor: Int,
   count: Int,
 ) -> Int {
   require count <= basket.size, count <= shares.size
@@ -205,7 +264,7 @@ spec fn measured_now(
   range_list(0, count).sum(at => {
     category = basket[at].category
     if measured.get(category) is some(level) {
-      scaled(shares[at], level, before.of_category(category))
+      scaled(shares[at] * factor, level, before.of_category(category))
     } else {
       0
     }
