@@ -96,6 +96,9 @@ fn check_is_next(state: State, city: Str, week: Week) {
 // Saves the week's draft, and returns what readers are shown.
 pub fn close(edit state: State, city: Str, week: Week) -> ClosedWeek {
   claim if succeeds { state.closed_weeks.row((city, week)) == some(result) }
+
+  // The claim after this one says nothing of a week whose draft is refused.
+  claim if succeeds { draft(_, city, week) returned _ }
   claim if succeeds {
     if draft(old state, city, week) returns drafted {
       result == drafted.closed
@@ -104,6 +107,15 @@ pub fn close(edit state: State, city: Str, week: Week) -> ClosedWeek {
         and are_shrinks_saved(state.shrinks, (old state).shrinks, drafted.sightings, week)
     }
   }
+
+  // The basket, the catalog and the posted prices are left alone.
+  claim identical(state, State {
+    ..old state,
+    closed_weeks: state.closed_weeks,
+    chains: state.chains,
+    shelves: state.shelves,
+    shrinks: state.shrinks,
+  })
 
   // After a week with no figure, later ones start from the same chain and the same baselines, apart
   // from those of the shelves that are new or restarted.
