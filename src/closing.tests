@@ -1,0 +1,60 @@
+import time { Date }
+import ./state { City, Product, Review }
+
+// The weeks run across the start of 1970, and one city's id begins the other's.
+type WeekNumber = Int where 0 <= it < 6
+type Town = leon | leon_sur
+
+fn Town.id(self) -> Text {
+  if self is :leon { "leon" } else { "leon-sur" }
+}
+
+fn monday_of(number: WeekNumber) -> Week {
+  Week(Date.of(1969, 12, 15)?.plus_days(7 * number) else panic("that's a date"))
+}
+
+data Posted { town: Town, week: WeekNumber, is_sunday: Bool, is_rejected: Bool }
+
+fn state_with(posts: [Posted]) -> State {
+  var state = State {}
+  state.weights.put("dairy", 1)
+  state.products.put("milk", Product { name: "Leche", category: "dairy", measure: :ml })
+  for town in Town.all {
+    state.cities.put(town.id(), City { name: "León", min_matches: 1 })
+  }
+
+  rejection = Review { verdict: :reject, editor: "elena", at: Moment.epoch() }
+  for at, post in posts {
+    state.entries.put("{at}", Entry {
+      city: post.town.id(),
+      store: "centro",
+      product: "milk",
+      date: monday_of(post.week).plus_days(if post.is_sunday { 6 } else { 0 })
+        else panic("that's a date"),
+      quote: Quote { price: 25, size: 1000 },
+      contributor: "ana",
+      posted_at: Moment.epoch(),
+      review: if post.is_rejected { rejection } else { none },
+    })
+  }
+
+  state
+}
+
+test "an open week closes just when that passes over none of its city's prices" (
+  posts: List<Posted>,
+  attempts: List<(Town, WeekNumber)>,
+) {
+  var state = state_with(posts), first_open = Map<Town, Int>()
+  for (town, week) in attempts {
+    from = first_open.get(town) else 0
+    would_lose_a_price =
+      posts.any(post => post.town == town and from <= post.week < week and not post.is_rejected)
+    if week < from or would_lose_a_price {
+      expect close(edit state, town.id(), monday_of(week)) fails error.Error { status: 409, .. }
+    } else {
+      _ = close(edit state, town.id(), monday_of(week))
+      first_open[town] = week + 1
+    }
+  }
+}
