@@ -57,6 +57,7 @@ pub fn price_ratio(before: Quote, now: Quote) -> Ratio {
     }
   } by {
     if divides_both(factor, numerator / common, denominator / common) {
+      // Then `common * factor` divides both, and so would have to divide `common`.
       factor_grows(numerator, common, factor)
       factor_grows(denominator, common, factor)
       prove common % (common * factor) == 0
@@ -105,6 +106,8 @@ pub proof fn markup_cancels(
   (a, b) = (now.price.units * before.size.units, before.price.units * now.size.units)
   (c, d) = (dear_now.price.units * before.size.units, dear_before.price.units * now.size.units)
   prove a * d == b * c
+
+  // The plain ratio equals a / b, which equals c / d, which equals the dear one.
   equality_carries(plain.numerator, plain.denominator, a, b, c, d)
   equality_carries(plain.numerator, plain.denominator, c, d, dear.numerator, dear.denominator)
   terms_are_unique(plain.numerator, plain.denominator, dear.numerator, dear.denominator)

@@ -157,7 +157,7 @@ proof fn ratio_grows(baseline: Baseline, now: Quote, worse: Quote) {
   )
 
   // The lower ratio equals a / b, which is at most c / d, which equals the higher one.
-  prove a * d <= c * b by { product_grows(a, d, c, b) }
+  prove a * d <= c * b
   order_is_kept(low.numerator, low.denominator, high.denominator, high.numerator, d, c)
 }
 
@@ -214,6 +214,7 @@ proof fn index_grows(
     }
   }
 
+  // So the move that's filled in for the other categories is no lower either.
   prove low_cost <= high_cost
   prove every at in 0..basket.size {
     if not has_match(matches, basket[at].category) { low.shares[at] <= high.shares[at] }
