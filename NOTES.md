@@ -1,7 +1,31 @@
 # Notes
 
 ## Open questions for the owner
-None.
+1. **Should a new store be able to make a guess permanent?** Dairy and meat weigh the same. In one
+   week milk is up 40%, no known ham is checked, and a new store's ham is first seen. Then every
+   price is back where it began, but the index stays at 109.161. Without that store it's 100.000.
+   Meat was guessed to follow milk, and the new ham joined at that guess. Likewise, a store that
+   joins when all prices are up 40% for a week leaves 118.322. Neither depends on its being
+   expensive, but both strain rule 1. They stand because you asked that products first seen in a
+   week with a figure stay as they are. To avoid the first, a newcomer could wait to join until its
+   category has a match, with an exception for one whose old products are all gone. The second comes
+   with averaging the stores' changes: a steady store softens the fall, and wasn't there for the rise.
+2. **Who may remove an editor?** Nobody can, not even whoever runs the server. One who leaves, is
+   promoted by mistake or has their password stolen can publish and appoint editors for good. Either
+   editors could demote each other, or the account in `EDITOR_NAME` could outrank them.
+3. **Should correcting a guess move the categories that weren't checked?** If milk rises 20% once,
+   and reporters check dairy and meat in alternate weeks, the index goes 120, 100, 120, 100, where
+   checking both gives 110. The minimum could also ask that the matches cover enough of the basket.
+4. **Should publishing be refused if the draft has changed since the editor saw it?** A price that's
+   posted in between is published unseen. A size that's mistyped by up to a third isn't suspicious,
+   so it can name a brand as having shrunk, and that can't be withdrawn.
+5. **Is it a quiet shrink if the smaller package starts on offer?** 1000 g at 30 pesos, then 900 g at
+   27, then 900 g at 30 raises the index but is never listed. It could be listed once the price rises.
+6. **Are 2 and 2 the same weights as 1 and 1?** Here they're new ones, which undo the drift in each
+   category's part of the index. If milk rises by half and falls back, and the weights are doubled
+   in between, the index ends at 104.167 and not 100. But it's also the only way to undo that drift.
+7. **Is 10,000 prices a week enough for a city?** The spec has no limit. Repeats and corrections
+   count, so 1,500 shelves that are checked daily would reach it. It keeps publishing quick.
 
 ## Rules that must always hold
 1. Adding an expensive store never raises the index by itself, whichever week it's added in. A
@@ -29,14 +53,15 @@ None.
   closes it too and leaves it out of the list.
 - Prices aren't edited or deleted. Of those for one product, store and week, the latest date counts,
   and then the last one posted, so a contributor corrects a price by posting it again.
-- A product's first price in a store is never suspicious, since it moves nothing. If it's wrong, the
-  next one shows that.
+- A product's first price in a store is never suspicious, since it moves nothing. If it's wrong by
+  enough, the next one is suspicious. A smaller mistake counts as a real change.
 - A verdict can be changed until its week closes. A `restart` on any of a week's prices applies to
-  that product in that store for that week.
+  that product in that store for that week. Prices are judged against closed weeks only, and a verdict
+  stands even if an earlier week then changes the comparison, so review the weeks in order.
 - A new product's category has to be in the basket. Its category and measure never change, only an
   editor renames a store or a product, and nothing is removed. Lists show the current names.
 - The basket and the minimum that apply to a week are those in force when it's published. Setting
-  the same weights again does nothing.
+  the same numbers again does nothing, and any others are new weights, even in the same proportions.
 - Prices in a category that has left the basket don't count toward the index or the minimum, but are
   still reviewed, and their shrinks are still listed. Like any category, it moves with the basket in
   a week when it has no match, even if it has never had one. So when it comes back, it adds only how
@@ -53,7 +78,8 @@ None.
 - The level at which a product joined is saved as its week closes, and is never worked out again.
   So one that an earlier version saved still counts, even where it goes against rules 1 and 8.
 - A package has quietly shrunk if it's smaller than when it was last seen in that store, and costs
-  more per unit. It's listed for each store when its week closes, even if that week has no figure.
+  more per unit. Only the price that counts for each week is looked at. It's listed for each store
+  when its week closes, even if that week has no figure.
 - Figures have three decimal places. A contribution may be rounded either way, so that they add up.
 - A category's points are kept to a billionth. So if the only categories with a match each weigh
   under a millionth of the basket, and move differently, they're weighed against each other roughly.

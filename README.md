@@ -64,7 +64,9 @@ in lower-case letters, digits and hyphens. Lists take `?limit=`, and `?from=` wi
 3. **Combine by category.** Each match multiplies its category's level, as of the earlier price, by
    its fraction. The new level is the geometric mean of those (a Jevons index). So a product that
    vanishes simply drops out, and if it comes back, no change is missed or counted twice. A category
-   with no match moves as the rest of the basket did, and shows `"matched":0`.
+   with no match moves as the rest of the basket did, and shows `"matched":0`. A new product joins
+   at its category's level, even if that's such a guess or a passing high, and then keeps part of it
+   in the index.
 4. **Combine by city, and chain.** The index starts at 100, which the weights divide among the
    categories. Each one's points then move with its level, and that move is its contribution. New
    weights divide up the index as it stands, so they don't move it.
@@ -79,7 +81,8 @@ in lower-case letters, digits and hyphens. Lists take `?limit=`, and `?from=` wi
 
 The proofs about a week cover one that's drafted or closed. That a valid week isn't refused, and that
 one which would take the index out of range is, are only tested. So is that each route calls the
-proved function and sends its answer. The proofs take the store's word for its tables and indexes.
+proved function and sends its answer, and that a price is saved as it was posted, with kilos and
+litres converted. The proofs take the store's word for its tables and indexes.
 
 **Which prices count** (src/shelves.stet, src/closing.stet)
 - A week's figure comes from the saved weights, the city's chain and one price for each product and
@@ -91,6 +94,8 @@ proved function and sends its answer. The proofs take the store's word for its t
 
 **An expensive store** (src/chain.stet, src/shelves.stet)
 - Prices that have no earlier match, such as a new store's, change nothing in that week's figure.
+  From its second week a store counts like any other, so later figures can be higher or lower than
+  they'd have been without it.
 - If a store had always charged more, by any factor for each product, the week's figure, suspicious
   prices and shrunken products would be the same. What's saved would differ only by those factors,
   so the same goes for the next week. This is proved for one week, from its chosen prices on. A whole
@@ -110,7 +115,7 @@ proved function and sends its answer. The proofs take the store's word for its t
 **The figure** (src/levels.stet, src/chain.stet)
 - A category's level is the exact geometric mean of what its own matches say, rounded down to a
   billionth of a point. One with no match, in the basket or out of it, moves as the matched part of
-  the basket did.
+  the basket did. That rounding loses no visible part of that move is only tested.
 - New weights divide up the index in proportion. Each category's points then move with its level,
   and the index is their sum.
 - A contribution is that category's own move, to within a thousandth. They add up to the change, which

@@ -12,7 +12,7 @@ import ./levels { Estimate, Level, starting_level }
 import ./points { Points }
 import ./quotes { Quote }
 
-// Only the proportions between weights matter.
+// A new basket's weights divide up the index in proportion, so they needn't add up to anything.
 pub type Weight = Int where 1 <= it <= 1_000_000
 
 pub data BasketItem { category: Text, weight: Weight }
