@@ -38,7 +38,7 @@ in lower-case letters, digits and hyphens. Lists take `?limit=`, and `?from=` wi
 
 | Who | Route | What it does |
 |-|-|-|
-| Anyone | `GET /cities/:city/weeks`, `…/weeks/:week` | The index, its change and the contributions, newest first. `index` is null if too few prices matched |
+| Anyone | `GET /cities/:city/weeks`, `…/weeks/:week` | The index, its change and the contributions, newest first. `index` is null if too few prices matched, or their `coverage` is too low |
 | | `GET /cities/:city/shrinks` | Packages that quietly shrank, newest week first |
 | | `GET /basket`, `/cities`, `/cities/:city/stores`, `/products` | What's being measured |
 | | `POST /join`, `POST /login` | Take a `name` and a `password`, and give a `token` |
@@ -47,7 +47,7 @@ in lower-case letters, digits and hyphens. Lists take `?limit=`, and `?from=` wi
 | | `POST /prices` | Post a price in pesos. A `unit` is `g`, `kg`, `ml`, `l` or `piece` |
 | | `GET /cities/:city/weeks/:week/prices` | All that was posted for a week |
 | Editor | `GET /members`, `PUT /members/:id/role` | Set a `role`: `reader`, `contributor` or `editor` |
-| | `PUT /basket`, `PUT /cities/:city` | Set the weights, or a city's `name` and `min_matches` |
+| | `PUT /basket`, `PUT /cities/:city` | Set the weights, or a city's `name`, `min_matches` and `min_coverage` |
 | | `GET /cities/:city/weeks/:week/suspicious` | The prices that hold up that week |
 | | `PUT /prices/:id/review` | Give any price a `verdict`: `accept`, `reject` or `restart` |
 | | `GET /cities/:city/weeks/:week/draft` | What publishing would show, with its shrinks |
@@ -64,18 +64,20 @@ in lower-case letters, digits and hyphens. Lists take `?limit=`, and `?from=` wi
 3. **Combine by category.** Each match multiplies its category's level, as of the earlier price, by
    its fraction. The new level is the geometric mean of those (a Jevons index). So a product that
    vanishes simply drops out, and if it comes back, no change is missed or counted twice. A category
-   with no match moves as the rest of the basket did, and shows `"matched":0`. A new product joins
-   at its category's level, even if that's such a guess or a passing high, and then keeps part of it
-   in the index.
+   with no match moves as the rest of the basket did, and shows `"matched":0`. That has a limit:
+   in a week with a figure, a new product or store joins at its category's level, even if that's such
+   a guess or a passing high, and then keeps part of it in the index. A `min_coverage` of 100 keeps
+   guessed categories out of every figure.
 4. **Combine by city, and chain.** The index starts at 100, which the weights divide among the
    categories. Each one's points then move with its level, and that move is its contribution. New
    weights divide up the index as it stands, so they don't move it.
-5. **Withhold.** A week with fewer than `min_matches` matches gets no figure. The next figure
-   compares with the prices from before that week, so a change that lasts counts when that product
-   is next in a week with a figure. A product that's first seen in a store, or restarted, in a week
-   with no figure is taken to have had that price at the city's last figure, or at 100 if there's
-   been none. That has a limit: whatever the newcomer's own price did before it was first seen is
-   missed.
+5. **Withhold.** A week gets no figure if it has fewer than `min_matches` matches, or if its `coverage`
+   is under `min_coverage`, which is 75 by default. The coverage is the percentage of the basket's
+   weight that's in categories with a match, rounded down. The next figure compares with the prices
+   from before that week, so a change that lasts counts when that product is next in a week with a
+   figure. A product that's first seen in a store, or restarted, in a week with no figure is taken to
+   have had that price at the city's last figure, or at 100 if there's been none. That has a limit:
+   whatever the newcomer's own price did before it was first seen is missed.
 
 ## What's proved, and what's tested
 

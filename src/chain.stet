@@ -83,21 +83,35 @@ pub data Figure {
   contributions: List<Contribution>,
 }
 
+pub type WholePercent = Int where 0 <= it <= 100
+
+// What a week needs for a figure: this many matched prices, which cover this much of the basket.
+pub data Minimums { matches: Int, coverage: WholePercent } where matches >= 1
+
 // What a week does to a chain.
-pub data Link { matched: Size, figure: Figure?, chain: Chain }
+pub data Link { matched: Size, coverage: WholePercent, figure: Figure?, chain: Chain }
 
 // The prices would take the index, or a category, to nothing or to over 10,000 times its start.
 pub data OutOfRange {}
 
-pub fn Chain.link(self, basket: [BasketItem], min_matches: Int, week: [Observation]) -> Link {
-  require not basket.is_empty(), min_matches >= 1
+pub fn Chain.link(self, basket: [BasketItem], minimums: Minimums, week: [Observation]) -> Link {
+  require not basket.is_empty()
   claim if succeeds {
     result.matched == week.count(one => one.baseline is not none and covers(basket, one.category))
   }
 
-  // A week gets a figure just when it has enough matched prices, and otherwise moves nothing.
+  // The coverage is the matched categories' percentage of the weights, rounded down.
+  spec total = basket.sum(item => item.weight)
+  spec covered = matched_weight(basket, week)
   claim if succeeds {
-    (result.figure is not none) == (result.matched >= min_matches)
+    result.coverage * total <= 100 * covered < (result.coverage + 1) * total
+  }
+
+  // A week gets a figure just when it has enough matched prices, and they cover enough of the
+  // basket before any rounding. Otherwise it moves nothing.
+  claim if succeeds {
+    (result.figure is not none)
+      == (result.matched >= minimums.matches and 100 * covered >= minimums.coverage * total)
   }
 
   claim if succeeds and result.figure is none { identical(result.chain, self) }
@@ -124,7 +138,15 @@ pub fn Chain.link(self, basket: [BasketItem], min_matches: Int, week: [Observati
     result.chain.is_explained_by(figure.contributions, @shares_in(basket), matches_in(week))
   }
 
-  @link_matches(basket, min_matches, matches_in(week))
+  @link_matches(basket, minimums, matches_in(week))
+}
+
+// The weights of the categories that have a price with an earlier one, added up.
+pub spec fn matched_weight(basket: [BasketItem], week: [Observation]) -> Int {
+  basket.sum(item => {
+    is_matched = any one in week { one.category == item.category and one.baseline is not none }
+    if is_matched { item.weight } else { 0 }
+  })
 }
 
 // Whether a week's matches take this chain to `after`, if its categories began with `shares`.
@@ -224,14 +246,14 @@ fn covers(basket: [BasketItem], category: Str) -> Bool {
 pub proof fn new_prices_change_nothing(
   chain: Chain,
   basket: [BasketItem],
-  min_matches: Int,
+  minimums: Minimums,
   without: [Observation],
   with_new: [Observation],
 ) {
-  require not basket.is_empty(), min_matches >= 1
+  require not basket.is_empty()
   require with_new.filter(one => one.baseline is not none) == without
-  claim if chain.link(basket, min_matches, with_new) returns one {
-    if chain.link(basket, min_matches, without) returns other { identical(one, other) }
+  claim if chain.link(basket, minimums, with_new) returns one {
+    if chain.link(basket, minimums, without) returns other { identical(one, other) }
   }
 
   same_matches(with_new)
@@ -254,13 +276,13 @@ pub spec fn change_alike(week: [Observation], other: [Observation]) -> Bool {
 pub proof fn only_changes_matter(
   chain: Chain,
   basket: [BasketItem],
-  min_matches: Int,
+  minimums: Minimums,
   week: [Observation],
   other: [Observation],
 ) {
-  require not basket.is_empty(), min_matches >= 1, change_alike(week, other)
-  claim if chain.link(basket, min_matches, week) returns one {
-    if chain.link(basket, min_matches, other) returns another { identical(one, another) }
+  require not basket.is_empty(), change_alike(week, other)
+  claim if chain.link(basket, minimums, week) returns one {
+    if chain.link(basket, minimums, other) returns another { identical(one, another) }
   }
 
   alike_matches(week, other)
@@ -271,14 +293,14 @@ pub proof fn only_changes_matter(
 pub proof fn no_rise_without_a_dearer_price(
   chain: Chain,
   basket: [BasketItem],
-  min_matches: Int,
+  minimums: Minimums,
   week: [Observation],
 ) {
-  require not basket.is_empty(), min_matches >= 1
+  require not basket.is_empty()
   require every one in week { not one.is_above(chain.levels.of_category(one.category)) }
-  claim if chain.link(basket, min_matches, week) returns link { link.chain.index <= chain.index }
+  claim if chain.link(basket, minimums, week) returns link { link.chain.index <= chain.index }
 
-  if chain.link(basket, min_matches, week) returns link and link.figure is not none {
+  if chain.link(basket, minimums, week) returns link and link.figure is not none {
     prove every category: Text {
       are_under(estimates_for(week, category), chain.levels.of_category(category))
     } by {
@@ -300,19 +322,19 @@ pub spec fn Observation.is_above(self, level: Level) -> Bool {
 pub proof fn smaller_packages_never_lower_it(
   chain: Chain,
   basket: [BasketItem],
-  min_matches: Int,
+  minimums: Minimums,
   week: [Observation],
   worse: [Observation],
 ) {
-  require not basket.is_empty(), min_matches >= 1, are_no_cheaper(worse, week)
-  claim if chain.link(basket, min_matches, week) returns one and one.figure is some(low) {
-    if chain.link(basket, min_matches, worse) returns other and other.figure is some(high) {
+  require not basket.is_empty(), are_no_cheaper(worse, week)
+  claim if chain.link(basket, minimums, week) returns one and one.figure is some(low) {
+    if chain.link(basket, minimums, worse) returns other and other.figure is some(high) {
       one.chain.index <= other.chain.index and low.index <= high.index
     }
   }
 
-  if chain.link(basket, min_matches, week) returns one and one.figure is not none {
-    if chain.link(basket, min_matches, worse) returns other and other.figure is not none {
+  if chain.link(basket, minimums, week) returns one and one.figure is not none {
+    if chain.link(basket, minimums, worse) returns other and other.figure is not none {
       prove every category: Text {
         levels.are_at_most(estimates_for(week, category), estimates_for(worse, category))
       } by {
@@ -341,8 +363,8 @@ pub spec fn are_no_cheaper(worse: [Observation], week: [Observation]) -> Bool {
   }
 }
 
-fn Chain.link_matches(self, basket: [BasketItem], min_matches: Int, matches: [Match]) -> Link {
-  require not basket.is_empty(), min_matches >= 1
+fn Chain.link_matches(self, basket: [BasketItem], minimums: Minimums, matches: [Match]) -> Link {
+  require not basket.is_empty()
   claim if succeeds and result.figure is not none {
     result.chain.basket == basket and @moves_to(result.chain, @shares_in(basket), matches)
   }
@@ -353,7 +375,10 @@ fn Chain.link_matches(self, basket: [BasketItem], min_matches: Int, matches: [Ma
 
   matched = matches.count(one => covers(basket, one.category))
   measured = measure(matches)  // Prices that are out of range are refused, however few they are.
-  if matched < min_matches { return Link { matched, figure: none, chain: self } }
+  coverage = coverage_of(basket, measured)
+  if matched < minimums.matches or coverage < minimums.coverage {
+    return Link { matched, coverage, figure: none, chain: self }
+  }
 
   shares = @shares_in(basket)
   levels = @impute(basket, shares, measured)
@@ -385,7 +410,15 @@ fn Chain.link_matches(self, basket: [BasketItem], min_matches: Int, matches: [Ma
     contributions: contributions(basket, matches, points.rounded_changes(shares, moved)),
   }
 
-  Link { matched, figure, chain }
+  Link { matched, coverage, figure, chain }
+}
+
+// This goes by the weights as the editor set them, and not by the shares, which drift with prices.
+fn coverage_of(basket: [BasketItem], measured: Map<Text, Level>) -> WholePercent {
+  require not basket.is_empty()
+
+  covered = basket.sum(item => if measured.has(item.category) { Int(item.weight) } else { 0 })
+  WholePercent(100 * covered / basket.sum(item => Int(item.weight)))
 }
 
 fn contributions(basket: [BasketItem], matches: [Match], changes: [Points]) -> List<Contribution> {

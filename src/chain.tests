@@ -13,7 +13,9 @@ fn moved(category: Str, before: Price, now: Price, level: Int = 100) -> Observat
   Observation { category, quote: Quote { price: now, size: 1000 }, baseline }
 }
 
-fn Chain.after(self, week: [Observation]) -> Chain { @link(usual_basket, 1, week).chain }
+fn needing(matches: Int, coverage: WholePercent = 0) -> Minimums { Minimums { matches, coverage } }
+
+fn Chain.after(self, week: [Observation]) -> Chain { @link(usual_basket, needing(1), week).chain }
 
 test "a category moves the index by its weight" {
   expect Chain.new().after([moved("dairy", 10, 12), moved("grains", 10, 10)]).index == 105 * point
@@ -38,29 +40,44 @@ test "new weights don't move the index, and apply from then on" {
   basket = [BasketItem { category: "dairy", weight: 1 }, BasketItem { category: "meat", weight: 4 }]
   dairy = moved("dairy", 20, 20, level: 200)
   expect chain.levels.of_category("meat") == 125 * point  // which is where its products join
-  expect chain.link(basket, 1, [dairy, moved("meat", 10, 10, level: 125)]).chain.index
+  expect chain.link(basket, needing(1), [dairy, moved("meat", 10, 10, level: 125)]).chain.index
     == 125 * point
-  expect chain.link(basket, 1, [dairy, moved("meat", 10, 11, level: 125)]).chain.index
+  expect chain.link(basket, needing(1), [dairy, moved("meat", 10, 11, level: 125)]).chain.index
     == 135 * point
 }
 
 test "only matched prices in the basket count toward the minimum" {
   unmatched = Observation { ..moved("dairy", 10, 10), baseline: none }
   week = [moved("dairy", 10, 12), moved("grains", 10, 10), moved("meat", 10, 10), unmatched]
-  expect Chain.new().link(usual_basket, 2, week).figure is not none
+  expect Chain.new().link(usual_basket, needing(2), week).figure is not none
 
-  thin = Chain.new().link(usual_basket, 3, week)
+  thin = Chain.new().link(usual_basket, needing(3), week)
   expect thin.matched == 2 and thin.figure is none and thin.chain == Chain.new()
 }
 
-test "a rise that's too large to hold is refused, even in a week with too few matches" {
+test "coverage counts each matched category in the basket once, by its weight and not its share" {
+  dearer = Chain.new().after([moved("dairy", 10, 90), moved("grains", 10, 10)])
+  unmatched = Observation { ..moved("grains", 10, 10), baseline: none }
+  dairy = moved("dairy", 90, 90, level: 900)
+  week = [dairy, dairy, moved("meat", 10, 10), unmatched]
+  expect dearer.link(usual_basket, needing(1, coverage: 25), week).figure is not none
+
+  thin = dearer.link(usual_basket, needing(1, coverage: 26), week)
+  expect thin.coverage == 25 and thin.figure is none and thin.chain == dearer
+}
+
+test "a rise that's too large to hold is refused, even in a week with no figure" {
   week = [moved("dairy", 0.01, 100_000)]
-  expect Chain.new().link(usual_basket, each(1, 2), week) fails OutOfRange {}
+  expect Chain.new().link(
+    usual_basket,
+    each(needing(1), needing(2), needing(1, coverage: 100)),
+    week,
+  ) fails OutOfRange {}
 }
 
 test "a figure says what each category contributed, and from how many prices" {
   week = [moved("dairy", 9, 10), moved("dairy", 9, 10), moved("grains", 10, 9)]
-  expect Chain.new().link(usual_basket, 1, week).figure == some(Figure {
+  expect Chain.new().link(usual_basket, needing(1), week).figure == some(Figure {
     index: 95.278,
     change: -4.722,
     percent_change: -4.722,
@@ -125,7 +142,7 @@ test "prices that all move alike move the index just as much, whatever the weigh
 
     // Each category's points are rounded to a billionth, which adds up to well under a millionth.
     exact = chain.index * 1000 / grams
-    chain = chain.link(basket, 1, week).chain
+    chain = chain.link(basket, needing(1), week).chain
     expect (chain.index - exact).abs() < point / 1_000_000
   }
 }

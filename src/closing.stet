@@ -1,10 +1,12 @@
 // Closing a city's weeks, one after another.
 import error
 import ./calendar { Week }
-import ./chain { BasketItem, Chain, Link, OutOfRange }
+import ./chain { BasketItem, Chain, Link, Minimums, OutOfRange }
 import ./quotes { Quote }
 import ./shelves { Sighting }
-import ./state { ClosedWeek, Entry, ShelfKey, ShelfTable, Shrink, ShrinkKey, ShrinkTable, State }
+import ./state {
+  City, ClosedWeek, Coverage, Entry, ShelfKey, ShelfTable, Shrink, ShrinkKey, ShrinkTable, State,
+}
 
 // What closing a week would save.
 pub data Draft { closed: ClosedWeek, link: Link, sightings: List<Sighting> }
@@ -21,18 +23,22 @@ pub fn draft(state: State, city: Str, week: Week) -> Draft {
     }
   }
 
-  // The figure comes from those prices alone, with the city's own chain and minimum.
+  // The figure comes from those prices alone, with the city's own chain and minimums.
   claim if succeeds {
-    state.cities.row(city)?.min_matches == some(result.closed.min_matches)
+    state.cities.row(city) is some(saved)
+      and result.closed.min_matches == saved.min_matches
+      and result.closed.coverage
+        == some(Coverage { percent: result.link.coverage, minimum: saved.min_coverage })
       and result.closed.figure == result.link.figure
       and result.closed.matched == result.link.matched
   }
 
-  claim if succeeds {
+  claim if succeeds and state.cities.row(city) is some(saved) {
     (basket, observations) = (basket_in(state), shelves.observations(result.sightings))
-    (last, minimum) = (chain_of(state, city), result.closed.min_matches)
+    last = chain_of(state, city)
+    minimums = Minimums { matches: saved.min_matches, coverage: saved.min_coverage }
     not basket.is_empty()
-      and if last.link(basket, minimum, observations) returns link { identical(result.link, link) }
+      and if last.link(basket, minimums, observations) returns link { identical(result.link, link) }
   }
 
   // Later figures start from the chain and the shelves' baselines. A week with no figure leaves
@@ -50,7 +56,7 @@ pub fn draft(state: State, city: Str, week: Week) -> Draft {
     }
   }
 
-  min_matches = error.found(state.cities.get(city)).min_matches
+  City { min_matches, min_coverage, .. } = error.found(state.cities.get(city))
   check_is_next(state, city, week)
   basket = basket_in(state)
   if basket.is_empty() {
@@ -63,11 +69,13 @@ pub fn draft(state: State, city: Str, week: Week) -> Draft {
   }
 
   chain = state.chains.get(city) else Chain.new()
-  link = chain.link(basket, min_matches, shelves.observations(sightings)) catch OutOfRange(_) {
+  minimums = Minimums { matches: min_matches, coverage: min_coverage }
+  link = chain.link(basket, minimums, shelves.observations(sightings)) catch OutOfRange(_) {
     fail error.conflict("these prices move the index further than it can go", code: "out_of_range")
   }
 
-  closed = ClosedWeek { matched: link.matched, min_matches, figure: link.figure }
+  coverage = Coverage { percent: link.coverage, minimum: min_coverage }
+  closed = ClosedWeek { matched: link.matched, min_matches, figure: link.figure, coverage }
   Draft { closed, link, sightings }
 }
 

@@ -3,8 +3,8 @@
 import random
 import server/scenarios { TestClient, anonymous }
 import ./newsroom {
-  add_ham, set_basket, date_in, give_verdict, post_price, products, publish_week, week_path,
-  with_puebla,
+  add_ham, set_basket, set_min_coverage, date_in, give_verdict, post_price, products, publish_week,
+  week_path, with_puebla,
 }
 
 with scenarios
@@ -42,6 +42,8 @@ fn Posted.remembered_at(self, levels: Map<Text, F64>) -> Remembered {
 
 data Model {
   min_matches: Int,
+  min_coverage: Int,
+  weights: Map<Text, Int> = Map(),
   index: F64 = 100.0,
   levels: Map<Text, F64> = Map.of(categories, category => (category, 100.0)),
   // How much of each category the basket holds, so that the index is what the basket costs.
@@ -86,14 +88,23 @@ fn Model.shrinks(self, week: Int, posts: [Posted]) -> List<Text> {
 
 fn Model.set_weights(edit self, weights: Map<Text, Int>) {
   total = weights.values().sum()
+  @weights = weights
   @amounts = Map()
   for category, weight in weights {
     @amounts[category] = @index * F64(weight) / F64(total) / @levels[category]
   }
 }
 
+// Returns the percentage of the basket's weight that's in categories with a match.
+fn Model.coverage(self, posts: [Posted]) -> F64 {
+  matched = Set.of(@compared(posts).map(((_, now)) => now.category))
+  covered = @weights.map((category, weight) => if matched.has(category) { weight } else { 0 })
+  F64(100 * covered.sum()) / F64(@weights.values().sum())
+}
+
 // Returns the contribution of each category in the basket, or none if the week gets no figure.
 fn Model.close_week(edit self, posts: [Posted]) -> List<F64>? {
+  is_covered = @coverage(posts) >= F64(@min_coverage)
   standing = standing_in(posts)
   for key, post in standing { @last_seen[key] = post }
   for post in posts {
@@ -108,7 +119,7 @@ fn Model.close_week(edit self, posts: [Posted]) -> List<F64>? {
     if @amounts.has(post.category) { matched += 1 }
   }
 
-  if matched < @min_matches {
+  if matched < @min_matches or not is_covered {
     // A newcomer is taken to have had its price at the last figure, and the rest is forgotten.
     for key, post in standing {
       if not @shelves.has(key) { @shelves[key] = post.remembered_at(@levels) }
@@ -227,9 +238,14 @@ fn distance(reply: scenarios.Reply, path: Str, modeled: F64) -> F64 {
 
 test "the server publishes what a plain model works out" (seed: u64) {
   var rng = random.new(seed)
-  var model = Model { min_matches: 1 + rng.below(4) }
+  var model = Model {
+    min_matches: 1 + rng.below(4),
+    min_coverage: [0, 0, 50, 75, 100][rng.below(5)],
+  }
+
   with_puebla(model.min_matches, (elena, _) => {
     add_ham(elena)
+    set_min_coverage(elena, model.min_coverage)
     var all_shrinks = List<Text>()
     for week in 0..8 {
       if week == 0 or rng.below(3) == 0 {
@@ -245,6 +261,7 @@ test "the server publishes what a plain model works out" (seed: u64) {
       shrinks = model.shrinks(week, posts)
       expect shrinks_in(elena.get("{week_path(week)}/draft"), "shrinks") == shrinks
       published = publish_week(elena, week)
+      expect F64(published.int_at("coverage")) == model.coverage(posts).floor()
       all_shrinks += shrinks
       expect shrinks_in(anonymous().get("/cities/puebla/shrinks"), "items") == all_shrinks
 

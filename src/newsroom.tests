@@ -38,9 +38,10 @@ pub const products: List<(Text, Text, Text)> = [
   ("beans", "grains", "g"),
 ]
 
-// Adds the city, three stores and the products. Dairy is a quarter of the basket.
+// Adds the city, three stores and the products. Dairy is a quarter of the basket. The city asks for
+// no coverage, so that a test needn't check every category.
 pub fn set_up_puebla(elena: TestClient, min_matches: Int) {
-  city = json.object().put("name", "Puebla").put("min_matches", min_matches)
+  city = json.object().put("name", "Puebla").put("min_matches", min_matches).put("min_coverage", 0)
   expect elena.put("/cities/puebla", city.finish()).status() == 200
   expect elena.put("/basket", `{"weights":{"dairy":1,"grains":3}}`).status() == 200
   for id in ["centro", "norte", "gourmet"] {
@@ -57,6 +58,11 @@ pub fn set_up_puebla(elena: TestClient, min_matches: Int) {
 
 pub fn set_basket(elena: TestClient, weights: Map<Text, Int>) {
   expect elena.put("/basket", json.object().put("weights", weights).finish()).status() == 200
+}
+
+pub fn set_min_coverage(elena: TestClient, percent: Int) {
+  city = json.object().put("name", "Puebla").put("min_coverage", percent)
+  expect elena.put("/cities/puebla", city.finish()).int_at("min_coverage") == percent
 }
 
 // Puts meat in the basket, with one product.

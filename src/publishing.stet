@@ -6,7 +6,7 @@ import server/http { Anyone, Created, Reply, Request, Response }
 import server/verbs { Verbs }
 import ./access { Editor }
 import ./calendar { Week }
-import ./chain { Contribution, Percent }
+import ./chain { Contribution, Percent, WholePercent }
 import ./closing { Draft }
 import ./names { Slug }
 import ./paging { Page, Wanted }
@@ -52,6 +52,8 @@ pub data WeekReply {
   week: Date,
   matched: Int,
   min_matches: Int,
+  coverage: WholePercent?,
+  min_coverage: WholePercent?,
   index: Points?,
   change: Points?,
   percent_change: Percent?,
@@ -61,7 +63,12 @@ pub data WeekReply {
 WeekReply is Json { writes_null = true }
 
 fn reply(city: Str, week: Date, closed: ClosedWeek) -> WeekReply {
-  claim (result.index is none) == (closed.matched < closed.min_matches)
+  claim result.coverage == closed.coverage?.percent
+  claim result.min_coverage == closed.coverage?.minimum
+  claim (result.index is none)
+    == (closed.matched < closed.min_matches
+      or (closed.coverage is some(coverage) and coverage.percent < coverage.minimum))
+
   claim if closed.figure is some(figure) {
     result.index == some(figure.index)
       and result.change == some(figure.change)
@@ -74,6 +81,8 @@ fn reply(city: Str, week: Date, closed: ClosedWeek) -> WeekReply {
     week,
     matched: closed.matched,
     min_matches: closed.min_matches,
+    coverage: closed.coverage?.percent,
+    min_coverage: closed.coverage?.minimum,
     index: closed.figure?.index,
     change: closed.figure?.change,
     percent_change: closed.figure?.percent_change,

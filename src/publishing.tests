@@ -1,8 +1,8 @@
 import tasks
 import server/scenarios { anonymous }
 import ./newsroom {
-  add_ham, date_in, set_basket, index_after, post_price, post_prices, publish_week, week_path,
-  with_puebla,
+  add_ham, date_in, set_basket, set_min_coverage, index_after, post_price, post_prices,
+  publish_week, week_path, with_puebla,
 }
 
 with scenarios
@@ -16,8 +16,8 @@ test "readers get a week's index and contributions once it's published" {
 
     expect publish_week(elena, 1).body == drafted
     expect anonymous().get(week_path(1)).body
-      == `{"city":"puebla","week":"2027-01-11","matched":2,"min_matches":2,"index":97.500,`
-        + `"change":-2.500,"percent_change":-2.500,"contributions":[`
+      == `{"city":"puebla","week":"2027-01-11","matched":2,"min_matches":2,"coverage":100,`
+        + `"min_coverage":0,"index":97.500,"change":-2.500,"percent_change":-2.500,"contributions":[`
         + `{"category":"dairy","weight":1,"matched":1,"points":5.000},`
         + `{"category":"grains","weight":3,"matched":1,"points":-7.500}]}`
 
@@ -117,8 +117,8 @@ test "a week with too few matches shows readers no figure, and its changes count
       "gourmet rice 50 1000",
     ])
     expect anonymous().get(week_path(1)).body
-      == `{"city":"puebla","week":"2027-01-11","matched":1,"min_matches":2,"index":null,`
-        + `"change":null,"percent_change":null,"contributions":[]}`
+      == `{"city":"puebla","week":"2027-01-11","matched":1,"min_matches":2,"coverage":25,`
+        + `"min_coverage":0,"index":null,"change":null,"percent_change":null,"contributions":[]}`
 
     // Centro's rise of a fifth counts now, beside the new store's steady price.
     expect index_after(elena, 2, ["centro milk 24 1000", "gourmet milk 50 1000"]) == "109.545"
@@ -126,13 +126,14 @@ test "a week with too few matches shows readers no figure, and its changes count
   })
 }
 
-test "new weights and a new minimum leave published weeks alone" {
+test "new weights and new minimums leave published weeks alone" {
   with_puebla(min_matches: 1, (elena, _) => {
     _ = index_after(elena, 0, ["centro milk 20 1000", "centro rice 20 1000"])
     _ = index_after(elena, 1, ["centro milk 24 1000", "centro rice 20 1000"])
     published = anonymous().get("/cities/puebla/weeks").body
     expect elena.put("/basket", `{"weights":{"dairy":9,"grains":1}}`).status() == 200
     expect elena.put("/cities/puebla", `{"name":"Puebla","min_matches":3}`).status() == 200
+    set_min_coverage(elena, 100)
     expect anonymous().get("/cities/puebla/weeks").body == published
   })
 }
@@ -140,7 +141,8 @@ test "new weights and a new minimum leave published weeks alone" {
 test "one city's prices and closed weeks don't reach another" {
   with_puebla(min_matches: 1, (elena, _) => {
     other = each("leon", "puebla-sur")
-    expect elena.put("/cities/{other}", `{"name":"Otra","min_matches":1}`).status() == 200
+    city = `{"name":"Otra","min_matches":1,"min_coverage":0}`
+    expect elena.put("/cities/{other}", city).status() == 200
     expect elena.put("/cities/{other}/stores/centro", `{"name":"Centro"}`).status() == 200
     _ = index_after(elena, 1, ["centro milk 20 1000"])
     expect index_after(elena, 2, ["centro milk 22 1000"]) == "110.000"
@@ -192,4 +194,11 @@ test "whatever fails as a week is published, it's chained exactly once" {
     expect index_after(elena, 2, ["centro milk 24 800"]) == "150.000"
     expect anonymous().get("/cities/puebla/shrinks").int_at("items.size") == 1
   })
+}
+
+test "a week that was published before coverage was measured keeps its figure, and shows none" {
+  figure = chain.Figure { index: 140, change: 40, percent_change: 40, contributions: [] }
+  closed = ClosedWeek { matched: 1, min_matches: 1, figure }
+  expect json.encode(reply("puebla", date_in(0), closed))
+    .contains(`"coverage":null,"min_coverage":null,"index":140.000`)
 }

@@ -1,6 +1,6 @@
 // A shelf is one product in one store. It remembers what the next price there is compared with.
 import ./calendar { Week }
-import ./chain { Baseline, BasketItem, Chain, Link, Observation }
+import ./chain { Baseline, BasketItem, Chain, Link, Minimums, Observation }
 import ./quotes { Ratio, Suspicion }
 import ./state { Entry, Shelf, ShelfKey, Shrink, State }
 
@@ -187,23 +187,20 @@ pub fn Sighting.shelf_after(self, link: Link) -> Shelf {
 pub proof fn being_expensive_never_matters(
   last: Chain,
   basket: [BasketItem],
-  min_matches: Int,
+  minimums: Minimums,
   plain: [Sighting],
   dear: [Sighting],
   markups: [Ratio],
 ) {
-  require not basket.is_empty(),
-    min_matches >= 1,
-    dear.size == plain.size,
-    markups.size == plain.size
+  require not basket.is_empty(), dear.size == plain.size, markups.size == plain.size
   require every at, one in dear { one.is_marked_up(plain[at], markups[at]) }
   claim every at, one in dear {
     one.suspicion() == plain[at].suspicion()
       and (one.shrink() is none) == (plain[at].shrink() is none)
   }
 
-  claim if last.link(basket, min_matches, observations(plain)) returns link {
-    if last.link(basket, min_matches, observations(dear)) returns dear_link {
+  claim if last.link(basket, minimums, observations(plain)) returns link {
+    if last.link(basket, minimums, observations(dear)) returns dear_link {
       identical(dear_link, link) and every at, one in dear {
         is_shelf_marked_up(one.shelf_after(dear_link), plain[at].shelf_after(link), markups[at])
       }
@@ -214,7 +211,7 @@ pub proof fn being_expensive_never_matters(
     markup_cancels(plain[at], dear[at], markups[at])
   }
 
-  chain.only_changes_matter(last, basket, min_matches, observations(plain), observations(dear))
+  chain.only_changes_matter(last, basket, minimums, observations(plain), observations(dear))
 }
 
 pub spec fn Sighting.is_marked_up(self, plain: Sighting, markup: Ratio) -> Bool {

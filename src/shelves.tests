@@ -1,7 +1,10 @@
 // What a week with no figure, which is called thin here, leaves for later weeks to compare with.
 import random
 import server/scenarios { TestClient, anonymous }
-import ./newsroom { editor, give_verdict, index_after, post_prices, week_path, with_server }
+import ./newsroom {
+  editor, give_verdict, index_after, post_prices, set_basket, set_min_coverage, week_path,
+  with_server,
+}
 
 with scenarios
 
@@ -132,5 +135,66 @@ test "if no price changes for good, no newcomer, restart or thin week moves the 
 
       expect index_after(elena, week, []) == if is_thin { "null" } else { expected }
     }
+  })
+}
+
+// Runs a scene in a city that needs one match and the default coverage, with milk and ham.
+fn with_milk_and_ham(dairy: Int, meat: Int, scene: fn(TestClient)) {
+  with_server(() => {
+    elena = editor()
+    expect elena.put("/cities/puebla", `{"name":"Puebla","min_matches":1}`).status() == 200
+    set_basket(elena, Map.of_pairs([("dairy", dairy), ("meat", meat)]))
+    for (path, body) in [
+      ("/cities/puebla/stores/centro", `{"name":"Centro"}`),
+      ("/cities/puebla/stores/lujo", `{"name":"Lujo"}`),
+      ("/products/milk", `{"name":"Leche","category":"dairy","measure":"ml"}`),
+      ("/products/ham", `{"name":"Jamón","category":"meat","measure":"g"}`),
+    ] {
+      expect elena.put(path, body).status() == 200
+    }
+
+    scene(elena)
+  })
+}
+
+fn milk_at(pesos: Int) -> List<Text> { ["centro milk {pesos} 1000"] }
+
+const ham: List<Text> = ["centro ham 20 1000"]
+const lujo_ham: List<Text> = ["lujo ham 60 1000"]
+const milk_and_ham = milk_at(20) + ham
+
+fn coverage_in(week: Int) -> Int { anonymous().get(week_path(week)).int_at("coverage") }
+
+test "a store that's added while half the basket is unchecked doesn't join at a guess" {
+  is_lowered = each(false, true)
+  with_milk_and_ham(dairy: 1, meat: 1, elena => {
+    if is_lowered { set_min_coverage(elena, 50) }
+    found =
+      indexes(elena, [milk_and_ham, milk_and_ham, milk_at(28) + lujo_ham, milk_and_ham + lujo_ham])
+    expect found[..2] == ["null", "100.000"]
+    expect found[2..] == if is_lowered { ["140.000", "109.161"] } else { ["null", "100.000"] }
+    expect coverage_in(2) == 50 and coverage_in(3) == 100
+  })
+}
+
+test "checking the categories in alternate weeks doesn't make the index swing" {
+  with_milk_and_ham(dairy: 1, meat: 1, elena => {
+    expect indexes(elena, [milk_and_ham, milk_at(24), ham, milk_at(24), milk_at(24) + ham])
+      == ["null", "null", "null", "null", "110.000"]
+  })
+}
+
+test "a week has to reach the minimum coverage without rounding up" {
+  (dairy, meat, minimum, coverage, index) =
+    each((3, 1, 75, 75, "110.000"), (3, 1, 76, 75, "null"), (749, 251, 75, 74, "null"))
+  with_milk_and_ham(dairy, meat, elena => {
+    set_min_coverage(elena, minimum)
+    _ = indexes(elena, [milk_and_ham])
+    _ = post_prices(elena, 1, ["centro milk 22 1000"])
+    drafted = elena.get("{week_path(1)}/draft")
+    expect drafted.int_at("summary.coverage") == coverage
+    expect drafted.int_at("summary.min_coverage") == minimum
+    expect index_after(elena, 1, []) == index
+    expect anonymous().get(week_path(1)).body == drafted.json_at("summary")
   })
 }

@@ -4,14 +4,21 @@ import time { Date }
 import server/saved_state { Tx }
 import server/store
 import ./access { has_role }
-import ./chain { Baseline, Chain, Figure, Weight }
+import ./chain { Baseline, Chain, Figure, Weight, WholePercent }
 import ./names { Name, Slug }
 import ./quotes { Measure, Quote }
 
 pub type MinMatches = Int where it >= 1
 
-// A week with fewer than `min_matches` matched prices gets no figure.
-pub data City { name: Name, min_matches: MinMatches }
+pub const default_min_coverage = 75
+
+// A week gets no figure if it has fewer than `min_matches` matched prices, or if they cover less
+// than `min_coverage` percent of the basket.
+pub data City {
+  name: Name,
+  min_matches: MinMatches,
+  min_coverage: WholePercent = default_min_coverage,
+}
 
 // One branch of a shop, or one stall in a market.
 pub data Store { name: Name }
@@ -56,8 +63,18 @@ pub EntryIndexes is store.Indexes<Text, Entry> {
 // it's from a week that got no figure.
 pub data Shelf { baseline: Baseline, latest: Quote }
 
-pub data ClosedWeek { matched: Size, min_matches: MinMatches, figure: Figure? }
-  where (figure is not none) == (matched >= min_matches)
+// How much of the basket a week's matches covered, and how much they had to.
+pub data Coverage { percent: WholePercent, minimum: WholePercent }
+
+// `coverage` is none for a week that was published before that was measured.
+pub data ClosedWeek {
+  matched: Size,
+  min_matches: MinMatches,
+  figure: Figure?,
+  coverage: Coverage? = none,
+}
+  where (figure is not none)
+    == (matched >= min_matches and not (coverage is some(known) and known.percent < known.minimum))
 
 // `date` is when the smaller package was seen.
 pub data Shrink { date: Date, before: Quote, after: Quote }
@@ -189,11 +206,14 @@ pub State is saved_state.Stored {
     proved require kept_weeks_are_final
 
     weeks_in_order = closed_weeks.all_changes(before.closed_weeks, ((city, week), _, now) => {
-      is_editor and before.is_open(city, week) and now?.min_matches == cities.get(city)?.min_matches
+      is_editor
+        and before.is_open(city, week)
+        and now?.min_matches == cities.get(city)?.min_matches
+        and now?.coverage?.minimum == cities.get(city)?.min_coverage
     })
 
     kept_weeks_in_order =
-      tx.keeps_rule("an editor closes weeks in order, by the city's minimum", weeks_in_order)
+      tx.keeps_rule("an editor closes weeks in order, by the city's minimums", weeks_in_order)
     proved require kept_weeks_in_order
 
     chains_by_closing =

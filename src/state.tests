@@ -20,7 +20,8 @@ fn entry(date: Str) -> Entry {
 }
 
 const accepted = Review { verdict: :accept, editor: "ana", at: Moment.epoch() }
-const thin_week = ClosedWeek { matched: 0, min_matches: 5, figure: none }
+const uncovered = Coverage { percent: 0, minimum: 75 }
+const thin_week = ClosedWeek { matched: 0, min_matches: 5, figure: none, coverage: uncovered }
 
 fn sample_state() -> State {
   var state = State {}
@@ -110,12 +111,16 @@ test "a closed week never changes" {
   expect not is_allowed(:editor, state => state.closed_weeks.remove(("puebla", day("2027-01-04"))))
 }
 
-test "an editor closes weeks in order, by the city's minimum" {
+test "an editor closes weeks in order, by the city's minimums" {
   role = each(Role.all)
   lax = ClosedWeek { ..thin_week, min_matches: 4 }
   expect is_allowed(role, state => close(edit state, "2027-01-11")) == (role is :editor)
   expect not is_allowed(role, state => close(edit state, "2026-12-28"))
   expect not is_allowed(role, state => close(edit state, "2027-01-11", lax))
+  for coverage in [none, some(Coverage { ..uncovered, minimum: 74 })] {
+    other = ClosedWeek { ..thin_week, coverage }
+    expect not is_allowed(role, state => close(edit state, "2027-01-11", other))
+  }
 }
 
 test "only closing a week moves a city's chain and shelves" {

@@ -52,7 +52,7 @@ def timed(client, method, path, status=200):
 
 def set_up(editor):
     """Puts every product in one category of a full basket, which makes the longest mean."""
-    editor.call("PUT", CITY, {"name": "Puebla"})
+    editor.call("PUT", CITY, {"name": "Puebla", "min_coverage": 0})
     editor.call("PUT", "/basket", {"weights": {category: 1_000_000 for category in CATEGORIES}})
     for store in STORES:
         editor.call("PUT", f"{CITY}/stores/{store}", {"name": "ñ" * 200})
