@@ -50,8 +50,8 @@ in lower-case letters, digits and hyphens. Lists take `?limit=`, and `?from=` wi
 | | `PUT /basket`, `PUT /cities/:city` | Set the weights, or a city's `name`, `min_matches` and `min_coverage` |
 | | `GET /cities/:city/weeks/:week/suspicious` | The prices that hold up that week |
 | | `PUT /prices/:id/review` | Give any price a `verdict`: `accept`, `reject` or `restart` |
-| | `GET /cities/:city/weeks/:week/draft` | What publishing would show, with its shrinks |
-| | `POST /cities/:city/weeks/:week/publish` | Close the week for good |
+| | `GET /cities/:city/weeks/:week/draft` | What publishing would show, with its shrinks and a `stamp` |
+| | `POST /cities/:city/weeks/:week/publish` | Close the week for good. With `?stamp=`, it's 409 `draft_changed` unless the draft still has the same summary and shrinks |
 
 ## The method
 

@@ -1,6 +1,8 @@
 // Publishing a city's weeks, and showing readers the figures.
+import codec
 import error
 import json { Json }
+import sha256
 import time { Date }
 import server/http { Anyone, Created, Reply, Request, Response }
 import server/verbs { Verbs }
@@ -21,30 +23,57 @@ pub fn add_routes(edit router: http.Router<Text>) {
   router.write("POST /cities/:city/weeks/:week/publish", publish)
 }
 
-data DraftReply is Json { summary: WeekReply, shrinks: List<ShrinkReply> }
+data DraftReply is Json { summary: WeekReply, shrinks: List<ShrinkReply>, stamp: Text }
 
-// This has the shrinks too, so that an editor can check them before a brand is named in public.
 fn preview(_: Editor, request: Request, city: Slug, week: Week) -> DraftReply {
-  database.read(request, state => {
-    Draft { closed, sightings, .. } = closing.draft(state, city, week)
-    shrunk = sightings.filter_map(one => {
-      shrinks.reply(state, city, one.entry.store, one.entry.product, try one.shrink())
-    })
-
-    DraftReply { summary: reply(city, week, closed), shrinks: shrunk }
-  })
+  database.read(request, state => draft_reply(state, city, week))
 }
 
-fn publish(editor: Editor, request: Request, city: Slug, week: Week) -> Response {
+// This has the shrinks too, so that an editor can check them before a brand is named in public.
+fn draft_reply(state: State, city: Str, week: Week) -> DraftReply {
+  Draft { closed, sightings, .. } = closing.draft(state, city, week)
+  summary = reply(city, week, closed)
+  shrunk = sightings.filter_map(one => {
+    shrinks.reply(state, city, one.entry.store, one.entry.product, try one.shrink())
+  })
+
+  stamp = stamp_of(summary, shrunk)
+  DraftReply { summary, shrinks: shrunk, stamp }
+}
+
+// A stamp is a hash of all that a draft shows, so nothing has to be saved for it. The shrinks are
+// sorted, since their order follows that of the posts, and never reaches readers.
+fn stamp_of(summary: WeekReply, shrunk: [ShrinkReply]) -> Text {
+  var hash = sha256.Sha256.new()
+  hash.add(json.encode(summary))
+  for one in shrunk.sorted_by(one => (one.store[..], one.product[..])) {
+    hash.add(json.encode(one))
+  }
+
+  codec.hex(hash.digest()[..16])
+}
+
+// An empty stamp, as from a script's unset variable, mustn't count as leaving it out.
+data Seen { stamp: Text? }
+Seen is http.Query { null_is_none = false }
+
+fn publish(editor: Editor, request: Request, city: Slug, week: Week, seen: Seen) -> Response {
   database.write(request, editor, (state, tx) => {
     access.permit(tx, :editor)
     if not calendar.has_ended(week, tx.now) {
       fail error.conflict("that week hasn't ended yet", code: "week_not_over")
     }
 
-    closed = closing.close(edit state, city, week)
-    Created(reply(city, week, closed)).respond()
+    Created(close_as_seen(edit state, city, week, seen.stamp)).respond()
   })
+}
+
+fn close_as_seen(edit state: State, city: Str, week: Week, stamp: Text?) -> WeekReply {
+  if stamp is some(seen) and draft_reply(state, city, week).stamp != seen {
+    fail error.conflict("that isn't the stamp of this week's draft now", code: "draft_changed")
+  }
+
+  reply(city, week, closing.close(edit state, city, week))
 }
 
 pub data WeekReply {

@@ -1,8 +1,8 @@
 import tasks
-import server/scenarios { anonymous }
+import server/scenarios { TestClient, anonymous, start }
 import ./newsroom {
-  add_ham, date_in, set_basket, set_min_coverage, index_after, post_price, post_prices,
-  publish_week, week_path, with_puebla,
+  add_ham, date_in, give_verdict, set_basket, set_min_coverage, index_after, post_price,
+  post_prices, publish_week, week_path, with_puebla,
 }
 
 with scenarios
@@ -201,4 +201,118 @@ test "a week that was published before coverage was measured keeps its figure, a
   closed = ClosedWeek { matched: 1, min_matches: 1, figure }
   expect json.encode(reply("puebla", date_in(0), closed))
     .contains(`"coverage":null,"min_coverage":null,"index":140.000`)
+}
+
+fn stamp_for(elena: TestClient, week: Int) -> Text {
+  elena.get("{week_path(week)}/draft").text_at("stamp")
+}
+
+fn publish_with(elena: TestClient, week: Int, stamp: Str) -> scenarios.Reply {
+  elena.post("{week_path(week)}/publish?stamp={stamp}", "")
+}
+
+test "a stamp publishes the draft that gave it or nothing, even after a restart" {
+  with_puebla(min_matches: 1, (elena, ana) => {
+    set_basket(elena, Map.of_pairs([("grains", 1)]))
+    _ = index_after(elena, 0, ["centro rice 30 1000"])
+    _ = post_prices(ana, 1, ["centro rice 30 1000"])
+    drafted = elena.get("{week_path(1)}/draft")
+    expect drafted.json_at("summary.index") == "100.000" and drafted.json_at("shrinks") == "[]"
+    stamp = drafted.text_at("stamp")
+    expect stamp.size == 32 and stamp.percent_encode() == stamp
+
+    mistyped = post_prices(ana, 1, ["centro rice 30 700"])[0]
+    refused = publish_with(elena, 1, stamp)
+    expect refused.status() == 409 and refused.text_at("error") == "draft_changed"
+    expect anonymous().get(week_path(1)).status() == 404
+
+    _ = give_verdict(elena, mistyped, "reject")
+    start([])
+    expect publish_with(elena, 1, stamp).status() == 201
+    expect anonymous().get(week_path(1)).body == drafted.json_at("summary")
+    expect anonymous().get("/cities/puebla/shrinks").json_at("items") == "[]"
+  })
+}
+
+test "a stamp from another week or city is refused, and so is a made-up or an empty one" {
+  with_puebla(min_matches: 1, (elena, _) => {
+    // These drafts have no prices, so they differ in nothing else.
+    expect elena.put("/cities/leon", `{"name":"León","min_matches":1,"min_coverage":0}`).status()
+      == 200
+    other_city = elena.get("/cities/leon/weeks/{date_in(0)}/draft").text_at("stamp")
+    wrong: List<Text> = [stamp_for(elena, 1), other_city, "made-up", ""]
+    for stamp in wrong {
+      expect publish_with(elena, 0, stamp).text_at("error") == "draft_changed"
+    }
+
+    expect publish_with(elena, 0, stamp_for(elena, 0)).status() == 201
+  })
+}
+
+test "a stamp covers the coverage, its minimum, and the size, date and name in a shrink" {
+  change = each(0..5)
+  with_puebla(min_matches: 5, (elena, ana) => {
+    // The week has no figure, so a shrink can change while the summary doesn't.
+    _ = index_after(elena, 0, ["centro rice 30 1000"])
+    _ = post_prices(ana, 1, ["centro rice 30 900"])
+    stamp = stamp_for(elena, 1)
+    match change {
+      0 => set_min_coverage(elena, 50)
+      1 => set_basket(elena, Map.of_pairs([("grains", 1)]))
+      2 => _ = post_prices(ana, 1, ["centro rice 30 800"])
+      3 => _ = post_price(ana, date_in(1, 3), "centro rice 30 900")
+      else => _ = elena.put("/products/rice", `{"name":"Otro","category":"grains","measure":"g"}`)
+    }
+
+    expect publish_with(elena, 1, stamp).text_at("error") == "draft_changed"
+  })
+}
+
+test "a stamp outlasts prices that change nothing in its draft but the order of the shrinks" {
+  with_puebla(min_matches: 1, (elena, ana) => {
+    _ = index_after(elena, 0, ["centro rice 30 1000", "centro milk 25 1000"])
+    first = post_prices(ana, 1, ["centro rice 30 900", "centro milk 25 900"])[0]
+    stamp = stamp_for(elena, 1)
+    _ = post_prices(ana, 1, ["centro rice 30 900", "norte beans 40 1000"])
+    _ = give_verdict(elena, first, "reject")
+    expect publish_with(elena, 1, stamp).status() == 201
+  })
+}
+
+test "every other refusal comes before a wrong stamp's" {
+  with_puebla(min_matches: 1, (elena, ana) => {
+    _ = index_after(elena, 0, ["centro milk 0.01 1000000"])
+    id = post_prices(ana, 1, ["centro milk 100000 0.001"])[0]
+    expect publish_with(ana, 1, "wrong").status() == 403
+    expect elena.post("/cities/leon/weeks/{date_in(1)}/publish?stamp=wrong", "").status() == 404
+    expect [0, 1, 2, 8].map(week => publish_with(elena, week, "wrong").text_at("error"))
+      == ["week_closed", "needs_review", "earlier_week_open", "week_not_over"]
+    _ = give_verdict(elena, id, "accept")
+    expect publish_with(elena, 1, "wrong").text_at("error") == "out_of_range"
+  })
+}
+
+test "a price that races with a stamp is never published unseen" {
+  with_puebla(min_matches: 1, (elena, ana) => {
+    _ = index_after(elena, 0, ["centro milk 20 1000"])
+    _ = post_prices(ana, 1, ["centro milk 22 1000"])
+    stamp = stamp_for(elena, 1)
+    statuses = simulate(only: [], () => tasks.map_index(2, caller => {
+      if caller == 0 {
+        post_price(ana, date_in(1), "centro milk 22 900").status()
+      } else {
+        publish_with(elena, 1, stamp).status()
+      }
+    }))
+
+    shown = anonymous().get(week_path(1))
+    expect statuses.sorted() == [201, 409]
+    expect if statuses[1] == 201 {
+      shown.json_at("index") == "110.000"
+    } else {
+      shown.status() == 404
+    }
+
+    expect anonymous().get("/cities/puebla/shrinks").json_at("items") == "[]"
+  })
 }

@@ -98,7 +98,8 @@ def check_largest_weeks(token):
     assert timed(editor, "POST", f"{CITY}/weeks/2024-01-01/publish", 201)["index"] is None
     assert timed(editor, "GET", f"{CITY}/weeks/2024-01-08/suspicious")["items"] == []
     draft = timed(editor, "GET", f"{CITY}/weeks/2024-01-08/draft")
-    published = timed(editor, "POST", f"{CITY}/weeks/2024-01-08/publish", 201)
+    stamp = draft["stamp"]
+    published = timed(editor, "POST", f"{CITY}/weeks/2024-01-08/publish?stamp={stamp}", 201)
     assert published == draft["summary"] and published["matched"] == len(shelves)
     mean = math.exp(math.fsum(map(math.log, ratios.values())) / len(shelves))
     assert published["index"] == round(100 * mean, 3), published["index"]
