@@ -78,6 +78,10 @@ in lower-case letters, digits and hyphens. Lists take `?limit=`, and `?from=` wi
    figure. A product that's first seen in a store, or restarted, in a week with no figure is taken to
    have had that price at the city's last figure, or at 100 if there's been none. That has a limit:
    whatever the newcomer's own price did before it was first seen is missed.
+6. **List shrinks.** A package is listed if it's smaller than when that store last had it, and costs
+   more per unit. If it costs no more, as on offer, it's watched for the next eight calendar weeks, and
+   listed in the first in which its price is at least the larger package's last. Another size or a
+   `restart` ends the watch.
 
 ## What's proved, and what's tested
 

@@ -50,6 +50,8 @@ data Model {
   amounts: Map<Text, F64> = Map(),
   shelves: Map<(Text, Text), Remembered> = Map(),
   last_seen: Map<(Text, Text), Posted> = Map(),
+  // Each shelf's weeks and prices since it was new or restarted.
+  histories: Map<(Text, Text), List<(Int, Posted)>> = Map(),
 }
 
 // Returns each price that stands and has an earlier one, along with that.
@@ -73,9 +75,21 @@ fn Model.suspicious(self, posts: [Posted]) -> List<(Text, Text)> {
   found.sorted()
 }
 
+// Looks back for the larger package that this one replaced on offer, if it's to be listed now.
+fn Model.replaced_on_offer(self, week: Int, now: Posted) -> Posted? {
+  history = @histories[now.shelf()]
+  at = try history.find_last_where(((_, post)) => post.size != now.size)
+  (larger, (first_week, offer)) = (history[at].1, try history.get(at + 1))
+  was_on_offer = offer.size < larger.size and offer.pesos * larger.size <= larger.pesos * offer.size
+  is_first_back =
+    now.pesos >= larger.pesos and history[at + 1..].all(((_, post)) => post.pesos < larger.pesos)
+  if was_on_offer and is_first_back and week <= first_week + 8 { larger } else { none }
+}
+
 // Returns a line for each package that quietly shrank, in alphabetical order.
 fn Model.shrinks(self, week: Int, posts: [Posted]) -> List<Text> {
-  found = @compared(posts).filter_map(((before, now)) => {
+  found = @compared(posts).filter_map(((last, now)) => {
+    before = @replaced_on_offer(week, now) else last
     (cost, earlier_cost) = (now.pesos * before.size, before.pesos * now.size)
     if now.size >= before.size or cost <= earlier_cost { return none }
     common = cost.gcd(earlier_cost)
@@ -103,13 +117,17 @@ fn Model.coverage(self, posts: [Posted]) -> F64 {
 }
 
 // Returns the contribution of each category in the basket, or none if the week gets no figure.
-fn Model.close_week(edit self, posts: [Posted]) -> List<F64>? {
+fn Model.close_week(edit self, week: Int, posts: [Posted]) -> List<F64>? {
   is_covered = @coverage(posts) >= F64(@min_coverage)
   standing = standing_in(posts)
   for key, post in standing { @last_seen[key] = post }
   for post in posts {
-    if post.verdict == "restart" { _ = @shelves.swap_remove(post.shelf()) }
+    if post.verdict != "restart" { continue }
+    _ = @shelves.swap_remove(post.shelf())
+    _ = @histories.swap_remove(post.shelf())
   }
+
+  for key, post in standing { @histories.get_or_insert(key, []).push((week, post)) }
 
   var logarithms = Map<Text, List<F64>>(), matched = 0
   for key, post in standing {
@@ -265,7 +283,7 @@ test "the server publishes what a plain model works out" (seed: u64) {
       all_shrinks += shrinks
       expect shrinks_in(anonymous().get("/cities/puebla/shrinks"), "items") == all_shrinks
 
-      contributions = model.close_week(posts) else {
+      contributions = model.close_week(week, posts) else {
         expect published.json_at("index") == "null"
         continue
       }
@@ -276,6 +294,40 @@ test "the server publishes what a plain model works out" (seed: u64) {
       for at, points in contributions {
         expect distance(published, "contributions.{at}.points", points) < 0.001_001
       }
+    }
+  })
+}
+
+// The test above seldom keeps a size for long, and ends before any watch can run out.
+test "the server lists the model's shrinks when sizes last and weeks are skipped" (seed: u64) {
+  var rng = random.new(seed)
+  var model = Model { min_matches: 1 + rng.below(3), min_coverage: 0 }
+  with_puebla(model.min_matches, (elena, _) => {
+    model.set_weights(Map.of_pairs([("dairy", 1), ("grains", 3)]))
+    var week = -100, all_shrinks = List<Text>()
+    for _ in 0..12 {
+      week += [1, 1, 1, 3, 4, 7, 8, 9][rng.below(8)]
+      var posts = List<Posted>()
+      for store in ["centro", "gourmet"] {
+        known = model.last_seen.get((store, "rice"))?.size else 1000
+        size = if rng.below(3) == 0 { 800 + 100 * rng.below(3) } else { known }
+        post = Posted {
+          ..random_post(edit rng),
+          store,
+          product: "rice",
+          category: "grains",
+          pesos: 24 + 3 * rng.below(3),
+          size,
+        }
+
+        posts.push(send(elena, week, post))
+      }
+
+      review(elena, week, model, edit posts, edit rng)
+      all_shrinks += model.shrinks(week, posts)
+      expect publish_week(elena, week).status() == 201
+      expect shrinks_in(anonymous().get("/cities/puebla/shrinks"), "items") == all_shrinks
+      _ = model.close_week(week, posts)
     }
   })
 }

@@ -1,8 +1,9 @@
 // A shelf is one product in one store. It remembers what the next price there is compared with.
+import time
 import ./calendar { Week }
 import ./chain { Baseline, BasketItem, Chain, Link, Minimums, Observation }
-import ./quotes { Ratio, Suspicion }
-import ./state { Entry, Shelf, ShelfKey, Shrink, State }
+import ./quotes { Quote, Ratio, Suspicion }
+import ./state { Entry, Shelf, ShelfKey, Shrink, State, Watch }
 
 // The price that stands for a shelf in one week, and what's known of that shelf from closed weeks.
 // `shelf` is none if the product is new in that store, or an editor has restarted it.
@@ -138,16 +139,44 @@ pub fn Sighting.shrink(self) -> Shrink? {
   claim result
     == if @shelf is some(shelf) and quotes.is_quiet_shrink(shelf.latest, @entry.quote) {
       some(Shrink { date: @entry.date, before: shelf.latest, after: @entry.quote })
+    } else if @watched_for() is some(larger) and @entry.quote.price >= larger.price {
+      some(Shrink { date: @entry.date, before: larger, after: @entry.quote })
     } else {
       none
     }
 
-  (before, after) = (try @shelf?.latest, @entry.quote)
-  if quotes.has_quietly_shrunk(before, after) {
-    Shrink { date: @entry.date, before, after }
-  } else {
-    none
+  (date, latest, after) = (@entry.date, try @shelf?.latest, @entry.quote)
+  if quotes.has_quietly_shrunk(latest, after) { return Shrink { date, before: latest, after } }
+  larger = try @running_watch()?.larger
+  if after.price >= larger.price { Shrink { date, before: larger, after } } else { none }
+}
+
+const weeks_watched = 8
+
+// Returns the shelf's watch, unless its time is up or this package is another size.
+fn Sighting.running_watch(self) -> Watch? {
+  shelf = try @shelf
+  watch = try shelf.watch
+  is_in_time = time.days_between(watch.since, @entry.date.monday()) <= 7 * weeks_watched
+  if is_in_time and @entry.quote.size == shelf.latest.size { watch } else { none }
+}
+
+// The larger package that this one replaced on offer, if that was at most eight weeks ago.
+pub spec fn Sighting.watched_for(self) -> Quote? {
+  some(Shelf { latest, watch: some(watch), .. }) = @shelf else return none
+  if @entry.quote.size != latest.size { return none }
+  if time.days_between(watch.since, @entry.date.monday()) > 56 { none } else { watch.larger }
+}
+
+// Returns what's being watched for once the week has closed. A shrink is only listed once.
+fn Sighting.watch_after(self) -> Watch? {
+  if @shrink() is not none { return none }
+  latest = try @shelf?.latest
+  if @entry.quote.size < latest.size {
+    return Watch { larger: latest, since: @entry.date.monday() }
   }
+
+  @running_watch()
 }
 
 pub fn observations(week: [Sighting]) -> List<Observation> {
@@ -175,10 +204,13 @@ pub fn Sighting.shelf_after(self, link: Link) -> Shelf {
       and result.baseline.level == link.chain.levels.of_category(@category)
   }
 
-  quote = @entry.quote
-  if link.figure is none and @shelf is some(shelf) { return Shelf { ..shelf, latest: quote } }
+  (quote, watch) = (@entry.quote, @watch_after())
+  if link.figure is none and @shelf is some(shelf) {
+    return Shelf { ..shelf, latest: quote, watch }
+  }
+
   level = link.chain.levels.of_category(@category)
-  Shelf { baseline: Baseline { quote, level }, latest: quote }
+  Shelf { baseline: Baseline { quote, level }, latest: quote, watch }
 }
 
 // Suppose that some stores had always charged more, each shelf by its own factor. Then the week has

@@ -1,5 +1,7 @@
-import server/scenarios { anonymous }
-import ./newsroom { give_verdict, index_after, post_prices, publish_week, week_path, with_puebla }
+import server/scenarios { TestClient, anonymous }
+import ./newsroom {
+  date_in, give_verdict, index_after, post_price, post_prices, publish_week, week_path, with_puebla,
+}
 
 with scenarios
 
@@ -48,5 +50,87 @@ test "no brand is named for another store's size, or for a price that's rejected
     _ = give_verdict(elena, ids[1], "restart")
     expect publish_week(elena, 1).status() == 201
     expect listed().int_at("items.size") == 0
+  })
+}
+
+// Publishes a week for each of centro's rice prices, such as "30 1000", and returns their indexes.
+fn rice_weeks(elena: TestClient, prices: [Str], from: Int = 0) -> List<Text> {
+  List.filled_by(prices.size, at => index_after(elena, from + at, ["centro rice {prices[at]}"]))
+}
+
+test "a smaller package that starts on offer is listed once, when its price gets back" {
+  has_figures = each(true, false)
+  with_puebla(min_matches: if has_figures { 1 } else { 2 }, (elena, ana) => {
+    var indexes = rice_weeks(elena, ["30 1000", "27 900", "29 900"])
+    _ = post_price(ana, date_in(3, 2), "centro rice 30 900")
+    drafted = elena.get("{week_path(3)}/draft")
+    expect listed().int_at("items.size") == 0
+
+    indexes.push(index_after(elena, 3, []))
+    indexes += rice_weeks(elena, ["31 900"], from: 4)
+    if has_figures {
+      expect indexes == ["null", "100.000", "107.407", "111.111", "114.815"]
+    }
+
+    expect listed().json_at("items") == drafted.json_at("shrinks")
+    expect listed().json_at("items")
+      == `[{"date":"2027-01-27","store":"centro","store_name":"CENTRO","product":"rice",`
+        + `"product_name":"RICE","unit":"g","before":{"price":30.00,"size":1000.000},`
+        + `"after":{"price":30.00,"size":900.000},"unit_price_ratio":"10/9"}]`
+  })
+}
+
+test "a package is watched for eight calendar weeks, from any day to any day" {
+  (weeks, shrinks) = each((8, 1), (9, 0))
+  (first_day, last_day) = each((0, 6), (6, 0))
+  with_puebla(min_matches: 1, (elena, ana) => {
+    _ = rice_weeks(elena, ["30 1000"], from: -3)
+    _ = post_price(ana, date_in(-2, first_day), "centro rice 27 900")
+    _ = index_after(elena, -2, [])
+    _ = post_price(ana, date_in(weeks - 2, last_day), "centro rice 30 900")
+    _ = index_after(elena, weeks - 2, [])
+    expect listed().int_at("items.size") == shrinks
+  })
+}
+
+test "another size ends a watch" {
+  with_puebla(min_matches: 1, (elena, _) => {
+    _ = rice_weeks(elena, ["30 1000", "27 900", "28 950", "30 950"])
+    expect listed().int_at("items.size") == 0
+  })
+}
+
+test "a restart ends a watch, and doesn't start one" {
+  restarted_in = each(1, 2)
+  with_puebla(min_matches: 1, (elena, ana) => {
+    for week, price in ["30 1000", "27 900", "27 900", "30 900"] {
+      id = post_prices(ana, week, ["centro rice {price}"])[0]
+      if week == restarted_in { _ = give_verdict(elena, id, "restart") }
+      _ = index_after(elena, week, [])
+    }
+
+    expect listed().int_at("items.size") == 0
+  })
+}
+
+test "a still smaller package is judged against the one before it" {
+  offer = each("24 800", "27 800")
+  with_puebla(min_matches: 1, (elena, _) => {
+    _ = rice_weeks(elena, ["30 1000", "27 900", offer, "27 800", "30 800"])
+    expect listed().int_at("items.size") == 1
+    expect listed().json_at("items.0.before") == `{"price":27.00,"size":900.000}`
+    expect listed().json_at("items.0.after") == `{"price":27.00,"size":800.000}`
+  })
+}
+
+test "a watch looks only at the price that counts for a week" {
+  with_puebla(min_matches: 1, (elena, ana) => {
+    _ = rice_weeks(elena, ["30 1000", "27 900"])
+    ids = post_prices(ana, 2, ["centro rice 30 900", "centro rice 28 900", "centro rice 31 900"])
+    _ = give_verdict(elena, ids[2], "reject")
+    _ = index_after(elena, 2, ["norte rice 30 900"])
+    expect listed().int_at("items.size") == 0
+    _ = rice_weeks(elena, ["30 900"], from: 3)
+    expect listed().int_at("items.size") == 1
   })
 }

@@ -59,9 +59,14 @@ pub EntryIndexes is store.Indexes<Text, Entry> {
   }
 }
 
+// A package got smaller in the week of `since`, but cost no more per unit than the `larger` one
+// had.
+pub data Watch { larger: Quote, since: Date }
+
 // What closed weeks have shown of one product in one store. `latest` is newer than the baseline if
 // it's from a week that got no figure.
-pub data Shelf { baseline: Baseline, latest: Quote }
+pub data Shelf { baseline: Baseline, latest: Quote, watch: Watch? = none }
+  where not (watch is some(kept) and kept.larger.size <= latest.size)
 
 // How much of the basket a week's matches covered, and how much they had to.
 pub data Coverage { percent: WholePercent, minimum: WholePercent }
@@ -76,7 +81,7 @@ pub data ClosedWeek {
   where (figure is not none)
     == (matched >= min_matches and not (coverage is some(known) and known.percent < known.minimum))
 
-// `date` is when the smaller package was seen.
+// `date` is when the smaller package was seen at the price in `after`.
 pub data Shrink { date: Date, before: Quote, after: Quote }
 
 pub type ShelfKey = (Text, Text, Text)  // city, store and product
