@@ -30,6 +30,22 @@ and `HOSTS` lists the names that it answers to once it's deployed. In another sh
     curl 127.0.0.1:8080/cities/puebla/weeks/2026-12-14    # "index":111.111
     curl 127.0.0.1:8080/cities/puebla/shrinks             # "unit_price_ratio":"10/9"
 
+### Removing an editor
+
+The editor whom `EDITOR_NAME` named at the server's latest start can change any other editor's role,
+with `PUT /members/:id/role`. It applies from that member's next request. Other editors can't, and
+nobody changes their own role. Look through `GET /members` for editors whom the removed one appointed.
+
+To replace the named editor, as when their password is stolen:
+1. Choose a name that isn't in `GET /members`, in any case of letters.
+2. Restart the server with that `EDITOR_NAME` and a new `EDITOR_PASSWORD`, and keep them for later
+   starts. That adds the account, and the old one becomes an ordinary editor.
+3. Log in with them, and change the old editor's role.
+
+If that login fails, someone had the name already, so start again with another. The server never
+changes an existing account's role or password: a stranger who signed up under the name stays a
+reader, and then nobody can remove an editor. If the account is already an editor, it's the named one.
+
 ## Routes
 
 A `:week` is the date of its Monday. You choose the ids of cities, stores, products and categories,
@@ -46,7 +62,7 @@ in lower-case letters, digits and hyphens. Lists take `?limit=`, and `?from=` wi
 | Contributor | `PUT /cities/:city/stores/:id`, `PUT /products/:id` | Add one. A `measure` is `g`, `ml` or `piece` |
 | | `POST /prices` | Post a price in pesos. A `unit` is `g`, `kg`, `ml`, `l` or `piece` |
 | | `GET /cities/:city/weeks/:week/prices` | All that was posted for a week |
-| Editor | `GET /members`, `PUT /members/:id/role` | Set a `role`: `reader`, `contributor` or `editor` |
+| Editor | `GET /members`, `PUT /members/:id/role` | Set a `role`: `reader`, `contributor` or `editor`. Only the named editor changes an editor's |
 | | `PUT /basket`, `PUT /cities/:city` | Set the weights, or a city's `name`, `min_matches` and `min_coverage` |
 | | `GET /cities/:city/weeks/:week/suspicious` | The prices that hold up that week |
 | | `PUT /prices/:id/review` | Give any price a `verdict`: `accept`, `reject` or `restart` |

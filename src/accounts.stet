@@ -1,9 +1,11 @@
 // Signing up, logging in, and the roles that editors give.
 import error
 import json { Json }
+import settings
 import server/account
 import server/http { Anyone, NoLimit, Request, Response, SignedIn }
 import server/members
+import server/saved_state { Tx }
 import server/verbs { Verbs }
 import ./access { Editor, Role }
 import ./paging { Page, Wanted }
@@ -63,10 +65,26 @@ fn list(_: Editor, wanted: Wanted) -> Page<MemberReply> {
 
 data RoleForm is Json { role: Role }
 
-// An editor can't change another editor's role, or their own, so the newsroom always has one.
 fn set_role(editor: Editor, request: Request, id: Str, form: RoleForm) -> Response {
+  chief = settings.Given<Chief>.get()
   database.write(request, editor, (_, tx) => {
-    members.set_role(edit tx, id, form.role.rank, members.as_staff(editor), database)
+    members.set_role(edit tx, id, form.role.rank, permission_over(id, editor, tx, chief), database)
     http.json_of(200, reply(error.found(tx.members.get(id))))
   })
+}
+
+// The editor whom the operator named at this start, if any. Nothing about this is saved.
+pub type Chief { id: Text? }
+
+// Call this once, before serving, so that nobody can become the chief by taking the name later.
+pub fn Chief.named(name: Str?) -> Chief {
+  member = database.members().by_name(name else return Chief { id: none })
+  Chief { id: if member?.role == some(Role.editor.rank) { member?.id } else { none } }
+}
+
+// `as_staff` doesn't cover any editor, so only the chief can change an editor's role. Nobody can
+// change their own, so the newsroom always has one.
+fn permission_over(id: Str, editor: Editor, tx: Tx, chief: Chief) -> members.Permission {
+  if chief.id == some(tx.user_id) and id != tx.user_id { return members.allowed_by_app() }
+  members.as_staff(editor)
 }

@@ -41,6 +41,7 @@ pub fn main() {
   system.private_file_modes()  // so that this machine's other users can't read what it saves
   host = settings.host("HOST") else "127.0.0.1"
   port = settings.port("PORT") else 8080
+  editor_name = settings.text("EDITOR_NAME")
   http_config = http.Config {
     max_body: 65_536,
     staff_role: Role.editor.rank,
@@ -51,16 +52,18 @@ pub fn main() {
   http_config.validate(host)
   with saved_state.Store = database.open() {
     members.add_admin_from_env("EDITOR_NAME", "EDITOR_PASSWORD", database, role: Role.editor.rank)
-    cores.each(config.core_count(port), _ => {
-      http.serve(
-        host,
-        port,
-        http_config,
-        sign_in,
-        http.coded_errors,
-        add_routes,
-        store: database.upkeep(),
-      )
-    })
+    with settings.Given = settings.give(accounts.Chief.named(editor_name)) {
+      cores.each(config.core_count(port), _ => {
+        http.serve(
+          host,
+          port,
+          http_config,
+          sign_in,
+          http.coded_errors,
+          add_routes,
+          store: database.upkeep(),
+        )
+      })
+    }
   }
 }
