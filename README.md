@@ -131,8 +131,12 @@ litres converted. The proofs take the store's word for its tables and indexes.
 - Making any packages smaller never makes that week's index lower. A tiny rise can be rounded away,
   so that it ends up strictly higher is only tested.
 - Closing a week saves a shrink for just the chosen prices whose package is smaller than when it was
-  last seen in that store, and costs more per unit. Its reply has those prices and their fraction.
-  Reading the list a page at a time is only tested.
+  last seen in that store and costs more per unit, or is being watched and is back at the larger
+  package's price. Either way it's smaller and dearer per unit than the one that it's shown beside.
+  Its reply has those prices and their fraction. Reading the list a page at a time is only tested.
+- A watch begins just when a package gets smaller at no more per unit, and lasts until it's listed,
+  its size changes, it's restarted or eight weeks have passed. This is proved for one week's closing.
+  A whole history is only tested.
 
 **The figure** (src/levels.stet, src/chain.stet)
 - A category's level is the exact geometric mean of what its own matches say, rounded down to a
@@ -145,11 +149,23 @@ litres converted. The proofs take the store's word for its tables and indexes.
   unrounded indexes.
 
 **A week with no figure** (src/chain.stet, src/closing.stet)
-- A week has a figure just when enough of its matched prices are in the basket. Otherwise its reply has
-  no index.
+- A week has a figure just when enough of its matched prices are in the basket, and their categories
+  have at least the city's minimum share of its weight. Otherwise its reply has no index. Its
+  `coverage` is that share, rounded down. Weeks that were published before there was one are left out.
 - Closing it leaves the saved chain as it was, and what each known product's next price will be compared
   with, unless that's restarted. One that's new or restarted is saved with its own price, at its
   category's level as of the last figure, or at 100 if there's been none.
+
+**A stamp** (src/publishing.stet)
+- Publishing with a stamp goes ahead only if the week's draft has that stamp now. It then saves just
+  that draft's summary and shrinks, and a refusal changes nothing. That a different draft has a
+  different stamp rests on SHA-256, cut to 128 bits, and is only tested. So is that the same draft
+  keeps its stamp, and the order of the refusals.
+
+**Removing an editor** (src/accounts.stet)
+- The members library's permission over editors is only taken for the named editor, and for someone
+  else's account. That the library refuses a change to an editor's role without it is only tested, and
+  so is finding the named editor at the start.
 
 **Every route** (src/state.stet). These are also checked on every write.
 - Only a contributor or an editor posts a price, as themselves, or adds a store or a product. Only an

@@ -85,6 +85,8 @@ pub fn Chief.named(name: Str?) -> Chief {
 // `as_staff` doesn't cover any editor, so only the chief can change an editor's role. Nobody can
 // change their own, so the newsroom always has one.
 fn permission_over(id: Str, editor: Editor, tx: Tx, chief: Chief) -> members.Permission {
+  claim before members.allowed_by_app() { chief.id == some(tx.user_id) and id != tx.user_id }
+
   if chief.id == some(tx.user_id) and id != tx.user_id { return members.allowed_by_app() }
   members.as_staff(editor)
 }

@@ -138,11 +138,13 @@ pub fn Chain.link(self, basket: [BasketItem], minimums: Minimums, week: [Observa
     result.chain.is_explained_by(figure.contributions, @shares_in(basket), matches_in(week))
   }
 
+  proof same_weight(basket, week, matches_in(week))
   @link_matches(basket, minimums, matches_in(week))
 }
 
 // The weights of the categories that have a price with an earlier one, added up.
 pub spec fn matched_weight(basket: [BasketItem], week: [Observation]) -> Int {
+  opaque
   basket.sum(item => {
     is_matched = any one in week { one.category == item.category and one.baseline is not none }
     if is_matched { item.weight } else { 0 }
@@ -365,6 +367,12 @@ pub spec fn are_no_cheaper(worse: [Observation], week: [Observation]) -> Bool {
 
 fn Chain.link_matches(self, basket: [BasketItem], minimums: Minimums, matches: [Match]) -> Link {
   require not basket.is_empty()
+  spec total = basket.sum(item => item.weight)
+  spec covered = weight_with(basket, matches)
+  claim if succeeds {
+    result.coverage * total <= 100 * covered < (result.coverage + 1) * total
+  }
+
   claim if succeeds and result.figure is not none {
     result.chain.basket == basket and @moves_to(result.chain, @shares_in(basket), matches)
   }
@@ -416,6 +424,9 @@ fn Chain.link_matches(self, basket: [BasketItem], minimums: Minimums, matches: [
 // This goes by the weights as the editor set them, and not by the shares, which drift with prices.
 fn coverage_of(basket: [BasketItem], measured: Map<Text, Level>) -> WholePercent {
   require not basket.is_empty()
+  spec total = basket.sum(item => item.weight)
+  spec exact = 100 * basket.sum(item => if measured.has(item.category) { item.weight } else { 0 })
+  claim result * total <= exact < (result + 1) * total
 
   covered = basket.sum(item => if measured.has(item.category) { Int(item.weight) } else { 0 })
   WholePercent(100 * covered / basket.sum(item => Int(item.weight)))

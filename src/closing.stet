@@ -6,6 +6,7 @@ import ./quotes { Quote }
 import ./shelves { Sighting }
 import ./state {
   City, ClosedWeek, Coverage, Entry, ShelfKey, ShelfTable, Shrink, ShrinkKey, ShrinkTable, State,
+  Watch,
 }
 
 // What closing a week would save.
@@ -145,6 +146,10 @@ pub fn close(edit state: State, city: Str, week: Week) -> ClosedWeek {
         and was_posted(old state, key, week, shelf.latest)
         and (shelf.baseline.quote == shelf.latest
           or some(shelf.baseline) == (old state).shelves.row(key)?.baseline)
+        and if shelf.watch is some(watch) {
+          (old state).shelves.row(key) is some(known)
+            and (known.watch == some(watch) or watch == Watch { larger: known.latest, since: week })
+        }
     }
   }
 
@@ -161,6 +166,18 @@ pub fn close(edit state: State, city: Str, week: Week) -> ClosedWeek {
     }
   }
 
+  // So is one that's being watched and is back at the larger package's price, and only once.
+  claim if succeeds and shelves.sightings(old state, city, week) returns chosen {
+    every one in chosen {
+      after = one.entry.quote
+      if one.watched_for() is some(before) and after.price >= before.price {
+        state.shrinks.row((city, week, one.entry.store, one.entry.product))
+            == some(Shrink { date: one.entry.date, before, after })
+          and state.shelves.row(shelves.shelf_key(one.entry))?.watch is none
+      }
+    }
+  }
+
   // No brand is named but for its own shrink in that store, by a price that wasn't rejected.
   claim every key: ShrinkKey {
     shelf: ShelfKey = (city, key.2, key.3)
@@ -170,13 +187,30 @@ pub fn close(edit state: State, city: Str, week: Week) -> ClosedWeek {
       key.0 == city
         and key.1 == week
         and quotes.is_quiet_shrink(shrink.before, shrink.after)
-        and (old state).shelves.row(shelf)?.latest == some(shrink.before)
+        and ((old state).shelves.row(shelf)?.latest == some(shrink.before)
+          or (old state).shelves.row(shelf)?.watch?.larger == some(shrink.before))
         and not shelves.is_restarted(old state, shelf, week)
         and was_posted(old state, shelf, week, shrink.after)
     }
   }
 
   Draft { closed, link, sightings } = draft(state, city, week)
+  prove every one in sightings {
+    after = one.entry.quote
+    if one.watched_for() is some(before) and after.price >= before.price {
+      one.shrink() == some(Shrink { date: one.entry.date, before, after })
+    }
+  }
+
+  prove every one in sightings {
+    if one.shrink() is some(shrink) {
+      quotes.is_quiet_shrink(shrink.before, shrink.after)
+        and shrink.after == one.entry.quote
+        and one.shelf is some(shelf)
+        and (shelf.latest == shrink.before or shelf.watch?.larger == some(shrink.before))
+    }
+  }
+
   state.closed_weeks.insert((city, week), closed)
   state.chains.put(city, link.chain)
   save_shelves(edit state.shelves, sightings, link)
@@ -243,7 +277,9 @@ spec fn are_shrinks_saved(
   })
     and every key: ShrinkKey {
       now.row(key) == was.row(key) or any one in sightings {
-        shrink_key(one.entry, week) == key and now.row(key) == one.shrink()
+        shrink_key(one.entry, week) == key
+          and one.shrink() is some(shrink)
+          and now.row(key) == some(shrink)
       }
     }
 }

@@ -21,6 +21,9 @@ import ./review
 import ./shrinks
 import ./state { database }
 
+// That function's own claim says who gets this permission, which is the only one over an editor.
+claim never uses members.allowed_by_app except [accounts.permission_over]
+
 fn add_routes(edit router: http.Router<Text>) {
   accounts.add_routes(edit router)
   basket.add_routes(edit router)

@@ -13,8 +13,9 @@ import ./closing { Draft }
 import ./names { Slug }
 import ./paging { Page, Wanted }
 import ./points { Points }
+import ./shelves { Sighting }
 import ./shrinks { ShrinkReply }
-import ./state { ClosedWeek, database, State }
+import ./state { ClosedWeek, database, Shrink, ShrinkKey, ShrinkTable, State }
 
 pub fn add_routes(edit router: http.Router<Text>) {
   router.read("GET /cities/:city/weeks", list)
@@ -31,6 +32,12 @@ fn preview(_: Editor, request: Request, city: Slug, week: Week) -> DraftReply {
 
 // This has the shrinks too, so that an editor can check them before a brand is named in public.
 fn draft_reply(state: State, city: Str, week: Week) -> DraftReply {
+  claim if succeeds { result.stamp == stamp_of(result.summary, result.shrinks) }
+  claim if succeeds and closing.draft(state, city, week) returns drafted {
+    result.summary == reply(city, week, drafted.closed)
+      and are_shown(drafted.sightings, result.shrinks)
+  }
+
   Draft { closed, sightings, .. } = closing.draft(state, city, week)
   summary = reply(city, week, closed)
   shrunk = sightings.filter_map(one => {
@@ -39,6 +46,21 @@ fn draft_reply(state: State, city: Str, week: Week) -> DraftReply {
 
   stamp = stamp_of(summary, shrunk)
   DraftReply { summary, shrinks: shrunk, stamp }
+}
+
+// Whether `shown` has the sightings' shrinks, and no others.
+spec fn are_shown(sightings: [Sighting], shown: [ShrinkReply]) -> Bool {
+  (every one in sightings {
+    one.shrink() is none or any line in shown { shows(line, one) }
+  })
+    and every line in shown {
+      any one in sightings { shows(line, one) }
+    }
+}
+
+spec fn shows(line: ShrinkReply, one: Sighting) -> Bool {
+  (line.store, line.product) == (one.entry.store, one.entry.product)
+    and one.shrink() == some(Shrink { date: line.date, before: line.before, after: line.after })
 }
 
 // A stamp is a hash of all that a draft shows, so nothing has to be saved for it. The shrinks are
@@ -69,11 +91,41 @@ fn publish(editor: Editor, request: Request, city: Slug, week: Week, seen: Seen)
 }
 
 fn close_as_seen(edit state: State, city: Str, week: Week, stamp: Text?) -> WeekReply {
+  claim if fails { identical(state, old state) }
+  claim if succeeds and stamp is not none { draft_reply(_, city, week) returned _ }
+
+  // Readers get just what the draft shows now, and that has the stamp that was sent.
+  claim if succeeds and draft_reply(old state, city, week) returns shown {
+    (stamp is none or stamp == some(shown.stamp))
+      and result == shown.summary
+      and (state.closed_weeks.row((city, week)) is some(closed)
+        and reply(city, week, closed) == shown.summary)
+      and are_listed(shown.shrinks, state.shrinks, (old state).shrinks, city, week)
+  }
+
   if stamp is some(seen) and draft_reply(state, city, week).stamp != seen {
     fail error.conflict("that isn't the stamp of this week's draft now", code: "draft_changed")
   }
 
   reply(city, week, closing.close(edit state, city, week))
+}
+
+// Whether the list has gained these shrinks for the week, and nothing else.
+spec fn are_listed(
+  shown: [ShrinkReply],
+  now: ShrinkTable,
+  was: ShrinkTable,
+  city: Str,
+  week: Week,
+) -> Bool {
+  (every one in shown {
+    now.row((city, week, one.store, one.product))
+      == some(Shrink { date: one.date, before: one.before, after: one.after })
+  })
+    and every key: ShrinkKey {
+      now.row(key) == was.row(key)
+        or any one in shown { key == (city, week, one.store, one.product) }
+    }
 }
 
 pub data WeekReply {

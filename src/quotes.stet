@@ -95,6 +95,7 @@ pub proof fn markup_cancels(
 ) {
   require is_marked_up(dear_before, before, markup), is_marked_up(dear_now, now, markup)
   claim price_ratio(dear_before, dear_now) == price_ratio(before, now)
+  claim (dear_now.price >= dear_before.price) == (now.price >= before.price)
   claim suspicion(dear_before, dear_now) == suspicion(before, now)
   claim has_quietly_shrunk(dear_before, dear_now) == has_quietly_shrunk(before, now)
 

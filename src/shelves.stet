@@ -145,6 +145,9 @@ pub fn Sighting.shrink(self) -> Shrink? {
       none
     }
 
+  // However it's found, the package is smaller and costs more per unit.
+  claim if result is some(found) { quotes.is_quiet_shrink(found.before, found.after) }
+
   (date, latest, after) = (@entry.date, try @shelf?.latest, @entry.quote)
   if quotes.has_quietly_shrunk(latest, after) { return Shrink { date, before: latest, after } }
   larger = try @running_watch()?.larger
@@ -163,6 +166,14 @@ fn Sighting.running_watch(self) -> Watch? {
 
 // The larger package that this one replaced on offer, if that was at most eight weeks ago.
 pub spec fn Sighting.watched_for(self) -> Quote? {
+  opaque
+
+  claim if result is some(larger) {
+    @shelf is some(shelf)
+      and shelf.watch?.larger == some(larger)
+      and shelf.latest.size == @entry.quote.size
+  }
+
   some(Shelf { latest, watch: some(watch), .. }) = @shelf else return none
   if @entry.quote.size != latest.size { return none }
   if time.days_between(watch.since, @entry.date.monday()) > 56 { none } else { watch.larger }
@@ -203,6 +214,21 @@ pub fn Sighting.shelf_after(self, link: Link) -> Shelf {
     result.baseline.quote == @entry.quote
       and result.baseline.level == link.chain.levels.of_category(@category)
   }
+
+  // A watch begins just when a package gets smaller at no more per unit. It goes on unchanged until
+  // the package is listed, its size changes, it's restarted or its eight weeks are over.
+  claim result.watch
+    == if @shelf is some(shelf) and @entry.quote.size < shelf.latest.size {
+      if quotes.is_quiet_shrink(shelf.latest, @entry.quote) {
+        none
+      } else {
+        some(Watch { larger: shelf.latest, since: @entry.date.monday() })
+      }
+    } else if @watched_for() is some(larger) and @entry.quote.price < larger.price {
+      @shelf?.watch
+    } else {
+      none
+    }
 
   (quote, watch) = (@entry.quote, @watch_after())
   if link.figure is none and @shelf is some(shelf) {
@@ -248,6 +274,7 @@ pub proof fn being_expensive_never_matters(
 
 pub spec fn Sighting.is_marked_up(self, plain: Sighting, markup: Ratio) -> Bool {
   @category == plain.category
+    and @entry.date == plain.entry.date
     and @entry.review == plain.entry.review
     and quotes.is_marked_up(@entry.quote, plain.entry.quote, markup)
     and match (@shelf, plain.shelf) {
@@ -261,6 +288,12 @@ pub spec fn is_shelf_marked_up(dear: Shelf, plain: Shelf, markup: Ratio) -> Bool
   dear.baseline.level == plain.baseline.level
     and quotes.is_marked_up(dear.baseline.quote, plain.baseline.quote, markup)
     and quotes.is_marked_up(dear.latest, plain.latest, markup)
+    and match (dear.watch, plain.watch) {
+      (none, none) => true
+      (some(own), some(usual)) =>
+        own.since == usual.since and quotes.is_marked_up(own.larger, usual.larger, markup)
+      else => false
+    }
 }
 
 spec fn Sighting.compares_like(self, other: Sighting) -> Bool {
@@ -281,5 +314,11 @@ proof fn markup_cancels(plain: Sighting, dear: Sighting, markup: Ratio) {
     quotes.markup_cancels(
       usual.baseline.quote, plain.entry.quote, shelf.baseline.quote, dear.entry.quote, markup,
     )
+
+    if usual.watch is some(plain_watch) and shelf.watch is some(watch) {
+      quotes.markup_cancels(
+        plain_watch.larger, plain.entry.quote, watch.larger, dear.entry.quote, markup,
+      )
+    }
   }
 }

@@ -271,3 +271,30 @@ spec fn measured_now(
     }
   })
 }
+
+spec fn weight_with(basket: [BasketItem], matches: [Match]) -> Int {
+  opaque
+  basket.sum(item => if has_match(matches, item.category) { item.weight } else { 0 })
+}
+
+proof fn same_weight(basket: [BasketItem], week: [Observation], matches: [Match]) {
+  require every category: Text {
+    estimates_in(matches, category) == estimates_for(week, category)
+  }
+
+  claim weight_with(basket, matches) == matched_weight(basket, week)
+
+  prove every item in basket {
+    has_match(matches, item.category)
+      == any one in week { one.category == item.category and one.baseline is not none }
+  } by {
+    estimates_need_a_baseline(week, item.category)
+  }
+}
+
+proof fn estimates_need_a_baseline(week: [Observation], category: Str) {
+  claim estimates_for(week, category).is_empty()
+    == every one in week { one.category != category or one.baseline is none }
+
+  if not week.is_empty() { estimates_need_a_baseline(week[..week.size - 1], category) }
+}
