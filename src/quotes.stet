@@ -57,10 +57,9 @@ pub fn price_ratio(before: Quote, now: Quote) -> Ratio {
     }
   } by {
     if divides_both(factor, numerator / common, denominator / common) {
-      // Then `common * factor` divides both, and so would have to divide `common`.
-      factor_grows(numerator, common, factor)
-      factor_grows(denominator, common, factor)
-      prove common % (common * factor) == 0
+      factor_grows(numerator, common, factor)    // Then `common * factor` divides the numerator,
+      factor_grows(denominator, common, factor)  // and the denominator,
+      prove common % (common * factor) == 0      // and so would have to divide `common`.
     }
   }
 
@@ -106,7 +105,7 @@ pub proof fn markup_cancels(
   )
   (a, b) = (now.price.units * before.size.units, before.price.units * now.size.units)
   (c, d) = (dear_now.price.units * before.size.units, dear_before.price.units * now.size.units)
-  prove a * d == b * c
+  prove a * d == b * c  // The markup cancels.
 
   // The plain ratio equals a / b, which equals c / d, which equals the dear one.
   equality_carries(plain.numerator, plain.denominator, a, b, c, d)
