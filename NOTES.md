@@ -80,4 +80,4 @@
   under a millionth of the basket, and move differently, they're weighed against each other roughly.
 - A week whose prices would take the index or a category to nothing, or past 1,000,000, is refused
   with `out_of_range` until an editor rejects or restarts them. For a category, that holds even if
-  the week has too few matches for a figure.
+  the week misses a minimum, and so gets no figure.

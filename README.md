@@ -151,7 +151,8 @@ litres converted. The proofs take the store's word for its tables and indexes.
 **A week with no figure** (src/chain.stet, src/closing.stet)
 - A week has a figure just when enough of its matched prices are in the basket, and their categories
   have at least the city's minimum share of its weight. Otherwise its reply has no index. Its
-  `coverage` is that share, rounded down. Weeks that were published before there was one are left out.
+  `coverage` is that share, rounded down. That a week from before coverage was measured keeps its
+  figure, and shows null for it, is only tested.
 - Closing it leaves the saved chain as it was, and what each known product's next price will be compared
   with, unless that's restarted. One that's new or restarted is saved with its own price, at its
   category's level as of the last figure, or at 100 if there's been none.
