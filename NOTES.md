@@ -1,12 +1,7 @@
 # Notes
 
 ## Open questions for the owner
-1. **May `EDITOR_NAME` name an editor who signed up through `/join`?** Here it may, and that editor
-   can then remove the others. Saved data doesn't say how an account was made, and its password may
-   have changed since, so the name and the role at the start decide. A stranger with that name gains
-   nothing by themselves. But they would if an editor made them one before a start that names them,
-   so choose a name that isn't in `GET /members`. The alternative is to record which accounts the
-   server adds from now on, and to count only those and the one that's named at the upgrade.
+None.
 
 ## Rules that must always hold
 1. Adding an expensive store never raises the index by itself, whichever week it's added in. A
@@ -23,12 +18,17 @@
 9. No week gets a figure unless its matches cover at least the city's minimum share of the basket.
 10. Publishing with a stamp gives readers just the summary and shrinks of that draft, or nothing.
 11. Only the editor whom the operator names can take away an editor's role.
+12. A sheet is saved whole or not at all, even if the server crashes or the week is being published.
+13. A sheet has just the effect of posting its new rows one by one, in order.
+14. Sending a saved sheet again changes nothing. It never brings back a rejected price or undoes a
+    correction.
 
 ## Other rules
 - Anyone may make an account, but it can't write or see unpublished prices until an editor gives it
   a role. Accounts aren't deleted, and there's no reset of a forgotten password.
 - The account that `EDITOR_NAME` names has to be an editor as the server starts. If it isn't, or the
   name isn't set, nobody can change an editor's role until the next start. Nobody changes their own.
+  It makes no difference whether that account was made by the server or through `/join`.
 - An editor who loses the role leaves their verdicts, and the roles that they gave, as they were.
 - Readers never see who posted a price. Contributors see each other's prices, with the poster's id.
 - A price is 0.01 to 100,000 pesos. A size is 0.001 to 1,000,000 grams, millilitres or pieces. The
@@ -40,6 +40,17 @@
   closes it too and leaves it out of the list.
 - Prices aren't edited or deleted. Of those for one product, store and week, the latest date counts,
   and then the last one posted, so a contributor corrects a price by posting it again.
+- A sheet's 4 MB are 4,194,304 bytes. An unknown city is refused first, then a closed week, then a
+  file that can't be read, then bad rows, and then a sheet that would pass the week's 10,000.
+- A sheet's header is in lower case. A row that stops short has empty cells for the rest. One with more
+  cells than the header makes the file unreadable, since a comma may have split a number.
+- An empty line has a row number, and counts as blank unless it's after the last row. Nothing else in
+  a blank row is checked. A row with several faults is listed for one of them.
+- In a sheet, a year has four digits, and a space may follow the `$`.
+- A repeated row stands for the latest price that it repeats. So if that one is rejected, the row is
+  `not_counted`, even if an earlier copy of it counts.
+- A download marks any id that a spreadsheet would take for a number or a date, such as `12`, `1e5`,
+  `3-4` or `5-mayo`, and any that starts with a hyphen. An empty `?store=` keeps every store.
 - A product's first price in a store is never suspicious, since it moves nothing. If it's wrong by
   enough, the next one is suspicious. A smaller mistake counts as a real change.
 - A verdict can be changed until its week closes. A `restart` on any of a week's prices applies to
