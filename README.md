@@ -62,12 +62,25 @@ in lower-case letters, digits and hyphens. Lists take `?limit=`, and `?from=` wi
 | Contributor | `PUT /cities/:city/stores/:id`, `PUT /products/:id` | Add one. A `measure` is `g`, `ml` or `piece` |
 | | `POST /prices` | Post a price in pesos. A `unit` is `g`, `kg`, `ml`, `l` or `piece` |
 | | `GET /cities/:city/weeks/:week/prices` | All that was posted for a week |
+| | `GET /cities/:city/weeks/:week/sheet` | What's left to check, as a [price sheet](#the-price-sheet). `?store=` keeps one store |
 | Editor | `GET /members`, `PUT /members/:id/role` | Set a `role`: `reader`, `contributor` or `editor`. Only the named editor changes an editor's |
 | | `PUT /basket`, `PUT /cities/:city` | Set the weights, or a city's `name`, `min_matches` and `min_coverage` |
 | | `GET /cities/:city/weeks/:week/suspicious` | The prices that hold up that week |
 | | `PUT /prices/:id/review` | Give any price a `verdict`: `accept`, `reject` or `restart` |
 | | `GET /cities/:city/weeks/:week/draft` | What publishing would show, with its shrinks and a `stamp` |
 | | `POST /cities/:city/weeks/:week/publish` | Close the week for good. With `?stamp=`, it's 409 `draft_changed` unless the draft still has the same summary and shrinks |
+
+## The price sheet
+
+Reporters can work in a spreadsheet, in any week that isn't closed. The download is CSV in UTF-8:
+
+    store,product,name,last_price,last_size,date,price,size,unit
+    centro,arroz,"Arroz, blanco",30.00,1000,,,,g
+
+It has a row for each store and product with a price in the eight weeks before, published or not, and
+none yet this week. Rejected prices are ignored. `last_price` and `last_size` are from the price that
+counts in the latest of those weeks. A cell that a spreadsheet would run as a formula, or an id that
+it would turn into a number, has a `'` in front.
 
 ## The method
 

@@ -13,6 +13,7 @@ import ./access { Role }
 import ./accounts
 import ./basket
 import ./catalog
+import ./checklist
 import ./cities
 import ./prices
 import ./privacy
@@ -28,6 +29,7 @@ fn add_routes(edit router: http.Router<Text>) {
   accounts.add_routes(edit router)
   basket.add_routes(edit router)
   catalog.add_routes(edit router)
+  checklist.add_routes(edit router)
   cities.add_routes(edit router)
   prices.add_routes(edit router)
   publishing.add_routes(edit router)

@@ -56,7 +56,7 @@ fn set_up_newsroom(name: Str) -> Customer {
       (reporter, "/prices/:id/review"),
       (
         reporter,
-        "/cities/:city/weeks/:week/* except /cities/:city/weeks/:week /cities/:city/weeks/:week/prices",
+        "/cities/:city/weeks/:week/* except /cities/:city/weeks/:week /cities/:city/weeks/:week/prices /cities/:city/weeks/:week/sheet",
       ),
     ],
   }

@@ -1,0 +1,77 @@
+import server/scenarios { anonymous }
+import ./newsroom { give_verdict, sign_up }
+import ./sheet_cases { left_in, post_one, this_week, with_first_week }
+
+with scenarios
+
+const first_rows: List<Text> = [
+  `centro,arroz,"Arroz, blanco",30.00,1000,,,,g`,
+  `centro,leche,Leche,20.00,1000,,,,ml`,
+  `norte,arroz,"Arroz, blanco",32.00,1000,,,,g`,
+]
+
+test "the sheet lists what had a price in the eight weeks before, by store and product" {
+  with_first_week((elena, ana) => {
+    expect ana.get("{this_week}/sheet").header("content-type") == "text/csv; charset=utf-8"
+    expect left_in(ana, "2026-12-14") == first_rows
+    expect left_in(elena, "2027-02-01") == first_rows
+    expect left_in(ana, "2027-02-08") == []
+  })
+}
+
+test "the sheet can be for one store" {
+  with_first_week((_, ana) => {
+    expect left_in(ana, "2026-12-14", "?store=norte") == [first_rows[2]]
+    expect left_in(ana, "2026-12-14", "?store=") == first_rows
+    for store in ["sur", "Norte", "x".repeat(10_000)] {
+      expect ana.get("{this_week}/sheet?store={store}").status() == 404
+    }
+  })
+}
+
+test "a price takes its row off that week's sheet until it's rejected" {
+  with_first_week((elena, ana) => {
+    id = post_one(ana, "2026-12-20", "centro leche 22 1 l")
+    expect left_in(ana, "2026-12-14") == [first_rows[0], first_rows[2]]
+    expect give_verdict(elena, id, "reject").status() == 200
+    expect left_in(ana, "2026-12-14") == first_rows
+    expect left_in(ana, "2026-12-21") == first_rows
+  })
+}
+
+test "the last price is the one that counts in the latest earlier week, published or not" {
+  with_first_week((elena, ana) => {
+    _ = post_one(ana, "2026-12-17", "centro leche 21 1 l")
+    counted = post_one(ana, "2026-12-17", "centro leche 22.5 946.5 ml")
+    _ = post_one(ana, "2026-12-16", "centro leche 23 1 l")
+    _ = post_one(ana, "2026-12-28", "centro leche 24 1 l")
+    expect left_in(ana, "2026-12-21")[1] == "centro,leche,Leche,22.50,946.5,,,,ml"
+
+    expect give_verdict(elena, counted, "reject").status() == 200
+    expect left_in(ana, "2026-12-21")[1] == "centro,leche,Leche,21.00,1000,,,,ml"
+  })
+}
+
+test "a sheet has only its own city's prices, in any week of the calendar" {
+  with_first_week((elena, ana) => {
+    expect elena.put("/cities/leon", `{"name":"León"}`).status() == 200
+    for week in ["0000-01-03", "2026-12-14", "9999-12-27"] {
+      sheet = ana.get("/cities/leon/weeks/{week}/sheet")
+      expect (sheet.status(), sheet.body.lines().size) == (200, 1)
+    }
+
+    expect ana.get("/cities/leon/weeks/2026-12-14/sheet?store=norte").status() == 404
+  })
+}
+
+test "only the newsroom downloads a sheet, for an open week of a known city" {
+  with_first_week((_, ana) => {
+    expect anonymous().get("{this_week}/sheet").status() == 401
+    expect sign_up("rita").get("{this_week}/sheet").status() == 403
+    expect ana.get("/cities/leon/weeks/2026-12-14/sheet").status() == 404
+    for week in ["2026-11-30", "2026-12-07"] {
+      refused = ana.get("/cities/puebla/weeks/{week}/sheet")
+      expect (refused.status(), refused.text_at("error")) == (409, "week_closed")
+    }
+  })
+}
