@@ -48,7 +48,7 @@ pub fn reply(state: State, id: Str, entry: Entry) -> EntryReply {
   }
 }
 
-data PriceForm is Json {
+pub data PriceForm is Json {
   city: Slug,
   store: Slug,
   product: Slug,
