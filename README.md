@@ -63,6 +63,7 @@ in lower-case letters, digits and hyphens. Lists take `?limit=`, and `?from=` wi
 | | `POST /prices` | Post a price in pesos. A `unit` is `g`, `kg`, `ml`, `l` or `piece` |
 | | `GET /cities/:city/weeks/:week/prices` | All that was posted for a week |
 | | `GET /cities/:city/weeks/:week/sheet` | What's left to check, as a [price sheet](#the-price-sheet). `?store=` keeps one store |
+| | `POST /cities/:city/weeks/:week/sheet` | Post the new prices in a filled-in sheet, all or none |
 | Editor | `GET /members`, `PUT /members/:id/role` | Set a `role`: `reader`, `contributor` or `editor`. Only the named editor changes an editor's |
 | | `PUT /basket`, `PUT /cities/:city` | Set the weights, or a city's `name`, `min_matches` and `min_coverage` |
 | | `GET /cities/:city/weeks/:week/suspicious` | The prices that hold up that week |
@@ -81,6 +82,23 @@ It has a row for each store and product with a price in the eight weeks before, 
 none yet this week. Rejected prices are ignored. `last_price` and `last_size` are from the price that
 counts in the latest of those weeks. A cell that a spreadsheet would run as a formula, or an id that
 it would turn into a number, has a `'` in front.
+
+Fill in `date`, `price` and `size`, save it as CSV in UTF-8, and send it back as often as you like:
+
+    curl 127.0.0.1:8080/cities/puebla/weeks/2026-12-21/sheet -H "Authorization: Bearer $token" \
+      -H 'Content-Type: text/csv' --data-binary @sheet.csv
+
+- The header needs `store`, `product`, `date`, `price`, `size` and `unit`, once each, in any order.
+  Other columns are ignored, and so is a `'` before an id. The header is row 1.
+- A row with no price is `blank`, and is skipped. Any other follows the rules of `POST /prices`, and
+  its date must be in that week. It needn't have been downloaded. A date may also be day/month/year,
+  as in `5/1/2027`, and a price may start with `$`. A comma in a number is refused.
+- If any row is bad, nothing is saved, and the answer is 400 `bad_rows`. Its `rows` lists the first
+  100, each with its `row`, `field` and `message`.
+- A row is `repeated`, and skipped, if the city already has a price with that store, product, date,
+  price and converted size. That may be anyone's, even a rejected or replaced one, or an earlier
+  row's. **So going back to such a price takes `POST /prices`.**
+- The rest are `posted` as the sender's, in row order. The answer has those three counts.
 
 ## The method
 

@@ -21,6 +21,7 @@ import ./publishing
 import ./review
 import ./shrinks
 import ./state { database }
+import ./uploads
 
 // That function's own claim says who gets this permission, which is the only one over an editor.
 claim never uses members.allowed_by_app except [accounts.permission_over]
@@ -35,6 +36,7 @@ fn add_routes(edit router: http.Router<Text>) {
   publishing.add_routes(edit router)
   review.add_routes(edit router)
   shrinks.add_routes(edit router)
+  uploads.add_routes(edit router)
   router.health("/healthz", () => true)
 }
 

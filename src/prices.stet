@@ -69,7 +69,7 @@ fn post(by: Contributor, request: Request, form: PriceForm) -> Response {
   })
 }
 
-fn checked_entry(state: State, form: PriceForm, contributor: Str, now: Moment) -> Entry {
+pub fn checked_entry(state: State, form: PriceForm, contributor: Str, now: Moment) -> Entry {
   _ = error.check_field("city", state.cities.get(form.city), "isn't a known city")
   _ = error.check_field("store", state.stores.get((form.city, form.store)), "isn't in that city")
   product = error.check_field("product", state.products.get(form.product), "isn't a known product")

@@ -17,12 +17,23 @@ fn open_newsroom() -> TestClient {
   elena
 }
 
-// The library can't make up this request by itself.
-fn try_to_review(readers: [TestClient], posted: scenarios.Reply) {
-  for reader in readers { _ = give_verdict(reader, posted.text_at("id"), "accept") }
+// The library can't make up these requests by itself.
+fn try_to_write(readers: [TestClient], posted: scenarios.Reply) {
+  for reader in readers {
+    _ = give_verdict(reader, posted.text_at("id"), "accept")
+    try_a_sheet(reader)
+  }
 }
 
-fn pages_for(week: Int) -> List<Text> { [week_path(week), "{week_path(week)}/prices"] }
+// If it were let in, its answer would tell whether a row repeats a secret price.
+fn try_a_sheet(reader: TestClient) {
+  rows = "centro,rice,{date_in(2)},30,800,g\ncentro,rice,{date_in(2, 6)},30,700,g"
+  _ = reader.post("{week_path(2)}/sheet", "store,product,date,price,size,unit\n{rows}", :text)
+}
+
+fn pages_for(week: Int) -> List<Text> {
+  [week_path(week), "{week_path(week)}/prices", "{week_path(week)}/sheet"]
+}
 
 test "readers can't tell that a price has been posted until its week is published" {
   set_time_limit(3m)
@@ -30,7 +41,7 @@ test "readers can't tell that a price has been posted until its week is publishe
     (elena, readers) = (open_newsroom(), [sign_up("rita"), anonymous()])
     posted =
       worlds.secretly(elena, readers, () => post_price(elena, date_in(2), "centro rice 30 800"))
-    try_to_review(readers, posted)
+    try_to_write(readers, posted)
     worlds.also_get(pages_for(2))
   })
 }
@@ -47,7 +58,7 @@ test "readers can't tell who posted a price, even once it's published" {
       () => post_price(beto, date_in(2), "centro rice 30 800"),
     )
 
-    try_to_review(readers, posted)
+    try_to_write(readers, posted)
     expect publish_week(elena, 2).json_at("index") == "125.000"
     worlds.also_get(pages_for(2))
   })
@@ -62,6 +73,7 @@ test "a rejected price leaves no trace in what readers get, that week or the nex
       give_verdict(elena, posted.text_at("id"), "reject")
     })
 
+    for reader in readers { try_a_sheet(reader) }
     for week in [2, 3] { _ = index_after(elena, week, ["centro rice 30 800"]) }
     worlds.also_get(pages_for(2))
   })

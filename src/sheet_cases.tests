@@ -45,3 +45,30 @@ pub fn left_in(client: TestClient, week: Str, query: Str = "") -> List<Text> {
   expect lines[0] == "store,product,name,last_price,last_size,date,price,size,unit"
   lines[1..].map(line => "{line}")
 }
+
+pub const sheet_a = """
+  store,product,date,price,size,unit,notas
+  centro,arroz,15/12/2026,$30.00,0.9,kg,"bolsa nueva, más chica"
+  centro,leche,2026-12-15,22,1,l,
+  norte,arroz,,,,g,agotado
+  """
+
+pub fn send_to(client: TestClient, week_path: Str, file: Str) -> Reply {
+  client.with_header("content-type", "text/csv").call_with_bytes("POST", "{week_path}/sheet", file)
+}
+
+pub fn send(client: TestClient, file: Str) -> Reply { send_to(client, this_week, file) }
+
+// Returns how many of an accepted sheet's rows were posted, repeated and blank.
+pub fn counts(reply: Reply) -> (Int, Int, Int) {
+  expect reply.status() == 200
+  (reply.int_at("posted"), reply.int_at("repeated"), reply.int_at("blank"))
+}
+
+pub fn price_count(client: TestClient) -> Int {
+  client.get("{this_week}/prices").int_at("items.size")
+}
+
+pub fn drafted_index(elena: TestClient) -> Text {
+  elena.get("{this_week}/draft").json_at("summary.index")
+}

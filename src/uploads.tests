@@ -1,0 +1,160 @@
+import server/scenarios { anonymous, kill, start }
+import ./newsroom { contributor, sign_up }
+import ./sheet_cases {
+  counts, drafted_index, left_in, post_one, price_count, send, send_to, sheet_a, this_week,
+  with_first_week,
+}
+
+with scenarios
+
+const header = "store,product,date,price,size,unit"
+
+test "a download that's sent back untouched posts nothing" {
+  with_first_week((_, ana) => {
+    expect counts(send(ana, ana.get("{this_week}/sheet").body)) == (0, 0, 3)
+    expect price_count(ana) == 0
+  })
+}
+
+test "a sheet's prices are posted, and leave that week's download" {
+  with_first_week((elena, ana) => {
+    expect counts(send(ana, sheet_a)) == (2, 0, 1)
+    draft = elena.get("{this_week}/draft")
+    expect draft.json_at("summary.index") == "110.556"
+    expect (draft.int_at("shrinks.size"), draft.text_at("shrinks.0.unit_price_ratio"))
+      == (1, "10/9")
+
+    norte = `norte,arroz,"Arroz, blanco",32.00,1000,,,,g`
+    expect left_in(ana, "2026-12-14") == [norte]
+    expect left_in(ana, "2026-12-21") == [
+      `centro,arroz,"Arroz, blanco",30.00,900,,,,g`,
+      `centro,leche,Leche,22.00,1000,,,,ml`,
+      norte,
+    ]
+  })
+}
+
+test "a row repeats anyone's price, however it's written, even after a restart" {
+  with_first_week((elena, ana) => {
+    _ = send(ana, sheet_a)
+    beto = contributor("beto")
+    fuller = sheet_a
+      .replace("15/12/2026,$30.00,0.9,kg", "2026-12-15,30,900,g")
+      .replace("norte,arroz,,,,g", "norte,arroz,2026-12-16,32,1000,g")
+    expect counts(send(beto, fuller)) == (1, 2, 0)
+    expect drafted_index(elena) == "107.705"
+    stamp = elena.get("{this_week}/draft").text_at("stamp")
+
+    kill()
+    start([])
+    expect counts(send(beto, fuller)) == (0, 3, 0)
+    expect price_count(ana) == 3
+    expect elena.get("{this_week}/draft").text_at("stamp") == stamp
+  })
+}
+
+test "another city's price isn't repeated" {
+  with_first_week((elena, ana) => {
+    expect elena.put("/cities/leon", `{"name":"León"}`).status() == 200
+    expect elena.put("/cities/leon/stores/centro", `{"name":"Centro"}`).status() == 200
+    expect counts(send_to(ana, "/cities/leon/weeks/2026-12-14", sheet_a)) == (2, 0, 1)
+    expect counts(send(ana, sheet_a)) == (2, 0, 1)
+  })
+}
+
+fn bad_rows(reply: scenarios.Reply) -> List<Text> {
+  expect (reply.status(), reply.text_at("error")) == (400, "bad_rows")
+  List.filled_by(reply.int_at("rows.size"), at => {
+    expect not reply.text_at("rows.{at}.message").is_empty()
+    "{reply.int_at("rows.{at}.row")} {reply.text_at("rows.{at}.field")}"
+  })
+}
+
+test "a sheet with bad rows lists them, and posts nothing" {
+  with_first_week((_, ana) => {
+    file = [
+      sheet_a,
+      "sur,leche,2026-12-15,22,1,l,",
+      "centro,leche,2026-12-21,22,1,l,",
+      "centro,leche,2026-12-15,22,1,kg,",
+      `centro,leche,2026-12-15,"22,50",1,l,`,
+    ].join("\n")
+    for sent in [file, file.replace("nueva, ", "nueva,\n")] {
+      expect bad_rows(send(ana, sent)) == ["5 store", "6 date", "7 unit", "8 price"]
+    }
+
+    sizeless =
+      sheet_a.replace("size,", "").replace("0.9,", "").replace("1,l", "l").replace(",,g", ",g")
+    refused = send(ana, sizeless)
+    expect refused.status() == 400 and refused.text_at("message").contains("size")
+    expect price_count(ana) == 0
+  })
+}
+
+test "a row follows the rules of POST /prices, and is listed once" {
+  with_first_week((_, ana) => {
+    file = [
+      header,
+      "centro,caviar,2027-03-01,22,1,l",
+      "centro,leche,2027-03-01,22,1000.001,l",
+      "centro,leche,2027-03-02,22,1,l",
+      "centro,leche,2027-02-28,22,1,l",
+      "sur,caviar,2020-01-01,22,1,kg",
+      "centro,leche,2027-03-01,22,1,l",
+    ].join("\n")
+    expect bad_rows(send_to(ana, "/cities/puebla/weeks/2027-03-01", file))
+      == ["2 product", "3 size", "4 date", "5 date", "6 store"]
+  })
+}
+
+test "the first 100 bad rows are listed in order, whatever is wrong with each" {
+  with_first_week((_, ana) => {
+    (unknown, unreadable) = ("sur,leche,2026-12-15,22,1,l\n", "centro,leche,2026-12-15,x,1,l\n")
+    for pair in [unknown + unreadable, unknown + unknown, unreadable + unreadable] {
+      listed = bad_rows(send(ana, "{header}\n{pair.repeat(150)}"))
+      fields = pair.lines().map(line => if line.starts_with("sur") { "store" } else { "price" })
+      expect listed == List.filled_by(100, at => "{at + 2} {fields[at % 2]}")
+    }
+  })
+}
+
+test "an id that was marked in the download is posted without its mark" {
+  with_first_week((_, ana) => {
+    expect ana.put("/products/007", `{"name":"=1+1","category":"grains","measure":"g"}`).status()
+      == 200
+    _ = post_one(ana, "2026-12-15", "centro 007 10 100 g")
+    next_week = "/cities/puebla/weeks/2026-12-21"
+    row = `centro,'007,"'=1+1","10.00","100","","","","g"`
+    expect left_in(ana, "2026-12-21")[0] == row
+
+    filled = ana.get("{next_week}/sheet").body.replace(`"","",""`, "22/12/2026,11,100")
+    expect counts(send_to(ana, next_week, filled)) == (1, 0, 3)
+    expect ana.get("{next_week}/prices").text_at("items.0.product") == "007"
+  })
+}
+
+test "only the newsroom sends a sheet, for an open week of a known city, whatever is in it" {
+  with_first_week((_, ana) => {
+    rita = sign_up("rita")
+    for file in [sheet_a, header, "\"", ""] {
+      expect send(anonymous(), file).status() == 401
+      expect send(rita, file).status() == 403
+      expect send_to(ana, "/cities/leon/weeks/2026-12-14", file).status() == 404
+      refused = send_to(ana, "/cities/puebla/weeks/2026-12-07", file)
+      expect (refused.status(), refused.text_at("error")) == (409, "week_closed")
+    }
+  })
+}
+
+test "a retry under the same key gets the first answer, even once the week is closed" {
+  with_first_week((elena, ana) => {
+    keyed = ana.with_header("idempotency-key", "monday")
+    expect send(keyed, sheet_a.replace("leche", "caviar")).status() == 400
+    expect counts(send(keyed, sheet_a)) == (2, 0, 1)
+    expect send(keyed, sheet_a.replace("22", "23")).text_at("error") == "key_reused"
+
+    expect elena.post("{this_week}/publish", "").status() == 201
+    expect counts(send(keyed, sheet_a)) == (2, 0, 1)
+    expect price_count(ana) == 2
+  })
+}
