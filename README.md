@@ -98,7 +98,9 @@ Fill in `date`, `price` and `size`, save it as CSV in UTF-8, and send it back as
 - A row is `repeated`, and skipped, if the city already has a price with that store, product, date,
   price and converted size. That may be anyone's, even a rejected or replaced one, or an earlier
   row's. **So going back to such a price takes `POST /prices`.**
-- The rest are `posted` as the sender's, in row order. The answer has those three counts.
+- The rest are `posted` as the sender's, in row order. The answer has those three counts, and two
+  lists of row numbers: `not_counted` for the prices that are now rejected or replaced, and
+  `suspicious` for those on the editor's list. A repeated row stands for the latest that it repeats.
 
 ## The method
 

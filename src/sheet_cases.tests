@@ -65,6 +65,11 @@ pub fn counts(reply: Reply) -> (Int, Int, Int) {
   (reply.int_at("posted"), reply.int_at("repeated"), reply.int_at("blank"))
 }
 
+// Returns an accepted sheet's `not_counted` and `suspicious` rows, as in "[2,4] []".
+pub fn warnings(reply: Reply) -> Text {
+  "{reply.json_at("not_counted")} {reply.json_at("suspicious")}"
+}
+
 pub fn price_count(client: TestClient) -> Int {
   client.get("{this_week}/prices").int_at("items.size")
 }

@@ -11,13 +11,21 @@ import ./names { Slug }
 import ./prices { PriceForm }
 import ./quotes { Quote }
 import ./sheet_format { BadRow, max_bad_rows, Sheet }
+import ./shelves
 import ./state { database, Entry, State }
 
 pub fn add_routes(edit router: http.Router<Text>) {
   router.write("POST /cities/:city/weeks/:week/sheet", upload)
 }
 
-data Receipt is Json { posted: Int, repeated: Int, blank: Int }
+data Receipt is Json {
+  posted: Int,
+  repeated: Int,
+  blank: Int,
+  not_counted: List<Int>,
+  suspicious: List<Int>,
+}
+
 data BadRowsReply is Json { error: Text, message: Text, rows: List<BadRow> }
 
 fn upload(by: Contributor, request: Request, city: Slug, week: Week, file: http.Body) -> Response {
@@ -35,7 +43,14 @@ fn upload(by: Contributor, request: Request, city: Slug, week: Week, file: http.
     }
 
     posted = post_new(edit state, edit tx, city, week, entries)
-    http.json_of(200, Receipt { posted, repeated: entries.size - posted, blank: sheet.blank })
+    standings = standings_of(state, city, week, entries)
+    http.json_of(200, Receipt {
+      posted,
+      repeated: entries.size - posted,
+      blank: sheet.blank,
+      not_counted: rows_that_are(:not_counted, sheet, standings),
+      suspicious: rows_that_are(:suspicious, sheet, standings),
+    })
   })
 }
 
@@ -119,4 +134,29 @@ fn without_repeats(entries: [Entry], saved: Map<PriceKey, Text>) -> List<Entry> 
   }
 
   fresh
+}
+
+type Standing = counted | suspicious | not_counted
+
+// Returns what has become of the latest saved price that each entry is the same as.
+fn standings_of(state: State, city: Str, week: Week, entries: [Entry]) -> List<Standing> {
+  ids = latest_ids(state, city, week)
+  var counting = Map<Text, Standing>()
+  for one in shelves.sightings(state, city, week) {
+    counting[one.id] = if one.suspicion() is none { :counted } else { :suspicious }
+  }
+
+  entries.map(entry => {
+    id = ids.get(price_key(entry)) else panic("each row has been posted, or repeats a price")
+    counting.get(id) else :not_counted
+  })
+}
+
+fn rows_that_are(wanted: Standing, sheet: Sheet, standings: [Standing]) -> List<Int> {
+  var numbers = List<Int>()
+  for at, row in sheet.filled {
+    if standings[at] == wanted { numbers.push(row.number) }
+  }
+
+  numbers
 }

@@ -1,8 +1,8 @@
 import server/scenarios { anonymous, kill, start }
-import ./newsroom { contributor, sign_up }
+import ./newsroom { contributor, give_verdict, sign_up }
 import ./sheet_cases {
   counts, drafted_index, left_in, post_one, price_count, send, send_to, sheet_a, this_week,
-  with_first_week,
+  warnings, with_first_week,
 }
 
 with scenarios
@@ -18,7 +18,8 @@ test "a download that's sent back untouched posts nothing" {
 
 test "a sheet's prices are posted, and leave that week's download" {
   with_first_week((elena, ana) => {
-    expect counts(send(ana, sheet_a)) == (2, 0, 1)
+    expect send(ana, sheet_a).body
+      == `{"posted":2,"repeated":0,"blank":1,"not_counted":[],"suspicious":[]}`
     draft = elena.get("{this_week}/draft")
     expect draft.json_at("summary.index") == "110.556"
     expect (draft.int_at("shrinks.size"), draft.text_at("shrinks.0.unit_price_ratio"))
@@ -156,5 +157,50 @@ test "a retry under the same key gets the first answer, even once the week is cl
     expect elena.post("{this_week}/publish", "").status() == 201
     expect counts(send(keyed, sheet_a)) == (2, 0, 1)
     expect price_count(ana) == 2
+  })
+}
+
+test "a suspicious row is pointed out, and sending it again never brings it back once it's rejected" {
+  with_first_week((elena, ana) => {
+    mistyped = sheet_a.replace(",22,", ",220,")
+    first = send(ana, mistyped)
+    expect (counts(first), warnings(first)) == ((2, 0, 1), "[] [3]")
+    expect elena.post("{this_week}/publish", "").text_at("error") == "needs_review"
+
+    id = elena.get("{this_week}/suspicious").text_at("items.0.entry.id")
+    expect give_verdict(elena, id, "reject").status() == 200
+    expect left_in(ana, "2026-12-14")[0] == "centro,leche,Leche,20.00,1000,,,,ml"
+    again = send(ana, mistyped)
+    expect (counts(again), warnings(again)) == ((0, 2, 1), "[3] []")
+
+    mended = send(ana, sheet_a)
+    expect (counts(mended), warnings(mended)) == ((1, 1, 1), "[] []")
+    expect drafted_index(elena) == "110.556"
+  })
+}
+
+test "a repeated row never undoes a correction, even one in the same sheet" {
+  with_first_week((elena, ana) => {
+    _ = send(ana, sheet_a)
+    _ = post_one(ana, "2026-12-15", "centro leche 21 1 l")
+    again = send(ana, sheet_a)
+    expect (counts(again), warnings(again)) == ((0, 2, 1), "[3] []")
+    expect drafted_index(elena) == "108.056"
+
+    rows = [23, 24, 23].map(price => "centro,leche,2026-12-15,{price},1,l")
+    wavering = send(ana, "{header}\n{rows.join("\n")}")
+    expect (counts(wavering), warnings(wavering)) == ((2, 1, 0), "[2,4] []")
+    expect drafted_index(elena) == "115.556"
+  })
+}
+
+test "a repeated row stands for the latest posted price that it repeats" {
+  with_first_week((elena, ana) => {
+    _ = send(ana, sheet_a)
+    _ = post_one(ana, "2026-12-15", "centro leche 21 1 l")
+    restored = post_one(ana, "2026-12-15", "centro leche 22 1 l")
+    expect warnings(send(ana, sheet_a)) == "[] []"
+    expect give_verdict(elena, restored, "reject").status() == 200
+    expect warnings(send(ana, sheet_a)) == "[3] []"
   })
 }
