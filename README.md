@@ -83,7 +83,8 @@ none yet this week. Rejected prices are ignored. `last_price` and `last_size` ar
 counts in the latest of those weeks. A cell that a spreadsheet would run as a formula, or an id that
 it would turn into a number, has a `'` in front.
 
-Fill in `date`, `price` and `size`, save it as CSV in UTF-8, and send it back as often as you like:
+Fill in `date`, `price` and `size`, save it as UTF-8 CSV of up to 4 MB, and send it back as often as
+you like:
 
     curl 127.0.0.1:8080/cities/puebla/weeks/2026-12-21/sheet -H "Authorization: Bearer $token" \
       -H 'Content-Type: text/csv' --data-binary @sheet.csv

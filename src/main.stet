@@ -51,6 +51,7 @@ pub fn main() {
   editor_name = settings.text("EDITOR_NAME")
   http_config = http.Config {
     max_body: 65_536,
+    max_kept_response: 2 << 20,  // A sheet's answer may list each of its 220,000 rows.
     staff_role: Role.editor.rank,
     logged_params: ["city", "id", "week"],
   }

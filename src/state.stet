@@ -59,6 +59,9 @@ pub EntryIndexes is store.Indexes<Text, Entry> {
   }
 }
 
+pub const max_weekly_prices = 10_000
+pub const week_is_full: Literal = "That city already has 10,000 prices for that week."
+
 // A package got smaller in the week of `since`, but cost no more per unit than the `larger` one
 // had.
 pub data Watch { larger: Quote, since: Date }
@@ -197,13 +200,14 @@ pub State is saved_state.Stored {
     // A week is closed in one change, which other writers wait for. A request may break this rule,
     // so it has a message, and gets 409.
     within_limit = entries.all_changes(before.entries, (_, _, now) => {
-      now is some(entry) and entries.count_by(it => it.counted, entry.city_week()) <= 10_000
+      now is some(entry)
+        and entries.count_by(it => it.counted, entry.city_week()) <= max_weekly_prices
     })
 
     tx.guard_rule(
       "a city has at most 10,000 prices a week that aren't rejected",
       within_limit,
-      message: "That city already has 10,000 prices for that week.",
+      message: week_is_full,
     )
 
     weeks_are_final = closed_weeks.all_old_rows(before.closed_weeks, _ => false)

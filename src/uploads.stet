@@ -12,10 +12,12 @@ import ./prices { PriceForm }
 import ./quotes { Quote }
 import ./sheet_format { BadRow, max_bad_rows, Sheet }
 import ./shelves
-import ./state { database, Entry, State }
+import ./state { database, Entry, max_weekly_prices, State, week_is_full }
 
 pub fn add_routes(edit router: http.Router<Text>) {
-  router.write("POST /cities/:city/weeks/:week/sheet", upload)
+  router.with(http.Options { max_body: 4 << 20 }, group => {
+    group.write("POST /cities/:city/weeks/:week/sheet", upload)
+  })
 }
 
 data Receipt is Json {
@@ -106,6 +108,12 @@ fn entry_in_week(state: State, form: PriceForm, week: Week, sender: Str, now: Mo
 // Posts the entries that repeat no earlier price, in order, and returns how many there were.
 fn post_new(edit state: State, edit tx: Tx, city: Str, week: Week, entries: [Entry]) -> Int {
   fresh = without_repeats(entries, latest_ids(state, city, week))
+
+  // `State.rules` would say the same, but a large sheet would run out of memory before it could.
+  if state.entries.count_by(it => it.counted, (city, week)) + fresh.size > max_weekly_prices {
+    fail error.conflict(error.any_text("{week_is_full}"))
+  }
+
   for entry in fresh { state.entries.insert(tx.new_id(), entry) }
   fresh.size
 }

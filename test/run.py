@@ -1,8 +1,10 @@
 #!/usr/bin/env python3
-"""Tries the built server on real sockets and files, with the largest weeks that it allows.
+"""Tries the built server on real sockets and files, with its largest weeks and sheets.
 
 It runs in an empty folder, with the program's path in PROGRAM and a free port in PORT.
 """
+import csv
+import datetime
 import http.client
 import json
 import math
@@ -41,6 +43,19 @@ class Client:
         text = reply.read()
         assert reply.status == status, (method, path, reply.status, text)
         return json.loads(text)
+
+    def sheet(self, week, file=None, status=200, key=None):
+        """Sends a file and returns the answer, or with no file, returns the download's rows."""
+        headers = self.headers | {"content-type": "text/csv"}
+        if key:
+            headers["idempotency-key"] = key
+        method, began = "GET" if file is None else "POST", time.monotonic()
+        self.connection.request(method, f"{week}/sheet", file and file.encode(), headers)
+        reply = self.connection.getresponse()
+        text = reply.read().decode("utf-8-sig")
+        print(f"{method} {week}/sheet: {reply.status} in {time.monotonic() - began:.2f} s")
+        assert reply.status == status, (method, week, reply.status, text[:500])
+        return list(csv.reader(text.splitlines()))[1:] if file is None else json.loads(text)
 
 
 def timed(client, method, path, status=200):
@@ -106,14 +121,111 @@ def check_largest_weeks(token):
     return published, ratios
 
 
-def read_shrinks():
-    reader, found, cursor = Client(), {}, ""
+def all_items(client, path):
+    items, cursor = [], ""
     while cursor is not None:
-        page = reader.call("GET", f"{CITY}/shrinks?limit=500&from={cursor}")
-        for shrink in page["items"]:
-            found[shrink["store"], shrink["product"]] = Fraction(shrink["unit_price_ratio"])
+        page = client.call("GET", f"{path}?limit=500&from={cursor}")
+        items += page["items"]
         cursor = page["next"]
-    return found
+    return items
+
+
+def read_shrinks():
+    shrinks = all_items(Client(), f"{CITY}/shrinks")
+    return {(one["store"], one["product"]): Fraction(one["unit_price_ratio"]) for one in shrinks}
+
+
+HEADER = "store,product,date,price,size,unit\n"
+MAX_SHEET = 4 << 20
+
+
+def counts(receipt):
+    return receipt["posted"], receipt["repeated"], receipt["blank"]
+
+
+def check_full_sheet(token):
+    """A sheet fills a week, unless that has one other price already."""
+    editor = Client(token)
+    editor.call("PUT", "/cities/leon", {"name": "León"})
+    for store in range(25):
+        editor.call("PUT", f"/cities/leon/stores/{store}", {"name": "Tienda"})
+    for product in range(400):
+        body = {"name": "Producto", "category": CATEGORIES[0], "measure": "g"}
+        editor.call("PUT", f"/products/{product}", body)
+    shelves = [(str(store), str(product)) for product in range(400) for store in range(25)]
+
+    def sheet(date):
+        return HEADER + "".join(f"{store},{product},{date},30,1,kg\n" for store, product in shelves)
+
+    week = "/cities/leon/weeks/2024-01-01"
+    assert counts(editor.sheet(week, sheet("1/1/2024"))) == (10_000, 0, 0)
+    assert counts(editor.sheet(week, sheet("1/1/2024"))) == (0, 10_000, 0)
+    posted = all_items(editor, f"{week}/prices")
+    assert [(one["store"], one["product"]) for one in posted] == shelves
+    one_more = price("2024-01-02", "0", "0", 100, 1000) | {"city": "leon"}
+    week_is_full = editor.call("POST", "/prices", one_more, 409)
+
+    week = "/cities/leon/weeks/2024-01-08"
+    other = editor.call("POST", "/prices", one_more | {"date": "2024-01-09"}, 201)
+    assert editor.sheet(week, sheet("8/1/2024"), 409) == week_is_full
+    assert all_items(editor, f"{week}/prices") == [other]
+    editor.call("PUT", f"/prices/{other['id']}/review", {"verdict": "reject"})
+    assert counts(editor.sheet(week, sheet("8/1/2024"))) == (10_000, 0, 0)
+    return week_is_full
+
+
+def check_largest_files(token, week_is_full):
+    """Fills the limit with each kind of row, written as briefly as it can be."""
+    editor, week = Client(token), "/cities/leon/weeks/2024-02-05"
+    room = MAX_SHEET - len(HEADER)
+
+    def fitting(row):
+        return room // len(row)
+
+    assert counts(editor.sheet(week, HEADER + ",\n" * fitting(",\n"))) == (0, 0, fitting(",\n"))
+    assert counts(editor.sheet(week, HEADER[:-1] + "," * room + "\n")) == (0, 0, 0)
+    for bad in [",,,1\n", "x,0,5/2/2024,1,1,g\n"]:
+        refused = editor.sheet(week, HEADER + bad * fitting(bad), 400)
+        assert [one["row"] for one in refused["rows"]] == list(range(2, 102))
+
+    new = [f"0,0,5/2/2024,1,{size},g\n" for size in range(1, 170_000)]
+    assert editor.sheet(week, HEADER + "".join(new), 409) == week_is_full
+
+    # The last row replaces all of the others, which makes the longest answer.
+    row = "0,0,5/2/2024,1,1,g\n"
+    copies = fitting(row) - 1
+    file = HEADER + row * copies + "0,0,5/2/2024,2,1,g\n"
+    receipt = editor.sheet(week, file, key="longest")
+    assert counts(receipt) == (2, copies - 1, 0)
+    assert receipt["not_counted"] == list(range(2, copies + 2))
+    assert receipt["suspicious"] == []
+    assert editor.sheet(week, file, key="longest") == receipt
+
+    assert status_for_length(token, f"{week}/sheet", MAX_SHEET + 1) == 413
+    assert status_for_length(token, "/prices", 65_537) == 413
+
+
+def status_for_length(token, path, length):
+    client = Client(token)
+    client.connection.request("POST", path, None, client.headers | {"content-length": str(length)})
+    return client.connection.getresponse().status
+
+
+def check_largest_download(token):
+    """Eight full weeks, each in other stores, with the longest ids and names."""
+    editor, expected = Client(token), []
+    editor.call("PUT", "/cities/merida", {"name": "Mérida"})
+    mondays = [datetime.date(2024, 1, 1) + datetime.timedelta(weeks=n) for n in range(9)]
+    for n, monday in enumerate(mondays[:8]):
+        stores = [f"{store[:-1]}{n}" for store in STORES]
+        for store in stores:
+            editor.call("PUT", f"/cities/merida/stores/{store}", {"name": "Tienda"})
+        shelves = [(store, product) for store in stores for product in PRODUCTS]
+        file = HEADER + "".join(f"{one},{other},{monday},{n + 1},1,kg\n" for one, other in shelves)
+        assert editor.sheet(f"/cities/merida/weeks/{monday}", file)["posted"] == 10_000
+        rest = ["ñ" * 200, f"{n + 1}.00", "1000", "", "", "", "g"]
+        expected += [[*shelf, *rest] for shelf in shelves]
+    assert editor.sheet(f"/cities/merida/weeks/{mondays[8]}") == sorted(expected)
 
 
 server = start()
@@ -122,6 +234,9 @@ try:
     token = Client().call("POST", "/login", login)["token"]
     set_up(Client(token))
     published, ratios = check_largest_weeks(token)
+    week_is_full = check_full_sheet(token)
+    check_largest_files(token, week_is_full)
+    check_largest_download(token)
 
     # What was published is really on the disk.
     server.kill()
