@@ -1,3 +1,4 @@
+import tasks
 import server/scenarios { anonymous, kill, start }
 import ./newsroom { contributor, give_verdict, sign_up }
 import ./sheet_cases {
@@ -202,5 +203,40 @@ test "a repeated row stands for the latest posted price that it repeats" {
     expect warnings(send(ana, sheet_a)) == "[] []"
     expect give_verdict(elena, restored, "reject").status() == 200
     expect warnings(send(ana, sheet_a)) == "[3] []"
+  })
+}
+
+test "whatever fails, a sheet is saved whole or not at all, and a retry doesn't save it twice" {
+  with_first_week((elena, ana) => {
+    attempt = simulate(() => send(ana, sheet_a))
+    saved = price_count(ana)
+    expect if attempt.end is :status(200) { saved == 2 } else { saved is 0 | 2 }
+    expect counts(send(ana, sheet_a)) == (2 - saved, saved, 1)
+    expect drafted_index(elena) == "110.556"
+  })
+}
+
+test "a sheet that races with publishing is counted whole or refused" {
+  with_first_week((elena, ana) => {
+    statuses = simulate(only: [], () => tasks.map_index(2, caller => {
+      if caller == 0 {
+        send(ana, sheet_a).status()
+      } else {
+        elena.post("{this_week}/publish", "").status()
+      }
+    }))
+
+    expect statuses[1] == 201
+    index = anonymous().get(this_week).json_at("index")
+    expect (statuses[0], price_count(ana), index[..]) is (200, 2, "110.556") | (409, 0, "null")
+  })
+}
+
+test "a sheet that two reporters send at once is posted once" {
+  with_first_week((elena, ana) => {
+    senders = [ana, elena]
+    answers = simulate(only: [], () => tasks.map_index(2, at => counts(send(senders[at], sheet_a))))
+    expect answers.sorted() == [(0, 2, 1), (2, 0, 1)]
+    expect price_count(ana) == 2
   })
 }
