@@ -197,6 +197,19 @@ litres converted. The proofs take the store's word for its tables and indexes.
   different stamp rests on SHA-256, cut to 128 bits, and is only tested. So is that the same draft
   keeps its stamp, and the order of the refusals.
 
+**A price sheet** (src/uploads.stet, src/checklist.stet). These are proved between reading the CSV and
+writing it. Both of those are only tested, and so are `?store=` and the order of a download's rows.
+- If no row is bad, each filled row gives a price with just its values, converted, in that city and
+  week, as the sender's. Which rows are bad, and that a good sheet isn't refused, are only tested.
+- Once those prices are posted, the city has every one of them. Nothing else is added, and no earlier
+  price or verdict changes. None is added that's the same as another, so a rejected or corrected price
+  never comes back, and sending a saved sheet again changes nothing.
+- That they're posted in row order is only tested, and so are `not_counted` and `suspicious`. So is
+  that a sheet is saved whole or not at all, which rests on its being one change to the store.
+- A download has just the products and stores with a price in the eight weeks before and none this
+  week, not counting rejected ones. Each shows one of its own such prices. That it's the one that
+  counts in the latest week is only tested.
+
 **Removing an editor** (src/accounts.stet)
 - The members library's permission over editors is only taken for the named editor, and for someone
   else's account. That the library refuses a change to an editor's role without it is only tested, and
@@ -218,6 +231,7 @@ litres converted. The proofs take the store's word for its tables and indexes.
 Checked on every write, and tested, but not proved: the limit of 10,000 prices a week.
 
 Also tested: the whole server against a separate model of the method, with its suspicious prices and
-shrinks, and with categories that leave the basket and come back; each route against each role; races,
-crashes and disk failures while posting and publishing; and two weeks of 10,000 prices through the
-built program, where publishing takes about a tenth of a second.
+shrinks, and with categories that leave the basket and come back; sheets against a model of their own;
+each route against each role; and races, crashes and disk failures while posting, sending a sheet and
+publishing. The built program is given weeks of 10,000 prices, sheets of 4 MB and a download of 80,000
+rows. Publishing takes about a tenth of a second, and those sheets take a few tenths at most.

@@ -4,7 +4,6 @@ import error
 import time { Date }
 import unicode
 import ./names { Slug }
-import ./prices { PriceForm }
 import ./quotes { Measure, PackageSize, Pesos, Price, Quantity, Quote, Unit }
 
 const byte_order_mark = "\u{feff}"
@@ -51,7 +50,15 @@ fn is_month(word: Str) -> Bool {
 }
 
 // A row that has a price, with its number in the spreadsheet.
-pub data FilledRow { number: Int, form: PriceForm }
+pub data FilledRow {
+  number: Int,
+  store: Slug,
+  product: Slug,
+  date: Date,
+  price: Price,
+  size: PackageSize,
+  unit: Unit,
+}
 
 pub data BadRow { row: Int, field: Text, message: Text }
 
@@ -66,13 +73,13 @@ pub const max_bad_rows = 100
 pub data Sheet { filled: List<FilledRow> = [], bad: List<BadRow> = [], blank: Int = 0 }
 
 // Fails with 400 if the file as a whole can't be read.
-pub fn read(file: [u8], city: Slug) -> Sheet {
+pub fn read(file: [u8]) -> Sheet {
   text = file.utf8() else fail error.bad_request("the file isn't in UTF-8")
   spaces = csv.Leniency { trim_around_quotes: true }
-  read_rows(csv.repair(text, ',', spaces), city) catch csv.ParseError(fault) { fail fault.error() }
+  read_rows(csv.repair(text, ',', spaces)) catch csv.ParseError(fault) { fail fault.error() }
 }
 
-fn read_rows(text: Str, city: Slug) -> Sheet {
+fn read_rows(text: Str) -> Sheet {
   var reader = csv.reader(text, ',')
   if not reader.next() { fail error.bad_request("the file has no header") }
   (columns, width) = (Columns.find(reader.row), reader.row.size)
@@ -93,12 +100,12 @@ fn read_rows(text: Str, city: Slug) -> Sheet {
     if cell(cells, columns.price).is_empty() {
       sheet.blank += 1
     } else if sheet.bad.size < max_bad_rows {
-      form = columns.form(cells, city) catch refusal {
+      row = columns.read_row(number, cells) catch refusal {
         sheet.bad.push(BadRow(number, refusal))
         continue
       }
 
-      sheet.filled.push(FilledRow { number, form })
+      sheet.filled.push(row)
     }
   }
 
@@ -134,9 +141,9 @@ fn cell(cells: [Text], at: Size) -> Str {
   if at < cells.size { unicode.trim(cells[at]) } else { "" }
 }
 
-fn Columns.form(self, cells: [Text], city: Slug) -> PriceForm {
-  PriceForm {
-    city,
+fn Columns.read_row(self, number: Int, cells: [Text]) -> FilledRow {
+  FilledRow {
+    number,
     store: read_id("store", cell(cells, @store)),
     product: read_id("product", cell(cells, @product)),
     date: error.check_field(

@@ -39,9 +39,9 @@ const header = "store,product,date,price,size,unit"
 
 // Returns a line for each filled row and each bad one, and then the count of blank rows.
 fn lines_read(file: Str) -> List<Text> {
-  sheet = read(file, "puebla")
-  filled = sheet.filled.map(FilledRow { number, form } => {
-    "{number} {form.store} {form.product} {form.date} {form.price} {form.size} {form.unit.name}"
+  sheet = read(file)
+  filled = sheet.filled.map(row => {
+    "{row.number} {row.store} {row.product} {row.date} {row.price} {row.size} {row.unit.name}"
   })
 
   filled + sheet.bad.map(bad => "{bad.row} bad {bad.field}") + ["{sheet.blank} blank"]
@@ -93,7 +93,7 @@ test "a cell that can't be read makes its row bad" {
 }
 
 fn refusal_of(file: [u8]) -> Text {
-  _ = read(file, "puebla") catch refusal { return "{refusal.status} {refusal.public_message()}" }
+  _ = read(file) catch refusal { return "{refusal.status} {refusal.public_message()}" }
   "read"
 }
 

@@ -10,7 +10,7 @@ import ./calendar { Week }
 import ./names { Slug }
 import ./prices { PriceForm }
 import ./quotes { Quote }
-import ./sheet_format { BadRow, max_bad_rows, Sheet }
+import ./sheet_format { BadRow, FilledRow, max_bad_rows, Sheet }
 import ./shelves
 import ./state { database, Entry, max_weekly_prices, State, week_is_full }
 
@@ -32,13 +32,13 @@ data BadRowsReply is Json { error: Text, message: Text, rows: List<BadRow> }
 
 fn upload(by: Contributor, request: Request, city: Slug, week: Week, file: http.Body) -> Response {
   // Other writers wait for a change, so the file is read before it.
-  reading = request.compute(() => read(file.bytes, city))
+  reading = request.compute(() => read(file.bytes))
   database.write(request, by.caller, (state, tx) => {
     access.permit(tx, :contributor)
     _ = error.found(state.cities.get(city))
     state.check_is_open(city, week)
     sheet = reading.sheet()
-    (entries, bad) = checked_rows(state, sheet, week, tx.user_id, tx.now)
+    (entries, bad) = checked_rows(state, sheet, city, week, tx.user_id, tx.now)
     if not bad.is_empty() {
       message = "some rows can't be posted, so none was"
       return http.json(400, json.encode(BadRowsReply { error: "bad_rows", message, rows: bad }))
@@ -59,8 +59,8 @@ fn upload(by: Contributor, request: Request, city: Slug, week: Week, file: http.
 // A file's refusal is held back, since there's no use in mending a sheet whose week is closed.
 type Reading = readable(Frozen<Sheet>) | unreadable(error.Error)
 
-fn read(file: [u8], city: Slug) -> Reading {
-  :readable(Frozen.of(sheet_format.read(file, city) catch refusal { return :unreadable(refusal) }))
+fn read(file: [u8]) -> Reading {
+  :readable(Frozen.of(sheet_format.read(file) catch refusal { return :unreadable(refusal) }))
 }
 
 fn Reading.sheet(self) -> Frozen<Sheet> {
@@ -75,14 +75,21 @@ fn Reading.sheet(self) -> Frozen<Sheet> {
 fn checked_rows(
   state: State,
   sheet: Sheet,
+  city: Slug,
   week: Week,
   sender: Str,
   now: Moment,
 ) -> (List<Entry>, List<BadRow>) {
+  claim if result.1.is_empty() {
+    sheet.bad.is_empty() and result.0.size == sheet.filled.size and every at, entry in result.0 {
+      is_posting(entry, sheet.filled[at], city, sender) and entry.date.monday() == week
+    }
+  }
+
   var entries = List<Entry>(), bad = List<BadRow>()
   for row in sheet.filled {
     if bad.size == max_bad_rows { break }
-    entry = entry_in_week(state, row.form, week, sender, now) catch refusal {
+    entry = entry_for(state, row, city, week, sender, now) catch refusal {
       bad.push(BadRow(row.number, refusal))
       continue
     }
@@ -96,7 +103,20 @@ fn checked_rows(
   (entries, bad)
 }
 
-fn entry_in_week(state: State, form: PriceForm, week: Week, sender: Str, now: Moment) -> Entry {
+fn entry_for(
+  state: State,
+  row: FilledRow,
+  city: Slug,
+  week: Week,
+  sender: Str,
+  now: Moment,
+) -> Entry {
+  claim if succeeds {
+    is_posting(result, row, city, sender) and result.date.monday() == week
+  }
+
+  FilledRow { store, product, date, price, size, unit, .. } = row
+  form = PriceForm { city, store, product, date, price, size, unit }
   entry = prices.checked_entry(state, form, sender, now)
   if entry.date.monday() != week {
     fail error.with_field(error.bad_request("the date isn't in that week"), "date")
@@ -105,8 +125,48 @@ fn entry_in_week(state: State, form: PriceForm, week: Week, sender: Str, now: Mo
   entry
 }
 
+// Whether an entry has just what the row says, as the sender's, with no verdict.
+spec fn is_posting(entry: Entry, row: FilledRow, city: Str, sender: Str) -> Bool {
+  (entry.city, entry.store, entry.product, entry.date) == (city, row.store, row.product, row.date)
+    and entry.quote.price == row.price
+    and entry.quote.size.units == row.size.units * if row.unit is :kg | :l { 1000 } else { 1 }
+    and entry.contributor == sender
+    and entry.review is none
+}
+
 // Posts the entries that repeat no earlier price, in order, and returns how many there were.
 fn post_new(edit state: State, edit tx: Tx, city: Str, week: Week, entries: [Entry]) -> Int {
+  proved require every entry in entries { entry.city == city and entry.date.monday() == week }
+  claim if fails { identical(state, old state) }
+
+  // No row is lost, and the count is of the prices that were added.
+  claim if succeeds {
+    every entry in entries { is_saved(state, entry) }
+  }
+
+  claim if succeeds {
+    state.entries.entries().size == (old state).entries.entries().size + result
+  }
+
+  // Every earlier price and verdict stays, and so does everything else.
+  claim identical(state, State { ..old state, entries: state.entries })
+  claim every id: Text {
+    (old state).entries.row(id) is none or state.entries.row(id) == (old state).entries.row(id)
+  }
+
+  // Only the sheet's rows are added, and none of those is the same as any other price. So a
+  // rejected price isn't brought back, and nor is one that has been corrected.
+  claim every id: Text {
+    if (old state).entries.row(id) is none and state.entries.row(id) is some(added) {
+      entries.has(added) and every other_id: Text {
+        if state.entries.row(other_id) is some(other) and are_same(added, other) { other_id == id }
+      }
+    }
+  }
+
+  // Sending a saved sheet again changes nothing.
+  claim if every entry in entries { is_saved(old state, entry) } { identical(state, old state) }
+
   fresh = without_repeats(entries, latest_ids(state, city, week))
 
   // `State.rules` would say the same, but a large sheet would run out of memory before it could.
@@ -114,8 +174,55 @@ fn post_new(edit state: State, edit tx: Tx, city: Str, week: Week, entries: [Ent
     fail error.conflict(error.any_text("{week_is_full}"))
   }
 
-  for entry in fresh { state.entries.insert(tx.new_id(), entry) }
-  fresh.size
+  prove every entry in fresh { not is_saved(state, entry) }
+  prove every entry in entries {
+    is_saved(state, entry) or any one in fresh { are_same(one, entry) }
+  }
+
+  ids = insert_all(edit state, edit tx, fresh)
+  ids.size
+}
+
+// Returns their ids, which are in the same order.
+fn insert_all(edit state: State, edit tx: Tx, entries: [Entry]) -> List<Text> {
+  claim result.size == entries.size
+  claim every at, id in result {
+    (old state).entries.row(id) is none and state.entries.row(id) == some(entries[at])
+  }
+
+  claim every id: Text {
+    result.has(id) or state.entries.row(id) == (old state).entries.row(id)
+  }
+
+  var ids = List<Text>()
+  for at, entry in entries {
+    invariant ids.size == at
+    invariant every done, id in ids {
+      (old state).entries.row(id) is none and state.entries.row(id) == some(entries[done])
+    }
+
+    invariant every id: Text {
+      ids.has(id) or state.entries.row(id) == (old state).entries.row(id)
+    }
+
+    id = tx.new_id()
+    state.entries.insert(id, entry)
+    ids.push(id)
+  }
+
+  ids
+}
+
+spec fn are_same(one: Entry, other: Entry) -> Bool {
+  (one.city, one.store, one.product, one.date)
+      == (other.city, other.store, other.product, other.date)
+    and one.quote == other.quote
+}
+
+spec fn is_saved(state: State, entry: Entry) -> Bool {
+  any id: Text {
+    state.entries.row(id) is some(saved) and are_same(saved, entry)
+  }
 }
 
 // What a price has in common with a repeat of it, in the same city.
@@ -125,8 +232,27 @@ fn price_key(entry: Entry) -> PriceKey { (entry.store, entry.product, entry.date
 
 // Returns the id under which each of a week's prices was last posted, even if it's rejected.
 fn latest_ids(state: State, city: Str, week: Week) -> Map<PriceKey, Text> {
+  claim every key, id in result {
+    state.entries.row(id) is some(entry) and entry.city == city and price_key(entry) == key
+  }
+
+  claim every id: Text {
+    if state.entries.row(id) is some(entry) and entry.city == city and entry.date.monday() == week {
+      result.has(price_key(entry))
+    }
+  }
+
+  posted = state.entries.all_with_key(it => it.week, (city, week)).to_list()
+  prove every id: Text {
+    if state.entries.row(id) is some(entry) and entry.city == city and entry.date.monday() == week {
+      posted.has((id, entry))
+    }
+  }
+
   var ids = Map<PriceKey, Text>()
-  for (id, entry) in state.entries.all_with_key(it => it.week, (city, week)).to_list() {
+  for at, (id, entry) in posted {
+    invariant every (_, earlier) in posted[..at] { ids.has(price_key(earlier)) }
+
     ids[price_key(entry)] = id
   }
 
@@ -134,11 +260,29 @@ fn latest_ids(state: State, city: Str, week: Week) -> Map<PriceKey, Text> {
 }
 
 fn without_repeats(entries: [Entry], saved: Map<PriceKey, Text>) -> List<Entry> {
+  claim every entry in result { entries.has(entry) and not saved.has(price_key(entry)) }
+  claim every entry in entries {
+    saved.has(price_key(entry)) or any kept in result { price_key(kept) == price_key(entry) }
+  }
+
+  claim every later in 0..result.size {
+    every earlier in 0..later { price_key(result[earlier]) != price_key(result[later]) }
+  }
+
   var fresh = List<Entry>(), seen = Set<PriceKey>()
-  for entry in entries {
+  for at, entry in entries {
+    invariant every key: PriceKey {
+      seen.has(key) == any kept in fresh { price_key(kept) == key }
+    }
+
+    invariant every earlier in entries[..at] {
+      saved.has(price_key(earlier)) or seen.has(price_key(earlier))
+    }
+
     key = price_key(entry)
-    if not saved.has(key) and not seen.has(key) { fresh.push(entry) }
+    if saved.has(key) or seen.has(key) { continue }
     seen.add(key)
+    fresh.push(entry)
   }
 
   fresh
