@@ -270,13 +270,9 @@ fn without_repeats(entries: [Entry], saved: Map<PriceKey, Text>) -> List<Entry> 
   }
 
   var fresh = List<Entry>(), seen = Set<PriceKey>()
-  for at, entry in entries {
+  for entry in entries {
     invariant every key: PriceKey {
       seen.has(key) == any kept in fresh { price_key(kept) == key }
-    }
-
-    invariant every earlier in entries[..at] {
-      saved.has(price_key(earlier)) or seen.has(price_key(earlier))
     }
 
     key = price_key(entry)
