@@ -197,8 +197,8 @@ litres converted. The proofs take the store's word for its tables and indexes.
   different stamp rests on SHA-256, cut to 128 bits, and is only tested. So is that the same draft
   keeps its stamp, and the order of the refusals.
 
-**A price sheet** (src/uploads.stet, src/checklist.stet). These are proved between reading the CSV and
-writing it. Both of those are only tested, and so are `?store=` and the order of a download's rows.
+**A price sheet** (src/uploads.stet, src/checklist.stet). Reading and writing the CSV are only tested.
+So are `?store=`, the order of a download's rows, and that the routes join up these proved steps.
 - If no row is bad, each filled row gives a price with just its values, converted, in that city and
   week, as the sender's. Which rows are bad, and that a good sheet isn't refused, are only tested.
 - Once those prices are posted, the city has every one of them. Nothing else is added, and no earlier
