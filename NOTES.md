@@ -1,7 +1,10 @@
 # Notes
 
 ## Open questions for the owner
-None.
+- How should `?since=` show a category that has left the basket since that week? The ticket lists only
+  this week's categories, but without the points that it had, they wouldn't add up to `change`, as
+  rule 4 says they must. For now rule 4 wins: just when they wouldn't add up, each such category whose
+  points aren't 0 is listed after this week's, in order of id, with a `weight` and `matched` of 0.
 
 ## Rules that must always hold
 1. Adding an expensive store never raises the index by itself, whichever week it's added in. A
@@ -22,6 +25,8 @@ None.
 13. A sheet has just the effect of posting its new rows one by one, in order.
 14. Sending a saved sheet again changes nothing. It never brings back a rejected price or undoes a
     correction.
+15. An answer with `since` comes from published weeks alone, and its figures never change afterwards.
+16. `since` makes no difference to any answer that's asked for without it, or to any draft's stamp.
 
 ## Other rules
 - Anyone may make an account, but it can't write or see unpublished prices until an editor gives it
@@ -86,6 +91,10 @@ None.
 - One that's smaller but costs no more per unit is watched for the next eight calendar weeks, checked
   or not, and listed once if its price gets back to the larger package's last. Another size or a
   `restart` ends the watch. Weeks that were published before there were watches start none.
+- A bad `since` is refused before an unknown city or an unpublished week. The list of weeks, drafts
+  and publishing ignore `since`, like any other parameter that they don't take.
+- With `since`, a category that joined the basket later, or left it and came back, has the points of
+  the weeks that it was in.
 - Figures have three decimal places. A contribution may be rounded either way, so that they add up.
 - A category's points are kept to a billionth. So if the only categories with a match each weigh
   under a millionth of the basket, and move differently, they're weighed against each other roughly.
