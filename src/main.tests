@@ -14,11 +14,14 @@ fn set_up_newsroom(name: Str) -> Customer {
 
   // This runs twice on one server, so it goes on from the weeks that are closed.
   closed = elena.get("/cities/puebla/weeks").int_at("items.size")
-  for week in closed..closed + 2 {
+  for week in closed..closed + 3 {
     _ = newsroom.post_prices(reporter, week, ["centro milk 25 {1000 - 10 * week}"])
     expect elena.get("{newsroom.week_path(week)}/draft").status() == 200
     expect newsroom.publish_week(elena, week).status() == 201
   }
+
+  since = newsroom.date_in(closed + 1)
+  expect reader.get("{newsroom.week_path(closed + 2)}?since={since}").status() == 200
 
   for (product, size, unit) in [
     ("milk", 1000, "ml"),

@@ -1,5 +1,6 @@
 // Readers never see an unpublished price, or who posted any price. Nothing calls these functions,
 // which are here to be proved. Each makes a reply, changes the posted prices, and makes it again.
+import time { Date }
 import ./calendar { Week }
 import ./paging { Wanted }
 import ./publishing
@@ -12,12 +13,13 @@ pub fn a_week_hides_prices(
   entry: Entry,
   city: Str,
   week: Week,
+  since: Date?,
 ) -> ProofOnly<Bool> fails nothing {
   claim result
 
-  before = outcome(() => publishing.published_week(state, city, week))
+  before = outcome(() => publishing.published_week(state, city, week, since))
   state.entries.put(id, entry)
-  after = outcome(() => publishing.published_week(state, city, week))
+  after = outcome(() => publishing.published_week(state, city, week, since))
   proof_only(identical(before, after))
 }
 

@@ -32,7 +32,8 @@ fn try_a_sheet(reader: TestClient) {
 }
 
 fn pages_for(week: Int) -> List<Text> {
-  [week_path(week), "{week_path(week)}/prices", "{week_path(week)}/sheet"]
+  path = week_path(week)
+  [path, "{path}?since={date_in(week - 1)}", "{path}/prices", "{path}/sheet"]
 }
 
 test "readers can't tell that a price has been posted until its week is published" {

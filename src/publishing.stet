@@ -15,6 +15,7 @@ import ./paging { Page, Wanted }
 import ./points { Points }
 import ./shelves { Sighting }
 import ./shrinks { ShrinkReply }
+import ./spans { Span }
 import ./state { ClosedWeek, database, Shrink, ShrinkKey, ShrinkTable, State }
 
 pub fn add_routes(edit router: http.Router<Text>) {
@@ -131,6 +132,7 @@ spec fn are_listed(
 pub data WeekReply {
   city: Text,
   week: Date,
+  since: Date?? = none,  // This is left out, and isn't null, unless a reader has asked for it.
   matched: Int,
   min_matches: Int,
   coverage: WholePercent?,
@@ -171,12 +173,24 @@ fn reply(city: Str, week: Date, closed: ClosedWeek) -> WeekReply {
   }
 }
 
-fn show(_: Anyone, request: Request, city: Slug, week: Week) -> WeekReply {
-  database.read(request, state => published_week(state, city, week))
+// An empty `since` is refused, or a week's change could be taken for a year's.
+data Compared { since: Date? }
+Compared is http.Query { null_is_none = false }
+
+fn show(_: Anyone, request: Request, city: Slug, week: Week, compared: Compared) -> WeekReply {
+  database.read(request, state => published_week(state, city, week, compared.since))
 }
 
-pub fn published_week(state: State, city: Str, week: Week) -> WeekReply {
-  reply(city, week, error.found(state.closed_weeks.get((city, week))))
+pub fn published_week(state: State, city: Str, week: Week, since: Date?) -> WeekReply {
+  if since is some(earlier) and not (earlier.weekday() == 1 and earlier < week) {
+    fail error.with_field(error.bad_request("it must be the Monday of an earlier week"), "since")
+  }
+
+  usual = reply(city, week, error.found(state.closed_weeks.get((city, week))))
+  earlier = since else return usual
+  Span { change, percent_change, contributions } =
+    spans.between(state.closed_weeks, city, Week(earlier), week)
+  WeekReply { ..usual, since: some(some(earlier)), change, percent_change, contributions }
 }
 
 fn list(_: Anyone, request: Request, city: Slug, wanted: Wanted) -> Page<WeekReply> {

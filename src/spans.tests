@@ -1,4 +1,4 @@
-import server/scenarios { Reply, TestClient, anonymous }
+import server/scenarios { Reply, TestClient, anonymous, start }
 import ./newsroom { editor, with_server }
 
 with scenarios
@@ -86,5 +86,146 @@ test "the list of weeks, a draft and publishing ignore since" {
     drafted = elena.get("{path}/draft")
     expect elena.get("{path}/draft{query}").body == drafted.body
     expect elena.post("{path}/publish{query}", "").body == drafted.json_at("summary")
+  })
+}
+
+fn week_since(week: Str, since: Str, city: Str = "puebla") -> Reply {
+  anonymous().get("/cities/{city}/weeks/{week}?since={since}")
+}
+
+// Returns an answer's change and its percentage, and then each category with its weight, its
+// matches and its points.
+fn figures(reply: Reply) -> Text {
+  lines = List.filled_by(reply.int_at("contributions.size"), at => {
+    numbers =
+      ["weight", "matched", "points"].map(name => reply.json_at("contributions.{at}.{name}"))
+    "{reply.text_at("contributions.{at}.category")} {numbers.join(" ")}"
+  })
+
+  "{reply.json_at("change")} {reply.json_at("percent_change")}%: {lines.join(", ")}"
+}
+
+test "anyone gets a week's usual answer with the change since an earlier week" {
+  with_six_weeks(_ => {
+    expect week_since("2026-12-07", "2026-11-09").body
+      == `{"city":"puebla","week":"2026-12-07","since":"2026-11-09","matched":2,"min_matches":1,`
+        + `"coverage":100,"min_coverage":75,"index":113.333,"change":13.333,"percent_change":13.333,`
+        + `"contributions":[{"category":"dairy","weight":1,"matched":1,"points":5.000},`
+        + `{"category":"grains","weight":1,"matched":1,"points":8.333}]}`
+  })
+}
+
+test "the percentage is of the published indexes, so it may differ from the weekly one" {
+  with_six_weeks(_ => {
+    expect figures(week_since("2026-12-07", "2026-11-16"))
+      == "8.333 7.936%: dairy 1 1 5.000, grains 1 1 3.333"
+    expect figures(anonymous().get("/cities/puebla/weeks/2026-12-07"))
+      == "8.333 7.937%: dairy 1 1 5.000, grains 1 1 3.333"
+  })
+}
+
+test "points add up across new weights, and leave out the earlier week's own" {
+  with_six_weeks(_ => {
+    expect figures(week_since("2026-12-14", "2026-11-16"))
+      == "5.500 5.238%: dairy 1 1 2.167, grains 3 1 3.333"
+    expect figures(week_since("2026-12-14", "2026-12-07"))
+      == "-2.833 -2.500%: dairy 1 1 -2.833, grains 3 1 0.000"
+  })
+}
+
+test "a week with no figure is named, or the earlier of two, and no other stands in" {
+  with_six_weeks(_ => {
+    for (week, since, named) in [
+      ("2026-12-14", "2026-11-23", "2026-11-23"),
+      ("2026-12-14", "2026-11-30", "2026-11-30"),
+      ("2026-12-14", "2025-12-15", "2025-12-15"),
+      ("2026-11-23", "2026-11-09", "2026-11-23"),
+      ("2026-11-23", "2026-11-02", "2026-11-02"),
+      ("2026-11-23", "2026-10-26", "2026-10-26"),
+    ] {
+      refused = week_since(week, since)
+      expect refused.status() == 409 and refused.text_at("error") == "no_figure"
+      expect refused.text_at("message") == "the week of {named} has no published figure"
+    }
+  })
+}
+
+test "since has to be a Monday before the week, whether or not that's published" {
+  with_six_weeks(_ => {
+    for since in ["2026-11-10", "2026-12-14", "2026-12-21", "ayer", "", "2026-02-30", "%zz"] {
+      for city in ["puebla", "nowhere"] {
+        refused = week_since("2026-12-14", since, city)
+        expect refused.status() == 400 and refused.text_at("field") == "since"
+      }
+    }
+  })
+}
+
+test "an unknown city or an unpublished week isn't found, even if since has no figure" {
+  with_six_weeks(_ => {
+    for since in ["2026-11-09", "2026-11-23"] {
+      expect week_since("2026-12-14", since, "nowhere").status() == 404
+      expect week_since("2026-11-30", since).status() == 404
+      expect week_since("2026-12-21", since).status() == 404
+    }
+  })
+}
+
+test "an answer comes from published weeks alone, and outlasts later ones and a restart" {
+  with_six_weeks(elena => {
+    answer = week_since("2026-12-14", "2026-11-16").body
+    post_week(elena, "puebla", "2026-12-21", "36 21")
+    set_weights(elena, `{"grains":1,"dairy":7}`)
+    expect week_since("2026-12-21", "2026-11-09").status() == 404
+    expect week_since("2026-12-14", "2026-11-16").body == answer
+
+    expect elena.post("/cities/puebla/weeks/2026-12-21/publish", "").status() == 201
+    expect week_since("2026-12-21", "2026-11-09").status() == 200
+    expect week_since("2026-12-14", "2026-11-16").body == answer
+
+    start([])
+    expect week_since("2026-12-14", "2026-11-16").body == answer
+  })
+}
+
+test "half a thousandth of a percent goes away from zero, and another city's weeks don't count" {
+  with_six_weeks(elena => {
+    add_city(elena, "leon")
+    _ = publish(elena, "leon", "2026-11-02", "1000 1000")
+    expect publish(elena, "leon", "2026-11-09", "800 800").json_at("index") == "80.000"
+    _ = publish(elena, "leon", "2026-11-16", "800.02 800.02")
+    _ = publish(elena, "leon", "2026-11-23", "799.98 799.98")
+    expect figures(week_since("2026-11-16", "2026-11-09", "leon"))
+      == "0.002 0.003%: dairy 1 1 0.001, grains 3 1 0.001"
+    expect figures(week_since("2026-11-23", "2026-11-09", "leon"))
+      == "-0.002 -0.003%: dairy 1 1 0.000, grains 3 1 -0.002"
+    expect figures(week_since("2026-12-14", "2026-11-16"))
+      == "5.500 5.238%: dairy 1 1 2.167, grains 3 1 3.333"
+  })
+}
+
+test "there's no percentage of an index of 0.000, and a huge one of 0.001" {
+  with_six_weeks(elena => {
+    add_city(elena, "leon")
+    _ = publish(elena, "leon", "2026-11-02", "10000 10000")
+    for (week, prices, index) in [
+      ("2026-11-09", "0.01 0.01", "0.000"),
+      ("2026-11-16", "0.10 0.10", "0.001"),
+      ("2026-11-23", "100000 100000", "1000.000"),
+    ] {
+      path = "/cities/leon/weeks/{week}"
+      post_week(elena, "leon", week, prices)
+      suspicious = elena.get("{path}/suspicious")
+      for at in 0..2 {
+        _ = newsroom.give_verdict(elena, suspicious.text_at("items.{at}.entry.id"), "accept")
+      }
+
+      expect elena.post("{path}/publish", "").json_at("index") == index
+    }
+
+    expect figures(week_since("2026-11-23", "2026-11-09", "leon"))
+      == "1000.000 null%: dairy 1 1 250.000, grains 3 1 750.000"
+    expect week_since("2026-11-23", "2026-11-16", "leon").json_at("percent_change")
+      == "99999900.000"
   })
 }
