@@ -8,14 +8,14 @@ import server/http { Anyone, Created, Reply, Request, Response }
 import server/verbs { Verbs }
 import ./access { Editor }
 import ./calendar { Week }
-import ./chain { Contribution, Percent, WholePercent }
+import ./chain { Percent, WholePercent }
 import ./closing { Draft }
 import ./names { Slug }
 import ./paging { Page, Wanted }
 import ./points { Points }
 import ./shelves { Sighting }
 import ./shrinks { ShrinkReply }
-import ./spans { Span }
+import ./spans { ContributionReply, Span }
 import ./state { ClosedWeek, database, Shrink, ShrinkKey, ShrinkTable, State }
 
 pub fn add_routes(edit router: http.Router<Text>) {
@@ -140,7 +140,7 @@ pub data WeekReply {
   index: Points?,
   change: Points?,
   percent_change: Percent?,
-  contributions: List<Contribution>,
+  contributions: List<ContributionReply>,
 }
 
 WeekReply is Json { writes_null = true }
@@ -156,7 +156,12 @@ fn reply(city: Str, week: Date, closed: ClosedWeek) -> WeekReply {
     result.index == some(figure.index)
       and result.change == some(figure.change)
       and result.percent_change == some(figure.percent_change)
-      and result.contributions == figure.contributions
+      and result.contributions.size == figure.contributions.size
+      and every at, one in figure.contributions {
+        shown = result.contributions[at]
+        (shown.category, shown.weight, shown.matched, shown.points)
+          == (one.category, one.weight, one.matched, one.points)
+      }
   }
 
   WeekReply {
@@ -169,7 +174,7 @@ fn reply(city: Str, week: Date, closed: ClosedWeek) -> WeekReply {
     index: closed.figure?.index,
     change: closed.figure?.change,
     percent_change: closed.figure?.percent_change,
-    contributions: closed.figure?.contributions else [],
+    contributions: (closed.figure?.contributions else []).map(one => ContributionReply.of(one)),
   }
 }
 

@@ -10,7 +10,15 @@ import ./state { ClosedWeek }
 
 type ClosedWeeks = store.Table<(Text, Date), ClosedWeek>  // by city and Monday
 
-pub data Span { change: Points, percent_change: Percent?, contributions: List<Contribution> }
+// A contribution as readers see it. Its weight is 0 if the category has left the basket.
+pub data ContributionReply { category: Text, weight: Size, matched: Size, points: Points }
+
+pub fn ContributionReply.of(one: Contribution) -> ContributionReply {
+  Contribution { category, weight, matched, points } = one
+  ContributionReply { category, weight, matched, points }
+}
+
+pub data Span { change: Points, percent_change: Percent?, contributions: List<ContributionReply> }
 
 pub fn between(weeks: ClosedWeeks, city: Str, since: Week, week: Week) -> Span {
   require since < week
@@ -18,14 +26,28 @@ pub fn between(weeks: ClosedWeeks, city: Str, since: Week, week: Week) -> Span {
   earlier = figure_of(weeks, city, since)
   later = figure_of(weeks, city, week)
   change = later.index - earlier.index
-  totals = points_by_category(weeks, city, since, week)
   Span {
     change,
     percent_change: Percent.from_ratio(100 * change.units, earlier.index.units, :half_up),
-    contributions: later.contributions.map(one => {
-      Contribution { ..one, points: totals[one.category] }
-    }),
+    contributions: contributions(later.contributions, points_by_category(weeks, city, since, week)),
   }
+}
+
+// Lists a week's categories with their totals. Those that have left the basket follow, but only if
+// the list wouldn't add up to the change without them (rule 4 in NOTES.md).
+fn contributions(usual: [Contribution], take totals: Map<Text, Points>) -> List<ContributionReply> {
+  var listed = List<ContributionReply>(), left = totals
+  for one in usual {
+    points = left.swap_remove(one.category) else panic("the week's own points were added up")
+    listed.push(ContributionReply { ..ContributionReply.of(one), points })
+  }
+
+  if left.values().sum(points => points.units) == 0 { return listed }
+  departed = left.map((category, points) => {
+    ContributionReply { category, weight: 0, matched: 0, points }
+  })
+
+  listed + departed.filter(one => one.points != 0).sorted_by(one => one.category[..])
 }
 
 fn figure_of(weeks: ClosedWeeks, city: Str, week: Week) -> Figure {

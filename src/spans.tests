@@ -229,3 +229,33 @@ test "there's no percentage of an index of 0.000, and a huge one of 0.001" {
       == "99999900.000"
   })
 }
+
+test "a category that has left the basket is listed last if the rest wouldn't add up without it" {
+  with_six_weeks(elena => {
+    set_weights(elena, `{"grains":1}`)
+    _ = publish(elena, "puebla", "2026-12-21", "38.50 19.80")
+    answer = week_since("2026-12-21", "2026-11-16")
+    expect figures(answer) == "16.550 15.762%: grains 1 1 14.383, dairy 0 0 2.167"
+    expect figures(week_since("2026-12-21", "2026-12-14")) == "11.050 10.000%: grains 1 1 11.050"
+
+    // When it comes back, it has the points of the weeks that it was in.
+    set_weights(elena, `{"grains":1,"dairy":1}`)
+    _ = publish(elena, "puebla", "2026-12-28", "38.50 23.76")
+    expect figures(week_since("2026-12-28", "2026-11-16"))
+      == "28.705 27.338%: dairy 1 1 14.322, grains 1 1 14.383"
+    expect week_since("2026-12-21", "2026-11-16").body == answer.body
+  })
+}
+
+// Returns the categories that are listed for a week that has only grains, given each one's total.
+fn listed_for(totals: List<(Text, Points)>) -> List<Text> {
+  grains = Contribution { category: "grains", weight: 1, matched: 1, points: 0 }
+  contributions([grains], Map.of_pairs(totals)).map(one => one.category)
+}
+
+test listed_for {
+  [("grains", 0)]                             => ["grains"]
+  [("dairy", 0), ("grains", 5)]               => ["grains"]
+  [("dairy", 2), ("meat", -2), ("grains", 5)] => ["grains"]
+  [("meat", -2), ("fruit", 0), ("grains", 5), ("dairy", 0.001)] => ["grains", "dairy", "meat"]
+}
