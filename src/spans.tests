@@ -1,3 +1,4 @@
+import tasks
 import server/scenarios { Reply, TestClient, anonymous, start }
 import ./newsroom { editor, with_server }
 
@@ -258,4 +259,20 @@ test listed_for {
   [("dairy", 0), ("grains", 5)]               => ["grains"]
   [("dairy", 2), ("meat", -2), ("grains", 5)] => ["grains"]
   [("meat", -2), ("fruit", 0), ("grains", 5), ("dairy", 0.001)] => ["grains", "dairy", "meat"]
+}
+
+test "readers who race with publishing get a whole answer or none" {
+  with_six_weeks(elena => {
+    post_week(elena, "puebla", "2026-12-21", "36 21")
+    replies = simulate(only: [], () => tasks.map_index(3, caller => match caller {
+      0 => elena.post("/cities/puebla/weeks/2026-12-21/publish", "")
+      1 => week_since("2026-12-21", "2026-11-16")
+      else => week_since("2026-12-14", "2026-11-16")
+    }))
+
+    expect replies[0].status() == 201
+    expect replies[1].status() == 404
+      or figures(replies[1]) == "9.474 9.023%: dairy 1 1 3.712, grains 3 1 5.762"
+    expect figures(replies[2]) == "5.500 5.238%: dairy 1 1 2.167, grains 3 1 3.333"
+  })
 }
