@@ -1,5 +1,5 @@
 #!/usr/bin/env python3
-"""Tries the built server on real sockets and files, with its largest weeks and sheets.
+"""Tries the built server on real sockets and files, with its largest weeks, sheets and spans.
 
 It runs in an empty folder, with the program's path in PROGRAM and a free port in PORT.
 """
@@ -12,6 +12,7 @@ import os
 import random
 import subprocess
 import time
+from collections import Counter
 from concurrent.futures import ThreadPoolExecutor
 from fractions import Fraction
 
@@ -228,6 +229,35 @@ def check_largest_download(token):
     assert editor.sheet(f"/cities/merida/weeks/{mondays[8]}") == sorted(expected)
 
 
+def thousandths(number):
+    return round(1000 * number)
+
+
+def check_long_span(token, weeks):
+    """Compares the calendar's first figure with the last of many, each with a full basket."""
+    editor, city = Client(token), "/cities/oaxaca"
+    editor.call("PUT", city, {"name": "Oaxaca", "min_matches": 1, "min_coverage": 0})
+    editor.call("PUT", f"{city}/stores/centro", {"name": "Centro"})
+    draw = random.Random(2).randrange
+
+    def publish(monday):
+        posted = price(str(monday), "centro", PRODUCTS[0], draw(2000, 2900), 10**6)
+        editor.call("POST", "/prices", posted | {"city": "oaxaca"}, 201)
+        return editor.call("POST", f"{city}/weeks/{monday}/publish", status=201)
+
+    publish("0000-01-03")
+    first, totals = publish("0000-01-10"), Counter()
+    for ago in reversed(range(weeks)):
+        last = publish(datetime.date(2024, 1, 1) - datetime.timedelta(weeks=ago))
+        totals.update({one["category"]: thousandths(one["points"]) for one in last["contributions"]})
+
+    answer = timed(Client(), "GET", f"{city}/weeks/2024-01-01?since=0000-01-10")
+    assert {one["category"]: thousandths(one["points"]) for one in answer["contributions"]} == totals
+    change = thousandths(last["index"]) - thousandths(first["index"])
+    assert thousandths(answer["change"]) == change == sum(totals.values())
+    return answer
+
+
 server = start()
 try:
     login = {"name": "elena", "password": "a long password"}
@@ -237,6 +267,7 @@ try:
     week_is_full = check_full_sheet(token)
     check_largest_files(token, week_is_full)
     check_largest_download(token)
+    span = check_long_span(token, weeks=2_600)
 
     # What was published is really on the disk.
     server.kill()
@@ -244,6 +275,7 @@ try:
     server = start()
     assert Client().call("GET", f"{CITY}/weeks")["items"][0] == published
     assert read_shrinks() == ratios
+    assert Client().call("GET", "/cities/oaxaca/weeks/2024-01-01?since=0000-01-10") == span
 
     server.terminate()
     assert server.wait(10) == 0, "the server didn't stop cleanly"
