@@ -55,6 +55,7 @@ in lower-case letters, digits and hyphens. Lists take `?limit=`, and `?from=` wi
 | Who | Route | What it does |
 |-|-|-|
 | Anyone | `GET /cities/:city/weeks`, `…/weeks/:week` | The index, its change and the contributions, newest first. `index` is null if too few prices matched, or their `coverage` is too low |
+| | `GET /cities/:city/weeks/:week?since=` | That week, with [the change since an earlier one](#the-change-since-an-earlier-week) |
 | | `GET /cities/:city/shrinks` | Packages that quietly shrank, newest week first |
 | | `GET /basket`, `/cities`, `/cities/:city/stores`, `/products` | What's being measured |
 | | `POST /join`, `POST /login` | Take a `name` and a `password`, and give a `token` |
@@ -70,6 +71,28 @@ in lower-case letters, digits and hyphens. Lists take `?limit=`, and `?from=` wi
 | | `PUT /prices/:id/review` | Give any price a `verdict`: `accept`, `reject` or `restart` |
 | | `GET /cities/:city/weeks/:week/draft` | What publishing would show, with its shrinks and a `stamp` |
 | | `POST /cities/:city/weeks/:week/publish` | Close the week for good. With `?stamp=`, it's 409 `draft_changed` unless the draft still has the same summary and shrinks |
+
+## The change since an earlier week
+
+For a month's or a year's change, give the Monday of an earlier week, however long ago:
+
+    curl '127.0.0.1:8080/cities/puebla/weeks/2026-12-14?since=2026-11-16'
+
+The answer is that week's usual one, with a `since` field and these differences. They come from
+published figures alone, and never change.
+
+- `change` is this week's index minus the earlier week's.
+- `percent_change` is that as a percentage of the earlier index, to the nearest thousandth, with a half
+  going away from zero. It's null if that index is 0.000. **It may differ slightly from the weekly
+  percentage,** which uses unrounded indexes: the same two weeks can give 7.936 here and 7.937 there.
+- `contributions` has this week's categories, weights and matches. Each one's `points` is the sum of
+  its points in the weeks after `since`, up to and including this one. Weeks with no figure add nothing.
+- The points always add up to `change`. If they wouldn't, because categories have left the basket,
+  those with points follow the rest, with a `weight` and `matched` of 0.
+
+A `since` that's empty, or isn't a Monday before `:week`, is 400. An unknown city or an unpublished
+`:week` is 404. If either week has no published figure, it's 409 `no_figure`, and the message names
+that week, or the earlier if both lack one. No nearby week stands in.
 
 ## The price sheet
 
@@ -191,6 +214,18 @@ litres converted. The proofs take the store's word for its tables and indexes.
   with, unless that's restarted. One that's new or restarted is saved with its own price, at its
   category's level as of the last figure, or at 100 if there's been none.
 
+**The change since an earlier week** (src/spans.stet). Refusing a bad `since`, which refusal is sent,
+and putting these figures into the week's usual answer are only tested.
+- There's an answer just when both weeks have a published figure. Its change is the difference between
+  their indexes, and its percentage is rounded as above, or null for an index of 0.000.
+- It lists this week's categories in order, with their weights and matches. Any others come last, and
+  only if the points wouldn't add up without them. Their order is only tested.
+- Each category's points are the sum of its published ones after `since`, through this week, and later
+  weeks make no difference to that sum. Together they come to all the points published in those weeks.
+  That this equals `change` follows from each week's proof, but over several weeks it's only tested.
+- That a whole answer stays the same afterwards is only tested, and so is that answers without `since`,
+  and stamps, are as they were.
+
 **A stamp** (src/publishing.stet)
 - Publishing with a stamp goes ahead only if the week's draft has that stamp now. It then saves just
   that draft's summary and shrinks, and a refusal changes nothing. That a different draft has a
@@ -224,14 +259,15 @@ So are `?store=`, the order of a download's rows, and that the routes join up th
 - Nothing changes a closed week's figure or its shrinks, or adds or alters a price in it.
 
 **What readers see** (src/privacy.stet)
-- Posting or altering a price makes no difference to the replies or refusals for a week, the list of
-  weeks or the list of shrinks, until a week is closed. That no other route gives a price away, and
-  that a published week doesn't show who posted one, are only tested.
+- Posting or altering a price makes no difference to the replies or refusals for a week, with or without
+  `since`, the list of weeks or the list of shrinks, until a week is closed. That no other route gives a
+  price away, and that a published week doesn't show who posted one, are only tested.
 
 Checked on every write, and tested, but not proved: the limit of 10,000 prices a week.
 
 Also tested: the whole server against a separate model of the method, with its suspicious prices and
-shrinks, and with categories that leave the basket and come back; sheets against a model of their own;
-each route against each role; and races, crashes and disk failures while posting, sending a sheet and
-publishing. The built program is given weeks of 10,000 prices, sheets of 4 MB and a download of 80,000
-rows. Publishing takes about a tenth of a second, and those sheets take a few tenths at most.
+shrinks, and with categories that leave the basket and come back; sheets and `since` against models of
+their own; each route against each role; and races, crashes and disk failures while posting, sending a
+sheet and publishing. The built program is given weeks of 10,000 prices, sheets of 4 MB, a download of
+80,000 rows and a `since` across 2,600 figures of 200 categories. Publishing takes about a tenth of a
+second, that `since` takes less, and those sheets take a few tenths at most.
