@@ -158,10 +158,13 @@ you like:
 
 ## What's proved, and what's tested
 
-The proofs about a week cover one that's drafted or closed. That a valid week isn't refused, and that
-one which would take the index out of range is, are only tested. So is that each route calls the
-proved function and sends its answer, and that a price is saved as it was posted, with kilos and
-litres converted. The proofs take the store's word for its tables and indexes.
+The proofs trust the store's tables and indexes. They share these gaps, which are only tested:
+- **Whole histories.** The method is proved one week at a time. That shows that each week follows the
+  steps above, and not that the index ends up where the prices did. REVIEWS.md has cases where it doesn't.
+- **Refusals.** The proofs cover a week or a sheet that's accepted. Tests check that a good one isn't
+  refused, that a week out of range is, and which refusal is sent.
+- **Routes.** Tests check that each route calls the proved steps and sends their answer, and that
+  `POST /prices` saves a price as it was sent, with kilos and litres converted.
 
 **Which prices count** (src/shelves.stet, src/closing.stet)
 - A week's figure comes from the saved weights, the city's chain and one price for each product and
@@ -176,34 +179,34 @@ litres converted. The proofs take the store's word for its tables and indexes.
   From its second week a store counts like any other, so later figures can be higher or lower than
   they'd have been without it.
 - If a store had always charged more, by any factor for each product, the week's figure, suspicious
-  prices and shrunken products would be the same. What's saved would differ only by those factors,
-  so the same goes for the next week. This is proved for one week, from its chosen prices on. A whole
-  history is only tested, and so is that both are refused alike if they're out of range.
-- The index doesn't rise unless some matched price has risen by more, or fallen by less, than its
-  category has since the price that it's compared with.
+  prices and shrunken products would be the same. What's saved for the next week would differ only
+  by those factors. This proof starts from the prices that count, once they've been chosen.
+- The index rises only if some product's price has outpaced its category since the price that it's
+  compared with. An unchanged price can do that, if its category fell while it went unchecked.
 
 **A smaller package** (src/quotes.stet, src/chain.stet, src/closing.stet)
 - The comparison of two prices is the exact fraction, in lowest terms. A smaller package at the same
   or a higher price is an increase, and goes into its category's mean as that fraction.
-- Making any packages smaller never makes that week's index lower. A tiny rise can be rounded away,
-  so that it ends up strictly higher is only tested.
-- Closing a week saves a shrink for just the chosen prices whose package is smaller than when it was
-  last seen in that store and costs more per unit, or is being watched and is back at the larger
-  package's price. Either way it's smaller and dearer per unit than the one that it's shown beside.
-  Its reply has those prices and their fraction. Reading the list a page at a time is only tested.
+- Making any packages smaller never makes that week's index lower. That the index goes up is only
+  tested, since a tiny rise can be rounded away.
+- Closing a week lists a package in just two cases. Either it's smaller than when that store last had
+  it and costs more per unit, or it's being watched and is back at the larger package's price.
+- A listed package is smaller and dearer per unit than the one beside it, and is shown with both
+  prices and their fraction. Its names, and reading the list a page at a time, are only tested.
 - A watch begins just when a package gets smaller at no more per unit, and lasts until it's listed,
-  its size changes, it's restarted or eight weeks have passed. This is proved for one week's closing.
-  A whole history is only tested.
+  its size changes, it's restarted or eight weeks have passed.
 
 **The figure** (src/levels.stet, src/chain.stet)
 - A category's level is the exact geometric mean of what its own matches say, rounded down to a
-  billionth of a point. One with no match, in the basket or out of it, moves as the matched part of
-  the basket did. That rounding loses no visible part of that move is only tested.
+  billionth of a point. One with no match, in the basket or out of it, is guessed to move as the matched
+  part of the basket did. Only tests check that rounding loses no visible part of that move.
 - New weights divide up the index in proportion. Each category's points then move with its level,
-  and the index is their sum.
-- A contribution is that category's own move, to within a thousandth. They add up to the change, which
-  is the difference between this index and the last as they're published. The percentage is of the
-  unrounded indexes.
+  and the index is their sum. **No proof says that a guess is later undone exactly.** If new weights
+  come between the guess and the real price, part of the error can stay in the index (see REVIEWS.md).
+- A contribution is the move in that category's points, to within a thousandth. That may be a guess, or
+  the correction of one, and not a change in its prices.
+- The contributions add up to the change, which is this published index minus the last. The percentage
+  is of the unrounded indexes.
 
 **A week with no figure** (src/chain.stet, src/closing.stet)
 - A week has a figure just when enough of its matched prices are in the basket, and their categories
@@ -214,41 +217,38 @@ litres converted. The proofs take the store's word for its tables and indexes.
   with, unless that's restarted. One that's new or restarted is saved with its own price, at its
   category's level as of the last figure, or at 100 if there's been none.
 
-**The change since an earlier week** (src/spans.stet). Refusing a bad `since`, which refusal is sent,
-and putting these figures into the week's usual answer are only tested.
-- There's an answer just when both weeks have a published figure. Its change is the difference between
-  their indexes, and its percentage is rounded as above, or null for an index of 0.000.
+**The change since an earlier week** (src/spans.stet)
+- Two weeks can be compared just when both have a published figure. The change is the difference between
+  their indexes, and its percentage is rounded as above, or null if the earlier index is 0.000.
 - It lists this week's categories in order, with their weights and matches. Any others come last, and
   only if the points wouldn't add up without them. Their order is only tested.
 - Each category's points are the sum of its published ones after `since`, through this week, and later
   weeks make no difference to that sum. Together they come to all the points published in those weeks.
-  That this equals `change` follows from each week's proof, but over several weeks it's only tested.
-- That a whole answer stays the same afterwards is only tested, and so is that answers without `since`,
-  and stamps, are as they were.
+- Only tested: that the points of several weeks add up to `change`, that a whole answer never changes,
+  that a bad `since` is refused, and that stamps and answers without `since` are as they were.
 
 **A stamp** (src/publishing.stet)
 - Publishing with a stamp goes ahead only if the week's draft has that stamp now. It then saves just
-  that draft's summary and shrinks, and a refusal changes nothing. That a different draft has a
-  different stamp rests on SHA-256, cut to 128 bits, and is only tested. So is that the same draft
-  keeps its stamp, and the order of the refusals.
+  that draft's summary and shrinks, and a refusal changes nothing.
+- Only tested: that the same draft keeps its stamp, and a different one gets another. A stamp is a
+  SHA-256 hash, cut to 128 bits.
 
-**A price sheet** (src/uploads.stet, src/checklist.stet). Reading and writing the CSV are only tested.
-So are `?store=`, the order of a download's rows, and that the routes join up these proved steps.
+**A price sheet** (src/uploads.stet, src/checklist.stet)
 - If no row is bad, each filled row gives a price with just its values, converted, in that city and
-  week, as the sender's. Which rows are bad, and that a good sheet isn't refused, are only tested.
-- Once those prices are posted, the city has every one of them. Nothing else is added, and no earlier
-  price or verdict changes. None is added that's the same as another, so a rejected or corrected price
-  never comes back, and sending a saved sheet again changes nothing.
-- That they're posted in row order is only tested, and so are `not_counted` and `suspicious`. So is
-  that a sheet is saved whole or not at all, which rests on its being one change to the store.
+  week, as the sender's.
+- Afterwards the city has every one of those prices. Nothing else is added, and no earlier price or
+  verdict changes.
+- A row that repeats a saved price is never added. So sending a saved sheet again changes nothing, even
+  after a rejection or a correction. The same price with another date isn't a repeat, and is posted.
 - A download has just the products and stores with a price in the eight weeks before and none this
   week, not counting rejected ones. Each shows one of its own such prices. That it's the one that
   counts in the latest week is only tested.
+- Only tested: reading and writing the CSV, which rows are bad, `?store=`, the order of the rows in a
+  download and in posting, `not_counted`, `suspicious`, and that a sheet is saved whole or not at all.
 
 **Removing an editor** (src/accounts.stet)
-- The members library's permission over editors is only taken for the named editor, and for someone
-  else's account. That the library refuses a change to an editor's role without it is only tested, and
-  so is finding the named editor at the start.
+- Only the named editor is given the power to change an editor's role, and never over their own.
+- Only tested: that anyone without that power is refused, and that the right editor is found at the start.
 
 **Every route** (src/state.stet). These are also checked on every write.
 - Only a contributor or an editor posts a price, as themselves, or adds a store or a product. Only an
@@ -256,7 +256,8 @@ So are `?store=`, the order of a download's rows, and that the routes join up th
   giving and ranking roles, and which role may read what are only tested.
 - Weeks close in order, and only closing one moves that city's chain and what its prices are compared
   with. That no week with prices is passed over is only tested.
-- Nothing changes a closed week's figure or its shrinks, or adds or alters a price in it.
+- Nothing changes a closed week's figure or its shrinks, or adds or alters a price in it. But a shrink
+  is shown with its store's and product's current names, so renaming one changes what readers see.
 
 **What readers see** (src/privacy.stet)
 - Posting or altering a price makes no difference to the replies or refusals for a week, with or without
