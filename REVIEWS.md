@@ -67,3 +67,73 @@ Each city has `min_matches` 1. The first four can put a change in the index that
   first release kept its figures, and `since` works across the upgrade.
 - Weeks of 10,000 shrinks or suspicious prices, and a download of 80,000 rows with the longest names.
   No request took over 0.7 s.
+
+## 2027-01-09, second review, at a961948
+
+One bug, which is close kin to the one above but needs no guessed category. The code hasn't changed
+since that review. Everything here was seen in the built server, in cities with `min_matches` 1.
+
+### Bug: new weights move the index for good if one store was unchecked at the last figure
+
+Dairy weighs 1 and meat 3, and Puebla has **`min_coverage` 100**. Centro sells leche (dairy) and jamon
+(meat), and norte sells leche, always of size 1000. Jamon is 20 every week. These weeks of 2026 are
+published, and just before 11-23 the weights become dairy 3 and meat 1.
+
+| Week | Centro's leche | Norte's leche | Right index | Published |
+|-|-|-|-|-|
+| 11-02 | 20 | 20 | null | null |
+| 11-09 | 20 | 20 | 100.000 | 100.000 |
+| 11-16 | 28 | not checked | 110.000 | 110.000 |
+| 11-23 | 28 | 20 | **104.580** | **97.225** |
+| 11-30 | 28 | 20 | **104.580** | **97.225** |
+
+One price rose and none ever fell, yet readers are told that groceries got cheaper.
+`…/weeks/2026-11-30?since=2026-11-09` gives `change` **-2.775**, all of it dairy's, where it should be
+4.580. NOTES.md says that when a product comes back "its real change replaces that guess", and README.md
+says that new weights "don't move" the index. The program itself gives 104.580 if the weights stay, if
+they change a week later, or if norte is checked on 11-16.
+
+Every figure has `coverage` 100 and no category shows `"matched":0`, so nothing warns the editor. One
+missed product is enough, so a fix for the bug above should be tried on this case too.
+
+### For the owner to decide
+
+The numbers go on from the first review's. Packages are 1000 g unless stated.
+
+10. **May a store that's added in a week with no figure join at a passing high?** Dairy weighs 3 and
+    meat 1, with `min_coverage` 100. Milk goes 20, 20, 28, which gives 130.000. The next week has no
+    figure, since ham is unchecked. Milk is back at 20, and lujo is added with milk at 60. From then on
+    the index is **113.741**, and without lujo it's 100.000. It joins at a guess in the same way.
+    That follows your ticket and README.md's step 5, but **it breaks rule 1 as it's written**, whose one
+    limit is for weeks with a figure. Either that limit or the method has to change.
+11. **Should new weights lock in a sale?** Dairy weighs 3 and meat 1, and milk goes from 20 to 14, which
+    gives 77.500. The weights become 1 and 3, and milk returns to 20. Every price was checked and is as
+    it began, but the index stays at 85.804. Chained indexes do this, but README.md doesn't warn of it.
+12. **Should an editor be able to leave a shrink off the list?** A bonus pack of 1200 g at 30 goes back
+    to the usual 1000 g at 30, and the brand is listed as having shrunk. `accept` lists it, `reject`
+    throws out a true price, and `restart` leaves the index at 83.333 for good, where it should be 100.
+    Old stock has a like effect: 1000, 900, 1000 and 900 g lists the same shrink twice.
+13. **Should a restart outlast the price that it was given for?** An editor restarts a price of 300,
+    where the last was 30. It's then corrected to 900 g at 30. The draft has no match and no shrink for
+    it, so that rise is never counted unless the editor changes the verdict on the replaced price.
+14. **Should publishing a week with no prices be refused?** One request for 2026-12-21 in a new city,
+    as from picking the wrong one, got 201. That closed every earlier week for good, so prices from
+    September that hadn't been sent yet got 409 `week_closed`.
+15. **Should the basket warn of a category that has no products?** With dairy 3 and `meats` 1, mistyped
+    for `meat`, ham rose from 20 to 28 and the index stayed at 100.000. The weeks were published at
+    `coverage` 75, and only that and `"matched":0` showed it.
+
+### Tried, with nothing found
+
+- Four years of 10,000 prices a week. The last index agreed with a direct comparison of the first and
+  last weeks. It took 370 MB, and after a kill it restarted in 4 s with every figure and shrink.
+- Running out of memory or of room for the journal, which refuses the sheet and keeps what was saved.
+  Data behind a link, which a second server can't open by its real path. Swapping the data folder
+  under a running server: one more price went to the old folder, and then writes got 503.
+- A removed editor's requests that were begun earlier and held open, which get 403. Other spellings of
+  the named editor's id and name, old tokens after a new password, and guessing passwords.
+- Idempotency keys after a refused sheet or stamp, and reused on another body, week or route.
+- About 60 odd sheets: 4 MB of commas, quotes or empty lines, two files joined, other line endings,
+  byte-order marks, odd numbers and dates, and an upload cut short. Also 16 sheets of 220,000 rows at once.
+- Stamped weeks of 10,000 shrinks, with the longest ids and names of control characters, up to an index
+  of 587,730. None took over 0.3 s to publish.
