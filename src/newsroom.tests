@@ -124,6 +124,37 @@ pub fn index_after(elena: TestClient, week: Int, lines: [Str]) -> Text {
   anonymous().get(week_path(week)).json_at("index")
 }
 
+// Publishes each list of prices as a week, and returns their indexes.
+pub fn indexes(elena: TestClient, weeks: [List<Text>], from: Int = 0) -> List<Text> {
+  List.filled_by(weeks.size, at => index_after(elena, from + at, weeks[at].map(line => line[..])))
+}
+
 pub fn give_verdict(client: TestClient, id: Str, verdict: Str) -> Reply {
   client.put("/prices/{id}/review", json.object().put("verdict", verdict).finish())
 }
+
+// Runs a scene in a city that needs one match and the default coverage, with milk and ham.
+pub fn with_milk_and_ham(dairy: Int, meat: Int, scene: fn(TestClient)) {
+  with_server(() => {
+    elena = editor()
+    expect elena.put("/cities/puebla", `{"name":"Puebla","min_matches":1}`).status() == 200
+    set_basket(elena, Map.of_pairs([("dairy", dairy), ("meat", meat)]))
+    for (path, body) in [
+      ("/cities/puebla/stores/centro", `{"name":"Centro"}`),
+      ("/cities/puebla/stores/norte", `{"name":"Norte"}`),
+      ("/cities/puebla/stores/lujo", `{"name":"Lujo"}`),
+      ("/products/milk", `{"name":"Leche","category":"dairy","measure":"ml"}`),
+      ("/products/ham", `{"name":"Jamón","category":"meat","measure":"g"}`),
+    ] {
+      expect elena.put(path, body).status() == 200
+    }
+
+    scene(elena)
+  })
+}
+
+pub fn milk_at(pesos: Int) -> List<Text> { ["centro milk {pesos} 1000"] }
+
+pub const ham: List<Text> = ["centro ham 20 1000"]
+pub const lujo_ham: List<Text> = ["lujo ham 60 1000"]
+pub const milk_and_ham = milk_at(20) + ham

@@ -2,8 +2,8 @@
 import random
 import server/scenarios { TestClient, anonymous }
 import ./newsroom {
-  editor, give_verdict, index_after, post_prices, set_basket, set_min_coverage, week_path,
-  with_server,
+  editor, give_verdict, ham, index_after, indexes, lujo_ham, milk_and_ham, milk_at, post_prices,
+  set_min_coverage, week_path, with_milk_and_ham, with_server,
 }
 
 with scenarios
@@ -31,11 +31,6 @@ fn all_ten(store: Str, pesos: Int) -> List<Text> {
 const usual = all_ten("centro", 20)
 const dearer = all_ten("centro", 22)
 const lujo = all_ten("lujo", 60)
-
-// Publishes each list of prices as a week, and returns their indexes.
-fn indexes(elena: TestClient, weeks: [List<Text>], from: Int = 0) -> List<Text> {
-  List.filled_by(weeks.size, at => index_after(elena, from + at, weeks[at].map(line => line[..])))
-}
 
 fn matched_in(week: Int) -> Int { anonymous().get(week_path(week)).int_at("matched") }
 
@@ -137,31 +132,6 @@ test "if no price changes for good, no newcomer, restart or thin week moves the 
     }
   })
 }
-
-// Runs a scene in a city that needs one match and the default coverage, with milk and ham.
-fn with_milk_and_ham(dairy: Int, meat: Int, scene: fn(TestClient)) {
-  with_server(() => {
-    elena = editor()
-    expect elena.put("/cities/puebla", `{"name":"Puebla","min_matches":1}`).status() == 200
-    set_basket(elena, Map.of_pairs([("dairy", dairy), ("meat", meat)]))
-    for (path, body) in [
-      ("/cities/puebla/stores/centro", `{"name":"Centro"}`),
-      ("/cities/puebla/stores/lujo", `{"name":"Lujo"}`),
-      ("/products/milk", `{"name":"Leche","category":"dairy","measure":"ml"}`),
-      ("/products/ham", `{"name":"Jamón","category":"meat","measure":"g"}`),
-    ] {
-      expect elena.put(path, body).status() == 200
-    }
-
-    scene(elena)
-  })
-}
-
-fn milk_at(pesos: Int) -> List<Text> { ["centro milk {pesos} 1000"] }
-
-const ham: List<Text> = ["centro ham 20 1000"]
-const lujo_ham: List<Text> = ["lujo ham 60 1000"]
-const milk_and_ham = milk_at(20) + ham
 
 fn coverage_in(week: Int) -> Int { anonymous().get(week_path(week)).int_at("coverage") }
 
