@@ -34,16 +34,20 @@ fn standing_in(posts: [Posted]) -> Map<(Text, Text), Posted> {
   standing
 }
 
-data Remembered { unit_price: F64, level: F64 }
+data Remembered { unit_price: F64, level: F64, week: Int }
 
-fn Posted.remembered_at(self, levels: Map<Text, F64>) -> Remembered {
-  Remembered { unit_price: F64(@pesos) / F64(@size), level: levels[@category] }
+fn Posted.remembered_at(self, levels: Map<Text, F64>, week: Int) -> Remembered {
+  Remembered { unit_price: F64(@pesos) / F64(@size), level: levels[@category], week }
 }
+
+// A figure's week, the weights that it had, and each price that had a match in it.
+data LastFigure { week: Int, weights: Map<Text, Int>, matched: List<Posted> }
 
 data Model {
   min_matches: Int,
   min_coverage: Int,
   weights: Map<Text, Int> = Map(),
+  last_figure: LastFigure? = none,
   index: F64 = 100.0,
   levels: Map<Text, F64> = Map.of(categories, category => (category, 100.0)),
   // How much of each category the basket holds, so that the index is what the basket costs.
@@ -100,25 +104,38 @@ fn Model.shrinks(self, week: Int, posts: [Posted]) -> List<Text> {
   found.sorted()
 }
 
-fn Model.set_weights(edit self, weights: Map<Text, Int>) {
-  total = weights.values().sum()
-  @weights = weights
-  @amounts = Map()
-  for category, weight in weights {
-    @amounts[category] = @index * F64(weight) / F64(total) / @levels[category]
-  }
+// Returns the percentage of the weights that's in categories with a match.
+fn coverage(weights: Map<Text, Int>, matched: [Posted]) -> F64 {
+  covered = weights.map((category, weight) => {
+    if matched.any(post => post.category == category) { weight } else { 0 }
+  })
+
+  F64(100 * covered.sum()) / F64(weights.values().sum())
 }
 
-// Returns the percentage of the basket's weight that's in categories with a match.
-fn Model.coverage(self, posts: [Posted]) -> F64 {
-  matched = Set.of(@compared(posts).map(((_, now)) => now.category))
-  covered = @weights.map((category, weight) => if matched.has(category) { weight } else { 0 })
-  F64(100 * covered.sum()) / F64(@weights.values().sum())
+fn Model.matched(self, posts: [Posted]) -> List<Posted> { @compared(posts).map(((_, now)) => now) }
+
+fn Model.has_figure(self, weights: Map<Text, Int>, matched: [Posted]) -> Bool {
+  matched.count(post => weights.has(post.category)) >= @min_matches
+    and coverage(weights, matched) >= F64(@min_coverage)
+}
+
+// Returns the weights that a week is published under.
+fn Model.weights_for(self, posts: [Posted]) -> Map<Text, Int> {
+  last = @last_figure else return @weights
+  either = last.weights.keys() + @weights.keys()
+  matched = @matched(posts)
+  back = matched.count(now => either.has(now.category) and @shelves[now.shelf()].week < last.week)
+  lost = last.matched.count(then => {
+    either.has(then.category) and not matched.any(now => now.shelf() == then.shelf())
+  })
+
+  if back > lost and @has_figure(last.weights, matched) { last.weights } else { @weights }
 }
 
 // Returns the contribution of each category in the basket, or none if the week gets no figure.
 fn Model.close_week(edit self, week: Int, posts: [Posted]) -> List<F64>? {
-  is_covered = @coverage(posts) >= F64(@min_coverage)
+  (weights, matched) = (@weights_for(posts), @matched(posts))
   standing = standing_in(posts)
   for key, post in standing { @last_seen[key] = post }
   for post in posts {
@@ -129,23 +146,30 @@ fn Model.close_week(edit self, week: Int, posts: [Posted]) -> List<F64>? {
 
   for key, post in standing { @histories.get_or_insert(key, []).push((week, post)) }
 
-  var logarithms = Map<Text, List<F64>>(), matched = 0
+  var logarithms = Map<Text, List<F64>>()
   for key, post in standing {
     earlier = @shelves.get(key) else continue
     estimate = earlier.level * F64(post.pesos) / F64(post.size) / earlier.unit_price
     logarithms.get_or_insert(post.category, []).push(estimate.ln())
-    if @amounts.has(post.category) { matched += 1 }
   }
 
-  if matched < @min_matches or not is_covered {
+  if not @has_figure(weights, matched) {
     // A newcomer is taken to have had its price at the last figure, and the rest is forgotten.
     for key, post in standing {
-      if not @shelves.has(key) { @shelves[key] = post.remembered_at(@levels) }
+      if not @shelves.has(key) { @shelves[key] = post.remembered_at(@levels, week) }
     }
 
     return none
   }
 
+  if @last_figure?.weights != some(weights) {
+    @amounts = Map()
+    for category, weight in weights {
+      @amounts[category] = @index * F64(weight) / F64(weights.values().sum()) / @levels[category]
+    }
+  }
+
+  @last_figure = LastFigure { week, weights, matched }
   var levels = copy @levels, cost_before = 0.0, cost_now = 0.0
   for category, found in logarithms {
     levels[category] = (found.sum() / F64(found.size)).exp()
@@ -158,7 +182,7 @@ fn Model.close_week(edit self, week: Int, posts: [Posted]) -> List<F64>? {
     if not logarithms.has(category) { levels[category] = level * cost_now / cost_before }
   }
 
-  for key, post in standing { @shelves[key] = post.remembered_at(levels) }
+  for key, post in standing { @shelves[key] = post.remembered_at(levels, week) }
   contributions =
     @amounts.map((category, amount) => amount * (levels[category] - @levels[category]))
   @index += contributions.sum()
@@ -267,9 +291,8 @@ test "the server publishes what a plain model works out" (seed: u64) {
     var all_shrinks = List<Text>()
     for week in 0..8 {
       if week == 0 or rng.below(3) == 0 {
-        weights = random_weights(week, edit rng)
-        set_basket(elena, weights)
-        model.set_weights(weights)
+        model.weights = random_weights(week, edit rng)
+        set_basket(elena, model.weights)
       }
 
       var posts = List<Posted>()
@@ -279,7 +302,8 @@ test "the server publishes what a plain model works out" (seed: u64) {
       shrinks = model.shrinks(week, posts)
       expect shrinks_in(elena.get("{week_path(week)}/draft"), "shrinks") == shrinks
       published = publish_week(elena, week)
-      expect F64(published.int_at("coverage")) == model.coverage(posts).floor()
+      weights = model.weights_for(posts)
+      expect F64(published.int_at("coverage")) == coverage(weights, model.matched(posts)).floor()
       all_shrinks += shrinks
       expect shrinks_in(anonymous().get("/cities/puebla/shrinks"), "items") == all_shrinks
 
@@ -292,6 +316,7 @@ test "the server publishes what a plain model works out" (seed: u64) {
       expect distance(published, "index", model.index) < 0.000_501
       expect published.int_at("contributions.size") == contributions.size
       for at, points in contributions {
+        expect published.int_at("contributions.{at}.weight") == weights.values()[at]
         expect distance(published, "contributions.{at}.points", points) < 0.001_001
       }
     }
@@ -303,7 +328,7 @@ test "the server lists the model's shrinks when sizes last and weeks are skipped
   var rng = random.new(seed)
   var model = Model { min_matches: 1 + rng.below(3), min_coverage: 0 }
   with_puebla(model.min_matches, (elena, _) => {
-    model.set_weights(Map.of_pairs([("dairy", 1), ("grains", 3)]))
+    model.weights = Map.of_pairs([("dairy", 1), ("grains", 3)])
     var week = -100, all_shrinks = List<Text>()
     for _ in 0..12 {
       week += [1, 1, 1, 3, 4, 7, 8, 9][rng.below(8)]

@@ -1,8 +1,9 @@
 // When new weights start, and when they wait for checking to recover.
+import random
 import server/scenarios { TestClient, anonymous, start }
 import ./newsroom {
-  date_in, ham, index_after, indexes, lujo_ham, milk_and_ham, milk_at, post_prices, set_basket,
-  set_min_coverage, week_path, with_milk_and_ham,
+  add_ham, date_in, ham, index_after, indexes, lujo_ham, milk_and_ham, milk_at, post_prices,
+  set_basket, set_min_coverage, week_path, with_milk_and_ham, with_puebla,
 }
 
 with scenarios
@@ -114,5 +115,72 @@ test "new weights don't wait for a store that was new at the last figure" {
     _ = indexes(elena, [milk_and_ham, milk_and_ham + lujo_ham], first)
     set_weights(elena, 1, 3)
     expect indexes(elena, [milk_at(28) + ham + lujo_ham], first + 2) == ["110.000"]
+  })
+}
+
+// What one product cost in one store when it was first seen, and what it costs now.
+data Tracked { store: Text, product: Text, category: Text, began: Int, pesos: Int }
+
+const aisles: List<(Text, Text)> = [("dairy", "milk"), ("grains", "rice"), ("meat", "ham")]
+
+fn random_basket(edit rng: random.Rng) -> Map<Text, Int> {
+  var weights = Map<Text, Int>()
+  kept = rng.below(aisles.size)
+  for at, (category, _) in aisles {
+    if at == kept or rng.below(3) > 0 { weights[category] = 1 + rng.below(9) }
+  }
+
+  weights
+}
+
+fn lines_for(shelves: [Tracked]) -> List<Text> {
+  shelves.map(one => "{one.store} {one.product} {one.pesos} 1000")
+}
+
+// What the basket costs now, if it cost 100 at first. There's no chain in this, and no guess.
+fn true_index(shelves: [Tracked], weights: Map<Text, Int>) -> F64 {
+  costs = weights.map((category, weight) => {
+    own = shelves.filter(one => one.category == category)
+    F64(weight)
+      * (own.map(one => (F64(one.pesos) / F64(one.began)).ln()).sum() / F64(own.size)).exp()
+  })
+
+  100.0 * costs.sum() / F64(weights.values().sum())
+}
+
+test "once all is checked again, the index is where the prices went, whatever the new weights" (
+  seed: u64,
+) {
+  var rng = random.new(seed), shelves = List<Tracked>()
+  for (category, product) in aisles {
+    for store in ["centro", "norte"] {
+      began = 20 + rng.below(10)
+      shelves.push(Tracked { store, product, category, began, pesos: began })
+    }
+  }
+
+  with_puebla(min_matches: 1, (elena, _) => {
+    add_ham(elena)
+    weights = random_basket(edit rng)
+    set_basket(elena, weights)
+    _ = indexes(elena, [lines_for(shelves), lines_for(shelves)])
+
+    // Every change in a price comes under the first weights, while checking is patchy.
+    for week in 2..5 {
+      for edit one in shelves { one.pesos = 20 + rng.below(10) }
+      rng.shuffle(edit shelves)
+      _ = indexes(elena, [lines_for(shelves[..1 + rng.below(5)])], week)
+    }
+
+    // The last figure before the new weights has a shelf of the basket, and any of the others.
+    shelves.sort_by(one => not weights.has(one.category))
+    checked = [shelves[0]] + shelves[1..].filter(_ => rng.below(2) == 0)
+    expect indexes(elena, [lines_for(checked)], 5) != ["null"]
+
+    set_basket(elena, random_basket(edit rng))
+    for index in indexes(elena, [lines_for(shelves), lines_for(shelves)], 6) {
+      published = index.to_float() else panic("the week has a figure")
+      expect (published - true_index(shelves, weights)).abs() < 0.000_501
+    }
   })
 }
