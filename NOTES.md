@@ -18,7 +18,8 @@
 7. Only the newsroom's contributors post prices, and only its editors set weights, review and publish.
 8. In a week with no figure, the prices of products already known in their stores, and not restarted,
    make no difference to any later figure.
-9. No week gets a figure unless its matches cover at least the city's minimum share of the basket.
+9. No week gets a figure unless its matches cover at least the city's minimum share of the basket
+   that it's published under.
 10. Publishing with a stamp gives readers just the summary and shrinks of that draft, or nothing.
 11. Only the editor whom the operator names can take away an editor's role.
 12. A sheet is saved whole or not at all, even if the server crashes or the week is being published.
@@ -27,6 +28,8 @@
     correction.
 15. An answer with `since` comes from published weeks alone, and its figures never change afterwards.
 16. `since` makes no difference to any answer that's asked for without it, or to any draft's stamp.
+17. A week in which new weights wait has just the figure that it would have had if nobody had changed
+    them.
 
 ## Other rules
 - Anyone may make an account, but it can't write or see unpublished prices until an editor gives it
@@ -63,8 +66,13 @@
   stands even if an earlier week then changes the comparison, so review the weeks in order.
 - A new product's category has to be in the basket. Its category and measure never change, only an
   editor renames a store or a product, and nothing is removed. Lists show the current names.
-- The basket and the minimums that apply to a week are those in force when it's published. Setting
-  the same numbers again does nothing, and any others are new weights, even in the same proportions.
+- The basket and the minimums that apply to a week are those in force when it's published, unless new
+  weights wait. Setting the same numbers again does nothing, and any others are new weights, even in
+  the same proportions. `GET /basket` shows them at once, and each city starts them in its own week.
+- In counting who's back or lost, a product has a match whether or not its category was in that week's
+  basket. A restarted one has none that week, so it can be lost, and its next match is with the new price.
+- New weights don't wait on a figure that was published before they could, or if the last figure's
+  weights would make the week `out_of_range`.
 - Prices in a category that has left the basket don't count toward the index or the minimums, but are
   still reviewed, and their shrinks are still listed. Like any category, it moves with the basket in
   a week when it has no match, even if it has never had one. So when it comes back, it adds only how

@@ -143,7 +143,8 @@ you like:
    guessed categories out of every figure.
 4. **Combine by city, and chain.** The index starts at 100, which the weights divide among the
    categories. Each one's points then move with its level, and that move is its contribution. New
-   weights divide up the index as it stands, so they don't move it.
+   weights divide up the index as it stands, so they don't move it. They may
+   [wait while checking recovers](#when-new-weights-start).
 5. **Withhold.** A week gets no figure if it has fewer than `min_matches` matches, or if its `coverage`
    is under `min_coverage`, which is 75 by default. The coverage is the percentage of the basket's
    weight that's in categories with a match, rounded down. The next figure compares with the prices
@@ -156,23 +157,42 @@ you like:
    listed in the first in which its price is at least the larger package's last. Another size or a
    `restart` ends the watch.
 
+### When new weights start
+
+A guess at an unchecked price is only taken back exactly under the weights that it was made with. So
+when the weights differ from those of a city's last figure, the products in the categories of either
+basket are counted, store by store:
+- One is *back* if its match this week is with a price from before that figure's week.
+- One is *lost* if it had a match in that figure, and has none now.
+
+If more are back than lost, and the week would have a figure under the last figure's weights, it's
+drafted and published under those, and its `contributions` show them. Otherwise the new weights start.
+Each week is judged afresh. That has a limit: **what's still a guess when new weights start can stay
+in the index.**
+
 ## What's proved, and what's tested
 
 The proofs trust the store's tables and indexes. They share these gaps, which are only tested:
 - **Whole histories.** The method is proved one week at a time. That shows that each week follows the
-  steps above, and not that the index ends up where the prices did. REVIEWS.md has cases where it doesn't.
+  steps above, and not that the index ends up where the prices did. The method's limits say when it doesn't.
 - **Refusals.** The proofs cover a week or a sheet that's accepted. Tests check that a good one isn't
   refused, that a week out of range is, and which refusal is sent.
 - **Routes.** Tests check that each route calls the proved steps and sends their answer, and that
   `POST /prices` saves a price as it was sent, with kilos and litres converted.
 
 **Which prices count** (src/shelves.stet, src/closing.stet)
-- A week's figure comes from the saved weights, the city's chain and one price for each product and
+- A week's figure comes from its weights, the city's chain and one price for each product and
   store that has any. That's a price of that city and week, which isn't rejected, and has the latest
   date. That the last one posted wins a tie is only tested.
 - It's compared with the same product in the same store, and with nothing if that's new or restarted.
 - A week can't be drafted or published while one of those prices is suspicious and has no verdict.
 - Closing a week saves just its draft. A rejected price is never kept for a later week to compare with.
+
+**Which weights count** (src/closing.stet, src/weighting.stet)
+- A week in which new weights wait has just the figure that the last figure's weights give it. Every
+  other week is worked out under the saved weights. They never wait if that would leave no figure.
+- Only tested: counting the products that are back and lost, which decides whether they should wait.
+  So the proofs below that compare two versions of a week take both to have the same weights.
 
 **An expensive store** (src/chain.stet, src/shelves.stet)
 - Prices that have no earlier match, such as a new store's, change nothing in that week's figure.
@@ -201,8 +221,8 @@ The proofs trust the store's tables and indexes. They share these gaps, which ar
   billionth of a point. One with no match, in the basket or out of it, is guessed to move as the matched
   part of the basket did. Only tests check that rounding loses no visible part of that move.
 - New weights divide up the index in proportion. Each category's points then move with its level,
-  and the index is their sum. **No proof says that a guess is later undone exactly.** If new weights
-  come between the guess and the real price, part of the error can stay in the index (see REVIEWS.md).
+  and the index is their sum. **No proof says that a guess is later undone exactly.** Tests check that
+  it is, if everything is checked again in the first week after the weights are changed.
 - A contribution is the move in that category's points, to within a thousandth. That may be a guess, or
   the correction of one, and not a change in its prices.
 - The contributions add up to the change, which is this published index minus the last. The percentage

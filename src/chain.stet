@@ -55,7 +55,7 @@ pub fn Levels.of_category(self, category: Str) -> Level {
 pub type Chain {
   pub readonly index: Level = starting_level,
   pub readonly levels: Levels = Levels {},
-  basket: List<BasketItem> = [],
+  pub readonly basket: List<BasketItem> = [],
   shares: List<Size> = [],
 }
   claim @shares.size == @basket.size

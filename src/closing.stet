@@ -5,9 +5,10 @@ import ./chain { BasketItem, Chain, Link, Minimums, OutOfRange }
 import ./quotes { Quote }
 import ./shelves { Sighting }
 import ./state {
-  City, ClosedWeek, Coverage, Entry, ShelfKey, ShelfTable, Shrink, ShrinkKey, ShrinkTable, State,
-  Watch,
+  City, ClosedWeek, Coverage, Entry, Shelf, ShelfKey, ShelfTable, Shrink, ShrinkKey, ShrinkTable,
+  State, Watch,
 }
+import ./weighting
 
 // What closing a week would save.
 pub data Draft { closed: ClosedWeek, link: Link, sightings: List<Sighting> }
@@ -34,12 +35,21 @@ pub fn draft(state: State, city: Str, week: Week) -> Draft {
       and result.closed.matched == result.link.matched
   }
 
+  // If new weights wait, it's just the figure that the last one's weights would have given.
   claim if succeeds and state.cities.row(city) is some(saved) {
     (basket, observations) = (basket_in(state), shelves.observations(result.sightings))
     last = chain_of(state, city)
     minimums = Minimums { matches: saved.min_matches, coverage: saved.min_coverage }
     not basket.is_empty()
-      and if last.link(basket, minimums, observations) returns link { identical(result.link, link) }
+      and if weighting.should_wait(state, city, last, basket, result.sightings) returns waits {
+        if waits
+            and last.link(last.basket, minimums, observations) returns unchanged
+            and unchanged.figure is not none {
+          identical(result.link, unchanged)
+        } else if last.link(basket, minimums, observations) returns link {
+          identical(result.link, link)
+        }
+      }
   }
 
   // Later figures start from the chain and the shelves' baselines. A week with no figure leaves
@@ -71,7 +81,9 @@ pub fn draft(state: State, city: Str, week: Week) -> Draft {
 
   chain = state.chains.get(city) else Chain.new()
   minimums = Minimums { matches: min_matches, coverage: min_coverage }
-  link = chain.link(basket, minimums, shelves.observations(sightings)) catch OutOfRange(_) {
+  should_wait = weighting.should_wait(state, city, chain, basket, sightings)
+  observations = shelves.observations(sightings)
+  link = weighting.link(chain, basket, should_wait, minimums, observations) catch OutOfRange(_) {
     fail error.conflict("these prices move the index further than it can go", code: "out_of_range")
   }
 
@@ -126,13 +138,14 @@ pub fn close(edit state: State, city: Str, week: Week) -> ClosedWeek {
     shrinks: state.shrinks,
   })
 
-  // After a week with no figure, later ones start from the same chain and the same baselines, apart
+  // After a week with no figure, later ones start from the same chain, baselines and matches, apart
   // from those of the shelves that are new or restarted.
   claim if succeeds and result.figure is none {
     identical(chain_of(state, city), chain_of(old state, city)) and every key: ShelfKey {
       if (old state).shelves.row(key) is some(known)
           and not shelves.is_restarted(old state, key, week) {
-        state.shelves.row(key)?.baseline == some(known.baseline)
+        state.shelves.row(key) is some(kept)
+          and kept == Shelf { ..known, latest: kept.latest, watch: kept.watch }
       }
     }
   }

@@ -1,5 +1,6 @@
 import time { Date }
-import ./state { City, Product, Review }
+import ./names { Slug }
+import ./state { City, Product, Review, Shelf }
 
 // The weeks run across the start of 1970, and one city's id begins the other's.
 type WeekNumber = Int where 0 <= it < 6
@@ -57,4 +58,35 @@ test "an open week closes just when that passes over none of its city's prices" 
       first_open[town] = week + 1
     }
   }
+}
+
+// Closes a week with a price of 25 in each of these stores, and returns the weight that it's given.
+fn weight_after(edit state: State, number: WeekNumber, stores: [Slug]) -> Int? {
+  for store in stores {
+    state.entries.put("{number} {store}", Entry {
+      city: "leon",
+      store,
+      product: "milk",
+      date: monday_of(number),
+      quote: Quote { price: 25, size: 1000 },
+      contributor: "ana",
+      posted_at: Moment.epoch(),
+    })
+  }
+
+  (try close(edit state, "leon", monday_of(number)).figure).contributions[0].weight
+}
+
+test "an earlier version's shelves can be back, but weights don't wait on its figures" {
+  has_figure_since = each(false, true)
+  var state = state_with([])
+  for week in 0..2 { _ = weight_after(edit state, week, ["centro", "norte"]) }
+  for (key, shelf) in state.shelves.all().to_list() {
+    state.shelves.put(key, Shelf { ..shelf, baseline_week: none, last_match: none })
+  }
+
+  if has_figure_since { _ = weight_after(edit state, 2, ["centro"]) }
+  state.weights.put("dairy", 2)
+  expect weight_after(edit state, 3, ["centro", "norte"])
+    == some(if has_figure_since { 1 } else { 2 })
 }

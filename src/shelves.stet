@@ -1,13 +1,14 @@
 // A shelf is one product in one store. It remembers what the next price there is compared with.
-import time
+import time { Date }
 import ./calendar { Week }
 import ./chain { Baseline, BasketItem, Chain, Link, Minimums, Observation }
 import ./quotes { Quote, Ratio, Suspicion }
 import ./state { Entry, Shelf, ShelfKey, Shrink, State, Watch }
 
 // The price that stands for a shelf in one week, and what's known of that shelf from closed weeks.
-// `shelf` is none if the product is new in that store, or an editor has restarted it.
-pub data Sighting { id: Text, entry: Entry, category: Text, shelf: Shelf? }
+// `shelf` is none if the product is new in that store, or an editor has restarted it. A restart
+// doesn't undo an earlier figure's match, so the shelf's `last_match` is here either way.
+pub data Sighting { id: Text, entry: Entry, category: Text, shelf: Shelf?, last_match: Date? }
 
 pub fn shelf_key(entry: Entry) -> ShelfKey { (entry.city, entry.store, entry.product) }
 
@@ -56,6 +57,7 @@ pub spec fn Sighting.is_true_to(self, state: State, city: Str, week: Week) -> Bo
     and counts_for(@entry, shelf, week)
     and (state.products.row(@entry.product) is some(product) and product.category == @category)
     and @shelf == if is_restarted(state, shelf, week) { none } else { state.shelves.row(shelf) }
+    and @last_match == state.shelves.row(shelf)?.last_match
 }
 
 // Returns one price for each shelf, so that visiting a store often doesn't give it more weight.
@@ -83,8 +85,15 @@ pub fn sightings(state: State, city: Str, week: Week) -> List<Sighting> {
 
   found = latest_among(counted).map((key, (id, entry)) => {
     category = state.product(entry.product).category
-    shelf = if restarted.has(key) { none } else { state.shelves.get(key) }
-    Sighting { id, entry, category, shelf }
+    known = state.shelves.get(key)
+    last_match = known?.last_match
+    Sighting {
+      id,
+      entry,
+      category,
+      shelf: if restarted.has(key) { none } else { known },
+      last_match,
+    }
   })
 
   prove are_on_different_shelves(found)
@@ -133,6 +142,13 @@ fn restarted_among(prices: [(Text, Entry)]) -> Set<ShelfKey> {
 pub fn Sighting.suspicion(self) -> Suspicion? {
   if @entry.review is not none { return none }
   quotes.suspicion(try @shelf?.latest, @entry.quote)
+}
+
+// Returns whether its match is with a price from before that week.
+pub fn Sighting.is_back_since(self, week: Date) -> Bool {
+  shelf = @shelf else return false
+  baseline_week = shelf.baseline_week else return true
+  baseline_week < week
 }
 
 pub fn Sighting.shrink(self) -> Shrink? {
@@ -207,12 +223,21 @@ pub fn Sighting.shelf_after(self, link: Link) -> Shelf {
   claim result.latest == @entry.quote
 
   // A change in a week with no figure isn't lost: it counts when the shelf is next in one.
-  claim if link.figure is none and @shelf is some(shelf) { result.baseline == shelf.baseline }
+  claim if link.figure is none and @shelf is some(shelf) {
+    result == Shelf { ..shelf, latest: result.latest, watch: result.watch }
+  }
 
   // Otherwise the next price is compared with this one, as of the level that it's part of.
   claim if link.figure is not none or @shelf is none {
     result.baseline.quote == @entry.quote
       and result.baseline.level == link.chain.levels.of_category(@category)
+      and result.baseline_week == some(@entry.date.monday())
+  }
+
+  // A first price is no match, and a restart doesn't undo one.
+  claim if @shelf is none { result.last_match == @last_match }
+  claim if link.figure is not none and @shelf is not none {
+    result.last_match == some(@entry.date.monday())
   }
 
   // A watch begins just when a package gets smaller at no more per unit. It goes on unchanged until
@@ -235,8 +260,14 @@ pub fn Sighting.shelf_after(self, link: Link) -> Shelf {
     return Shelf { ..shelf, latest: quote, watch }
   }
 
-  level = link.chain.levels.of_category(@category)
-  Shelf { baseline: Baseline { quote, level }, latest: quote, watch }
+  (level, week) = (link.chain.levels.of_category(@category), @entry.date.monday())
+  Shelf {
+    baseline: Baseline { quote, level },
+    latest: quote,
+    watch,
+    baseline_week: week,
+    last_match: if @shelf is none { @last_match } else { week },
+  }
 }
 
 // Suppose that some stores had always charged more, each shelf by its own factor. Then the week has
@@ -276,6 +307,7 @@ pub spec fn Sighting.is_marked_up(self, plain: Sighting, markup: Ratio) -> Bool 
   @category == plain.category
     and @entry.date == plain.entry.date
     and @entry.review == plain.entry.review
+    and @last_match == plain.last_match
     and quotes.is_marked_up(@entry.quote, plain.entry.quote, markup)
     and match (@shelf, plain.shelf) {
       (none, none) => true
@@ -286,6 +318,7 @@ pub spec fn Sighting.is_marked_up(self, plain: Sighting, markup: Ratio) -> Bool 
 
 pub spec fn is_shelf_marked_up(dear: Shelf, plain: Shelf, markup: Ratio) -> Bool {
   dear.baseline.level == plain.baseline.level
+    and (dear.baseline_week, dear.last_match) == (plain.baseline_week, plain.last_match)
     and quotes.is_marked_up(dear.baseline.quote, plain.baseline.quote, markup)
     and quotes.is_marked_up(dear.latest, plain.latest, markup)
     and match (dear.watch, plain.watch) {

@@ -67,9 +67,15 @@ pub const week_is_full: Literal = "That city already has 10,000 prices for that 
 pub data Watch { larger: Quote, since: Date }
 
 // What closed weeks have shown of one product in one store. `latest` is newer than the baseline if
-// it's from a week that got no figure.
-pub data Shelf { baseline: Baseline, latest: Quote, watch: Watch? = none }
-  where not (watch is some(kept) and kept.larger.size <= latest.size)
+// it's from a week that got no figure. `last_match` is the week of the latest figure in which it
+// had a match. Both weeks are none if they're from before those were recorded.
+pub data Shelf {
+  baseline: Baseline,
+  latest: Quote,
+  watch: Watch? = none,
+  baseline_week: Date? = none,
+  last_match: Date? = none,
+} where not (watch is some(kept) and kept.larger.size <= latest.size)
 
 // How much of the basket a week's matches covered, and how much they had to.
 pub data Coverage { percent: WholePercent, minimum: WholePercent }
@@ -113,6 +119,14 @@ pub fn State.product(self, id: Str) -> Product {
 
 pub fn State.last_closed_week(self, city: Str) -> Date? {
   (try @closed_weeks.all().under(city).reversed().limit(1).keys().first()).1
+}
+
+pub fn State.last_figure_week(self, city: Str) -> Date? {
+  for row in @closed_weeks.all().under(city).reversed() {
+    if row.read(closed => closed.figure is not none) { return row.key().1 }
+  }
+
+  none
 }
 
 // Closing a week also closes those before it.

@@ -1,10 +1,13 @@
 // When new weights start, and when they wait for checking to recover.
 import random
 import server/scenarios { TestClient, anonymous, start }
+import ./chain { Baseline }
+import ./levels
 import ./newsroom {
-  add_ham, date_in, ham, index_after, indexes, lujo_ham, milk_and_ham, milk_at, post_prices,
-  set_basket, set_min_coverage, week_path, with_milk_and_ham, with_puebla,
+  add_ham, date_in, give_verdict, ham, index_after, indexes, lujo_ham, milk_and_ham, milk_at,
+  post_prices, set_basket, set_min_coverage, week_path, with_milk_and_ham, with_puebla,
 }
+import ./quotes { Quote }
 
 with scenarios
 
@@ -116,6 +119,65 @@ test "new weights don't wait for a store that was new at the last figure" {
     set_weights(elena, 1, 3)
     expect indexes(elena, [milk_at(28) + ham + lujo_ham], first + 2) == ["110.000"]
   })
+}
+
+test "each week is judged afresh, so new weights wait for as long as checking keeps recovering" {
+  with_milk_and_ham(dairy: 1, meat: 1, elena => {
+    all = milk_and_ham + norte_milk + lujo_ham
+    _ = indexes(elena, [all, all, milk_and_ham])
+    set_weights(elena, 3, 1)
+    _ = indexes(elena, [milk_and_ham + norte_milk, all, all], 3)
+    expect [3, 4, 5].map(week => weights_in(week))
+      == ["dairy 1, meat 1", "dairy 1, meat 1", "dairy 3, meat 1"]
+  })
+}
+
+test "new weights don't wait if the week would have no figure under the old ones" {
+  with_milk_and_ham(dairy: 3, meat: 1, elena => {
+    _ = indexes(elena, [milk_and_ham + lujo_ham, milk_and_ham + lujo_ham, milk_at(20)])
+    set_weights(elena, 1, 3)
+    expect indexes(elena, [ham + lujo_ham], 3) == ["100.000"]
+    expect weights_in(3) == "dairy 1, meat 3"
+  })
+}
+
+test "a product that's restarted is lost until it has a match again, and is never back" {
+  // Centro's milk is restarted in a week with no figure, or in the one in which norte's is back.
+  (restarted_in, is_seen_again, weights) =
+    each((3, true, "dairy 1, meat 3"), (3, false, "dairy 3, meat 1"), (4, false, "dairy 3, meat 1"))
+  with_norte_unchecked(elena => {
+    id = post_prices(elena, first + restarted_in, ["centro milk 28 1000"])[0]
+    expect give_verdict(elena, id, "restart").status() == 200
+    if restarted_in == 3 { expect index_after(elena, first + 3, []) == "null" }
+    _ = indexes(elena, [ham + norte_milk + if is_seen_again { milk_at(28) } else { [] }], first + 4)
+    expect weights_in(first + 4) == weights
+  })
+}
+
+test "new weights don't wait for a store that was added since the last figure" {
+  with_meat_guessed(elena => {
+    set_weights(elena, 1, 0)
+    expect indexes(elena, [lujo_ham, milk_at(28) + lujo_ham], first + 3) == ["null", "140.000"]
+    expect weights_in(first + 4) == "dairy 1"
+  })
+}
+
+// A product whose price has stayed the same since its category was at this many points.
+fn steady_at(category: Str, points: Int) -> Observation {
+  quote = Quote { price: 20, size: 1000 }
+  Observation { category, quote, baseline: Baseline { quote, level: points * levels.point } }
+}
+
+test "new weights don't wait if the old ones would take the index out of range" {
+  (dairy, minimums) =
+    (BasketItem { category: "dairy", weight: 1 }, Minimums { matches: 1, coverage: 0 })
+  both = [dairy, BasketItem { category: "meat", weight: 999 }]
+  cheap = [steady_at("dairy", 1), steady_at("meat", 100)]
+  last = Chain.new().link(both, minimums, cheap).chain.link([dairy], minimums, cheap).chain
+
+  dear = [steady_at("dairy", 100_000), steady_at("meat", 100)]
+  expect last.link([dairy], minimums, dear) fails OutOfRange {}
+  expect link(last, both, should_wait: true, minimums, dear) == last.link(both, minimums, dear)
 }
 
 // What one product cost in one store when it was first seen, and what it costs now.
