@@ -234,6 +234,31 @@ test "a stamp publishes the draft that gave it or nothing, even after a restart"
   })
 }
 
+test "a stamp that's in the wrong place closes nothing" {
+  with_puebla(min_matches: 1, (elena, ana) => {
+    set_basket(elena, Map.of_pairs([("dairy", 1)]))
+    _ = index_after(elena, 0, ["centro milk 20 1000"])
+    _ = post_prices(ana, 1, ["centro milk 20 1000"])
+    stale = stamp_for(elena, 1)
+    _ = post_prices(ana, 1, ["centro milk 20 900"])
+
+    path = "{week_path(1)}/publish"
+    for refused in [
+      elena.post(path, json.object().put("stamp", stale).finish()),
+      elena.post("{path}?Stamp={stale}", ""),
+      elena.post("{path}?since={date_in(0)}", ""),
+    ] {
+      expect refused.status() == 400 and refused.text_at("message").contains("?stamp=")
+    }
+
+    expect publish_with(elena, 1, stale).text_at("error") == "draft_changed"
+    expect anonymous().get(week_path(1)).status() == 404
+
+    published = elena.post(path, "\{}")
+    expect published.status() == 201 and published.json_at("index") == "111.111"
+  })
+}
+
 test "a stamp from another week or city is refused, and so is a made-up or an empty one" {
   with_puebla(min_matches: 1, (elena, _) => {
     // These drafts have no prices, so they differ in nothing else.
