@@ -259,6 +259,68 @@ test "a stamp that's in the wrong place closes nothing" {
   })
 }
 
+// The parts of a request to publish. Each may carry the right stamp, a stale one or nothing.
+type Carried = current | stale | nothing
+
+type Parameter =
+  | stamp(Carried)
+  | capital(Carried)
+  | list(Carried)
+  | nameless(Carried)
+  | bare(Carried)
+  | other(Text)
+
+type Sent =
+  | no_body
+  | empty_object
+  | field(Text, Carried)
+  | form(Carried)
+  | plain(Carried)
+  | other(Text)
+
+test "a week closes just when nothing is sent but the right stamp, in the right place" (
+  parameters: [Parameter?; 2],
+  sent: Sent,
+) {
+  with_puebla(min_matches: 1, (elena, ana) => {
+    _ = index_after(elena, 0, ["centro milk 20 1000"])
+    _ = post_prices(ana, 1, ["centro milk 20 1000"])
+    stale = stamp_for(elena, 1)
+    _ = post_prices(ana, 1, ["centro milk 20 900"])
+    stamps: List<Text> = [stamp_for(elena, 1), stale, ""]
+
+    given = parameters.filter_map(one => one)
+    query: List<Text> = given.map(one => match one {
+      :stamp(carried) => "stamp={stamps[Int(carried)]}"
+      :capital(carried) => "STAMP={stamps[Int(carried)]}"
+      :list(carried) => "stamp%5B%5D={stamps[Int(carried)]}"
+      :nameless(carried) => "={stamps[Int(carried)]}"
+      :bare(carried) => "x{stamps[Int(carried)]}"
+      :other(name) => "x{name.percent_encode()}=1"
+    })
+
+    path = "{week_path(1)}/publish?{query.join("&")}"
+    answer = match sent {
+      :no_body => elena.post(path, "")
+      :empty_object => elena.post(path, "\{}")
+      :field(name, carried) =>
+        elena.post(path, json.object().put(name, stamps[Int(carried)]).finish())
+      :form(carried) => elena.post(path, "stamp={stamps[Int(carried)]}", :form)
+      :plain(carried) => elena.post(path, json.quote(stamps[Int(carried)]), :text)
+      :other(text) => elena.post(path, "[{text}")
+    }
+
+    expected = match (given[..], sent) {
+      ([] | [:stamp(:current)], :no_body | :empty_object) => 201
+      ([:stamp(_)], :no_body | :empty_object) => 409
+      else => 400
+    }
+
+    expect answer.status() == expected
+    expect anonymous().get(week_path(1)).status() == if expected == 201 { 200 } else { 404 }
+  })
+}
+
 test "a stamp from another week or city is refused, and so is a made-up or an empty one" {
   with_puebla(min_matches: 1, (elena, _) => {
     // These drafts have no prices, so they differ in nothing else.
