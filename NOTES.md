@@ -30,6 +30,7 @@
 16. `since` makes no difference to any answer that's asked for without it, or to any draft's stamp.
 17. A week in which new weights wait has just the figure that it would have had if nobody had changed
     them.
+18. A refused request to publish closes nothing.
 
 ## Other rules
 - Anyone may make an account, but it can't write or see unpublished prices until an editor gives it
@@ -86,6 +87,8 @@
 - A stamp stands for all that a draft shows, with the names in its shrinks but not their order. So it
   survives a price that changes none of that. An empty stamp is a wrong one, and any other refusal
   comes before `draft_changed`.
+- Publishing refuses a stray parameter or body before it looks at the city or the week. Its `{}` may
+  have JSON's spaces in it and around it.
 - Each city has its own index, and they share one basket. There's no national figure.
 - While a product is missing, it's taken to move with its category. When it comes back, its real
   change replaces that guess, which may move the index either way in a week when no price changed.
@@ -99,8 +102,8 @@
 - One that's smaller but costs no more per unit is watched for the next eight calendar weeks, checked
   or not, and listed once if its price gets back to the larger package's last. Another size or a
   `restart` ends the watch. Weeks that were published before there were watches start none.
-- A bad `since` is refused before an unknown city or an unpublished week. The list of weeks, drafts
-  and publishing ignore `since`, like any other parameter that they don't take.
+- A bad `since` is refused before an unknown city or an unpublished week. The list of weeks and drafts
+  ignore `since`, like any other parameter that they don't take.
 - With `since`, a category that joined the basket later, or left it and came back, has the points of
   the weeks that it was in.
 - Figures have three decimal places. A contribution may be rounded either way, so that they add up.

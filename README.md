@@ -70,7 +70,7 @@ in lower-case letters, digits and hyphens. Lists take `?limit=`, and `?from=` wi
 | | `GET /cities/:city/weeks/:week/suspicious` | The prices that hold up that week |
 | | `PUT /prices/:id/review` | Give any price a `verdict`: `accept`, `reject` or `restart` |
 | | `GET /cities/:city/weeks/:week/draft` | What publishing would show, with its shrinks and a `stamp` |
-| | `POST /cities/:city/weeks/:week/publish` | Close the week for good. With `?stamp=`, it's 409 `draft_changed` unless the draft still has the same summary and shrinks |
+| | `POST /cities/:city/weeks/:week/publish` | Close the week for good. With `?stamp=`, it's 409 `draft_changed` unless the draft still has the same summary and shrinks. Any other parameter is 400, and so is a body that isn't empty or `{}` |
 
 ## The change since an earlier week
 
@@ -251,7 +251,7 @@ The proofs trust the store's tables and indexes. They share these gaps, which ar
 - Publishing with a stamp goes ahead only if the week's draft has that stamp now. It then saves just
   that draft's summary and shrinks, and a refusal changes nothing.
 - Only tested: that the same draft keeps its stamp, and a different one gets another. A stamp is a
-  SHA-256 hash, cut to 128 bits.
+  SHA-256 hash, cut to 128 bits. That one in the wrong place is refused is only tested too.
 
 **A price sheet** (src/uploads.stet, src/checklist.stet)
 - If no row is bad, each filled row gives a price with just its values, converted, in that city and

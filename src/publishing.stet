@@ -4,6 +4,7 @@ import error
 import json { Json }
 import sha256
 import time { Date }
+import url
 import server/http { Anyone, Created, Reply, Request, Response }
 import server/verbs { Verbs }
 import ./access { Editor }
@@ -80,7 +81,27 @@ fn stamp_of(summary: WeekReply, shrunk: [ShrinkReply]) -> Text {
 data Seen { stamp: Text? }
 Seen is http.Query { null_is_none = false }
 
-fn publish(editor: Editor, request: Request, city: Slug, week: Week, seen: Seen) -> Response {
+// Whatever else is sent may be a misplaced stamp, and a week can't be opened again.
+fn check_has_nothing_but(seen: Seen, request: Request, body: http.Body) {
+  parameters = url.parse_query(request.target().cut('?').1 else "")
+  text = body.bytes.utf8_lossy()
+  is_blank = text.is_empty() or json.try_decode<Map<Text, json.RawJson>>(text)?.size == some(0)
+  if parameters.size != (if seen.stamp is none { 0 } else { 1 }) or not is_blank {
+    fail error.bad_request(
+      "a stamp goes in the address, as ?stamp=, and publishing takes nothing else"
+    )
+  }
+}
+
+fn publish(
+  editor: Editor,
+  request: Request,
+  city: Slug,
+  week: Week,
+  seen: Seen,
+  body: http.Body,
+) -> Response {
+  check_has_nothing_but(seen, request, body)
   database.write(request, editor, (state, tx) => {
     access.permit(tx, :editor)
     if not calendar.has_ended(week, tx.now) {

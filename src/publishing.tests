@@ -259,6 +259,22 @@ test "a stamp that's in the wrong place closes nothing" {
   })
 }
 
+test "an empty object may have spaces, and a misplaced stamp is refused before the week is looked at" {
+  with_puebla(min_matches: 1, (elena, ana) => {
+    _ = post_prices(ana, 0, ["centro milk 20 1000"])
+    path = "{week_path(0)}/publish"
+    for body in [" ", "null", "[]", "\{}\{}", `{"stamp":null}`] {
+      expect elena.post(path, body).status() == 400
+    }
+
+    expect ana.post("{path}?Stamp=x", "").status() == 403
+    expect elena.post("{week_path(8)}/publish?Stamp=x", "").status() == 400
+    expect elena.post("{path}?stamp", "").text_at("error") == "draft_changed"
+    expect elena.post("{path}?%73tamp=x", "").text_at("error") == "draft_changed"
+    expect elena.post("{path}?stamp={stamp_for(elena, 0)}&", "\{ }\n").status() == 201
+  })
+}
+
 // The parts of a request to publish. Each may carry the right stamp, a stale one or nothing.
 type Carried = current | stale | nothing
 

@@ -76,7 +76,7 @@ test "a week that's asked for without since is as it always was, and so is a dra
   })
 }
 
-test "the list of weeks, a draft and publishing ignore since" {
+test "the list of weeks and a draft ignore since, and publishing refuses it" {
   query = each("?since=2026-11-09", "?since=ayer")
   with_six_weeks(elena => {
     expect anonymous().get("/cities/puebla/weeks{query}").body
@@ -86,7 +86,8 @@ test "the list of weeks, a draft and publishing ignore since" {
     path = "/cities/puebla/weeks/2026-12-21"
     drafted = elena.get("{path}/draft")
     expect elena.get("{path}/draft{query}").body == drafted.body
-    expect elena.post("{path}/publish{query}", "").body == drafted.json_at("summary")
+    expect elena.post("{path}/publish{query}", "").status() == 400
+    expect elena.post("{path}/publish", "").body == drafted.json_at("summary")
   })
 }
 
