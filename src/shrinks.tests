@@ -1,6 +1,7 @@
 import server/scenarios { TestClient, anonymous }
 import ./newsroom {
-  date_in, give_verdict, index_after, post_price, post_prices, publish_week, week_path, with_puebla,
+  date_in, give_verdict, index_after, post_price, post_prices, publish_week, set_basket, week_path,
+  with_puebla,
 }
 
 with scenarios
@@ -132,5 +133,68 @@ test "a watch looks only at the price that counts for a week" {
     expect listed().int_at("items.size") == 0
     _ = rice_weeks(elena, ["30 900"], from: 3)
     expect listed().int_at("items.size") == 1
+  })
+}
+
+// Publishes a week for each of centro's milk prices, such as "30 1000" or "30 1000 unlisted", and
+// returns their indexes.
+fn milk_weeks(elena: TestClient, prices: [Str], from: Int = 0) -> List<Text> {
+  List.filled_by(prices.size, at => {
+    id = post_prices(elena, from + at, ["centro milk {prices[at].trim_suffix(" unlisted")}"])[0]
+    if prices[at].ends_with("unlisted") { unlist(elena, id) }
+    index_after(elena, from + at, [])
+  })
+}
+
+fn unlist(elena: TestClient, id: Str) {
+  expect give_verdict(elena, id, "unlisted").text_at("review.verdict") == "unlisted"
+}
+
+test "the end of a bonus pack can be counted without being listed" {
+  with_puebla(min_matches: 1, (elena, _) => {
+    set_basket(elena, Map.of_pairs([("dairy", 1)]))
+    expect milk_weeks(elena, ["30 1000", "30 1000", "30 1200", "30 1000 unlisted", "30 900"])
+      == ["null", "100.000", "83.333", "100.000", "111.111"]
+    expect listed().int_at("items.size") == 1
+    expect listed().text_at("items.0.date") == "{date_in(4)}"
+    expect listed().text_at("items.0.unit_price_ratio") == "10/9"
+  })
+}
+
+test "unlisting a shrink changes the stamp, and can be undone until the week closes" {
+  with_puebla(min_matches: 1, (elena, ana) => {
+    _ = milk_weeks(elena, ["30 1000", "30 1000", "30 1200"])
+    id = post_prices(ana, 3, ["centro milk 30 1000"])[0]
+    publish = "{week_path(3)}/publish?stamp={elena.get("{week_path(3)}/draft").text_at("stamp")}"
+    unlist(elena, id)
+    expect elena.post(publish, "").text_at("error") == "draft_changed"
+
+    _ = give_verdict(elena, id, "accept")
+    expect elena.post(publish, "").status() == 201
+    expect give_verdict(elena, id, "unlisted").text_at("error") == "week_closed"
+    expect listed().text_at("items.0.unit_price_ratio") == "6/5"
+  })
+}
+
+test "a price that replaces an unlisted one is listed" {
+  with_puebla(min_matches: 1, (elena, ana) => {
+    _ = milk_weeks(elena, ["30 1000", "30 1000", "30 1200"])
+    unlist(elena, post_prices(ana, 3, ["centro milk 30 1000"])[0])
+    _ = milk_weeks(elena, ["30 900"], from: 3)
+    expect listed().int_at("items.size") == 1
+    expect listed().text_at("items.0.unit_price_ratio") == "4/3"
+  })
+}
+
+test "an unlisted price starts no watch, and ends one" {
+  prices: List<Str> = each(
+    ["30 1000", "27 900 unlisted", "30 900"],
+    ["30 1000", "27 900", "30 900 unlisted", "31 900"],
+    ["30 1000", "27 900", "28 900 unlisted", "30 900"],
+  )
+
+  with_puebla(min_matches: 1, (elena, _) => {
+    _ = milk_weeks(elena, prices)
+    expect listed().int_at("items.size") == 0
   })
 }
