@@ -191,6 +191,17 @@ pub fn close(edit state: State, city: Str, week: Week) -> ClosedWeek {
     }
   }
 
+  // An unlisted price is never listed, and leaves no watch that could list it later.
+  claim if succeeds and shelves.sightings(old state, city, week) returns chosen {
+    every one in chosen {
+      key: ShrinkKey = (city, week, one.entry.store, one.entry.product)
+      if one.entry.review?.verdict == some(:unlisted) {
+        state.shrinks.row(key) == (old state).shrinks.row(key)
+          and state.shelves.row(shelves.shelf_key(one.entry))?.watch is none
+      }
+    }
+  }
+
   // No brand is named but for its own shrink in that store, by a price that wasn't rejected.
   claim every key: ShrinkKey {
     shelf: ShelfKey = (city, key.2, key.3)

@@ -44,7 +44,7 @@ fn set_up_newsroom(name: Str) -> Customer {
   sheet = "store,product,date,price,size,unit\nnorte,rice,22/2/2027,30,1,kg\nnorte,milk,,,,ml"
   expect reporter.post("{newsroom.week_path(7)}/sheet", sheet, :text).status() == 200
 
-  for verdict in ["accept", "reject", "restart"] {
+  for verdict in ["accept", "reject", "restart", "unlisted"] {
     ids = newsroom.post_prices(reporter, 7, ["centro milk 250 1000", "centro milk 260 1000"])
     expect elena.get("{newsroom.week_path(7)}/suspicious").status() == 200
     expect newsroom.give_verdict(elena, ids[0], verdict).status() == 200

@@ -87,12 +87,18 @@ fn Model.replaced_on_offer(self, week: Int, now: Posted) -> Posted? {
   was_on_offer = offer.size < larger.size and offer.pesos * larger.size <= larger.pesos * offer.size
   is_first_back =
     now.pesos >= larger.pesos and history[at + 1..].all(((_, post)) => post.pesos < larger.pesos)
-  if was_on_offer and is_first_back and week <= first_week + 8 { larger } else { none }
+  was_unlisted = history[at + 1..].any(((_, post)) => post.verdict == "unlisted")
+  if was_on_offer and is_first_back and not was_unlisted and week <= first_week + 8 {
+    larger
+  } else {
+    none
+  }
 }
 
 // Returns a line for each package that quietly shrank, in alphabetical order.
 fn Model.shrinks(self, week: Int, posts: [Posted]) -> List<Text> {
   found = @compared(posts).filter_map(((last, now)) => {
+    if now.verdict == "unlisted" { return none }
     before = @replaced_on_offer(week, now) else last
     (cost, earlier_cost) = (now.pesos * before.size, before.pesos * now.size)
     if now.size >= before.size or cost <= earlier_cost { return none }
@@ -202,6 +208,7 @@ fn random_post(edit rng: random.Rng) -> Posted {
     verdict: match rng.below(12) {
       0 => "reject"
       1 => "restart"
+      2 => "unlisted"
       else => ""
     },
   }
@@ -252,7 +259,7 @@ fn review(
     expect publish_week(elena, week).text_at("error") == "needs_review"
 
     edit post = posts.first_where(one => one.id == id) else panic("the model found it there")
-    post.verdict = ["accept", "accept", "reject", "restart"][rng.below(4)]
+    post.verdict = ["accept", "accept", "reject", "restart", "unlisted"][rng.below(5)]
     expect give_verdict(elena, id, post.verdict).status() == 200
   }
 }

@@ -270,6 +270,25 @@ pub fn Sighting.shelf_after(self, link: Link) -> Shelf {
   }
 }
 
+// An unlisted price counts just as an accepted one does, in its own week's figure and in all that
+// later figures start from. Only its shelf's watch may differ.
+pub proof fn unlisting_changes_no_figure(accepted: [Sighting], unlisted: [Sighting], link: Link) {
+  require unlisted.size == accepted.size
+  require every at, one in unlisted { one == accepted[at] or one.is_unlisting_of(accepted[at]) }
+  claim observations(unlisted) == observations(accepted)
+  claim every at, one in unlisted { one.suspicion() == accepted[at].suspicion() }
+  claim every at, one in unlisted {
+    Shelf { ..one.shelf_after(link), watch: none }
+      == Shelf { ..accepted[at].shelf_after(link), watch: none }
+  }
+}
+
+spec fn Sighting.is_unlisting_of(self, accepted: Sighting) -> Bool {
+  @entry.review?.verdict == some(:unlisted)
+    and accepted.entry.review?.verdict == some(:accept)
+    and accepted == Sighting { ..self, entry: Entry { ..@entry, review: accepted.entry.review } }
+}
+
 // Suppose that some stores had always charged more, each shelf by its own factor. Then the week has
 // the same figure, the same prices to review and the same shrinks. And it leaves the same chain,
 // and shelves that differ by just those factors, so this holds for every later week too.

@@ -31,8 +31,9 @@ pub fn Product.is_comparable_with(self, other: Product) -> Bool {
 }
 
 // `restart` says that a price is right but can't be compared with the shelf's earlier ones, as when
-// those were mistyped or the product's recipe has changed.
-pub type Verdict = accept | reject | restart
+// those were mistyped or the product's recipe has changed. `unlisted` accepts a price but says that
+// it's no shrink, as at the end of a bonus pack.
+pub type Verdict = accept | reject | restart | unlisted
 pub data Review { verdict: Verdict, editor: Text, at: Moment }
 
 // A shelf price, as a contributor posted it.
