@@ -13,7 +13,8 @@
 2. A smaller package at the same price counts as a price increase, compared as an exact fraction.
 3. A city with too few matched prices gets no published figure that week.
 4. The categories' contributions add up to the published change, to the last digit.
-5. A rejected price never reaches a figure, and nor does a suspicious one until an editor accepts it.
+5. A rejected price never reaches a figure, and nor does a suspicious one until an editor accepts it,
+   as listed or `unlisted`.
 6. What readers have been given for a week never changes, and nor do the prices behind it.
 7. Only the newsroom's contributors post prices, and only its editors set weights, review and publish.
 8. In a week with no figure, the prices of products already known in their stores, and not restarted,
@@ -31,6 +32,7 @@
 17. A week in which new weights wait has just the figure that it would have had if nobody had changed
     them.
 18. A refused request to publish closes nothing.
+19. An `unlisted` price is never listed as a shrink, and every figure is as if it had been accepted.
 
 ## Other rules
 - Anyone may make an account, but it can't write or see unpublished prices until an editor gives it
@@ -100,8 +102,11 @@
   more per unit. Only the price that counts for each week is looked at. It's listed for each store
   when its week closes, even if that week has no figure.
 - One that's smaller but costs no more per unit is watched for the next eight calendar weeks, checked
-  or not, and listed once if its price gets back to the larger package's last. Another size or a
-  `restart` ends the watch. Weeks that were published before there were watches start none.
+  or not, and listed once if its price gets back to the larger package's last. Another size, a
+  `restart` or an `unlisted` price ends the watch. Weeks that were published before there were watches
+  start none.
+- `unlisted` applies to just its own price. One that replaces it in that week is judged as usual, and a
+  later, smaller package is compared with it like any other.
 - A bad `since` is refused before an unknown city or an unpublished week. The list of weeks and drafts
   ignore `since`, like any other parameter that they don't take.
 - With `since`, a category that joined the basket later, or left it and came back, has the points of

@@ -68,7 +68,7 @@ in lower-case letters, digits and hyphens. Lists take `?limit=`, and `?from=` wi
 | Editor | `GET /members`, `PUT /members/:id/role` | Set a `role`: `reader`, `contributor` or `editor`. Only the named editor changes an editor's |
 | | `PUT /basket`, `PUT /cities/:city` | Set the weights, or a city's `name`, `min_matches` and `min_coverage` |
 | | `GET /cities/:city/weeks/:week/suspicious` | The prices that hold up that week |
-| | `PUT /prices/:id/review` | Give any price a `verdict`: `accept`, `reject` or `restart` |
+| | `PUT /prices/:id/review` | Give any price a `verdict`: `accept`, `reject`, `restart` or `unlisted` |
 | | `GET /cities/:city/weeks/:week/draft` | What publishing would show, with its shrinks and a `stamp` |
 | | `POST /cities/:city/weeks/:week/publish` | Close the week for good. With `?stamp=`, it's 409 `draft_changed` unless the draft still has the same summary and shrinks. Any other parameter is 400, and so is a body that isn't empty or `{}` |
 
@@ -155,7 +155,9 @@ you like:
 6. **List shrinks.** A package is listed if it's smaller than when that store last had it, and costs
    more per unit. If it costs no more, as on offer, it's watched for the next eight calendar weeks, and
    listed in the first in which its price is at least the larger package's last. Another size or a
-   `restart` ends the watch.
+   `restart` ends the watch. `unlisted` is for a smaller package that's no shrink, as at the end of a
+   bonus pack. It counts a price just as `accept` does, and if that's the price that counts for its
+   week, it lists nothing, starts no watch and ends any.
 
 ### When new weights start
 
@@ -211,10 +213,12 @@ The proofs trust the store's tables and indexes. They share these gaps, which ar
   tested, since a tiny rise can be rounded away.
 - Closing a week lists a package in just two cases. Either it's smaller than when that store last had
   it and costs more per unit, or it's being watched and is back at the larger package's price.
+- An `unlisted` price is never listed, and leaves no watch. It goes into that week's figure, and is
+  saved for later ones, just as if it had been accepted. That whole histories then agree is only tested.
 - A listed package is smaller and dearer per unit than the one beside it, and is shown with both
   prices and their fraction. Its names, and reading the list a page at a time, are only tested.
-- A watch begins just when a package gets smaller at no more per unit, and lasts until it's listed,
-  its size changes, it's restarted or eight weeks have passed.
+- Otherwise a watch begins just when a package gets smaller at no more per unit, and lasts until it's
+  listed, its size changes, it's restarted or eight weeks have passed.
 
 **The figure** (src/levels.stet, src/chain.stet)
 - A category's level is the exact geometric mean of what its own matches say, rounded down to a

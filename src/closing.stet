@@ -166,13 +166,15 @@ pub fn close(edit state: State, city: Str, week: Week) -> ClosedWeek {
     }
   }
 
-  // A package that's smaller than when that store last had it, and no cheaper, is listed.
+  // A package that's smaller than when that store last had it, and no cheaper, is listed, unless
+  // an editor has said otherwise.
   claim if succeeds and shelves.sightings(old state, city, week) returns chosen {
     every one in chosen {
       after = one.entry.quote
       if one.shelf?.latest is some(before)
           and after.size < before.size
-          and after.price >= before.price {
+          and after.price >= before.price
+          and not one.is_unlisted() {
         state.shrinks.row((city, week, one.entry.store, one.entry.product))
           == some(Shrink { date: one.entry.date, before, after })
       }
@@ -183,7 +185,9 @@ pub fn close(edit state: State, city: Str, week: Week) -> ClosedWeek {
   claim if succeeds and shelves.sightings(old state, city, week) returns chosen {
     every one in chosen {
       after = one.entry.quote
-      if one.watched_for() is some(before) and after.price >= before.price {
+      if one.watched_for() is some(before)
+          and after.price >= before.price
+          and not one.is_unlisted() {
         state.shrinks.row((city, week, one.entry.store, one.entry.product))
             == some(Shrink { date: one.entry.date, before, after })
           and state.shelves.row(shelves.shelf_key(one.entry))?.watch is none
@@ -221,10 +225,17 @@ pub fn close(edit state: State, city: Str, week: Week) -> ClosedWeek {
   Draft { closed, link, sightings } = draft(state, city, week)
   prove every one in sightings {
     after = one.entry.quote
-    if one.watched_for() is some(before) and after.price >= before.price {
+    if one.watched_for() is some(before) and after.price >= before.price and not one.is_unlisted() {
       one.shrink() == some(Shrink { date: one.entry.date, before, after })
+        and one.shelf_after(link).watch is none
     }
   }
+
+  prove every one in sightings {
+    if one.is_unlisted() { one.shrink() is none and one.shelf_after(link).watch is none }
+  }
+
+  prove every one in sightings { one.entry.city == city }
 
   prove every one in sightings {
     if one.shrink() is some(shrink) {

@@ -8,7 +8,12 @@ fn suspicious(elena: TestClient, week: Int) -> scenarios.Reply {
 }
 
 test "a suspicious price holds up its week until an editor decides" {
-  (verdict, index) = each(("accept", "200.000"), ("reject", "100.000"), ("restart", "100.000"))
+  (verdict, index) = each(
+    ("accept", "200.000"),
+    ("unlisted", "200.000"),
+    ("reject", "100.000"),
+    ("restart", "100.000"),
+  )
   with_puebla(min_matches: 1, (elena, ana) => {
     _ = index_after(elena, 0, ["centro milk 25 1000", "norte milk 25 1000"])
     id = post_prices(ana, 1, ["centro milk 100 1000", "norte milk 25 1000"])[0]

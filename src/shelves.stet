@@ -151,9 +151,13 @@ pub fn Sighting.is_back_since(self, week: Date) -> Bool {
   baseline_week < week
 }
 
+pub fn Sighting.is_unlisted(self) -> Bool { @entry.review?.verdict == some(:unlisted) }
+
 pub fn Sighting.shrink(self) -> Shrink? {
   claim result
-    == if @shelf is some(shelf) and quotes.is_quiet_shrink(shelf.latest, @entry.quote) {
+    == if @is_unlisted() {
+      none
+    } else if @shelf is some(shelf) and quotes.is_quiet_shrink(shelf.latest, @entry.quote) {
       some(Shrink { date: @entry.date, before: shelf.latest, after: @entry.quote })
     } else if @watched_for() is some(larger) and @entry.quote.price >= larger.price {
       some(Shrink { date: @entry.date, before: larger, after: @entry.quote })
@@ -164,6 +168,7 @@ pub fn Sighting.shrink(self) -> Shrink? {
   // However it's found, the package is smaller and costs more per unit.
   claim if result is some(found) { quotes.is_quiet_shrink(found.before, found.after) }
 
+  if @is_unlisted() { return none }
   (date, latest, after) = (@entry.date, try @shelf?.latest, @entry.quote)
   if quotes.has_quietly_shrunk(latest, after) { return Shrink { date, before: latest, after } }
   larger = try @running_watch()?.larger
@@ -197,7 +202,7 @@ pub spec fn Sighting.watched_for(self) -> Quote? {
 
 // Returns what's being watched for once the week has closed. A shrink is only listed once.
 fn Sighting.watch_after(self) -> Watch? {
-  if @shrink() is not none { return none }
+  if @is_unlisted() or @shrink() is not none { return none }
   latest = try @shelf?.latest
   if @entry.quote.size < latest.size {
     return Watch { larger: latest, since: @entry.date.monday() }
@@ -241,9 +246,12 @@ pub fn Sighting.shelf_after(self, link: Link) -> Shelf {
   }
 
   // A watch begins just when a package gets smaller at no more per unit. It goes on unchanged until
-  // the package is listed, its size changes, it's restarted or its eight weeks are over.
+  // the package is listed, its size changes, it's restarted or its eight weeks are over. An
+  // unlisted price leaves none.
   claim result.watch
-    == if @shelf is some(shelf) and @entry.quote.size < shelf.latest.size {
+    == if @is_unlisted() {
+      none
+    } else if @shelf is some(shelf) and @entry.quote.size < shelf.latest.size {
       if quotes.is_quiet_shrink(shelf.latest, @entry.quote) {
         none
       } else {
