@@ -1,8 +1,8 @@
 import tasks
 import server/scenarios { TestClient, anonymous, start }
 import ./newsroom {
-  add_ham, date_in, give_verdict, set_basket, set_min_coverage, index_after, post_price,
-  post_prices, publish_week, week_path, with_puebla,
+  add_ham, date_in, editor, give_verdict, set_basket, set_min_coverage, index_after, post_price,
+  post_prices, publish_week, week_path, with_puebla, with_server,
 }
 
 with scenarios
@@ -43,6 +43,38 @@ test "weeks are published once, in order, and after they've ended" {
     expect post_price(ana, date_in(3), "centro milk 25 1000").text_at("error") == "week_closed"
     expect post_price(ana, date_in(4, 6), "centro milk 25 1000").text_at("error") == "week_closed"
     expect post_price(ana, date_in(5), "centro milk 25 1000").status() == 201
+  })
+}
+
+test "a week with no prices, or only rejected ones, can only be passed over" {
+  (december, september) = (-2, -16)  // the weeks of 2026-12-21 and 2026-09-14
+  has_a_rejected_price = each(false, true)
+  with_puebla(min_matches: 1, (elena, ana) => {
+    if has_a_rejected_price {
+      _ = give_verdict(elena, post_prices(ana, december, ["centro milk 20 1000"])[0], "reject")
+    }
+
+    for refused in [
+      elena.get("{week_path(december)}/draft"),
+      publish_week(elena, december),
+      publish_with(elena, december, "wrong"),
+    ] {
+      expect refused.status() == 409 and refused.text_at("error") == "no_prices"
+    }
+
+    expect post_price(ana, date_in(september, 1), "centro milk 20 1000").status() == 201
+    expect publish_week(elena, december).text_at("error") == "earlier_week_open"
+    expect publish_week(elena, september).status() == 201
+    expect index_after(elena, september + 2, ["centro milk 20 1000"]) == "100.000"
+    expect publish_week(elena, september + 1).text_at("error") == "week_closed"
+  })
+}
+
+test "having no basket is refused before having no prices" {
+  with_server(() => {
+    elena = editor()
+    expect elena.put("/cities/puebla", `{"name":"Puebla"}`).status() == 200
+    expect publish_week(elena, 0).text_at("error") == "no_basket"
   })
 }
 
