@@ -42,7 +42,7 @@ fn state_with(posts: [Posted]) -> State {
   state
 }
 
-test "an open week closes just when that passes over none of its city's prices" (
+test "an open week closes just when it has a price, and that passes over none of its city's" (
   posts: List<Posted>,
   attempts: List<(Town, WeekNumber)>,
 ) {
@@ -51,7 +51,9 @@ test "an open week closes just when that passes over none of its city's prices" 
     from = first_open.get(town) else 0
     would_lose_a_price =
       posts.any(post => post.town == town and from <= post.week < week and not post.is_rejected)
-    if week < from or would_lose_a_price {
+    has_a_price =
+      posts.any(post => post.town == town and post.week == week and not post.is_rejected)
+    if week < from or would_lose_a_price or not has_a_price {
       expect close(edit state, town.id(), monday_of(week)) fails error.Error { status: 409, .. }
     } else {
       _ = close(edit state, town.id(), monday_of(week))

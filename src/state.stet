@@ -240,6 +240,15 @@ pub State is saved_state.Stored {
       tx.keeps_rule("an editor closes weeks in order, by the city's minimums", weeks_in_order)
     proved require kept_weeks_in_order
 
+    // Closing a week closes all of those before it, so an empty one would do only harm.
+    weeks_have_prices = closed_weeks.all_changes(before.closed_weeks, (city_week, _, _) => {
+      entries.count_by(it => it.counted, city_week) > 0
+    })
+
+    kept_weeks_have_prices =
+      tx.keeps_rule("a week is published only with a price that isn't rejected", weeks_have_prices)
+    proved require kept_weeks_have_prices
+
     chains_by_closing =
       chains.all_changes(before.chains, (city, _, _) => after.has_closed_a_week(before, city))
     kept_chains_by_closing =

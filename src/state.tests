@@ -31,6 +31,7 @@ fn sample_state() -> State {
   state.products.put("milk", milk)
   state.entries.put("open", entry("2027-01-12"))
   state.entries.put("closed", entry("2027-01-05"))
+  state.entries.put("earlier", entry("2026-12-29"))
   state
 }
 
@@ -121,6 +122,15 @@ test "an editor closes weeks in order, by the city's minimums" {
     other = ClosedWeek { ..thin_week, coverage }
     expect not is_allowed(role, state => close(edit state, "2027-01-11", other))
   }
+}
+
+test "a week is published only with a price that isn't rejected" {
+  rejected = Entry { ..entry("2027-01-12"), review: Review { ..accepted, verdict: :reject } }
+  expect not is_allowed(:editor, state => close(edit state, "2027-01-18"))
+  expect not is_allowed(:editor, state => {
+    state.entries.put("open", rejected)
+    close(edit state, "2027-01-11")
+  })
 }
 
 test "only closing a week moves a city's chain and shelves" {
