@@ -33,6 +33,7 @@
     them.
 18. A refused request to publish closes nothing.
 19. An `unlisted` price is never listed as a shrink, and every figure is as if it had been accepted.
+20. No week is published without a price that isn't rejected.
 
 ## Other rules
 - Anyone may make an account, but it can't write or see unpublished prices until an editor gives it
@@ -48,7 +49,8 @@
 - A price can't be dated later than today in Cancún, and a week can't be published until its Sunday
   has ended in Tijuana, on winter time.
 - Weeks are published in order. One with no prices, or only rejected ones, may be passed over, which
-  closes it too and leaves it out of the list.
+  closes it too and leaves it out of the list. `no_prices` comes after every refusal but
+  `draft_changed`. An empty week that an earlier version published stays.
 - Prices aren't edited or deleted. Of those for one product, store and week, the latest date counts,
   and then the last one posted, so a contributor corrects a price by posting it again.
 - A sheet's 4 MB are 4,194,304 bytes. An unknown city is refused first, then a closed week, then a

@@ -69,7 +69,7 @@ in lower-case letters, digits and hyphens. Lists take `?limit=`, and `?from=` wi
 | | `PUT /basket`, `PUT /cities/:city` | Set the weights, or a city's `name`, `min_matches` and `min_coverage` |
 | | `GET /cities/:city/weeks/:week/suspicious` | The prices that hold up that week |
 | | `PUT /prices/:id/review` | Give any price a `verdict`: `accept`, `reject`, `restart` or `unlisted` |
-| | `GET /cities/:city/weeks/:week/draft` | What publishing would show, with its shrinks and a `stamp` |
+| | `GET /cities/:city/weeks/:week/draft` | What publishing would show, with its shrinks and a `stamp`. Both are 409 `no_prices` if the week has none, or only rejected ones |
 | | `POST /cities/:city/weeks/:week/publish` | Close the week for good. With `?stamp=`, it's 409 `draft_changed` unless the draft still has the same summary and shrinks. Any other parameter is 400, and so is a body that isn't empty or `{}` |
 
 ## The change since an earlier week
@@ -279,7 +279,8 @@ The proofs trust the store's tables and indexes. They share these gaps, which ar
   editor sets the basket or a city, renames anything, reviews a price or closes a week. Signing in,
   giving and ranking roles, and which role may read what are only tested.
 - Weeks close in order, and only closing one moves that city's chain and what its prices are compared
-  with. That no week with prices is passed over is only tested.
+  with. A week is published only if it has a price that isn't rejected. That no week with prices is
+  passed over is only tested.
 - Nothing changes a closed week's figure or its shrinks, or adds or alters a price in it. But a shrink
   is shown with its store's and product's current names, so renaming one changes what readers see.
 

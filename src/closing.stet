@@ -74,6 +74,10 @@ pub fn draft(state: State, city: Str, week: Week) -> Draft {
     fail error.conflict("the basket has no weights yet", code: "no_basket")
   }
 
+  if state.entries.count_by(it => it.counted, (city, week)) == 0 {
+    fail error.conflict("that week has no prices, or only rejected ones", code: "no_prices")
+  }
+
   sightings = shelves.sightings(state, city, week)
   if sightings.any(sighting => sighting.suspicion() is not none) {
     fail error.conflict("that week has suspicious prices to review", code: "needs_review")

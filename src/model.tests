@@ -3,8 +3,8 @@
 import random
 import server/scenarios { TestClient, anonymous }
 import ./newsroom {
-  add_ham, set_basket, set_min_coverage, date_in, give_verdict, post_price, products, publish_week,
-  week_path, with_puebla,
+  add_ham, set_basket, set_min_coverage, date_in, expect_no_prices, give_verdict, post_price,
+  products, publish_week, week_path, with_puebla,
 }
 
 with scenarios
@@ -305,6 +305,10 @@ test "the server publishes what a plain model works out" (seed: u64) {
       var posts = List<Posted>()
       for _ in 0..rng.below(12) { posts.push(send(elena, week, random_post(edit rng))) }
       review(elena, week, model, edit posts, edit rng)
+      if standing_in(posts).is_empty() {
+        expect_no_prices(elena, week)
+        continue
+      }
 
       shrinks = model.shrinks(week, posts)
       expect shrinks_in(elena.get("{week_path(week)}/draft"), "shrinks") == shrinks
@@ -356,6 +360,11 @@ test "the server lists the model's shrinks when sizes last and weeks are skipped
       }
 
       review(elena, week, model, edit posts, edit rng)
+      if standing_in(posts).is_empty() {
+        expect_no_prices(elena, week)
+        continue
+      }
+
       all_shrinks += model.shrinks(week, posts)
       expect publish_week(elena, week).status() == 201
       expect shrinks_in(anonymous().get("/cities/puebla/shrinks"), "items") == all_shrinks

@@ -117,6 +117,10 @@ pub fn publish_week(elena: TestClient, week: Int) -> Reply {
   elena.post("{week_path(week)}/publish", "")
 }
 
+pub fn expect_no_prices(elena: TestClient, week: Int) {
+  expect publish_week(elena, week).text_at("error") == "no_prices"
+}
+
 // Posts a week's prices and publishes it. Returns the index that readers get, which may be "null".
 pub fn index_after(elena: TestClient, week: Int, lines: [Str]) -> Text {
   _ = post_prices(elena, week, lines)

@@ -371,11 +371,17 @@ test "a week closes just when nothing is sent but the right stamp, in the right 
 
 test "a stamp from another week or city is refused, and so is a made-up or an empty one" {
   with_puebla(min_matches: 1, (elena, _) => {
-    // These drafts have no prices, so they differ in nothing else.
+    // Each of these drafts has one first price, so they differ in nothing else.
     expect elena.put("/cities/leon", `{"name":"León","min_matches":1,"min_coverage":0}`).status()
       == 200
+    expect elena.put("/cities/leon/stores/centro", `{"name":"Centro"}`).status() == 200
+    sheet = "store,product,date,price,size,unit\ncentro,milk,{date_in(0)},20,1,l"
+    expect elena.post("/cities/leon/weeks/{date_in(0)}/sheet", sheet, :text).status() == 200
     other_city = elena.get("/cities/leon/weeks/{date_in(0)}/draft").text_at("stamp")
+
+    _ = post_prices(elena, 1, ["centro milk 20 1000"])
     wrong: List<Text> = [stamp_for(elena, 1), other_city, "made-up", ""]
+    _ = post_prices(elena, 0, ["centro milk 20 1000"])
     for stamp in wrong {
       expect publish_with(elena, 0, stamp).text_at("error") == "draft_changed"
     }

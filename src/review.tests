@@ -65,6 +65,7 @@ test "a jump that's accepted in a week with no figure counts later, with no seco
 test "a week whose prices were all rejected may be passed over" {
   with_puebla(min_matches: 1, (elena, ana) => {
     _ = give_verdict(elena, post_prices(ana, -500, ["centro milk 25 1000"])[0], "reject")
+    _ = post_prices(ana, 0, ["centro milk 25 1000"])
     expect publish_week(elena, 0).status() == 201
   })
 }

@@ -159,7 +159,11 @@ test "sheets do what a plain model says, among single prices and rejections" (se
       }
 
       // The first week gives later prices something to be suspicious beside. The rest stay open.
-      if round == 0 { expect publish_week(elena, week).status() == 201 }
+      if round == 0 {
+        has_a_price = all.any(one => not one.is_rejected)
+        expect publish_week(elena, week).status() == if has_a_price { 201 } else { 409 }
+      }
+
       week += [1, 1, 4, 7, 8, 9][rng.below(6)]
     }
   })

@@ -2,8 +2,8 @@
 import random
 import server/scenarios { TestClient, anonymous }
 import ./newsroom {
-  editor, give_verdict, ham, index_after, indexes, lujo_ham, milk_and_ham, milk_at, post_prices,
-  set_min_coverage, week_path, with_milk_and_ham, with_server,
+  editor, expect_no_prices, give_verdict, ham, index_after, indexes, lujo_ham, milk_and_ham,
+  milk_at, post_prices, set_min_coverage, week_path, with_milk_and_ham, with_server,
 }
 
 with scenarios
@@ -128,7 +128,11 @@ test "if no price changes for good, no newcomer, restart or thin week moves the 
         post_reviewed(elena, week, shelf, regular[shelf], verdict)
       }
 
-      expect index_after(elena, week, []) == if is_thin { "null" } else { expected }
+      if elena.get("{week_path(week)}/prices").int_at("items.size") == 0 {
+        expect_no_prices(elena, week)
+      } else {
+        expect index_after(elena, week, []) == if is_thin { "null" } else { expected }
+      }
     }
   })
 }

@@ -3,7 +3,7 @@
 import random
 import server/scenarios { Reply, TestClient, anonymous }
 import ./newsroom {
-  add_ham, date_in, post_prices, publish_week, set_basket, week_path, with_puebla,
+  add_ham, date_in, expect_no_prices, post_prices, publish_week, set_basket, week_path, with_puebla,
 }
 
 with scenarios
@@ -83,10 +83,10 @@ fn play_week(elena: TestClient, week: Int, edit rng: random.Rng) {
   }
 
   if rng.below(8) == 0 { return }
-  for (_, product) in basket {
-    if rng.below(4) > 0 {
-      _ = post_prices(elena, week, ["centro {product} {200 + rng.below(100)} 1000"])
-    }
+  checked = basket.filter(_ => rng.below(4) > 0)
+  if checked.is_empty() { return expect_no_prices(elena, week) }
+  for (_, product) in checked {
+    _ = post_prices(elena, week, ["centro {product} {200 + rng.below(100)} 1000"])
   }
 
   expect publish_week(elena, week).status() == 201

@@ -218,6 +218,7 @@ test "whatever fails, a sheet is saved whole or not at all, and a retry doesn't 
 
 test "a sheet that races with publishing is counted whole or refused" {
   with_first_week((elena, ana) => {
+    _ = post_one(ana, "2026-12-15", "norte leche 25 1000 ml")  // so that the week can be published
     statuses = simulate(only: [], () => tasks.map_index(2, caller => {
       if caller == 0 {
         send(ana, sheet_a).status()
@@ -228,7 +229,7 @@ test "a sheet that races with publishing is counted whole or refused" {
 
     expect statuses[1] == 201
     index = anonymous().get(this_week).json_at("index")
-    expect (statuses[0], price_count(ana), index[..]) is (200, 2, "110.556") | (409, 0, "null")
+    expect (statuses[0], price_count(ana), index[..]) is (200, 3, "110.556") | (409, 1, "null")
   })
 }
 
