@@ -48,6 +48,22 @@ test "a bad price is refused, and the reply names the field" {
   })
 }
 
+test "a date before 1900 is refused, alone or in a sheet" {
+  with_puebla(min_matches: 1, (_, ana) => {
+    for date in ["0026-11-02", "0001-01-01", "1899-12-31"] {
+      refused = ana.post("/prices", milk.replace("2027-01-10", date))
+      expect refused.status() == 400 and refused.text_at("field") == "date"
+    }
+
+    sheet = "store,product,date,price,size,unit\ncentro,milk,1899-12-31,20,1,l"
+    refused = ana.post("/cities/puebla/weeks/1899-12-25/sheet", sheet, :text)
+    expect refused.status() == 400 and refused.text_at("error") == "bad_rows"
+    expect refused.int_at("rows.0.row") == 2 and refused.text_at("rows.0.field") == "date"
+
+    expect ana.post("/prices", milk.replace("2027-01-10", "1900-01-01")).status() == 201
+  })
+}
+
 fn post_once(client: TestClient, key: Int) -> scenarios.Reply {
   client.with_header("idempotency-key", "key-{key}").post("/prices", milk)
 }
