@@ -204,6 +204,14 @@ pub State is saved_state.Stored {
     )
     proved require kept_entries
 
+    // Earlier versions took older dates, and an editor has to be able to reject those.
+    dated_since_1900 = entries.all_changes(before.entries, (_, was, now) => {
+      was is not none or (now is some(posted) and posted.date.year >= 1900)
+    })
+
+    kept_dated_since_1900 = tx.keeps_rule("no new price is dated before 1900", dated_since_1900)
+    proved require kept_dated_since_1900
+
     in_open_weeks = entries.all_changes(
       before.entries,
       (_, _, now) => now is some(entry) and before.is_open(entry.city, entry.date.monday()),

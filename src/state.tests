@@ -19,6 +19,9 @@ fn entry(date: Str) -> Entry {
   }
 }
 
+// León has no closed week.
+fn in_leon(date: Str) -> Entry { Entry { ..entry(date), city: "leon" } }
+
 const accepted = Review { verdict: :accept, editor: "ana", at: Moment.epoch() }
 const uncovered = Coverage { percent: 0, minimum: 75 }
 const thin_week = ClosedWeek { matched: 0, min_matches: 5, figure: none, coverage: uncovered }
@@ -32,6 +35,7 @@ fn sample_state() -> State {
   state.entries.put("open", entry("2027-01-12"))
   state.entries.put("closed", entry("2027-01-05"))
   state.entries.put("earlier", entry("2026-12-29"))
+  state.entries.put("ancient", in_leon("0026-11-02"))
   state
 }
 
@@ -90,6 +94,14 @@ test "a contributor posts a price as themselves, and an editor only reviews it" 
   reviewed = Entry { ..own, review: accepted }
   expect is_allowed(role, state => state.entries.put("open", reviewed)) == (role is :editor)
   expect not is_allowed(role, state => state.entries.put("new", reviewed))
+}
+
+test "no new price is dated before 1900, but a saved one can be reviewed" {
+  expect is_allowed(:editor, state => state.entries.put("new", in_leon("1900-01-01")))
+  expect not is_allowed(:editor, state => state.entries.put("new", in_leon("1899-12-31")))
+
+  rejected = Entry { ..in_leon("0026-11-02"), review: Review { ..accepted, verdict: :reject } }
+  expect is_allowed(:editor, state => state.entries.put("ancient", rejected))
 }
 
 test "a closed week's prices never change" {
