@@ -34,6 +34,7 @@
 18. A refused request to publish closes nothing.
 19. An `unlisted` price is never listed as a shrink, and every figure is as if it had been accepted.
 20. No week is published without a price that isn't rejected.
+21. No new price is dated before 1900-01-01. One that an earlier version saved stays, and can be rejected.
 
 ## Other rules
 - Anyone may make an account, but it can't write or see unpublished prices until an editor gives it

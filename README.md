@@ -61,7 +61,7 @@ in lower-case letters, digits and hyphens. Lists take `?limit=`, and `?from=` wi
 | | `POST /join`, `POST /login` | Take a `name` and a `password`, and give a `token` |
 | Signed in | `POST /logout`, `PUT /password` | The second takes `old_password` and `new_password` |
 | Contributor | `PUT /cities/:city/stores/:id`, `PUT /products/:id` | Add one. A `measure` is `g`, `ml` or `piece` |
-| | `POST /prices` | Post a price in pesos. A `unit` is `g`, `kg`, `ml`, `l` or `piece` |
+| | `POST /prices` | Post a price in pesos, dated from 1900-01-01 to today. A `unit` is `g`, `kg`, `ml`, `l` or `piece` |
 | | `GET /cities/:city/weeks/:week/prices` | All that was posted for a week |
 | | `GET /cities/:city/weeks/:week/sheet` | What's left to check, as a [price sheet](#the-price-sheet). `?store=` keeps one store |
 | | `POST /cities/:city/weeks/:week/sheet` | Post the new prices in a filled-in sheet, all or none |
@@ -278,6 +278,7 @@ The proofs trust the store's tables and indexes. They share these gaps, which ar
 - Only a contributor or an editor posts a price, as themselves, or adds a store or a product. Only an
   editor sets the basket or a city, renames anything, reviews a price or closes a week. Signing in,
   giving and ranking roles, and which role may read what are only tested.
+- No new price is dated before 1900.
 - Weeks close in order, and only closing one moves that city's chain and what its prices are compared
   with. A week is published only if it has a price that isn't rejected. That no week with prices is
   passed over is only tested.

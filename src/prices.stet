@@ -78,7 +78,10 @@ pub fn checked_entry(state: State, form: PriceForm, contributor: Str, now: Momen
   }
 
   size = error.check_field("size", form.unit.convert(form.size), "is too large")
-  _ = error.check_field("date", Week.of(form.date.monday()), "is too long ago")
+  if form.date.year < 1900 {
+    fail error.with_field(error.bad_request("the date is before 1900"), "date")
+  }
+
   if not calendar.has_begun(form.date, now) {
     fail error.with_field(error.bad_request("the date is in the future"), "date")
   }

@@ -249,6 +249,19 @@ test "a category that has left the basket is listed last if the rest wouldn't ad
   })
 }
 
+test "a figure that an earlier version published for the year 0 can still be compared with" {
+  var weeks = ClosedWeeks()
+  (since, week) = (Week(Date.of(0, 1, 10) else panic("that's a date")), Week(newsroom.date_in(0)))
+  for (monday, change) in [(since, Points(0)), (week, Points(5))] {
+    grains = Contribution { category: "grains", weight: 1, matched: 1, points: change }
+    figure = Figure { index: 100 + change, change, percent_change: 0, contributions: [grains] }
+    weeks.put(("puebla", monday), ClosedWeek { matched: 1, min_matches: 1, figure })
+  }
+
+  span = between(weeks, "puebla", since, week)
+  expect span.change == 5 and span.contributions.map(one => one.points) == [5]
+}
+
 // Returns the categories that are listed for a week that has only grains, given each one's total.
 fn listed_for(totals: List<(Text, Points)>) -> List<Text> {
   grains = Contribution { category: "grains", weight: 1, matched: 1, points: 0 }

@@ -125,11 +125,12 @@ fn entry_for(
   entry
 }
 
-// Whether an entry has just what the row says, as the sender's, with no verdict.
+// Whether an entry has just what the row says, from 1900 on, as the sender's, with no verdict.
 spec fn is_posting(entry: Entry, row: FilledRow, city: Str, sender: Str) -> Bool {
   (entry.city, entry.store, entry.product, entry.date) == (city, row.store, row.product, row.date)
     and entry.quote.price == row.price
     and entry.quote.size.units == row.size.units * if row.unit is :kg | :l { 1000 } else { 1 }
+    and entry.date.year >= 1900
     and entry.contributor == sender
     and entry.review is none
 }

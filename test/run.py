@@ -234,7 +234,7 @@ def thousandths(number):
 
 
 def check_long_span(token, weeks):
-    """Compares the calendar's first figure with the last of many, each with a full basket."""
+    """Compares the earliest possible figure with the last of many, each with a full basket."""
     editor, city = Client(token), "/cities/oaxaca"
     editor.call("PUT", city, {"name": "Oaxaca", "min_matches": 1, "min_coverage": 0})
     editor.call("PUT", f"{city}/stores/centro", {"name": "Centro"})
@@ -245,13 +245,13 @@ def check_long_span(token, weeks):
         editor.call("POST", "/prices", posted | {"city": "oaxaca"}, 201)
         return editor.call("POST", f"{city}/weeks/{monday}/publish", status=201)
 
-    publish("0000-01-03")
-    first, totals = publish("0000-01-10"), Counter()
+    publish("1900-01-01")
+    first, totals = publish("1900-01-08"), Counter()
     for ago in reversed(range(weeks)):
         last = publish(datetime.date(2024, 1, 1) - datetime.timedelta(weeks=ago))
         totals.update({one["category"]: thousandths(one["points"]) for one in last["contributions"]})
 
-    answer = timed(Client(), "GET", f"{city}/weeks/2024-01-01?since=0000-01-10")
+    answer = timed(Client(), "GET", f"{city}/weeks/2024-01-01?since=1900-01-08")
     assert {one["category"]: thousandths(one["points"]) for one in answer["contributions"]} == totals
     change = thousandths(last["index"]) - thousandths(first["index"])
     assert thousandths(answer["change"]) == change == sum(totals.values())
@@ -275,7 +275,7 @@ try:
     server = start()
     assert Client().call("GET", f"{CITY}/weeks")["items"][0] == published
     assert read_shrinks() == ratios
-    assert Client().call("GET", "/cities/oaxaca/weeks/2024-01-01?since=0000-01-10") == span
+    assert Client().call("GET", "/cities/oaxaca/weeks/2024-01-01?since=1900-01-08") == span
 
     server.terminate()
     assert server.wait(10) == 0, "the server didn't stop cleanly"
