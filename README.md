@@ -295,6 +295,6 @@ Checked on every write, and tested, but not proved: the limit of 10,000 prices a
 Also tested: the whole server against a separate model of the method, with its suspicious prices and
 shrinks, and with categories that leave the basket and come back; sheets and `since` against models of
 their own; each route against each role; and races, crashes and disk failures while posting, sending a
-sheet and publishing. The built program is given weeks of 10,000 prices, sheets of 4 MB, a download of
+sheet and publishing. The built program is given weeks of 10,000 prices, also with new weights, sheets of 4 MB, a download of
 80,000 rows and a `since` across 2,600 figures of 200 categories. Publishing takes about a tenth of a
 second, that `since` takes less, and those sheets take a few tenths at most.

@@ -258,6 +258,33 @@ def check_long_span(token, weeks):
     return answer
 
 
+def check_largest_wait(token):
+    """New weights meet a full week in which every package shrinks, and one shelf is back."""
+    editor, city = Client(token), "/cities/toluca"
+    editor.call("PUT", city, {"name": "Toluca", "min_coverage": 0})
+    for store in STORES:
+        editor.call("PUT", f"{city}/stores/{store}", {"name": "ñ" * 200})
+    shelves = [(store, product) for store in STORES for product in PRODUCTS]
+
+    def post(monday, checked, grams):
+        rows = (f"{store},{product},{monday},30,{grams},g\n" for store, product in checked)
+        editor.sheet(f"{city}/weeks/{monday}", HEADER + "".join(rows))
+        return f"{city}/weeks/{monday}"
+
+    editor.call("POST", post("2024-01-01", shelves, 1000) + "/publish", status=201)
+    editor.call("POST", post("2024-01-08", shelves[1:], 1000) + "/publish", status=201)
+    week = post("2024-01-15", shelves, 900)
+    unchanged = editor.call("GET", f"{week}/draft")
+    editor.call("PUT", "/basket", {"weights": {CATEGORIES[-1]: 1}})
+    assert timed(editor, "GET", f"{week}/draft") == unchanged
+
+    # The old weights now give no figure, so the week is worked out under both.
+    editor.call("PUT", city, {"name": "Toluca", "min_coverage": 100})
+    stamp = timed(editor, "GET", f"{week}/draft")["stamp"]
+    published = timed(editor, "POST", f"{week}/publish?stamp={stamp}", 201)
+    assert published["index"] == 111.111 and len(published["contributions"]) == 1
+
+
 server = start()
 try:
     login = {"name": "elena", "password": "a long password"}
@@ -268,6 +295,7 @@ try:
     check_largest_files(token, week_is_full)
     check_largest_download(token)
     span = check_long_span(token, weeks=2_600)
+    check_largest_wait(token)
 
     # What was published is really on the disk.
     server.kill()
