@@ -1,21 +1,20 @@
 # Notes
 
 ## Open questions for the owner
-- How should `?since=` show a category that has left the basket since that week? The ticket lists only
-  this week's categories, but without the points that it had, they wouldn't add up to `change`, as
-  rule 4 says they must. For now rule 4 wins: just when they wouldn't add up, each such category whose
-  points aren't 0 is listed after this week's, in order of id, with a `weight` and `matched` of 0.
+None.
 
 ## Rules that must always hold
 1. Adding an expensive store never raises the index by itself, whichever week it's added in. A
-   product is only ever compared with itself in the same store. The owner accepts one limit: in a
-   week with a figure, a newcomer joins at its category's level, even a guess or a passing high.
+   product is only ever compared with itself in the same store. The owner accepts one limit: a
+   newcomer joins at its category's level, even a guess or a passing high. In a week with no figure,
+   that's its level at the last figure.
 2. A smaller package at the same price counts as a price increase, compared as an exact fraction.
 3. A city with too few matched prices gets no published figure that week.
 4. The categories' contributions add up to the published change, to the last digit.
 5. A rejected price never reaches a figure, and nor does a suspicious one until an editor accepts it,
    as listed or `unlisted`.
-6. What readers have been given for a week never changes, and nor do the prices behind it.
+6. What readers have been given for a week never changes, and nor do the prices behind it. The
+   exception is names: a published shrink shows the current ones, so that an editor can correct one.
 7. Only the newsroom's contributors post prices, and only its editors set weights, review and publish.
 8. In a week with no figure, the prices of products already known in their stores, and not restarted,
    make no difference to any later figure.
@@ -38,7 +37,8 @@
 
 ## Other rules
 - Anyone may make an account, but it can't write or see unpublished prices until an editor gives it
-  a role. Accounts aren't deleted, and there's no reset of a forgotten password.
+  a role. Accounts aren't deleted, and there's no reset of a forgotten password. Names that look
+  alike, as with a Cyrillic letter, are allowed.
 - The account that `EDITOR_NAME` names has to be an editor as the server starts. If it isn't, or the
   name isn't set, nobody can change an editor's role until the next start. Nobody changes their own.
   It makes no difference whether that account was made by the server or through `/join`.
@@ -58,6 +58,7 @@
   file that can't be read, then bad rows, and then a sheet that would pass the week's 10,000.
 - A sheet's header is in lower case. A row that stops short has empty cells for the rest. One with more
   cells than the header makes the file unreadable, since a comma may have split a number.
+- A sheet that's valid CSV is read as such, even if a hand-typed comma or quote wasn't meant that way.
 - An empty line has a row number, and counts as blank unless it's after the last row. Nothing else in
   a blank row is checked. A row with several faults is listed for one of them.
 - In a sheet, a year has four digits, and a space may follow the `$`.
@@ -68,10 +69,13 @@
 - A product's first price in a store is never suspicious, since it moves nothing. If it's wrong by
   enough, the next one is suspicious. A smaller mistake counts as a real change.
 - A verdict can be changed until its week closes. A `restart` on any of a week's prices applies to
-  that product in that store for that week. Prices are judged against closed weeks only, and a verdict
-  stands even if an earlier week then changes the comparison, so review the weeks in order.
+  that product in that store for that week, even once that price is replaced. Prices are judged against
+  closed weeks only, and a verdict stands even if an earlier week then changes the comparison, so review
+  the weeks in order.
 - A new product's category has to be in the basket. Its category and measure never change, only an
-  editor renames a store or a product, and nothing is removed. Lists show the current names.
+  editor renames a store or a product, and nothing is removed. Lists show the current names. Another
+  brand is another product, and not a new name for this one.
+- The basket may have a category with no products, and gives no warning of it.
 - The basket and the minimums that apply to a week are those in force when it's published, unless new
   weights wait. Setting the same numbers again does nothing, and any others are new weights, even in
   the same proportions. `GET /basket` shows them at once, and each city starts them in its own week.
@@ -113,7 +117,8 @@
 - A bad `since` is refused before an unknown city or an unpublished week. The list of weeks and drafts
   ignore `since`, like any other parameter that they don't take.
 - With `since`, a category that joined the basket later, or left it and came back, has the points of
-  the weeks that it was in.
+  the weeks that it was in. Those that have left are listed just when the rest wouldn't add up without
+  them, in order of id, so two whose points cancel aren't shown.
 - Figures have three decimal places. A contribution may be rounded either way, so that they add up.
 - A category's points are kept to a billionth. So if the only categories with a match each weigh
   under a millionth of the basket, and move differently, they're weighed against each other roughly.

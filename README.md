@@ -72,6 +72,9 @@ in lower-case letters, digits and hyphens. Lists take `?limit=`, and `?from=` wi
 | | `GET /cities/:city/weeks/:week/draft` | What publishing would show, with its shrinks and a `stamp`. Both are 409 `no_prices` if the week has none, or only rejected ones |
 | | `POST /cities/:city/weeks/:week/publish` | Close the week for good. With `?stamp=`, it's 409 `draft_changed` unless the draft still has the same summary and shrinks. Any other parameter is 400, and so is a body that isn't empty or `{}` |
 
+Published shrinks show the current names of stores and products, so that an editor can correct one.
+Another brand is another product, so give it its own id.
+
 ## The change since an earlier week
 
 For a month's or a year's change, give the Monday of an earlier week, however long ago:
@@ -150,8 +153,9 @@ you like:
    weight that's in categories with a match, rounded down. The next figure compares with the prices
    from before that week, so a change that lasts counts when that product is next in a week with a
    figure. A product that's first seen in a store, or restarted, in a week with no figure is taken to
-   have had that price at the city's last figure, or at 100 if there's been none. That has a limit:
-   whatever the newcomer's own price did before it was first seen is missed.
+   have had that price at the city's last figure, or at 100 if there's been none. That has limits:
+   whatever the newcomer's own price did before it was first seen is missed, and as in step 3, it joins
+   at that figure's level even if that's a guess or a passing high.
 6. **List shrinks.** A package is listed if it's smaller than when that store last had it, and costs
    more per unit. If it costs no more, as on offer, it's watched for the next eight calendar weeks, and
    listed in the first in which its price is at least the larger package's last. Another size or a
@@ -171,6 +175,15 @@ If more are back than lost, and the week would have a figure under the last figu
 drafted and published under those, and its `contributions` show them. Otherwise the new weights start.
 Each week is judged afresh. That has a limit: **what's still a guess when new weights start can stay
 in the index.**
+
+### What else can mislead
+
+- **Stores that are checked in turn** make the index swing from week to week, if their prices have moved
+  differently.
+- **A clearance price** stays in the index if the product is never seen in that store again.
+- **A mistyped first price** is never suspicious, so its correction in a later week counts as a real
+  change, unless an editor restarts it.
+- **New weights that start during a sale** leave the index too low or too high for good once the sale ends.
 
 ## What's proved, and what's tested
 

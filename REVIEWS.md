@@ -1,5 +1,7 @@
 # Reviews
 
+The owner has settled both bugs and all 15 questions below. README.md and NOTES.md say what holds today.
+
 ## 2027-01-09, at dc14b65
 
 One bug, and none in `since` itself. Everything here was seen in the built server.
