@@ -69,7 +69,7 @@ in lower-case letters, digits and hyphens. Lists take `?limit=`, and `?from=` wi
 | | `PUT /basket`, `PUT /cities/:city` | Set the weights, or a city's `name`, `min_matches` and `min_coverage` |
 | | `GET /cities/:city/weeks/:week/suspicious` | The prices that hold up that week |
 | | `PUT /prices/:id/review` | Give any price a `verdict`: `accept`, `reject`, `restart` or `unlisted` |
-| | `GET /cities/:city/weeks/:week/draft` | What publishing would show, with its shrinks and a `stamp`. Both are 409 `no_prices` if the week has none, or only rejected ones |
+| | `GET /cities/:city/weeks/:week/draft` | What publishing would show, with its shrinks and a `stamp`. This and publishing are 409 `no_prices` if the week has none, or only rejected ones |
 | | `POST /cities/:city/weeks/:week/publish` | Close the week for good. With `?stamp=`, it's 409 `draft_changed` unless the draft still has the same summary and shrinks. Any other parameter is 400, and so is a body that isn't empty or `{}` |
 
 Published shrinks show the current names of stores and products, so that an editor can correct one.
@@ -224,8 +224,9 @@ The proofs trust the store's tables and indexes. They share these gaps, which ar
   or a higher price is an increase, and goes into its category's mean as that fraction.
 - Making any packages smaller never makes that week's index lower. That the index goes up is only
   tested, since a tiny rise can be rounded away.
-- Closing a week lists a package in just two cases. Either it's smaller than when that store last had
-  it and costs more per unit, or it's being watched and is back at the larger package's price.
+- Unless its price is `unlisted`, closing a week lists a package in just two cases. Either it's smaller
+  than when that store last had it and costs more per unit, or it's being watched and is back at the
+  larger package's price.
 - An `unlisted` price is never listed, and leaves no watch. It goes into that week's figure, and is
   saved for later ones, just as if it had been accepted. That whole histories then agree is only tested.
 - A listed package is smaller and dearer per unit than the one beside it, and is shown with both
@@ -306,7 +307,7 @@ The proofs trust the store's tables and indexes. They share these gaps, which ar
 Checked on every write, and tested, but not proved: the limit of 10,000 prices a week.
 
 Also tested: the whole server against a separate model of the method, with its suspicious prices and
-shrinks, and with categories that leave the basket and come back; sheets and `since` against models of
+shrinks, with new weights that wait, and with categories that leave the basket and come back; sheets and `since` against models of
 their own; each route against each role; and races, crashes and disk failures while posting, sending a
 sheet and publishing. The built program is given weeks of 10,000 prices, also with new weights, sheets of 4 MB, a download of
 80,000 rows and a `since` across 2,600 figures of 200 categories. Publishing takes about a tenth of a
