@@ -57,7 +57,7 @@ fn start_naming(name: Str) {
 
 test "only the editor whom the operator names can take away an editor's role" {
   role = each(Role.reader, Role.contributor)
-  with_puebla(min_matches: 1, (elena, _) => {
+  with_puebla((elena, _) => {
     ((beto, beto_id), (_, carla_id), elena_id) = (appoint("beto"), appoint("carla"), id_of("elena"))
     _ = index_after(beto, 0, ["centro milk 20 1000"])
     expect index_after(beto, 1, ["centro milk 22 1000"]) == "110.000"

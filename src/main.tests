@@ -10,7 +10,8 @@ with scenarios
 // The newsroom shares all of its data, so these tests are about roles.
 fn set_up_newsroom(name: Str) -> Customer {
   (elena, reporter, reader) = (editor(), contributor(name), sign_up("{name}-reader"))
-  newsroom.set_up_puebla(elena, min_matches: 1)
+  newsroom.add_catalog(elena)
+  newsroom.add_city(elena, "puebla")
 
   // This runs twice on one server, so it goes on from the weeks that are closed.
   closed = elena.get("/cities/puebla/weeks").int_at("items.size")

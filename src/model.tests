@@ -3,13 +3,11 @@
 import random
 import server/scenarios { TestClient, anonymous }
 import ./newsroom {
-  add_ham, set_basket, set_min_coverage, date_in, expect_no_prices, give_verdict, post_price,
+  categories, set_random_basket, stores, date_in, expect_no_prices, give_verdict, post_price,
   products, publish_week, week_path, with_puebla,
 }
 
 with scenarios
-
-const categories: List<Text> = ["dairy", "grains", "meat"]
 
 data Posted {
   id: Text = "",
@@ -197,9 +195,9 @@ fn Model.close_week(edit self, week: Int, posts: [Posted]) -> List<F64>? {
 }
 
 fn random_post(edit rng: random.Rng) -> Posted {
-  (product, category, _) = products.get(rng.below(products.size + 1)) else ("ham", "meat", "g")
+  (product, category, _) = products[rng.below(products.size)]
   Posted {
-    store: ["centro", "norte", "gourmet"][rng.below(3)],
+    store: stores[rng.below(stores.size)],
     product,
     category,
     day: rng.below(7),
@@ -212,18 +210,6 @@ fn random_post(edit rng: random.Rng) -> Posted {
       else => ""
     },
   }
-}
-
-// Returns a basket of one to three categories. Each week's weights differ from any before, so they
-// always make a new basket.
-fn random_weights(week: Int, edit rng: random.Rng) -> Map<Text, Int> {
-  var weights = Map<Text, Int>()
-  kept = categories[rng.below(categories.size)]
-  for category in categories {
-    if category == kept or rng.below(2) == 0 { weights[category] = 1 + week + 8 * rng.below(3) }
-  }
-
-  weights
 }
 
 // The model isn't told that the gourmet store charges 37 times as much, since that mustn't matter.
@@ -292,15 +278,10 @@ test "the server publishes what a plain model works out" (seed: u64) {
     min_coverage: [0, 0, 50, 75, 100][rng.below(5)],
   }
 
-  with_puebla(model.min_matches, (elena, _) => {
-    add_ham(elena)
-    set_min_coverage(elena, model.min_coverage)
+  with_puebla(min_matches: model.min_matches, min_coverage: model.min_coverage, (elena, _) => {
     var all_shrinks = List<Text>()
     for week in 0..8 {
-      if week == 0 or rng.below(3) == 0 {
-        model.weights = random_weights(week, edit rng)
-        set_basket(elena, model.weights)
-      }
+      if week == 0 or rng.below(3) == 0 { model.weights = set_random_basket(elena, edit rng) }
 
       var posts = List<Posted>()
       for _ in 0..rng.below(12) { posts.push(send(elena, week, random_post(edit rng))) }
@@ -338,7 +319,7 @@ test "the server publishes what a plain model works out" (seed: u64) {
 test "the server lists the model's shrinks when sizes last and weeks are skipped" (seed: u64) {
   var rng = random.new(seed)
   var model = Model { min_matches: 1 + rng.below(3), min_coverage: 0 }
-  with_puebla(model.min_matches, (elena, _) => {
+  with_puebla(basket: "dairy 1, grains 3", min_matches: model.min_matches, (elena, _) => {
     model.weights = Map.of_pairs([("dairy", 1), ("grains", 3)])
     var week = -100, all_shrinks = List<Text>()
     for _ in 0..12 {

@@ -1,6 +1,7 @@
 // Steps that the tests of the whole server share. They run it on a simulated network, disk and
 // clock, which starts on Monday 2027-03-01 at 09:00 UTC.
 import json
+import random
 import time { Date }
 import server/scenarios { Reply, TestClient, anonymous, as_user }
 import ./main
@@ -30,55 +31,90 @@ pub fn hire(name: Str) -> (TestClient, Text) {
 
 pub fn contributor(name: Str) -> TestClient { hire(name).0 }
 
-// The id, category and measure of each product that `set_up_puebla` adds.
+// Every scene's newsroom has these. A product has its id, its category and its measure.
+pub const categories: List<Text> = ["dairy", "grains", "meat"]
+pub const stores: List<Text> = ["centro", "norte", "gourmet"]
+
 pub const products: List<(Text, Text, Text)> = [
   ("milk", "dairy", "ml"),
   ("eggs", "dairy", "piece"),
   ("rice", "grains", "g"),
   ("beans", "grains", "g"),
+  ("ham", "meat", "g"),
 ]
 
-// Adds the city, three stores and the products. Dairy is a quarter of the basket. The city asks for
-// no coverage, so that a test needn't check every category.
-pub fn set_up_puebla(elena: TestClient, min_matches: Int) {
-  city = json.object().put("name", "Puebla").put("min_matches", min_matches).put("min_coverage", 0)
-  expect elena.put("/cities/puebla", city.finish()).status() == 200
-  expect elena.put("/basket", `{"weights":{"dairy":1,"grains":3}}`).status() == 200
-  for id in ["centro", "norte", "gourmet"] {
-    store = json.object().put("name", id.upper_ascii())
-    expect elena.put("/cities/puebla/stores/{id}", store.finish()).status() == 200
-  }
-
-  for (id, category, measure) in products {
-    product =
-      json.object().put("name", id.upper_ascii()).put("category", category).put("measure", measure)
-    expect elena.put("/products/{id}", product.finish()).status() == 200
-  }
+// Runs a scene in Puebla, which is given the editor and a contributor. A test names only the
+// settings that it depends on. By default one match makes a figure, whatever it covers, so that a
+// test needn't check every category.
+pub fn with_puebla(
+  basket: Str = "dairy 1, grains 3",
+  min_matches: Int = 1,
+  min_coverage: Int = 0,
+  scene: fn(TestClient, TestClient),
+) {
+  with_server(() => {
+    elena = editor()
+    add_catalog(elena)
+    set_basket(elena, basket)
+    add_city(elena, "puebla", min_matches, min_coverage)
+    scene(elena, contributor("ana"))
+  })
 }
 
-pub fn set_basket(elena: TestClient, weights: Map<Text, Int>) {
-  expect elena.put("/basket", json.object().put("weights", weights).finish()).status() == 200
+// A new product's category has to be in the basket, so this leaves them all there.
+pub fn add_catalog(elena: TestClient) {
+  set_basket(elena, categories.map(category => "{category} 1").join(", "))
+  for (id, category, measure) in products { put_product(elena, id, category, measure) }
+}
+
+// Adds or renames a product. Like a city or a store, it's named by its id in capitals by default.
+pub fn put_product(client: TestClient, id: Str, category: Str, measure: Str, name: Str? = none) {
+  product = json.object()
+    .put("name", name else id.upper_ascii())
+    .put("category", category)
+    .put("measure", measure)
+  expect client.put("/products/{id}", product.finish()).status() == 200
+}
+
+// Adds a city with the usual stores.
+pub fn add_city(elena: TestClient, id: Str, min_matches: Int = 1, min_coverage: Int = 0) {
+  city = json.object()
+    .put("name", id.upper_ascii())
+    .put("min_matches", min_matches)
+    .put("min_coverage", min_coverage)
+  expect elena.put("/cities/{id}", city.finish()).status() == 200
+  for store in stores {
+    body = json.object().put("name", store.upper_ascii())
+    expect elena.put("/cities/{id}/stores/{store}", body.finish()).status() == 200
+  }
 }
 
 pub fn set_min_coverage(elena: TestClient, percent: Int) {
-  city = json.object().put("name", "Puebla").put("min_coverage", percent)
+  city = json.object().put("name", "PUEBLA").put("min_coverage", percent)
   expect elena.put("/cities/puebla", city.finish()).int_at("min_coverage") == percent
 }
 
-// Puts meat in the basket, with one product.
-pub fn add_ham(elena: TestClient) {
-  expect elena.put("/basket", `{"weights":{"dairy":1,"grains":3,"meat":1}}`).status() == 200
-  expect elena.put("/products/ham", `{"name":"HAM","category":"meat","measure":"g"}`).status()
-    == 200
+// Sets weights that are written as in "dairy 3, meat 1".
+pub fn set_basket(elena: TestClient, basket: Str) {
+  var weights = json.object()
+  for item in basket.split(',') {
+    [category, weight] = item.words().list() else panic("a category is followed by its weight")
+    weights = weights.put(category, number(weight))
+  }
+
+  expect elena.put("/basket", json.object().object("weights", weights).finish()).status() == 200
 }
 
-// Runs a scene in Puebla, which is given the editor and a contributor.
-pub fn with_puebla(min_matches: Int, scene: fn(TestClient, TestClient)) {
-  with_server(() => {
-    elena = editor()
-    set_up_puebla(elena, min_matches)
-    scene(elena, contributor("ana"))
-  })
+// Sets a basket of one to three categories, and returns its weights.
+pub fn set_random_basket(elena: TestClient, edit rng: random.Rng) -> Map<Text, Int> {
+  var weights = Map<Text, Int>()
+  kept = categories[rng.below(categories.size)]
+  for category in categories {
+    if category == kept or rng.below(2) == 0 { weights[category] = 1 + rng.below(24) }
+  }
+
+  set_basket(elena, weights.map((category, weight) => "{category} {weight}").join(", "))
+  weights
 }
 
 // Week 0 begins on 2027-01-04, and week 7 is the last that has ended when a scene starts.
@@ -137,28 +173,8 @@ pub fn give_verdict(client: TestClient, id: Str, verdict: Str) -> Reply {
   client.put("/prices/{id}/review", json.object().put("verdict", verdict).finish())
 }
 
-// Runs a scene in a city that needs one match and the default coverage, with milk and ham.
-pub fn with_milk_and_ham(dairy: Int, meat: Int, scene: fn(TestClient)) {
-  with_server(() => {
-    elena = editor()
-    expect elena.put("/cities/puebla", `{"name":"Puebla","min_matches":1}`).status() == 200
-    set_basket(elena, Map.of_pairs([("dairy", dairy), ("meat", meat)]))
-    for (path, body) in [
-      ("/cities/puebla/stores/centro", `{"name":"Centro"}`),
-      ("/cities/puebla/stores/norte", `{"name":"Norte"}`),
-      ("/cities/puebla/stores/lujo", `{"name":"Lujo"}`),
-      ("/products/milk", `{"name":"Leche","category":"dairy","measure":"ml"}`),
-      ("/products/ham", `{"name":"Jamón","category":"meat","measure":"g"}`),
-    ] {
-      expect elena.put(path, body).status() == 200
-    }
-
-    scene(elena)
-  })
-}
-
 pub fn milk_at(pesos: Int) -> List<Text> { ["centro milk {pesos} 1000"] }
 
 pub const ham: List<Text> = ["centro ham 20 1000"]
-pub const lujo_ham: List<Text> = ["lujo ham 60 1000"]
+pub const gourmet_ham: List<Text> = ["gourmet ham 60 1000"]
 pub const milk_and_ham = milk_at(20) + ham

@@ -9,7 +9,7 @@ const milk = `{"city":"puebla","store":"centro","product":"milk","date":"2027-01
 const first_week = "/cities/puebla/weeks/2027-01-04/prices"
 
 test "a price is saved in its product's measure, under the Monday of its week" {
-  with_puebla(min_matches: 1, (_, ana) => {
+  with_puebla((_, ana) => {
     posted = ana.post("/prices", milk)
     expect posted.status() == 201
     expect posted.contains(`"price":28.50,"size":946.000,"unit":"ml"`)
@@ -25,7 +25,7 @@ test "a price is saved in its product's measure, under the Monday of its week" {
 }
 
 test "a bad price is refused, and the reply names the field" {
-  with_puebla(min_matches: 1, (_, ana) => {
+  with_puebla((_, ana) => {
     for (good, bad, field) in [
       ("puebla", "leon", "city"),
       ("centro", "nowhere", "store"),
@@ -49,7 +49,7 @@ test "a bad price is refused, and the reply names the field" {
 }
 
 test "a date before 1900 is refused, alone or in a sheet" {
-  with_puebla(min_matches: 1, (_, ana) => {
+  with_puebla((_, ana) => {
     for date in ["0026-11-02", "0001-01-01", "1899-12-31"] {
       refused = ana.post("/prices", milk.replace("2027-01-10", date))
       expect refused.status() == 400 and refused.text_at("field") == "date"
@@ -69,7 +69,7 @@ fn post_once(client: TestClient, key: Int) -> scenarios.Reply {
 }
 
 test "whatever fails, an acknowledged price is kept and a retry doesn't save it twice" {
-  with_puebla(min_matches: 1, (_, ana) => {
+  with_puebla((_, ana) => {
     replies = simulate(() => tasks.map_index(3, key => post_once(ana, key)))
     saved = ana.get(first_week)
     for posted in replies {

@@ -2,8 +2,8 @@
 import server/scenarios { TestClient, anonymous }
 import server/two_worlds
 import ./newsroom {
-  contributor, date_in, editor, give_verdict, index_after, post_price, publish_week, set_up_puebla,
-  sign_up, week_path, with_server,
+  contributor, date_in, editor, give_verdict, index_after, post_price, publish_week, add_catalog,
+  add_city, sign_up, week_path, with_server,
 }
 
 with scenarios
@@ -11,7 +11,8 @@ with scenarios
 // Publishes two weeks and a shrink, and returns the editor.
 fn open_newsroom() -> TestClient {
   elena = editor()
-  set_up_puebla(elena, min_matches: 1)
+  add_catalog(elena)
+  add_city(elena, "puebla")
   _ = index_after(elena, 0, ["centro rice 30 1000"])
   expect index_after(elena, 1, ["centro rice 30 900"]) == "111.111"
   elena

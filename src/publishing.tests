@@ -1,8 +1,8 @@
 import tasks
 import server/scenarios { TestClient, anonymous, start }
 import ./newsroom {
-  add_ham, date_in, editor, give_verdict, set_basket, set_min_coverage, index_after, post_price,
-  post_prices, publish_week, week_path, with_puebla, with_server,
+  add_city, put_product, date_in, editor, give_verdict, set_basket, set_min_coverage, index_after,
+  post_price, post_prices, publish_week, week_path, with_puebla, with_server,
 }
 
 with scenarios
@@ -29,7 +29,7 @@ test "readers get a week's index and contributions once it's published" {
 }
 
 test "weeks are published once, in order, and after they've ended" {
-  with_puebla(min_matches: 1, (elena, ana) => {
+  with_puebla((elena, ana) => {
     for week in [0, 1, 4] { _ = post_prices(ana, week, ["centro milk 25 1000"]) }
     expect publish_week(elena, 1).text_at("message") == "publish the week of 2027-01-04 first"
     expect publish_week(elena, 0).status() == 201
@@ -49,7 +49,7 @@ test "weeks are published once, in order, and after they've ended" {
 test "a week with no prices, or only rejected ones, can only be passed over" {
   (december, september) = (-2, -16)  // the weeks of 2026-12-21 and 2026-09-14
   has_a_rejected_price = each(false, true)
-  with_puebla(min_matches: 1, (elena, ana) => {
+  with_puebla((elena, ana) => {
     if has_a_rejected_price {
       _ = give_verdict(elena, post_prices(ana, december, ["centro milk 20 1000"])[0], "reject")
     }
@@ -79,7 +79,7 @@ test "having no basket is refused before having no prices" {
 }
 
 test "a shelf counts once a week, by its latest date and then its last post" {
-  with_puebla(min_matches: 1, (elena, ana) => {
+  with_puebla((elena, ana) => {
     _ = index_after(elena, 0, ["centro milk 100 1000"])
     for (day, price) in [(1, 101), (3, 102), (3, 103), (2, 104)] {
       expect post_price(ana, date_in(1, day), "centro milk {price} 1000").status() == 201
@@ -91,7 +91,7 @@ test "a shelf counts once a week, by its latest date and then its last post" {
 }
 
 test "an expensive store never raises the index by opening, staying, closing or coming back" {
-  with_puebla(min_matches: 1, (elena, _) => {
+  with_puebla((elena, _) => {
     usual: List<Text> = ["centro milk 30 1000", "centro rice 33 1000"]
     with_gourmet = usual + ["gourmet milk 90 1000", "gourmet rice 500 1000", "gourmet eggs 99 6"]
     _ = index_after(elena, 0, ["centro milk 25 1000", "centro rice 30 1000"])
@@ -102,7 +102,7 @@ test "an expensive store never raises the index by opening, staying, closing or 
 }
 
 test "a product that comes back doesn't count its category's rise a second time" {
-  with_puebla(min_matches: 1, (elena, _) => {
+  with_puebla((elena, _) => {
     _ = index_after(elena, 0, ["centro milk 20 1000", "norte milk 30 1000"])
     expect index_after(elena, 1, ["centro milk 22 1000"]) == "110.000"
     expect index_after(elena, 2, ["centro milk 22 1000", "norte milk 33 1000"]) == "110.000"
@@ -112,27 +112,23 @@ test "a product that comes back doesn't count its category's rise a second time"
 test "a category that comes back to the basket doesn't count the others' rise a second time" {
   // It leaves either before the city's first figure, or after it.
   leaves_in = each(1, 2)
-  with_puebla(min_matches: 1, (elena, _) => {
-    add_ham(elena)
+  with_puebla(basket: "dairy 1, grains 3, meat 1", (elena, _) => {
     for week in 0..leaves_in {
       _ = index_after(elena, week, ["centro milk 20 1000", "centro ham 20 1000"])
     }
 
-    set_basket(elena, Map.of_pairs([("dairy", 1)]))
+    set_basket(elena, "dairy 1")
     expect index_after(elena, 2, ["centro milk 30 1000"]) == "150.000"
 
     // Every price has now risen by half since it was first seen.
-    set_basket(elena, Map.of_pairs([("dairy", 1), ("meat", 1)]))
+    set_basket(elena, "dairy 1, meat 1")
     expect index_after(elena, 3, ["centro milk 30 1000", "centro ham 30 1000"]) == "150.000"
   })
 }
 
 test "a smaller package raises the index even if only a very light category has a match" {
-  with_puebla(min_matches: 1, (elena, _) => {
-    var weights = Map<Text, Int>()
-    weights["dairy"] = 1
-    for at in 1..200 { weights["other-{at}"] = 1_000_000 }
-    set_basket(elena, weights)
+  others = List.filled_by(199, at => "other-{at} 1000000")
+  with_puebla(basket: "dairy 1, {others.join(", ")}", (elena, _) => {
     _ = index_after(elena, 0, ["centro milk 20 1000"])
     expect index_after(elena, 1, ["centro milk 20 999.5"]) == "100.050"
     expect index_after(elena, 2, ["centro milk 20 999"]) == "100.100"
@@ -159,11 +155,11 @@ test "a week with too few matches shows readers no figure, and its changes count
 }
 
 test "new weights and new minimums leave published weeks alone" {
-  with_puebla(min_matches: 1, (elena, _) => {
+  with_puebla((elena, _) => {
     _ = index_after(elena, 0, ["centro milk 20 1000", "centro rice 20 1000"])
     _ = index_after(elena, 1, ["centro milk 24 1000", "centro rice 20 1000"])
     published = anonymous().get("/cities/puebla/weeks").body
-    expect elena.put("/basket", `{"weights":{"dairy":9,"grains":1}}`).status() == 200
+    set_basket(elena, "dairy 9, grains 1")
     expect elena.put("/cities/puebla", `{"name":"Puebla","min_matches":3}`).status() == 200
     set_min_coverage(elena, 100)
     expect anonymous().get("/cities/puebla/weeks").body == published
@@ -171,11 +167,9 @@ test "new weights and new minimums leave published weeks alone" {
 }
 
 test "one city's prices and closed weeks don't reach another" {
-  with_puebla(min_matches: 1, (elena, _) => {
+  with_puebla((elena, _) => {
     other = each("leon", "puebla-sur")
-    city = `{"name":"Otra","min_matches":1,"min_coverage":0}`
-    expect elena.put("/cities/{other}", city).status() == 200
-    expect elena.put("/cities/{other}/stores/centro", `{"name":"Centro"}`).status() == 200
+    add_city(elena, other)
     _ = index_after(elena, 1, ["centro milk 20 1000"])
     expect index_after(elena, 2, ["centro milk 22 1000"]) == "110.000"
     _ = post_prices(elena, 3, ["centro milk 24 1000"])
@@ -197,7 +191,7 @@ test "one city's prices and closed weeks don't reach another" {
 }
 
 test "a price that races with publishing is either counted or refused, and one editor wins" {
-  with_puebla(min_matches: 1, (elena, ana) => {
+  with_puebla((elena, ana) => {
     _ = index_after(elena, 0, ["centro milk 20 1000"])
     _ = post_prices(ana, 1, ["centro milk 22 1000"])
     statuses = simulate(only: [], () => tasks.map_index(3, caller => {
@@ -215,7 +209,7 @@ test "a price that races with publishing is either counted or refused, and one e
 }
 
 test "whatever fails as a week is published, it's chained exactly once" {
-  with_puebla(min_matches: 1, (elena, ana) => {
+  with_puebla((elena, ana) => {
     _ = index_after(elena, 0, ["centro milk 20 1000"])
     _ = post_prices(ana, 1, ["centro milk 20 800"])
     attempt = simulate(() => publish_week(elena, 1))
@@ -244,8 +238,7 @@ fn publish_with(elena: TestClient, week: Int, stamp: Str) -> scenarios.Reply {
 }
 
 test "a stamp publishes the draft that gave it or nothing, even after a restart" {
-  with_puebla(min_matches: 1, (elena, ana) => {
-    set_basket(elena, Map.of_pairs([("grains", 1)]))
+  with_puebla(basket: "grains 1", (elena, ana) => {
     _ = index_after(elena, 0, ["centro rice 30 1000"])
     _ = post_prices(ana, 1, ["centro rice 30 1000"])
     drafted = elena.get("{week_path(1)}/draft")
@@ -267,8 +260,7 @@ test "a stamp publishes the draft that gave it or nothing, even after a restart"
 }
 
 test "a stamp that's in the wrong place closes nothing" {
-  with_puebla(min_matches: 1, (elena, ana) => {
-    set_basket(elena, Map.of_pairs([("dairy", 1)]))
+  with_puebla(basket: "dairy 1", (elena, ana) => {
     _ = index_after(elena, 0, ["centro milk 20 1000"])
     _ = post_prices(ana, 1, ["centro milk 20 1000"])
     stale = stamp_for(elena, 1)
@@ -292,7 +284,7 @@ test "a stamp that's in the wrong place closes nothing" {
 }
 
 test "an empty object may have spaces, and a misplaced stamp is refused before the week is looked at" {
-  with_puebla(min_matches: 1, (elena, ana) => {
+  with_puebla((elena, ana) => {
     _ = post_prices(ana, 0, ["centro milk 20 1000"])
     path = "{week_path(0)}/publish"
     for body in [" ", "null", "[]", "\{}\{}", `{"stamp":null}`] {
@@ -330,7 +322,7 @@ test "a week closes just when nothing is sent but the right stamp, in the right 
   parameters: [Parameter?; 2],
   sent: Sent,
 ) {
-  with_puebla(min_matches: 1, (elena, ana) => {
+  with_puebla((elena, ana) => {
     _ = index_after(elena, 0, ["centro milk 20 1000"])
     _ = post_prices(ana, 1, ["centro milk 20 1000"])
     stale = stamp_for(elena, 1)
@@ -370,11 +362,9 @@ test "a week closes just when nothing is sent but the right stamp, in the right 
 }
 
 test "a stamp from another week or city is refused, and so is a made-up or an empty one" {
-  with_puebla(min_matches: 1, (elena, _) => {
+  with_puebla((elena, _) => {
     // Each of these drafts has one first price, so they differ in nothing else.
-    expect elena.put("/cities/leon", `{"name":"León","min_matches":1,"min_coverage":0}`).status()
-      == 200
-    expect elena.put("/cities/leon/stores/centro", `{"name":"Centro"}`).status() == 200
+    add_city(elena, "leon")
     sheet = "store,product,date,price,size,unit\ncentro,milk,{date_in(0)},20,1,l"
     expect elena.post("/cities/leon/weeks/{date_in(0)}/sheet", sheet, :text).status() == 200
     other_city = elena.get("/cities/leon/weeks/{date_in(0)}/draft").text_at("stamp")
@@ -399,10 +389,10 @@ test "a stamp covers the coverage, its minimum, and the size, date and name in a
     stamp = stamp_for(elena, 1)
     match change {
       0 => set_min_coverage(elena, 50)
-      1 => set_basket(elena, Map.of_pairs([("grains", 1)]))
+      1 => set_basket(elena, "grains 1")
       2 => _ = post_prices(ana, 1, ["centro rice 30 800"])
       3 => _ = post_price(ana, date_in(1, 3), "centro rice 30 900")
-      else => _ = elena.put("/products/rice", `{"name":"Otro","category":"grains","measure":"g"}`)
+      else => put_product(elena, "rice", "grains", "g", name: "Otro")
     }
 
     expect publish_with(elena, 1, stamp).text_at("error") == "draft_changed"
@@ -410,7 +400,7 @@ test "a stamp covers the coverage, its minimum, and the size, date and name in a
 }
 
 test "a stamp outlasts prices that change nothing in its draft but the order of the shrinks" {
-  with_puebla(min_matches: 1, (elena, ana) => {
+  with_puebla((elena, ana) => {
     _ = index_after(elena, 0, ["centro rice 30 1000", "centro milk 25 1000"])
     first = post_prices(ana, 1, ["centro rice 30 900", "centro milk 25 900"])[0]
     stamp = stamp_for(elena, 1)
@@ -421,7 +411,7 @@ test "a stamp outlasts prices that change nothing in its draft but the order of 
 }
 
 test "every other refusal comes before a wrong stamp's" {
-  with_puebla(min_matches: 1, (elena, ana) => {
+  with_puebla((elena, ana) => {
     _ = index_after(elena, 0, ["centro milk 0.01 1000000"])
     id = post_prices(ana, 1, ["centro milk 100000 0.001"])[0]
     expect publish_with(ana, 1, "wrong").status() == 403
@@ -434,7 +424,7 @@ test "every other refusal comes before a wrong stamp's" {
 }
 
 test "a price that races with a stamp is never published unseen" {
-  with_puebla(min_matches: 1, (elena, ana) => {
+  with_puebla((elena, ana) => {
     _ = index_after(elena, 0, ["centro milk 20 1000"])
     _ = post_prices(ana, 1, ["centro milk 22 1000"])
     stamp = stamp_for(elena, 1)

@@ -14,7 +14,7 @@ test "a suspicious price holds up its week until an editor decides" {
     ("reject", "100.000"),
     ("restart", "100.000"),
   )
-  with_puebla(min_matches: 1, (elena, ana) => {
+  with_puebla((elena, ana) => {
     _ = index_after(elena, 0, ["centro milk 25 1000", "norte milk 25 1000"])
     id = post_prices(ana, 1, ["centro milk 100 1000", "norte milk 25 1000"])[0]
     listed = suspicious(elena, 1)
@@ -32,7 +32,7 @@ test "a suspicious price holds up its week until an editor decides" {
 }
 
 test "rejecting a price uncovers the one before it, which may be suspicious too" {
-  with_puebla(min_matches: 1, (elena, ana) => {
+  with_puebla((elena, ana) => {
     _ = index_after(elena, 0, ["centro milk 25 1000"])
     ids = post_prices(ana, 1, ["centro milk 30 1000", "centro milk 3 1000", "centro milk 26 1000"])
     expect suspicious(elena, 1).int_at("items.size") == 0
@@ -44,7 +44,7 @@ test "rejecting a price uncovers the one before it, which may be suspicious too"
 }
 
 test "a restart gets past a typing error in a product's first price" {
-  with_puebla(min_matches: 1, (elena, ana) => {
+  with_puebla((elena, ana) => {
     _ = index_after(elena, 0, ["centro milk 2500 1000"])
     ids = post_prices(ana, 1, ["centro milk 24 1000", "centro milk 25 1000"])
     _ = give_verdict(elena, ids[0], "restart")
@@ -63,7 +63,7 @@ test "a jump that's accepted in a week with no figure counts later, with no seco
 }
 
 test "a week whose prices were all rejected may be passed over" {
-  with_puebla(min_matches: 1, (elena, ana) => {
+  with_puebla((elena, ana) => {
     _ = give_verdict(elena, post_prices(ana, -500, ["centro milk 25 1000"])[0], "reject")
     _ = post_prices(ana, 0, ["centro milk 25 1000"])
     expect publish_week(elena, 0).status() == 201
@@ -71,7 +71,7 @@ test "a week whose prices were all rejected may be passed over" {
 }
 
 test "an accepted price that the index can't hold is refused, and can be taken back" {
-  with_puebla(min_matches: 1, (elena, ana) => {
+  with_puebla((elena, ana) => {
     _ = index_after(elena, 0, ["centro milk 0.01 1000000"])
     id = post_prices(ana, 1, ["centro milk 100000 0.001"])[0]
     _ = give_verdict(elena, id, "accept")

@@ -3,10 +3,7 @@
 import json
 import random
 import server/scenarios { TestClient }
-import ./newsroom {
-  date_in, editor, give_verdict, hire, post_price, publish_week, set_up_puebla, week_path,
-  with_server,
-}
+import ./newsroom { date_in, give_verdict, hire, post_price, publish_week, week_path, with_puebla }
 import ./sheet_cases { counts, left_in, send_to, warnings }
 
 with scenarios
@@ -132,10 +129,8 @@ fn check_sheet(
 
 test "sheets do what a plain model says, among single prices and rejections" (seed: u64) {
   var rng = random.new(seed)
-  with_server(() => {
-    elena = editor()
-    set_up_puebla(elena, min_matches: 1)
-    reporters = [hire("ana"), hire("beto")]
+  with_puebla((elena, _) => {
+    reporters = [hire("beto"), hire("carla")]
     var all = List<Posted>(), week = -40
     for round in 0..4 {
       for _ in 0..rng.below(6) {

@@ -2,24 +2,16 @@
 import random
 import server/scenarios { TestClient, anonymous }
 import ./newsroom {
-  editor, expect_no_prices, give_verdict, ham, index_after, indexes, lujo_ham, milk_and_ham,
-  milk_at, post_prices, set_min_coverage, week_path, with_milk_and_ham, with_server,
+  expect_no_prices, give_verdict, ham, index_after, indexes, gourmet_ham, milk_and_ham, milk_at,
+  post_prices, put_product, week_path, with_puebla,
 }
 
 with scenarios
 
-// Runs a scene in a city that needs 10 matches, with the products p0 to p9 in one category.
+// Runs a scene in which Puebla needs 10 matches, and the basket is just the products p0 to p9.
 fn with_ten_products(scene: fn(TestClient)) {
-  with_server(() => {
-    elena = editor()
-    expect elena.put("/cities/puebla", `{"name":"Puebla","min_matches":10}`).status() == 200
-    expect elena.put("/basket", `{"weights":{"food":1}}`).status() == 200
-    for store in ["centro", "lujo"] {
-      expect elena.put("/cities/puebla/stores/{store}", `{"name":"Tienda"}`).status() == 200
-    }
-
-    product = `{"name":"Producto","category":"food","measure":"g"}`
-    for at in 0..10 { expect elena.put("/products/p{at}", product).status() == 200 }
+  with_puebla(basket: "food 1", min_matches: 10, min_coverage: 75, (elena, _) => {
+    for at in 0..10 { put_product(elena, "p{at}", "food", "g") }
     scene(elena)
   })
 }
@@ -30,14 +22,14 @@ fn all_ten(store: Str, pesos: Int) -> List<Text> {
 
 const usual = all_ten("centro", 20)
 const dearer = all_ten("centro", 22)
-const lujo = all_ten("lujo", 60)
+const gourmet = all_ten("gourmet", 60)
 
 fn matched_in(week: Int) -> Int { anonymous().get(week_path(week)).int_at("matched") }
 
 test "a store that's added in a thin week doesn't keep that week's passing rise or sale" {
   holiday: List<Text> = ["centro p0 {each(28, 14)} 1000"]
   with_ten_products(elena => {
-    expect indexes(elena, [usual, usual, holiday + lujo, usual + lujo, usual + lujo])
+    expect indexes(elena, [usual, usual, holiday + gourmet, usual + gourmet, usual + gourmet])
       == ["null", "100.000", "null", "100.000", "100.000"]
     expect matched_in(2) == 1 and matched_in(3) == 20
   })
@@ -46,14 +38,14 @@ test "a store that's added in a thin week doesn't keep that week's passing rise 
 test "a thin week's rise that lasts counts for that product alone" {
   risen: List<Text> = ["centro p0 28 1000"]
   with_ten_products(elena => {
-    expect indexes(elena, [usual, usual, risen + lujo, risen + usual[1..] + lujo])
+    expect indexes(elena, [usual, usual, risen + gourmet, risen + usual[1..] + gourmet])
       == ["null", "100.000", "null", "101.697"]
   })
 }
 
 test "a store that's added before the city's first figure joins at 100" {
   with_ten_products(elena => {
-    expect indexes(elena, [[usual[0]], lujo + ["centro p0 28 1000"], lujo + [usual[0]]])
+    expect indexes(elena, [[usual[0]], gourmet + ["centro p0 28 1000"], gourmet + [usual[0]]])
       == ["null", "null", "100.000"]
     expect matched_in(2) == 11
   })
@@ -61,13 +53,14 @@ test "a store that's added before the city's first figure joins at 100" {
 
 test "a store that's added in a thin week joins at the last figure, and its later shrink counts" {
   with_ten_products(elena => {
-    shrunk = dearer + ["lujo p0 60 900"] + lujo[1..]
-    expect indexes(elena, [usual, dearer, lujo + ["centro p0 28 1000"], shrunk])
+    shrunk = dearer + ["gourmet p0 60 900"] + gourmet[1..]
+    expect indexes(elena, [usual, dearer, gourmet + ["centro p0 28 1000"], shrunk])
       == ["null", "110.000", "null", "110.581"]
 
     listed = anonymous().get("/cities/puebla/shrinks")
     expect listed.int_at("items.size") == 1 and listed.text_at("items.0.unit_price_ratio") == "10/9"
-    expect listed.text_at("items.0.store") == "lujo" and listed.text_at("items.0.product") == "p0"
+    expect listed.text_at("items.0.store") == "gourmet"
+      and listed.text_at("items.0.product") == "p0"
   })
 }
 
@@ -85,15 +78,15 @@ test "a product that's restarted in a thin week joins at the last figure" {
 
 test "a store that's added in a week with a figure joins at that figure" {
   with_ten_products(elena => {
-    expect indexes(elena, [usual, usual, dearer + lujo, dearer + lujo])
+    expect indexes(elena, [usual, usual, dearer + gourmet, dearer + gourmet])
       == ["null", "100.000", "110.000", "110.000"]
     expect matched_in(2) == 10 and matched_in(3) == 20
   })
 }
 
-// Centro's ten products are shelves 0 to 9, and lujo's are 10 to 19.
+// Centro's ten products are shelves 0 to 9, and gourmet's are 10 to 19.
 fn post_reviewed(elena: TestClient, week: Int, shelf: Int, pesos: Int, verdict: Str = "accept") {
-  store = if shelf < 10 { "centro" } else { "lujo" }
+  store = if shelf < 10 { "centro" } else { "gourmet" }
   id = post_prices(elena, week, ["{store} p{shelf % 10} {pesos} 1000"])[0]
   expect give_verdict(elena, id, verdict).status() == 200
 }
@@ -141,18 +134,25 @@ fn coverage_in(week: Int) -> Int { anonymous().get(week_path(week)).int_at("cove
 
 test "a store that's added while half the basket is unchecked doesn't join at a guess" {
   is_lowered = each(false, true)
-  with_milk_and_ham(dairy: 1, meat: 1, elena => {
-    if is_lowered { set_min_coverage(elena, 50) }
-    found =
-      indexes(elena, [milk_and_ham, milk_and_ham, milk_at(28) + lujo_ham, milk_and_ham + lujo_ham])
-    expect found[..2] == ["null", "100.000"]
-    expect found[2..] == if is_lowered { ["140.000", "109.161"] } else { ["null", "100.000"] }
-    expect coverage_in(2) == 50 and coverage_in(3) == 100
-  })
+  with_puebla(
+    basket: "dairy 1, meat 1",
+    min_coverage: if is_lowered { 50 } else { 75 },
+    (elena, _) => {
+      found = indexes(elena, [
+        milk_and_ham,
+        milk_and_ham,
+        milk_at(28) + gourmet_ham,
+        milk_and_ham + gourmet_ham,
+      ])
+      expect found[..2] == ["null", "100.000"]
+      expect found[2..] == if is_lowered { ["140.000", "109.161"] } else { ["null", "100.000"] }
+      expect coverage_in(2) == 50 and coverage_in(3) == 100
+    },
+  )
 }
 
 test "checking the categories in alternate weeks doesn't make the index swing" {
-  with_milk_and_ham(dairy: 1, meat: 1, elena => {
+  with_puebla(basket: "dairy 1, meat 1", min_coverage: 75, (elena, _) => {
     expect indexes(elena, [milk_and_ham, milk_at(24), ham, milk_at(24), milk_at(24) + ham])
       == ["null", "null", "null", "null", "110.000"]
   })
@@ -161,8 +161,7 @@ test "checking the categories in alternate weeks doesn't make the index swing" {
 test "a week has to reach the minimum coverage without rounding up" {
   (dairy, meat, minimum, coverage, index) =
     each((3, 1, 75, 75, "110.000"), (3, 1, 76, 75, "null"), (749, 251, 75, 74, "null"))
-  with_milk_and_ham(dairy, meat, elena => {
-    set_min_coverage(elena, minimum)
+  with_puebla(basket: "dairy {dairy}, meat {meat}", min_coverage: minimum, (elena, _) => {
     _ = indexes(elena, [milk_and_ham])
     _ = post_prices(elena, 1, ["centro milk 22 1000"])
     drafted = elena.get("{week_path(1)}/draft")

@@ -9,7 +9,7 @@ with scenarios
 fn listed() -> scenarios.Reply { anonymous().get("/cities/puebla/shrinks") }
 
 test "a smaller package at the same price raises the index, and is listed once it's published" {
-  with_puebla(min_matches: 1, (elena, ana) => {
+  with_puebla((elena, ana) => {
     _ = index_after(elena, 0, ["centro rice 30 1000"])
     _ = post_prices(ana, 1, ["centro rice 30 900"])
     drafted = elena.get("{week_path(1)}/draft")
@@ -26,7 +26,7 @@ test "a smaller package at the same price raises the index, and is listed once i
 }
 
 test "a package that vanishes and comes back smaller is caught" {
-  with_puebla(min_matches: 1, (elena, _) => {
+  with_puebla((elena, _) => {
     _ = index_after(elena, 0, ["centro rice 30 1000", "centro milk 25 1000"])
     expect index_after(elena, 1, ["centro milk 25 1000"]) == "100.000"
     expect index_after(elena, 5, ["centro rice 30 800", "centro milk 25 1000"]) == "118.750"
@@ -44,7 +44,7 @@ test "a shrink in a week with no figure is listed then, and only then" {
 }
 
 test "no brand is named for another store's size, or for a price that's rejected or restarted" {
-  with_puebla(min_matches: 1, (elena, ana) => {
+  with_puebla((elena, ana) => {
     _ = index_after(elena, 0, ["centro rice 30 1000", "centro milk 25 1000"])
     ids = post_prices(ana, 1, ["centro rice 30 900", "centro milk 25 900", "norte rice 30 900"])
     _ = give_verdict(elena, ids[0], "reject")
@@ -84,7 +84,7 @@ test "a smaller package that starts on offer is listed once, when its price gets
 test "a package is watched for eight calendar weeks, from any day to any day" {
   (weeks, shrinks) = each((8, 1), (9, 0))
   (first_day, last_day) = each((0, 6), (6, 0))
-  with_puebla(min_matches: 1, (elena, ana) => {
+  with_puebla((elena, ana) => {
     _ = rice_weeks(elena, ["30 1000"], from: -3)
     _ = post_price(ana, date_in(-2, first_day), "centro rice 27 900")
     _ = index_after(elena, -2, [])
@@ -95,7 +95,7 @@ test "a package is watched for eight calendar weeks, from any day to any day" {
 }
 
 test "another size ends a watch" {
-  with_puebla(min_matches: 1, (elena, _) => {
+  with_puebla((elena, _) => {
     _ = rice_weeks(elena, ["30 1000", "27 900", "28 950", "30 950"])
     expect listed().int_at("items.size") == 0
   })
@@ -103,7 +103,7 @@ test "another size ends a watch" {
 
 test "a restart ends a watch, and doesn't start one" {
   restarted_in = each(1, 2)
-  with_puebla(min_matches: 1, (elena, ana) => {
+  with_puebla((elena, ana) => {
     for week, price in ["30 1000", "27 900", "27 900", "30 900"] {
       id = post_prices(ana, week, ["centro rice {price}"])[0]
       if week == restarted_in { _ = give_verdict(elena, id, "restart") }
@@ -116,7 +116,7 @@ test "a restart ends a watch, and doesn't start one" {
 
 test "a still smaller package is judged against the one before it" {
   offer = each("24 800", "27 800")
-  with_puebla(min_matches: 1, (elena, _) => {
+  with_puebla((elena, _) => {
     _ = rice_weeks(elena, ["30 1000", "27 900", offer, "27 800", "30 800"])
     expect listed().int_at("items.size") == 1
     expect listed().json_at("items.0.before") == `{"price":27.00,"size":900.000}`
@@ -125,7 +125,7 @@ test "a still smaller package is judged against the one before it" {
 }
 
 test "a watch looks only at the price that counts for a week" {
-  with_puebla(min_matches: 1, (elena, ana) => {
+  with_puebla((elena, ana) => {
     _ = rice_weeks(elena, ["30 1000", "27 900"])
     ids = post_prices(ana, 2, ["centro rice 30 900", "centro rice 28 900", "centro rice 31 900"])
     _ = give_verdict(elena, ids[2], "reject")
@@ -151,8 +151,7 @@ fn unlist(elena: TestClient, id: Str) {
 }
 
 test "the end of a bonus pack can be counted without being listed" {
-  with_puebla(min_matches: 1, (elena, _) => {
-    set_basket(elena, Map.of_pairs([("dairy", 1)]))
+  with_puebla(basket: "dairy 1", (elena, _) => {
     expect milk_weeks(elena, ["30 1000", "30 1000", "30 1200", "30 1000 unlisted", "30 900"])
       == ["null", "100.000", "83.333", "100.000", "111.111"]
     expect listed().int_at("items.size") == 1
@@ -162,7 +161,7 @@ test "the end of a bonus pack can be counted without being listed" {
 }
 
 test "unlisting a shrink changes the stamp, and can be undone until the week closes" {
-  with_puebla(min_matches: 1, (elena, ana) => {
+  with_puebla((elena, ana) => {
     _ = milk_weeks(elena, ["30 1000", "30 1000", "30 1200"])
     id = post_prices(ana, 3, ["centro milk 30 1000"])[0]
     publish = "{week_path(3)}/publish?stamp={elena.get("{week_path(3)}/draft").text_at("stamp")}"
@@ -177,7 +176,7 @@ test "unlisting a shrink changes the stamp, and can be undone until the week clo
 }
 
 test "a price that replaces an unlisted one is listed" {
-  with_puebla(min_matches: 1, (elena, ana) => {
+  with_puebla((elena, ana) => {
     _ = milk_weeks(elena, ["30 1000", "30 1000", "30 1200"])
     unlist(elena, post_prices(ana, 3, ["centro milk 30 1000"])[0])
     _ = milk_weeks(elena, ["30 900"], from: 3)
@@ -193,7 +192,7 @@ test "an unlisted price starts no watch, and ends one" {
     ["30 1000", "27 900", "28 900 unlisted", "30 900"],
   )
 
-  with_puebla(min_matches: 1, (elena, _) => {
+  with_puebla((elena, _) => {
     _ = milk_weeks(elena, prices)
     expect listed().int_at("items.size") == 0
   })

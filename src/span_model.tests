@@ -3,7 +3,7 @@
 import random
 import server/scenarios { Reply, TestClient, anonymous }
 import ./newsroom {
-  add_ham, date_in, expect_no_prices, post_prices, publish_week, set_basket, week_path, with_puebla,
+  date_in, expect_no_prices, post_prices, publish_week, set_random_basket, week_path, with_puebla,
 }
 
 with scenarios
@@ -72,16 +72,7 @@ fn check_answer(answer: Reply, usual: [Reply], since: Int, week: Int) {
 
 // The week may get new weights, and may be passed over or get no figure.
 fn play_week(elena: TestClient, week: Int, edit rng: random.Rng) {
-  if rng.below(2) == 0 {
-    var weights = Map<Text, Int>()
-    kept = rng.below(basket.size)
-    for at, (category, _) in basket {
-      if at == kept or rng.below(2) == 0 { weights[category] = 1 + rng.below(5) }
-    }
-
-    set_basket(elena, weights)
-  }
-
+  if rng.below(2) == 0 { _ = set_random_basket(elena, edit rng) }
   if rng.below(8) == 0 { return }
   checked = basket.filter(_ => rng.below(4) > 0)
   if checked.is_empty() { return expect_no_prices(elena, week) }
@@ -94,8 +85,7 @@ fn play_week(elena: TestClient, week: Int, edit rng: random.Rng) {
 
 test "any two weeks compare as their published figures add up, and always will" (seed: u64) {
   var rng = random.new(seed)
-  with_puebla(min_matches: 1, (elena, _) => {
-    add_ham(elena)
+  with_puebla(basket: "dairy 1, grains 3, meat 1", (elena, _) => {
     var usual = List<Reply>(), answers = Map<Text, Text>()
     for week in 0..8 {
       play_week(elena, week, edit rng)

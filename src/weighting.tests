@@ -4,8 +4,8 @@ import server/scenarios { TestClient, anonymous, start }
 import ./chain { Baseline }
 import ./levels
 import ./newsroom {
-  add_ham, date_in, give_verdict, ham, index_after, indexes, lujo_ham, milk_and_ham, milk_at,
-  post_prices, set_basket, set_min_coverage, week_path, with_milk_and_ham, with_puebla,
+  date_in, give_verdict, ham, index_after, indexes, gourmet_ham, milk_and_ham, milk_at, post_prices,
+  set_basket, set_random_basket, week_path, with_puebla,
 }
 import ./quotes { Quote }
 
@@ -15,14 +15,6 @@ const first = -9  // the week of 2026-11-02
 
 const norte_milk: List<Text> = ["norte milk 20 1000"]
 const dearer_ham: List<Text> = ["centro ham 22 1000"]
-
-// A weight of 0 leaves meat out of the basket.
-fn set_weights(elena: TestClient, dairy: Int, meat: Int) {
-  var weights = Map<Text, Int>()
-  weights["dairy"] = dairy
-  if meat > 0 { weights["meat"] = meat }
-  set_basket(elena, weights)
-}
 
 // Returns the weights that readers see for a week, as in "dairy 3, meat 1".
 fn weights_in(week: Int) -> Text {
@@ -36,7 +28,7 @@ fn weights_in(week: Int) -> Text {
 
 // Runs a scene in which meat was guessed at the last figure, which is the third week's.
 fn with_meat_guessed(scene: fn(TestClient)) {
-  with_milk_and_ham(dairy: 3, meat: 1, elena => {
+  with_puebla(basket: "dairy 3, meat 1", min_coverage: 75, (elena, _) => {
     expect indexes(elena, [milk_and_ham, milk_and_ham, milk_at(28)], first)
       == ["null", "100.000", "140.000"]
     scene(elena)
@@ -45,19 +37,18 @@ fn with_meat_guessed(scene: fn(TestClient)) {
 
 // The same, but it's only norte's milk that was unchecked. The weights have since become 3 and 1.
 fn with_norte_unchecked(scene: fn(TestClient)) {
-  with_milk_and_ham(dairy: 1, meat: 3, elena => {
-    set_min_coverage(elena, 100)
+  with_puebla(basket: "dairy 1, meat 3", min_coverage: 100, (elena, _) => {
     usual = milk_and_ham + norte_milk
     expect indexes(elena, [usual, usual, milk_at(28) + ham], first)
       == ["null", "100.000", "110.000"]
-    set_weights(elena, 3, 1)
+    set_basket(elena, "dairy 3, meat 1")
     scene(elena)
   })
 }
 
 test "new weights wait until a guessed category has been corrected" {
   with_meat_guessed(elena => {
-    set_weights(elena, 1, 3)
+    set_basket(elena, "dairy 1, meat 3")
     _ = post_prices(elena, first + 3, ["centro milk 28 1000", "centro ham 20 1000"])
     drafted = elena.get("{week_path(first + 3)}/draft").json_at("summary")
     expect indexes(elena, [[], milk_at(28) + dearer_ham], first + 3) == ["130.000", "139.750"]
@@ -72,7 +63,7 @@ test "new weights wait until a guessed category has been corrected" {
 
 test "a guessed category is corrected before it leaves the basket" {
   with_meat_guessed(elena => {
-    set_weights(elena, 1, 0)
+    set_basket(elena, "dairy 1")
     expect indexes(elena, [milk_at(28) + ham], first + 3) == ["130.000"]
     expect weights_in(first + 3) == "dairy 3, meat 1"
   })
@@ -95,11 +86,11 @@ test "new weights wait for one unchecked store, even past a week with no figure 
 }
 
 test "a category that went unchecked while it was out of the basket is corrected before it rejoins" {
-  with_milk_and_ham(dairy: 1, meat: 1, elena => {
+  with_puebla(basket: "dairy 1, meat 1", min_coverage: 75, (elena, _) => {
     expect indexes(elena, [milk_and_ham, milk_and_ham], first) == ["null", "100.000"]
-    set_weights(elena, 1, 0)
+    set_basket(elena, "dairy 1")
     expect indexes(elena, [milk_at(28)], first + 2) == ["140.000"]
-    set_weights(elena, 1, 1)
+    set_basket(elena, "dairy 1, meat 1")
     expect indexes(elena, [milk_at(28) + ham, milk_at(28) + dearer_ham], first + 3)
       == ["140.000", "147.000"]
     expect weights_in(first + 3) == "dairy 1" and weights_in(first + 4) == "dairy 1, meat 1"
@@ -114,18 +105,18 @@ test "new weights don't wait if as many products are lost as are back" {
 }
 
 test "new weights don't wait for a store that was new at the last figure" {
-  with_milk_and_ham(dairy: 3, meat: 1, elena => {
-    _ = indexes(elena, [milk_and_ham, milk_and_ham + lujo_ham], first)
-    set_weights(elena, 1, 3)
-    expect indexes(elena, [milk_at(28) + ham + lujo_ham], first + 2) == ["110.000"]
+  with_puebla(basket: "dairy 3, meat 1", min_coverage: 75, (elena, _) => {
+    _ = indexes(elena, [milk_and_ham, milk_and_ham + gourmet_ham], first)
+    set_basket(elena, "dairy 1, meat 3")
+    expect indexes(elena, [milk_at(28) + ham + gourmet_ham], first + 2) == ["110.000"]
   })
 }
 
 test "each week is judged afresh, so new weights wait for as long as checking keeps recovering" {
-  with_milk_and_ham(dairy: 1, meat: 1, elena => {
-    all = milk_and_ham + norte_milk + lujo_ham
+  with_puebla(basket: "dairy 1, meat 1", min_coverage: 75, (elena, _) => {
+    all = milk_and_ham + norte_milk + gourmet_ham
     _ = indexes(elena, [all, all, milk_and_ham])
-    set_weights(elena, 3, 1)
+    set_basket(elena, "dairy 3, meat 1")
     _ = indexes(elena, [milk_and_ham + norte_milk, all, all], 3)
     expect [3, 4, 5].map(week => weights_in(week))
       == ["dairy 1, meat 1", "dairy 1, meat 1", "dairy 3, meat 1"]
@@ -133,10 +124,10 @@ test "each week is judged afresh, so new weights wait for as long as checking ke
 }
 
 test "new weights don't wait if the week would have no figure under the old ones" {
-  with_milk_and_ham(dairy: 3, meat: 1, elena => {
-    _ = indexes(elena, [milk_and_ham + lujo_ham, milk_and_ham + lujo_ham, milk_at(20)])
-    set_weights(elena, 1, 3)
-    expect indexes(elena, [ham + lujo_ham], 3) == ["100.000"]
+  with_puebla(basket: "dairy 3, meat 1", min_coverage: 75, (elena, _) => {
+    _ = indexes(elena, [milk_and_ham + gourmet_ham, milk_and_ham + gourmet_ham, milk_at(20)])
+    set_basket(elena, "dairy 1, meat 3")
+    expect indexes(elena, [ham + gourmet_ham], 3) == ["100.000"]
     expect weights_in(3) == "dairy 1, meat 3"
   })
 }
@@ -156,8 +147,9 @@ test "a product that's restarted is lost until it has a match again, and is neve
 
 test "new weights don't wait for a store that was added since the last figure" {
   with_meat_guessed(elena => {
-    set_weights(elena, 1, 0)
-    expect indexes(elena, [lujo_ham, milk_at(28) + lujo_ham], first + 3) == ["null", "140.000"]
+    set_basket(elena, "dairy 1")
+    expect indexes(elena, [gourmet_ham, milk_at(28) + gourmet_ham], first + 3)
+      == ["null", "140.000"]
     expect weights_in(first + 4) == "dairy 1"
   })
 }
@@ -185,16 +177,6 @@ data Tracked { store: Text, product: Text, category: Text, began: Int, pesos: In
 
 const aisles: List<(Text, Text)> = [("dairy", "milk"), ("grains", "rice"), ("meat", "ham")]
 
-fn random_basket(edit rng: random.Rng) -> Map<Text, Int> {
-  var weights = Map<Text, Int>()
-  kept = rng.below(aisles.size)
-  for at, (category, _) in aisles {
-    if at == kept or rng.below(3) > 0 { weights[category] = 1 + rng.below(9) }
-  }
-
-  weights
-}
-
 fn lines_for(shelves: [Tracked]) -> List<Text> {
   shelves.map(one => "{one.store} {one.product} {one.pesos} 1000")
 }
@@ -221,10 +203,8 @@ test "once all is checked again, the index is where the prices went, whatever th
     }
   }
 
-  with_puebla(min_matches: 1, (elena, _) => {
-    add_ham(elena)
-    weights = random_basket(edit rng)
-    set_basket(elena, weights)
+  with_puebla((elena, _) => {
+    weights = set_random_basket(elena, edit rng)
     _ = indexes(elena, [lines_for(shelves), lines_for(shelves)])
 
     // Every change in a price comes under the first weights, while checking is patchy.
@@ -239,7 +219,7 @@ test "once all is checked again, the index is where the prices went, whatever th
     checked = [shelves[0]] + shelves[1..].filter(_ => rng.below(2) == 0)
     expect indexes(elena, [lines_for(checked)], 5) != ["null"]
 
-    set_basket(elena, random_basket(edit rng))
+    _ = set_random_basket(elena, edit rng)
     for index in indexes(elena, [lines_for(shelves), lines_for(shelves)], 6) {
       published = index.to_float() else panic("the week has a figure")
       expect (published - true_index(shelves, weights)).abs() < 0.000_501
