@@ -1,5 +1,4 @@
 // Tests that find every route by themselves.
-import json
 import server/access_test { Customer }
 import server/request_search
 import server/scenarios
@@ -24,23 +23,10 @@ fn set_up_newsroom(name: Str) -> Customer {
   since = newsroom.date_in(closed + 1)
   expect reader.get("{newsroom.week_path(closed + 2)}?since={since}").status() == 200
 
-  for (product, size, unit) in [
-    ("milk", 1000, "ml"),
-    ("milk", 1, "l"),
-    ("rice", 1000, "g"),
-    ("rice", 1, "kg"),
-    ("eggs", 12, "piece"),
-  ] {
-    price = json.object()
-      .put("city", "puebla")
-      .put("store", "centro")
-      .put("product", product)
-      .put("date", "2027-02-22")
-      .put("price", 30)
-      .put("size", size)
-      .put("unit", unit)
-    expect reporter.post("/prices", price.finish()).status() == 201
-  }
+  in_each_unit = [
+    "milk 30 1000 ml", "milk 30 1 l", "rice 30 1000 g", "rice 30 1 kg", "eggs 30 12 piece",
+  ]
+  for line in in_each_unit { _ = newsroom.post_prices(reporter, 7, ["centro {line}"]) }
 
   sheet = "store,product,date,price,size,unit\nnorte,rice,22/2/2027,30,1,kg\nnorte,milk,,,,ml"
   expect reporter.post("{newsroom.week_path(7)}/sheet", sheet, :text).status() == 200

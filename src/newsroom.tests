@@ -122,21 +122,27 @@ pub fn date_in(week: Int, day: Int = 0) -> Date {
   Date.of(2027, 1, 4)?.plus_days(7 * week + day) else panic("that's a date")
 }
 
-pub fn week_path(week: Int) -> Text { "/cities/puebla/weeks/{date_in(week)}" }
+// Returns the number of the week that has a date, which is written as in "2026-11-02".
+pub fn week_of(date: Str) -> Int {
+  time.days_between(date_in(0), Date.read(date) else panic("that's a date")).floor_div(7)
+}
+
+pub fn week_path(week: Int, city: Str = "puebla") -> Text { "/cities/{city}/weeks/{date_in(week)}" }
 
 // Posts a price that's written as in "centro milk 25.50 1000", with its size in the product's
-// measure. That's grams for a product that a test has added itself.
-pub fn post_price(client: TestClient, date: Date, line: Str) -> Reply {
-  [store, product, price, size] = line.words().list() else panic("a price has four words")
-  unit = products.first_where(known => known.0 == product).map(known => known.2) else "g"
+// measure, or as in "centro milk 25.50 1 l". A product that a test has added is in grams.
+pub fn post_price(client: TestClient, date: Date, line: Str, city: Str = "puebla") -> Reply {
+  words = line.words().list()
+  [store, product, price, size, ..] = words else panic("a price has at least four words")
+  measure = products.first_where(known => known.0 == product).map(known => known.2) else "g"
   body = json.object()
-    .put("city", "puebla")
+    .put("city", city)
     .put("store", store)
     .put("product", product)
     .put("date", "{date}")
     .put("price", number(price))
     .put("size", number(size))
-    .put("unit", unit)
+    .put("unit", words.get(4) else measure)
   client.post("/prices", body.finish())
 }
 
@@ -144,13 +150,27 @@ fn number(text: Str) -> json.RawJson {
   json.try_decode<json.RawJson>(text) else panic("not a number")
 }
 
-// Posts prices for a week's Monday, and returns their ids.
-pub fn post_prices(client: TestClient, week: Int, lines: [Str]) -> List<Text> {
-  lines.map(line => post_price(client, date_in(week), line).text_at("id"))
+// Posts prices for a week's Monday, and returns their ids. An editor may follow one with a verdict
+// to give it, as in "centro milk 30 1000: unlisted".
+pub fn post_prices(
+  client: TestClient,
+  week: Int,
+  lines: [Str],
+  city: Str = "puebla",
+) -> List<Text> {
+  lines.map(line => {
+    (price, verdict) = line.cut_text(": ")
+    id = post_price(client, date_in(week), price, city).text_at("id")
+    if verdict is some(given) {
+      expect give_verdict(client, id, given).text_at("review.verdict") == given
+    }
+
+    id
+  })
 }
 
-pub fn publish_week(elena: TestClient, week: Int) -> Reply {
-  elena.post("{week_path(week)}/publish", "")
+pub fn publish_week(elena: TestClient, week: Int, city: Str = "puebla") -> Reply {
+  elena.post("{week_path(week, city)}/publish", "")
 }
 
 pub fn expect_no_prices(elena: TestClient, week: Int) {
@@ -158,15 +178,30 @@ pub fn expect_no_prices(elena: TestClient, week: Int) {
 }
 
 // Posts a week's prices and publishes it. Returns the index that readers get, which may be "null".
-pub fn index_after(elena: TestClient, week: Int, lines: [Str]) -> Text {
-  _ = post_prices(elena, week, lines)
-  expect publish_week(elena, week).status() == 201
-  anonymous().get(week_path(week)).json_at("index")
+pub fn index_after(elena: TestClient, week: Int, lines: [Str], city: Str = "puebla") -> Text {
+  _ = post_prices(elena, week, lines, city)
+  published = publish_week(elena, week, city)
+  expect published.status() == 201
+  expect anonymous().get(week_path(week, city)).body == published.body
+  published.json_at("index")
 }
 
 // Publishes each list of prices as a week, and returns their indexes.
-pub fn indexes(elena: TestClient, weeks: [List<Text>], from: Int = 0) -> List<Text> {
-  List.filled_by(weeks.size, at => index_after(elena, from + at, weeks[at].map(line => line[..])))
+pub fn indexes(
+  elena: TestClient,
+  weeks: [List<Text>],
+  from: Int = 0,
+  city: Str = "puebla",
+) -> List<Text> {
+  List.filled_by(
+    weeks.size,
+    at => index_after(elena, from + at, weeks[at].map(line => line[..]), city),
+  )
+}
+
+// Returns a week for each of one shelf's prices, as in `weekly("centro rice", ["30 1000"])`.
+pub fn weekly(shelf: Str, prices: [Str]) -> List<List<Text>> {
+  prices.map(price => ["{shelf} {price}"])
 }
 
 pub fn give_verdict(client: TestClient, id: Str, verdict: Str) -> Reply {

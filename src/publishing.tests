@@ -175,17 +175,7 @@ test "one city's prices and closed weeks don't reach another" {
     _ = post_prices(elena, 3, ["centro milk 24 1000"])
 
     for (week, index) in [(0, "null"), (4, "100.000")] {
-      price = json.object()
-        .put("city", other)
-        .put("store", "centro")
-        .put("product", "milk")
-        .put("date", "{date_in(week)}")
-        .put("price", 25)
-        .put("size", 1)
-        .put("unit", "l")
-      expect elena.post("/prices", price.finish()).status() == 201
-      expect elena.post("/cities/{other}/weeks/{date_in(week)}/publish", "").json_at("index")
-        == index
+      expect index_after(elena, week, ["centro milk 25 1 l"], city: other) == index
     }
   })
 }
@@ -365,9 +355,8 @@ test "a stamp from another week or city is refused, and so is a made-up or an em
   with_puebla((elena, _) => {
     // Each of these drafts has one first price, so they differ in nothing else.
     add_city(elena, "leon")
-    sheet = "store,product,date,price,size,unit\ncentro,milk,{date_in(0)},20,1,l"
-    expect elena.post("/cities/leon/weeks/{date_in(0)}/sheet", sheet, :text).status() == 200
-    other_city = elena.get("/cities/leon/weeks/{date_in(0)}/draft").text_at("stamp")
+    _ = post_prices(elena, 0, ["centro milk 20 1000"], city: "leon")
+    other_city = elena.get("{week_path(0, "leon")}/draft").text_at("stamp")
 
     _ = post_prices(elena, 1, ["centro milk 20 1000"])
     wrong: List<Text> = [stamp_for(elena, 1), other_city, "made-up", ""]

@@ -67,8 +67,7 @@ test "a store that's added in a thin week joins at the last figure, and its late
 test "a product that's restarted in a thin week joins at the last figure" {
   with_ten_products(elena => {
     expect indexes(elena, [usual, usual]) == ["null", "100.000"]
-    id = post_prices(elena, 2, ["centro p1 25 1000"])[0]
-    expect give_verdict(elena, id, "restart").status() == 200
+    _ = post_prices(elena, 2, ["centro p1 25 1000: restart"])
 
     afterward = usual[..1] + ["centro p1 25 1000"] + usual[2..]
     expect indexes(elena, [["centro p0 28 1000"], afterward], from: 2) == ["null", "100.000"]
@@ -87,8 +86,7 @@ test "a store that's added in a week with a figure joins at that figure" {
 // Centro's ten products are shelves 0 to 9, and gourmet's are 10 to 19.
 fn post_reviewed(elena: TestClient, week: Int, shelf: Int, pesos: Int, verdict: Str = "accept") {
   store = if shelf < 10 { "centro" } else { "gourmet" }
-  id = post_prices(elena, week, ["{store} p{shelf % 10} {pesos} 1000"])[0]
-  expect give_verdict(elena, id, verdict).status() == 200
+  _ = post_prices(elena, week, ["{store} p{shelf % 10} {pesos} 1000: {verdict}"])
 }
 
 test "if no price changes for good, no newcomer, restart or thin week moves the index" (seed: u64) {

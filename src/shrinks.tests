@@ -1,7 +1,7 @@
 import server/scenarios { TestClient, anonymous }
 import ./newsroom {
-  date_in, give_verdict, index_after, post_price, post_prices, publish_week, set_basket, week_path,
-  with_puebla,
+  date_in, give_verdict, index_after, indexes, weekly, post_price, post_prices, publish_week,
+  set_basket, week_path, with_puebla,
 }
 
 with scenarios
@@ -54,23 +54,18 @@ test "no brand is named for another store's size, or for a price that's rejected
   })
 }
 
-// Publishes a week for each of centro's rice prices, such as "30 1000", and returns their indexes.
-fn rice_weeks(elena: TestClient, prices: [Str], from: Int = 0) -> List<Text> {
-  List.filled_by(prices.size, at => index_after(elena, from + at, ["centro rice {prices[at]}"]))
-}
-
 test "a smaller package that starts on offer is listed once, when its price gets back" {
   has_figures = each(true, false)
   with_puebla(min_matches: if has_figures { 1 } else { 2 }, (elena, ana) => {
-    var indexes = rice_weeks(elena, ["30 1000", "27 900", "29 900"])
+    var found = indexes(elena, weekly("centro rice", ["30 1000", "27 900", "29 900"]))
     _ = post_price(ana, date_in(3, 2), "centro rice 30 900")
     drafted = elena.get("{week_path(3)}/draft")
     expect listed().int_at("items.size") == 0
 
-    indexes.push(index_after(elena, 3, []))
-    indexes += rice_weeks(elena, ["31 900"], from: 4)
+    found.push(index_after(elena, 3, []))
+    found.push(index_after(elena, 4, ["centro rice 31 900"]))
     if has_figures {
-      expect indexes == ["null", "100.000", "107.407", "111.111", "114.815"]
+      expect found == ["null", "100.000", "107.407", "111.111", "114.815"]
     }
 
     expect listed().json_at("items") == drafted.json_at("shrinks")
@@ -85,7 +80,7 @@ test "a package is watched for eight calendar weeks, from any day to any day" {
   (weeks, shrinks) = each((8, 1), (9, 0))
   (first_day, last_day) = each((0, 6), (6, 0))
   with_puebla((elena, ana) => {
-    _ = rice_weeks(elena, ["30 1000"], from: -3)
+    _ = index_after(elena, -3, ["centro rice 30 1000"])
     _ = post_price(ana, date_in(-2, first_day), "centro rice 27 900")
     _ = index_after(elena, -2, [])
     _ = post_price(ana, date_in(weeks - 2, last_day), "centro rice 30 900")
@@ -96,7 +91,7 @@ test "a package is watched for eight calendar weeks, from any day to any day" {
 
 test "another size ends a watch" {
   with_puebla((elena, _) => {
-    _ = rice_weeks(elena, ["30 1000", "27 900", "28 950", "30 950"])
+    _ = indexes(elena, weekly("centro rice", ["30 1000", "27 900", "28 950", "30 950"]))
     expect listed().int_at("items.size") == 0
   })
 }
@@ -117,7 +112,7 @@ test "a restart ends a watch, and doesn't start one" {
 test "a still smaller package is judged against the one before it" {
   offer = each("24 800", "27 800")
   with_puebla((elena, _) => {
-    _ = rice_weeks(elena, ["30 1000", "27 900", offer, "27 800", "30 800"])
+    _ = indexes(elena, weekly("centro rice", ["30 1000", "27 900", offer, "27 800", "30 800"]))
     expect listed().int_at("items.size") == 1
     expect listed().json_at("items.0.before") == `{"price":27.00,"size":900.000}`
     expect listed().json_at("items.0.after") == `{"price":27.00,"size":800.000}`
@@ -126,34 +121,21 @@ test "a still smaller package is judged against the one before it" {
 
 test "a watch looks only at the price that counts for a week" {
   with_puebla((elena, ana) => {
-    _ = rice_weeks(elena, ["30 1000", "27 900"])
+    _ = indexes(elena, weekly("centro rice", ["30 1000", "27 900"]))
     ids = post_prices(ana, 2, ["centro rice 30 900", "centro rice 28 900", "centro rice 31 900"])
     _ = give_verdict(elena, ids[2], "reject")
     _ = index_after(elena, 2, ["norte rice 30 900"])
     expect listed().int_at("items.size") == 0
-    _ = rice_weeks(elena, ["30 900"], from: 3)
+    _ = index_after(elena, 3, ["centro rice 30 900"])
     expect listed().int_at("items.size") == 1
   })
 }
 
-// Publishes a week for each of centro's milk prices, such as "30 1000" or "30 1000 unlisted", and
-// returns their indexes.
-fn milk_weeks(elena: TestClient, prices: [Str], from: Int = 0) -> List<Text> {
-  List.filled_by(prices.size, at => {
-    id = post_prices(elena, from + at, ["centro milk {prices[at].trim_suffix(" unlisted")}"])[0]
-    if prices[at].ends_with("unlisted") { unlist(elena, id) }
-    index_after(elena, from + at, [])
-  })
-}
-
-fn unlist(elena: TestClient, id: Str) {
-  expect give_verdict(elena, id, "unlisted").text_at("review.verdict") == "unlisted"
-}
-
 test "the end of a bonus pack can be counted without being listed" {
   with_puebla(basket: "dairy 1", (elena, _) => {
-    expect milk_weeks(elena, ["30 1000", "30 1000", "30 1200", "30 1000 unlisted", "30 900"])
-      == ["null", "100.000", "83.333", "100.000", "111.111"]
+    expect indexes(elena, weekly("centro milk", [
+      "30 1000", "30 1000", "30 1200", "30 1000: unlisted", "30 900",
+    ])) == ["null", "100.000", "83.333", "100.000", "111.111"]
     expect listed().int_at("items.size") == 1
     expect listed().text_at("items.0.date") == "{date_in(4)}"
     expect listed().text_at("items.0.unit_price_ratio") == "10/9"
@@ -162,10 +144,10 @@ test "the end of a bonus pack can be counted without being listed" {
 
 test "unlisting a shrink changes the stamp, and can be undone until the week closes" {
   with_puebla((elena, ana) => {
-    _ = milk_weeks(elena, ["30 1000", "30 1000", "30 1200"])
+    _ = indexes(elena, weekly("centro milk", ["30 1000", "30 1000", "30 1200"]))
     id = post_prices(ana, 3, ["centro milk 30 1000"])[0]
     publish = "{week_path(3)}/publish?stamp={elena.get("{week_path(3)}/draft").text_at("stamp")}"
-    unlist(elena, id)
+    expect give_verdict(elena, id, "unlisted").text_at("review.verdict") == "unlisted"
     expect elena.post(publish, "").text_at("error") == "draft_changed"
 
     _ = give_verdict(elena, id, "accept")
@@ -176,10 +158,10 @@ test "unlisting a shrink changes the stamp, and can be undone until the week clo
 }
 
 test "a price that replaces an unlisted one is listed" {
-  with_puebla((elena, ana) => {
-    _ = milk_weeks(elena, ["30 1000", "30 1000", "30 1200"])
-    unlist(elena, post_prices(ana, 3, ["centro milk 30 1000"])[0])
-    _ = milk_weeks(elena, ["30 900"], from: 3)
+  with_puebla((elena, _) => {
+    _ = indexes(elena, weekly("centro milk", ["30 1000", "30 1000", "30 1200"]))
+    _ = post_prices(elena, 3, ["centro milk 30 1000: unlisted"])
+    _ = index_after(elena, 3, ["centro milk 30 900"])
     expect listed().int_at("items.size") == 1
     expect listed().text_at("items.0.unit_price_ratio") == "4/3"
   })
@@ -187,13 +169,13 @@ test "a price that replaces an unlisted one is listed" {
 
 test "an unlisted price starts no watch, and ends one" {
   prices: List<Str> = each(
-    ["30 1000", "27 900 unlisted", "30 900"],
-    ["30 1000", "27 900", "30 900 unlisted", "31 900"],
-    ["30 1000", "27 900", "28 900 unlisted", "30 900"],
+    ["30 1000", "27 900: unlisted", "30 900"],
+    ["30 1000", "27 900", "30 900: unlisted", "31 900"],
+    ["30 1000", "27 900", "28 900: unlisted", "30 900"],
   )
 
   with_puebla((elena, _) => {
-    _ = milk_weeks(elena, prices)
+    _ = indexes(elena, weekly("centro milk", prices))
     expect listed().int_at("items.size") == 0
   })
 }

@@ -1,63 +1,31 @@
 import tasks
 import server/scenarios { Reply, TestClient, anonymous, start }
-import ./newsroom { editor, with_server }
+import ./newsroom { add_city, index_after, indexes, post_prices, set_basket, week_of, with_puebla }
 
 with scenarios
 
-fn set_weights(elena: TestClient, weights: Str) {
-  expect elena.put("/basket", "\{\"weights\":{weights}}").status() == 200
+fn rice_and_milk(rice: Str, milk: Str) -> List<Text> {
+  ["centro rice {rice} 1000", "centro milk {milk} 1000"]
 }
 
-fn add_city(elena: TestClient, city: Str) {
-  expect elena.put("/cities/{city}", `{"name":"Ciudad","min_matches":1}`).status() == 200
-  expect elena.put("/cities/{city}/stores/centro", `{"name":"Centro"}`).status() == 200
-}
+const first = week_of("2026-11-02")
+const seventh = week_of("2026-12-21")
 
-// Posts the prices of arroz and then leche, as in "30 20". With one price, leche isn't checked.
-fn post_week(elena: TestClient, city: Str, week: Str, prices: Str) {
-  for at, price in prices.words().list() {
-    (product, unit) = [("arroz", "g"), ("leche", "ml")][at]
-    shelf = "\"city\":\"{city}\",\"store\":\"centro\",\"product\":\"{product}\""
-    quote = "\"price\":{price},\"size\":1000,\"unit\":\"{unit}\""
-    expect elena.post("/prices", "\{{shelf},\"date\":\"{week}\",{quote}}").status() == 201
-  }
-}
-
-fn publish(elena: TestClient, city: Str, week: Str, prices: Str) -> Reply {
-  post_week(elena, city, week, prices)
-  published = elena.post("/cities/{city}/weeks/{week}/publish", "")
-  expect published.status() == 201
-  published
-}
-
-// Runs a scene in which Puebla has published six weeks, up to 2026-12-14. It's given the editor.
+// Runs a scene in which Puebla has published six weeks, up to 2026-12-14. The week of 2026-11-23
+// has no figure, and the one after it was passed over.
 fn with_six_weeks(scene: fn(TestClient)) {
-  with_server(() => {
-    elena = editor()
-    set_weights(elena, `{"grains":1,"dairy":1}`)
-    add_city(elena, "puebla")
-    for (path, body) in [
-      ("/products/arroz", `{"name":"Arroz","category":"grains","measure":"g"}`),
-      ("/products/leche", `{"name":"Leche","category":"dairy","measure":"ml"}`),
-    ] {
-      expect elena.put(path, body).status() == 200
-    }
-
-    for (week, prices, index) in [
-      ("2026-11-02", "30 20", "null"),
-      ("2026-11-09", "30 20", "100.000"),
-      ("2026-11-16", "33 20", "105.000"),
-      ("2026-11-23", "33", "null"),
-      ("2026-12-07", "35 22", "113.333"),
-    ] {
-      expect publish(elena, "puebla", week, prices).json_at("index") == index
-    }
-
-    set_weights(elena, `{"grains":3,"dairy":1}`)
-    expect publish(elena, "puebla", "2026-12-14", "35 19.80").json_at("index") == "110.500"
+  with_puebla(basket: "dairy 1, grains 1", min_coverage: 75, (elena, _) => {
+    usual = rice_and_milk("30", "20")
+    expect indexes(elena, [usual, usual, rice_and_milk("33", "20"), ["centro rice 33 1000"]], first)
+      == ["null", "100.000", "105.000", "null"]
+    expect indexes(elena, [rice_and_milk("35", "22")], week_of("2026-12-07")) == ["113.333"]
+    set_basket(elena, "dairy 1, grains 3")
+    expect indexes(elena, [rice_and_milk("35", "19.80")], week_of("2026-12-14")) == ["110.500"]
     scene(elena)
   })
 }
+
+const seventh_prices: [Str] = ["centro rice 36 1000", "centro milk 21 1000"]
 
 // The answer and the stamp are as the server gave them before there was a `since`.
 test "a week that's asked for without since is as it always was, and so is a draft's stamp" {
@@ -70,7 +38,7 @@ test "a week that's asked for without since is as it always was, and so is a dra
           + `{"category":"grains","weight":1,"matched":1,"points":3.333}]}`
     }
 
-    post_week(elena, "puebla", "2026-12-21", "36 21")
+    _ = post_prices(elena, seventh, seventh_prices)
     expect elena.get("/cities/puebla/weeks/2026-12-21/draft").text_at("stamp")
       == "5c528d7d74b0bd08fb9e4894456dd2b7"
   })
@@ -82,7 +50,7 @@ test "the list of weeks and a draft ignore since, and publishing refuses it" {
     expect anonymous().get("/cities/puebla/weeks{query}").body
       == anonymous().get("/cities/puebla/weeks").body
 
-    post_week(elena, "puebla", "2026-12-21", "36 21")
+    _ = post_prices(elena, seventh, seventh_prices)
     path = "/cities/puebla/weeks/2026-12-21"
     drafted = elena.get("{path}/draft")
     expect elena.get("{path}/draft{query}").body == drafted.body
@@ -176,8 +144,8 @@ test "an unknown city or an unpublished week isn't found, even if since has no f
 test "an answer comes from published weeks alone, and outlasts later ones and a restart" {
   with_six_weeks(elena => {
     answer = week_since("2026-12-14", "2026-11-16").body
-    post_week(elena, "puebla", "2026-12-21", "36 21")
-    set_weights(elena, `{"grains":1,"dairy":7}`)
+    _ = post_prices(elena, seventh, seventh_prices)
+    set_basket(elena, "dairy 7, grains 1")
     expect week_since("2026-12-21", "2026-11-09").status() == 404
     expect week_since("2026-12-14", "2026-11-16").body == answer
 
@@ -193,10 +161,8 @@ test "an answer comes from published weeks alone, and outlasts later ones and a 
 test "half a thousandth of a percent goes away from zero, and another city's weeks don't count" {
   with_six_weeks(elena => {
     add_city(elena, "leon")
-    _ = publish(elena, "leon", "2026-11-02", "1000 1000")
-    expect publish(elena, "leon", "2026-11-09", "800 800").json_at("index") == "80.000"
-    _ = publish(elena, "leon", "2026-11-16", "800.02 800.02")
-    _ = publish(elena, "leon", "2026-11-23", "799.98 799.98")
+    weeks = ["1000", "800", "800.02", "799.98"].map(price => rice_and_milk(price, price))
+    expect indexes(elena, weeks, first, city: "leon")[1] == "80.000"
     expect figures(week_since("2026-11-16", "2026-11-09", "leon"))
       == "0.002 0.003%: dairy 1 1 0.001, grains 3 1 0.001"
     expect figures(week_since("2026-11-23", "2026-11-09", "leon"))
@@ -209,22 +175,11 @@ test "half a thousandth of a percent goes away from zero, and another city's wee
 test "there's no percentage of an index of 0.000, and a huge one of 0.001" {
   with_six_weeks(elena => {
     add_city(elena, "leon")
-    _ = publish(elena, "leon", "2026-11-02", "10000 10000")
-    for (week, prices, index) in [
-      ("2026-11-09", "0.01 0.01", "0.000"),
-      ("2026-11-16", "0.10 0.10", "0.001"),
-      ("2026-11-23", "100000 100000", "1000.000"),
-    ] {
-      path = "/cities/leon/weeks/{week}"
-      post_week(elena, "leon", week, prices)
-      suspicious = elena.get("{path}/suspicious")
-      for at in 0..2 {
-        _ = newsroom.give_verdict(elena, suspicious.text_at("items.{at}.entry.id"), "accept")
-      }
+    weeks = ["10000", "0.01", "0.10", "100000"].map(price => {
+      rice_and_milk(price, price).map(line => "{line}: accept")
+    })
 
-      expect elena.post("{path}/publish", "").json_at("index") == index
-    }
-
+    expect indexes(elena, weeks, first, city: "leon") == ["null", "0.000", "0.001", "1000.000"]
     expect figures(week_since("2026-11-23", "2026-11-09", "leon"))
       == "1000.000 null%: dairy 1 1 250.000, grains 3 1 750.000"
     expect week_since("2026-11-23", "2026-11-16", "leon").json_at("percent_change")
@@ -234,15 +189,15 @@ test "there's no percentage of an index of 0.000, and a huge one of 0.001" {
 
 test "a category that has left the basket is listed last if the rest wouldn't add up without it" {
   with_six_weeks(elena => {
-    set_weights(elena, `{"grains":1}`)
-    _ = publish(elena, "puebla", "2026-12-21", "38.50 19.80")
+    set_basket(elena, "grains 1")
+    _ = indexes(elena, [rice_and_milk("38.50", "19.80")], seventh)
     answer = week_since("2026-12-21", "2026-11-16")
     expect figures(answer) == "16.550 15.762%: grains 1 1 14.383, dairy 0 0 2.167"
     expect figures(week_since("2026-12-21", "2026-12-14")) == "11.050 10.000%: grains 1 1 11.050"
 
     // When it comes back, it has the points of the weeks that it was in.
-    set_weights(elena, `{"grains":1,"dairy":1}`)
-    _ = publish(elena, "puebla", "2026-12-28", "38.50 23.76")
+    set_basket(elena, "dairy 1, grains 1")
+    _ = indexes(elena, [rice_and_milk("38.50", "23.76")], seventh + 1)
     expect figures(week_since("2026-12-28", "2026-11-16"))
       == "28.705 27.338%: dairy 1 1 14.322, grains 1 1 14.383"
     expect week_since("2026-12-21", "2026-11-16").body == answer.body
@@ -277,7 +232,7 @@ test listed_for {
 
 test "readers who race with publishing get a whole answer or none" {
   with_six_weeks(elena => {
-    post_week(elena, "puebla", "2026-12-21", "36 21")
+    _ = post_prices(elena, seventh, seventh_prices)
     replies = simulate(only: [], () => tasks.map_index(3, caller => match caller {
       0 => elena.post("/cities/puebla/weeks/2026-12-21/publish", "")
       1 => week_since("2026-12-21", "2026-11-16")

@@ -137,8 +137,7 @@ test "a product that's restarted is lost until it has a match again, and is neve
   (restarted_in, is_seen_again, weights) =
     each((3, true, "dairy 1, meat 3"), (3, false, "dairy 3, meat 1"), (4, false, "dairy 3, meat 1"))
   with_norte_unchecked(elena => {
-    id = post_prices(elena, first + restarted_in, ["centro milk 28 1000"])[0]
-    expect give_verdict(elena, id, "restart").status() == 200
+    _ = post_prices(elena, first + restarted_in, ["centro milk 28 1000: restart"])
     if restarted_in == 3 { expect index_after(elena, first + 3, []) == "null" }
     _ = indexes(elena, [ham + norte_milk + if is_seen_again { milk_at(28) } else { [] }], first + 4)
     expect weights_in(first + 4) == weights
