@@ -1,13 +1,13 @@
 import server/scenarios { anonymous }
-import ./newsroom { give_verdict, sign_up }
-import ./sheet_cases { left_in, post_one, this_week, with_first_week }
+import ./newsroom { day, give_verdict, post_price, sign_up }
+import ./sheet_steps { left_in, this_week, with_first_week }
 
 with scenarios
 
 const first_rows: List<Text> = [
-  `centro,arroz,"Arroz, blanco",30.00,1000,,,,g`,
-  `centro,leche,Leche,20.00,1000,,,,ml`,
-  `norte,arroz,"Arroz, blanco",32.00,1000,,,,g`,
+  `centro,beans,"Frijol, negro",30.00,1000,,,,g`,
+  `centro,milk,MILK,20.00,1000,,,,ml`,
+  `norte,beans,"Frijol, negro",32.00,1000,,,,g`,
 ]
 
 test "the sheet lists what had a price in the eight weeks before, by store and product" {
@@ -31,7 +31,7 @@ test "the sheet can be for one store" {
 
 test "a price takes its row off that week's sheet until it's rejected" {
   with_first_week((elena, ana) => {
-    id = post_one(ana, "2026-12-20", "centro leche 22 1 l")
+    id = post_price(ana, day("2026-12-20"), "centro milk 22 1 l").text_at("id")
     expect left_in(ana, "2026-12-14") == [first_rows[0], first_rows[2]]
     expect give_verdict(elena, id, "reject").status() == 200
     expect left_in(ana, "2026-12-14") == first_rows
@@ -41,14 +41,14 @@ test "a price takes its row off that week's sheet until it's rejected" {
 
 test "the last price is the one that counts in the latest earlier week, published or not" {
   with_first_week((elena, ana) => {
-    _ = post_one(ana, "2026-12-17", "centro leche 21 1 l")
-    counted = post_one(ana, "2026-12-17", "centro leche 22.5 946.5 ml")
-    _ = post_one(ana, "2026-12-16", "centro leche 23 1 l")
-    _ = post_one(ana, "2026-12-28", "centro leche 24 1 l")
-    expect left_in(ana, "2026-12-21")[1] == "centro,leche,Leche,22.50,946.5,,,,ml"
+    expect post_price(ana, day("2026-12-17"), "centro milk 21 1 l").status() == 201
+    counted = post_price(ana, day("2026-12-17"), "centro milk 22.5 946.5 ml").text_at("id")
+    expect post_price(ana, day("2026-12-16"), "centro milk 23 1 l").status() == 201
+    expect post_price(ana, day("2026-12-28"), "centro milk 24 1 l").status() == 201
+    expect left_in(ana, "2026-12-21")[1] == "centro,milk,MILK,22.50,946.5,,,,ml"
 
     expect give_verdict(elena, counted, "reject").status() == 200
-    expect left_in(ana, "2026-12-21")[1] == "centro,leche,Leche,21.00,1000,,,,ml"
+    expect left_in(ana, "2026-12-21")[1] == "centro,milk,MILK,21.00,1000,,,,ml"
   })
 }
 

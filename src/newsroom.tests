@@ -118,14 +118,14 @@ pub fn set_random_basket(elena: TestClient, edit rng: random.Rng) -> Map<Text, I
 }
 
 // Week 0 begins on 2027-01-04, and week 7 is the last that has ended when a scene starts.
-pub fn date_in(week: Int, day: Int = 0) -> Date {
-  Date.of(2027, 1, 4)?.plus_days(7 * week + day) else panic("that's a date")
+pub fn date_in(week: Int, days: Int = 0) -> Date {
+  day("2027-01-04").plus_days(7 * week + days) else panic("that's a date")
 }
 
+pub fn day(text: Str) -> Date { Date.read(text) else panic("that's a date") }
+
 // Returns the number of the week that has a date, which is written as in "2026-11-02".
-pub fn week_of(date: Str) -> Int {
-  time.days_between(date_in(0), Date.read(date) else panic("that's a date")).floor_div(7)
-}
+pub fn week_of(date: Str) -> Int { time.days_between(date_in(0), day(date)).floor_div(7) }
 
 pub fn week_path(week: Int, city: Str = "puebla") -> Text { "/cities/{city}/weeks/{date_in(week)}" }
 

@@ -1,10 +1,10 @@
-// A plain model of the price sheet, written from the ticket's words. It keeps one list of all that
-// has been posted, and searches it for every answer.
+// A plain model of the price sheet, as README.md describes it. It keeps one list of all that has
+// been posted, and searches it for every answer.
 import json
 import random
 import server/scenarios { TestClient }
 import ./newsroom { date_in, give_verdict, hire, post_price, publish_week, week_path, with_puebla }
-import ./sheet_cases { counts, left_in, send_to, warnings }
+import ./sheet_steps { counts, left_in, send_to, warnings }
 
 with scenarios
 

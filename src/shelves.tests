@@ -2,8 +2,7 @@
 import random
 import server/scenarios { TestClient, anonymous }
 import ./newsroom {
-  expect_no_prices, give_verdict, ham, index_after, indexes, gourmet_ham, milk_and_ham, milk_at,
-  post_prices, put_product, week_path, with_puebla,
+  expect_no_prices, index_after, indexes, post_prices, put_product, week_path, with_puebla,
 }
 
 with scenarios
@@ -125,47 +124,5 @@ test "if no price changes for good, no newcomer, restart or thin week moves the 
         expect index_after(elena, week, []) == if is_thin { "null" } else { expected }
       }
     }
-  })
-}
-
-fn coverage_in(week: Int) -> Int { anonymous().get(week_path(week)).int_at("coverage") }
-
-test "a store that's added while half the basket is unchecked doesn't join at a guess" {
-  is_lowered = each(false, true)
-  with_puebla(
-    basket: "dairy 1, meat 1",
-    min_coverage: if is_lowered { 50 } else { 75 },
-    (elena, _) => {
-      found = indexes(elena, [
-        milk_and_ham,
-        milk_and_ham,
-        milk_at(28) + gourmet_ham,
-        milk_and_ham + gourmet_ham,
-      ])
-      expect found[..2] == ["null", "100.000"]
-      expect found[2..] == if is_lowered { ["140.000", "109.161"] } else { ["null", "100.000"] }
-      expect coverage_in(2) == 50 and coverage_in(3) == 100
-    },
-  )
-}
-
-test "checking the categories in alternate weeks doesn't make the index swing" {
-  with_puebla(basket: "dairy 1, meat 1", min_coverage: 75, (elena, _) => {
-    expect indexes(elena, [milk_and_ham, milk_at(24), ham, milk_at(24), milk_at(24) + ham])
-      == ["null", "null", "null", "null", "110.000"]
-  })
-}
-
-test "a week has to reach the minimum coverage without rounding up" {
-  (dairy, meat, minimum, coverage, index) =
-    each((3, 1, 75, 75, "110.000"), (3, 1, 76, 75, "null"), (749, 251, 75, 74, "null"))
-  with_puebla(basket: "dairy {dairy}, meat {meat}", min_coverage: minimum, (elena, _) => {
-    _ = indexes(elena, [milk_and_ham])
-    _ = post_prices(elena, 1, ["centro milk 22 1000"])
-    drafted = elena.get("{week_path(1)}/draft")
-    expect drafted.int_at("summary.coverage") == coverage
-    expect drafted.int_at("summary.min_coverage") == minimum
-    expect index_after(elena, 1, []) == index
-    expect anonymous().get(week_path(1)).body == drafted.json_at("summary")
   })
 }

@@ -1,9 +1,9 @@
 import tasks
 import server/scenarios { anonymous, kill, start }
-import ./newsroom { contributor, give_verdict, sign_up }
-import ./sheet_cases {
-  counts, drafted_index, left_in, post_one, price_count, send, send_to, sheet_a, this_week,
-  warnings, with_first_week,
+import ./newsroom { add_city, contributor, day, give_verdict, post_price, put_product, sign_up }
+import ./sheet_steps {
+  counts, drafted_index, left_in, price_count, send, send_to, sheet_a, this_week, warnings,
+  with_first_week,
 }
 
 with scenarios
@@ -26,13 +26,10 @@ test "a sheet's prices are posted, and leave that week's download" {
     expect (draft.int_at("shrinks.size"), draft.text_at("shrinks.0.unit_price_ratio"))
       == (1, "10/9")
 
-    norte = `norte,arroz,"Arroz, blanco",32.00,1000,,,,g`
+    norte = `norte,beans,"Frijol, negro",32.00,1000,,,,g`
     expect left_in(ana, "2026-12-14") == [norte]
-    expect left_in(ana, "2026-12-21") == [
-      `centro,arroz,"Arroz, blanco",30.00,900,,,,g`,
-      `centro,leche,Leche,22.00,1000,,,,ml`,
-      norte,
-    ]
+    expect left_in(ana, "2026-12-21")
+      == [`centro,beans,"Frijol, negro",30.00,900,,,,g`, `centro,milk,MILK,22.00,1000,,,,ml`, norte]
   })
 }
 
@@ -42,7 +39,7 @@ test "a row repeats anyone's price, however it's written, even after a restart" 
     beto = contributor("beto")
     fuller = sheet_a
       .replace("15/12/2026,$30.00,0.9,kg", "2026-12-15,30,900,g")
-      .replace("norte,arroz,,,,g", "norte,arroz,2026-12-16,32,1000,g")
+      .replace("norte,beans,,,,g", "norte,beans,2026-12-16,32,1000,g")
     expect counts(send(beto, fuller)) == (1, 2, 0)
     expect drafted_index(elena) == "107.705"
     stamp = elena.get("{this_week}/draft").text_at("stamp")
@@ -57,8 +54,7 @@ test "a row repeats anyone's price, however it's written, even after a restart" 
 
 test "another city's price isn't repeated" {
   with_first_week((elena, ana) => {
-    expect elena.put("/cities/leon", `{"name":"León"}`).status() == 200
-    expect elena.put("/cities/leon/stores/centro", `{"name":"Centro"}`).status() == 200
+    add_city(elena, "leon")
     expect counts(send_to(ana, "/cities/leon/weeks/2026-12-14", sheet_a)) == (2, 0, 1)
     expect counts(send(ana, sheet_a)) == (2, 0, 1)
   })
@@ -76,10 +72,10 @@ test "a sheet with bad rows lists them, and posts nothing" {
   with_first_week((_, ana) => {
     file = [
       sheet_a,
-      "sur,leche,2026-12-15,22,1,l,",
-      "centro,leche,2026-12-21,22,1,l,",
-      "centro,leche,2026-12-15,22,1,kg,",
-      `centro,leche,2026-12-15,"22,50",1,l,`,
+      "sur,milk,2026-12-15,22,1,l,",
+      "centro,milk,2026-12-21,22,1,l,",
+      "centro,milk,2026-12-15,22,1,kg,",
+      `centro,milk,2026-12-15,"22,50",1,l,`,
     ].join("\n")
     for sent in [file, file.replace("nueva, ", "nueva,\n")] {
       expect bad_rows(send(ana, sent)) == ["5 store", "6 date", "7 unit", "8 price"]
@@ -98,11 +94,11 @@ test "a row follows the rules of POST /prices, and is listed once" {
     file = [
       header,
       "centro,caviar,2027-03-01,22,1,l",
-      "centro,leche,2027-03-01,22,1000.001,l",
-      "centro,leche,2027-03-02,22,1,l",
-      "centro,leche,2027-02-28,22,1,l",
+      "centro,milk,2027-03-01,22,1000.001,l",
+      "centro,milk,2027-03-02,22,1,l",
+      "centro,milk,2027-02-28,22,1,l",
       "sur,caviar,2020-01-01,22,1,kg",
-      "centro,leche,2027-03-01,22,1,l",
+      "centro,milk,2027-03-01,22,1,l",
     ].join("\n")
     expect bad_rows(send_to(ana, "/cities/puebla/weeks/2027-03-01", file))
       == ["2 product", "3 size", "4 date", "5 date", "6 store"]
@@ -111,7 +107,7 @@ test "a row follows the rules of POST /prices, and is listed once" {
 
 test "the first 100 bad rows are listed in order, whatever is wrong with each" {
   with_first_week((_, ana) => {
-    (unknown, unreadable) = ("sur,leche,2026-12-15,22,1,l\n", "centro,leche,2026-12-15,x,1,l\n")
+    (unknown, unreadable) = ("sur,milk,2026-12-15,22,1,l\n", "centro,milk,2026-12-15,x,1,l\n")
     for pair in [unknown + unreadable, unknown + unknown, unreadable + unreadable] {
       listed = bad_rows(send(ana, "{header}\n{pair.repeat(150)}"))
       fields = pair.lines().map(line => if line.starts_with("sur") { "store" } else { "price" })
@@ -122,9 +118,8 @@ test "the first 100 bad rows are listed in order, whatever is wrong with each" {
 
 test "an id that was marked in the download is posted without its mark" {
   with_first_week((_, ana) => {
-    expect ana.put("/products/007", `{"name":"=1+1","category":"grains","measure":"g"}`).status()
-      == 200
-    _ = post_one(ana, "2026-12-15", "centro 007 10 100 g")
+    put_product(ana, "007", "grains", "g", name: "=1+1")
+    expect post_price(ana, day("2026-12-15"), "centro 007 10 100 g").status() == 201
     next_week = "/cities/puebla/weeks/2026-12-21"
     row = `centro,'007,"'=1+1","10.00","100","","","","g"`
     expect left_in(ana, "2026-12-21")[0] == row
@@ -151,7 +146,7 @@ test "only the newsroom sends a sheet, for an open week of a known city, whateve
 test "a retry under the same key gets the first answer, even once the week is closed" {
   with_first_week((elena, ana) => {
     keyed = ana.with_header("idempotency-key", "monday")
-    expect send(keyed, sheet_a.replace("leche", "caviar")).status() == 400
+    expect send(keyed, sheet_a.replace("milk", "caviar")).status() == 400
     expect counts(send(keyed, sheet_a)) == (2, 0, 1)
     expect send(keyed, sheet_a.replace("22", "23")).text_at("error") == "key_reused"
 
@@ -170,7 +165,7 @@ test "a suspicious row is pointed out, and sending it again never brings it back
 
     id = elena.get("{this_week}/suspicious").text_at("items.0.entry.id")
     expect give_verdict(elena, id, "reject").status() == 200
-    expect left_in(ana, "2026-12-14")[0] == "centro,leche,Leche,20.00,1000,,,,ml"
+    expect left_in(ana, "2026-12-14")[0] == "centro,milk,MILK,20.00,1000,,,,ml"
     again = send(ana, mistyped)
     expect (counts(again), warnings(again)) == ((0, 2, 1), "[3] []")
 
@@ -183,12 +178,12 @@ test "a suspicious row is pointed out, and sending it again never brings it back
 test "a repeated row never undoes a correction, even one in the same sheet" {
   with_first_week((elena, ana) => {
     _ = send(ana, sheet_a)
-    _ = post_one(ana, "2026-12-15", "centro leche 21 1 l")
+    expect post_price(ana, day("2026-12-15"), "centro milk 21 1 l").status() == 201
     again = send(ana, sheet_a)
     expect (counts(again), warnings(again)) == ((0, 2, 1), "[3] []")
     expect drafted_index(elena) == "108.056"
 
-    rows = [23, 24, 23].map(price => "centro,leche,2026-12-15,{price},1,l")
+    rows = [23, 24, 23].map(price => "centro,milk,2026-12-15,{price},1,l")
     wavering = send(ana, "{header}\n{rows.join("\n")}")
     expect (counts(wavering), warnings(wavering)) == ((2, 1, 0), "[2,4] []")
     expect drafted_index(elena) == "115.556"
@@ -198,8 +193,8 @@ test "a repeated row never undoes a correction, even one in the same sheet" {
 test "a repeated row stands for the latest posted price that it repeats" {
   with_first_week((elena, ana) => {
     _ = send(ana, sheet_a)
-    _ = post_one(ana, "2026-12-15", "centro leche 21 1 l")
-    restored = post_one(ana, "2026-12-15", "centro leche 22 1 l")
+    expect post_price(ana, day("2026-12-15"), "centro milk 21 1 l").status() == 201
+    restored = post_price(ana, day("2026-12-15"), "centro milk 22 1 l").text_at("id")
     expect warnings(send(ana, sheet_a)) == "[] []"
     expect give_verdict(elena, restored, "reject").status() == 200
     expect warnings(send(ana, sheet_a)) == "[3] []"
@@ -218,7 +213,8 @@ test "whatever fails, a sheet is saved whole or not at all, and a retry doesn't 
 
 test "a sheet that races with publishing is counted whole or refused" {
   with_first_week((elena, ana) => {
-    _ = post_one(ana, "2026-12-15", "norte leche 25 1000 ml")  // so that the week can be published
+    // so that the week can be published
+    expect post_price(ana, day("2026-12-15"), "norte milk 25 1000 ml").status() == 201
     statuses = simulate(only: [], () => tasks.map_index(2, caller => {
       if caller == 0 {
         send(ana, sheet_a).status()
