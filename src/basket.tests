@@ -21,3 +21,18 @@ test "a basket needs a category, and each needs a positive whole weight" {
     }
   })
 }
+
+fn basket_of(categories: Int, weight: Int) -> Text {
+  weights = Map.of_pairs(List.filled_by(categories, at => ("c{at.zero_pad(3)}", weight)))
+  json.object().put("weights", weights).finish()
+}
+
+test "a basket has at most 200 categories, and a weight is at most 1,000,000" {
+  with_server(() => {
+    (elena, largest) = (editor(), basket_of(200, weight: 1_000_000))
+    expect elena.put("/basket", largest).status() == 200
+    expect elena.put("/basket", basket_of(201, weight: 1_000_000)).status() == 400
+    expect elena.put("/basket", basket_of(200, weight: 1_000_001)).status() == 400
+    expect anonymous().get("/basket").body == largest
+  })
+}

@@ -62,6 +62,21 @@ test "a jump that's accepted in a week with no figure counts later, with no seco
   })
 }
 
+test "a price is judged against closed weeks only, so publishing an earlier one can clear it" {
+  with_puebla(basket: "dairy 1", min_coverage: 75, (elena, ana) => {
+    _ = index_after(elena, 0, ["centro milk 20 1000"])
+    _ = post_prices(ana, 1, ["centro milk 28 1000"])
+    _ = post_prices(ana, 2, ["centro milk 40 1000"])
+    listed = suspicious(elena, 2)
+    expect listed.int_at("items.size") == 1 and listed.json_at("items.0.entry.price") == "40.00"
+    expect listed.json_at("items.0.previous.price") == "20.00"
+
+    expect publish_week(elena, 1).json_at("index") == "140.000"
+    expect suspicious(elena, 2).json_at("items") == "[]"
+    expect publish_week(elena, 2).json_at("index") == "200.000"
+  })
+}
+
 test "a week whose prices were all rejected may be passed over" {
   with_puebla((elena, ana) => {
     _ = give_verdict(elena, post_prices(ana, -500, ["centro milk 25 1000"])[0], "reject")

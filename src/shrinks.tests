@@ -1,12 +1,12 @@
 import server/scenarios { TestClient, anonymous }
 import ./newsroom {
-  date_in, give_verdict, index_after, indexes, weekly, post_price, post_prices, publish_week,
-  set_basket, week_path, with_puebla,
+  date_in, give_verdict, index_after, indexes, put_product, milk_and_ham, set_basket, weekly,
+  post_price, post_prices, publish_week, set_basket, week_path, with_puebla,
 }
 
 with scenarios
 
-fn listed() -> scenarios.Reply { anonymous().get("/cities/puebla/shrinks") }
+fn listed(query: Str = "") -> scenarios.Reply { anonymous().get("/cities/puebla/shrinks{query}") }
 
 test "a smaller package at the same price raises the index, and is listed once it's published" {
   with_puebla((elena, ana) => {
@@ -25,6 +25,47 @@ test "a smaller package at the same price raises the index, and is listed once i
   })
 }
 
+// Runs a scene in which centro's milk shrank in the second week, and norte's in the third.
+fn with_two_shrinks(scene: fn(TestClient)) {
+  with_puebla(basket: "dairy 1", min_coverage: 75, (elena, _) => {
+    expect indexes(elena, [
+      ["centro milk 20 1000", "norte milk 20 1000"],
+      ["centro milk 20 900", "norte milk 20 1000"],
+      ["centro milk 20 900", "norte milk 20 800"],
+    ]) == ["null", "105.409", "117.851"]
+    scene(elena)
+  })
+}
+
+// Returns the store and the fraction of a page's only shrink.
+fn only_shrink(page: scenarios.Reply) -> Text {
+  expect page.int_at("items.size") == 1
+  "{page.text_at("items.0.store")} {page.text_at("items.0.unit_price_ratio")}"
+}
+
+test "shrinks are read newest first, in pages of 1 to 500" {
+  with_two_shrinks(_ => {
+    newest = listed("?limit=1")
+    expect only_shrink(newest) == "norte 5/4"
+    older = listed("?limit=1&from={newest.text_at("next")}")
+    expect only_shrink(older) == "centro 10/9" and older.json_at("next") == "null"
+    expect [500, 0, 501].map(limit => listed("?limit={limit}").status()) == [200, 400, 400]
+  })
+}
+
+test "renaming a product or a store changes the names in its shrinks, and nothing else" {
+  with_two_shrinks(elena => {
+    (shrinks, weeks) = (listed().body, anonymous().get("/cities/puebla/weeks").body)
+    put_product(elena, "milk", "dairy", "ml", name: "Leche entera")
+    expect elena.put("/cities/puebla/stores/norte", `{"name":"Mercado Norte"}`).status() == 200
+
+    expect shrinks.count("MILK") == 2 and shrinks.count("NORTE") == 1
+    expect listed().body
+      == shrinks.replace("MILK", "Leche entera").replace("NORTE", "Mercado Norte")
+    expect anonymous().get("/cities/puebla/weeks").body == weeks
+  })
+}
+
 test "a package that vanishes and comes back smaller is caught" {
   with_puebla((elena, _) => {
     _ = index_after(elena, 0, ["centro rice 30 1000", "centro milk 25 1000"])
@@ -40,6 +81,21 @@ test "a shrink in a week with no figure is listed then, and only then" {
     expect index_after(elena, 1, ["centro rice 30 800"]) == "null"
     expect index_after(elena, 2, ["centro rice 30 800", "centro milk 25 1000"]) == "118.750"
     expect listed().int_at("items.size") == 1 and listed().text_at("items.0.date") == "2027-01-11"
+  })
+}
+
+test "a product whose category has left the basket is still reviewed, and its shrink is listed" {
+  with_puebla(basket: "dairy 1, meat 1", min_coverage: 75, (elena, ana) => {
+    _ = indexes(elena, [milk_and_ham, milk_and_ham])
+    set_basket(elena, "dairy 1")
+    ids = post_prices(ana, 2, ["centro milk 20 1000", "centro ham 20 500"])
+    refused = publish_week(elena, 2)
+    expect refused.status() == 409 and refused.text_at("error") == "needs_review"
+
+    _ = give_verdict(elena, ids[1], "accept")
+    published = publish_week(elena, 2)
+    expect published.json_at("index") == "100.000" and published.int_at("matched") == 1
+    expect only_shrink(listed()) == "centro 2/1" and listed().text_at("items.0.product") == "ham"
   })
 }
 

@@ -4,8 +4,8 @@ import server/scenarios { TestClient, anonymous, start }
 import ./chain { Baseline }
 import ./levels
 import ./newsroom {
-  date_in, give_verdict, ham, index_after, indexes, gourmet_ham, milk_and_ham, milk_at, post_prices,
-  set_basket, set_random_basket, week_path, with_puebla,
+  add_city, date_in, give_verdict, ham, index_after, indexes, gourmet_ham, milk_and_ham, milk_at,
+  post_prices, set_basket, set_random_basket, week_path, with_puebla,
 }
 import ./quotes { Quote }
 
@@ -17,8 +17,8 @@ const norte_milk: List<Text> = ["norte milk 20 1000"]
 const dearer_ham: List<Text> = ["centro ham 22 1000"]
 
 // Returns the weights that readers see for a week, as in "dairy 3, meat 1".
-fn weights_in(week: Int) -> Text {
-  shown = anonymous().get(week_path(week))
+fn weights_in(week: Int, city: Str = "puebla") -> Text {
+  shown = anonymous().get(week_path(week, city))
   lines = List.filled_by(shown.int_at("contributions.size"), at => {
     "{shown.text_at("contributions.{at}.category")} {shown.int_at("contributions.{at}.weight")}"
   })
@@ -150,6 +150,29 @@ test "new weights don't wait for a store that was added since the last figure" {
     expect indexes(elena, [gourmet_ham, milk_at(28) + gourmet_ham], first + 3)
       == ["null", "140.000"]
     expect weights_in(first + 4) == "dairy 1"
+  })
+}
+
+test "the same weights again change nothing, and any others are new, even in the same proportions" {
+  (basket, index) = each(("dairy 1, meat 1", "150.000"), ("dairy 2, meat 2", "156.250"))
+  with_puebla(basket: "dairy 1, meat 1", min_coverage: 75, (elena, _) => {
+    expect indexes(elena, [milk_and_ham, milk_at(30) + ham]) == ["null", "125.000"]
+    set_basket(elena, basket)
+    expect index_after(elena, 2, ["centro milk 30 1000", "centro ham 30 1000"]) == index
+  })
+}
+
+test "the basket shows new weights at once, and each city starts them in its own week" {
+  with_puebla(basket: "dairy 3, meat 1", min_coverage: 75, (elena, _) => {
+    add_city(elena, "leon", min_coverage: 75)
+    expect indexes(elena, [milk_and_ham, milk_at(28)]) == ["null", "140.000"]
+    expect indexes(elena, [milk_and_ham, milk_at(28) + ham], city: "leon") == ["null", "130.000"]
+    set_basket(elena, "dairy 1, meat 3")
+    expect anonymous().get("/basket").body == `{"weights":{"dairy":1,"meat":3}}`
+
+    expect indexes(elena, [milk_at(28) + dearer_ham], from: 2) == ["132.500"]
+    expect indexes(elena, [milk_at(28) + dearer_ham], from: 2, city: "leon") == ["139.750"]
+    expect weights_in(2) == "dairy 3, meat 1" and weights_in(2, "leon") == "dairy 1, meat 3"
   })
 }
 
