@@ -19,7 +19,8 @@ pub fn draft(state: State, city: Str, week: Week) -> Draft {
   // No suspicious price gets through without a verdict.
   claim if succeeds {
     every one in result.sightings {
-      if one.shelf is some(shelf) and quotes.suspicion(shelf.latest, one.entry.quote) is not none {
+      if one.shelf() is some(shelf)
+          and quotes.suspicion(shelf.latest, one.entry.quote) is not none {
         one.entry.review is not none
       }
     }
@@ -58,7 +59,7 @@ pub fn draft(state: State, city: Str, week: Week) -> Draft {
     last = chain_of(state, city)
     identical(result.link.chain, last) and every one in result.sightings {
       baseline = one.shelf_after(result.link).baseline
-      match one.shelf {
+      match one.shelf() {
         some(known) => baseline == known.baseline
         none => baseline.quote == one.entry.quote
           and baseline.level
@@ -175,7 +176,7 @@ pub fn close(edit state: State, city: Str, week: Week) -> ClosedWeek {
   claim if succeeds and shelves.sightings(old state, city, week) returns chosen {
     every one in chosen {
       after = one.entry.quote
-      if one.shelf?.latest is some(before)
+      if one.shelf()?.latest is some(before)
           and after.size < before.size
           and after.price >= before.price
           and not one.is_unlisted() {
@@ -245,7 +246,7 @@ pub fn close(edit state: State, city: Str, week: Week) -> ClosedWeek {
     if one.shrink() is some(shrink) {
       quotes.is_quiet_shrink(shrink.before, shrink.after)
         and shrink.after == one.entry.quote
-        and one.shelf is some(shelf)
+        and one.shelf() is some(shelf)
         and (shelf.latest == shrink.before or shelf.watch?.larger == some(shrink.before))
     }
   }

@@ -27,7 +27,7 @@ fn list(_: Editor, request: Request, city: Slug, week: Week) -> SuspiciousReply 
     items = shelves.sightings(state, city, week).filter_map(sighting => {
       reason = try sighting.suspicion()
       entry = prices.reply(state, sighting.id, sighting.entry)
-      SuspiciousEntry { reason, previous: try sighting.shelf?.latest, entry }
+      SuspiciousEntry { reason, previous: try sighting.shelf()?.latest, entry }
     })
 
     SuspiciousReply { items }

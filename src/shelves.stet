@@ -5,10 +5,15 @@ import ./chain { Baseline, BasketItem, Chain, Link, Minimums, Observation }
 import ./quotes { Quote, Ratio, Suspicion }
 import ./state { Entry, Shelf, ShelfKey, Shrink, State, Watch }
 
-// The price that stands for a shelf in one week, and what's known of that shelf from closed weeks.
-// `shelf` is none if the product is new in that store, or an editor has restarted it. A restart
-// doesn't undo an earlier figure's match, so the shelf's `last_match` is here either way.
-pub data Sighting { id: Text, entry: Entry, category: Text, shelf: Shelf?, last_match: Date? }
+// The price that stands for a shelf in one week. `saved` is what closed weeks have shown of that
+// shelf, and is none if the product is new in that store.
+pub data Sighting { id: Text, entry: Entry, category: Text, saved: Shelf?, is_restarted: Bool }
+
+// Returns the shelf that this price is compared with, unless it's new or an editor has restarted
+// it.
+pub fn Sighting.shelf(self) -> Shelf? {
+  if @is_restarted { none } else { @saved }
+}
 
 pub fn shelf_key(entry: Entry) -> ShelfKey { (entry.city, entry.store, entry.product) }
 
@@ -56,8 +61,8 @@ pub spec fn Sighting.is_true_to(self, state: State, city: Str, week: Week) -> Bo
   state.entries.row(@id) == some(@entry)
     and counts_for(@entry, shelf, week)
     and (state.products.row(@entry.product) is some(product) and product.category == @category)
-    and @shelf == if is_restarted(state, shelf, week) { none } else { state.shelves.row(shelf) }
-    and @last_match == state.shelves.row(shelf)?.last_match
+    and @shelf() == if is_restarted(state, shelf, week) { none } else { state.shelves.row(shelf) }
+    and @saved == state.shelves.row(shelf)
 }
 
 // Returns one price for each shelf, so that visiting a store often doesn't give it more weight.
@@ -85,14 +90,12 @@ pub fn sightings(state: State, city: Str, week: Week) -> List<Sighting> {
 
   found = latest_among(counted).map((key, (id, entry)) => {
     category = state.product(entry.product).category
-    known = state.shelves.get(key)
-    last_match = known?.last_match
     Sighting {
       id,
       entry,
       category,
-      shelf: if restarted.has(key) { none } else { known },
-      last_match,
+      saved: state.shelves.get(key),
+      is_restarted: restarted.has(key),
     }
   })
 
@@ -141,12 +144,12 @@ fn restarted_among(prices: [(Text, Entry)]) -> Set<ShelfKey> {
 // Returns why an editor has to look at this price, if none has yet.
 pub fn Sighting.suspicion(self) -> Suspicion? {
   if @entry.review is not none { return none }
-  quotes.suspicion(try @shelf?.latest, @entry.quote)
+  quotes.suspicion(try @shelf()?.latest, @entry.quote)
 }
 
 // Returns whether its match is with a price from before that week.
 pub fn Sighting.is_back_since(self, week: Date) -> Bool {
-  shelf = @shelf else return false
+  shelf = @shelf() else return false
   baseline_week = shelf.baseline_week else return true
   baseline_week < week
 }
@@ -157,7 +160,7 @@ pub fn Sighting.shrink(self) -> Shrink? {
   claim result
     == if @is_unlisted() {
       none
-    } else if @shelf is some(shelf) and quotes.is_quiet_shrink(shelf.latest, @entry.quote) {
+    } else if @shelf() is some(shelf) and quotes.is_quiet_shrink(shelf.latest, @entry.quote) {
       some(Shrink { date: @entry.date, before: shelf.latest, after: @entry.quote })
     } else if @watched_for() is some(larger) and @entry.quote.price >= larger.price {
       some(Shrink { date: @entry.date, before: larger, after: @entry.quote })
@@ -169,7 +172,7 @@ pub fn Sighting.shrink(self) -> Shrink? {
   claim if result is some(found) { quotes.is_quiet_shrink(found.before, found.after) }
 
   if @is_unlisted() { return none }
-  (date, latest, after) = (@entry.date, try @shelf?.latest, @entry.quote)
+  (date, latest, after) = (@entry.date, try @shelf()?.latest, @entry.quote)
   if quotes.has_quietly_shrunk(latest, after) { return Shrink { date, before: latest, after } }
   larger = try @running_watch()?.larger
   if after.price >= larger.price { Shrink { date, before: larger, after } } else { none }
@@ -179,7 +182,7 @@ const weeks_watched = 8
 
 // Returns the shelf's watch, unless its time is up or this package is another size.
 fn Sighting.running_watch(self) -> Watch? {
-  shelf = try @shelf
+  shelf = try @shelf()
   watch = try shelf.watch
   is_in_time = time.days_between(watch.since, @entry.date.monday()) <= 7 * weeks_watched
   if is_in_time and @entry.quote.size == shelf.latest.size { watch } else { none }
@@ -190,12 +193,12 @@ pub spec fn Sighting.watched_for(self) -> Quote? {
   opaque
 
   claim if result is some(larger) {
-    @shelf is some(shelf)
+    @shelf() is some(shelf)
       and shelf.watch?.larger == some(larger)
       and shelf.latest.size == @entry.quote.size
   }
 
-  some(Shelf { latest, watch: some(watch), .. }) = @shelf else return none
+  some(Shelf { latest, watch: some(watch), .. }) = @shelf() else return none
   if @entry.quote.size != latest.size { return none }
   if time.days_between(watch.since, @entry.date.monday()) > 56 { none } else { watch.larger }
 }
@@ -203,7 +206,7 @@ pub spec fn Sighting.watched_for(self) -> Quote? {
 // Returns what's being watched for once the week has closed. A shrink is only listed once.
 fn Sighting.watch_after(self) -> Watch? {
   if @is_unlisted() or @shrink() is not none { return none }
-  latest = try @shelf?.latest
+  latest = try @shelf()?.latest
   if @entry.quote.size < latest.size {
     return Watch { larger: latest, since: @entry.date.monday() }
   }
@@ -215,11 +218,11 @@ pub fn observations(week: [Sighting]) -> List<Observation> {
   claim result.size == week.size and every at, one in week {
     result[at].category == one.category
       and result[at].quote == one.entry.quote
-      and result[at].baseline == one.shelf?.baseline
+      and result[at].baseline == one.shelf()?.baseline
   }
 
   week.map(one => {
-    Observation { category: one.category, quote: one.entry.quote, baseline: one.shelf?.baseline }
+    Observation { category: one.category, quote: one.entry.quote, baseline: one.shelf()?.baseline }
   })
 }
 
@@ -228,20 +231,20 @@ pub fn Sighting.shelf_after(self, link: Link) -> Shelf {
   claim result.latest == @entry.quote
 
   // A change in a week with no figure isn't lost: it counts when the shelf is next in one.
-  claim if link.figure is none and @shelf is some(shelf) {
+  claim if link.figure is none and @shelf() is some(shelf) {
     result == Shelf { ..shelf, latest: result.latest, watch: result.watch }
   }
 
   // Otherwise the next price is compared with this one, as of the level that it's part of.
-  claim if link.figure is not none or @shelf is none {
+  claim if link.figure is not none or @shelf() is none {
     result.baseline.quote == @entry.quote
       and result.baseline.level == link.chain.levels.of_category(@category)
       and result.baseline_week == some(@entry.date.monday())
   }
 
   // A first price is no match, and a restart doesn't undo one.
-  claim if @shelf is none { result.last_match == @last_match }
-  claim if link.figure is not none and @shelf is not none {
+  claim if @shelf() is none { result.last_match == @saved?.last_match }
+  claim if link.figure is not none and @shelf() is not none {
     result.last_match == some(@entry.date.monday())
   }
 
@@ -251,20 +254,20 @@ pub fn Sighting.shelf_after(self, link: Link) -> Shelf {
   claim result.watch
     == if @is_unlisted() {
       none
-    } else if @shelf is some(shelf) and @entry.quote.size < shelf.latest.size {
+    } else if @shelf() is some(shelf) and @entry.quote.size < shelf.latest.size {
       if quotes.is_quiet_shrink(shelf.latest, @entry.quote) {
         none
       } else {
         some(Watch { larger: shelf.latest, since: @entry.date.monday() })
       }
     } else if @watched_for() is some(larger) and @entry.quote.price < larger.price {
-      @shelf?.watch
+      @shelf()?.watch
     } else {
       none
     }
 
   (quote, watch) = (@entry.quote, @watch_after())
-  if link.figure is none and @shelf is some(shelf) {
+  if link.figure is none and @shelf() is some(shelf) {
     return Shelf { ..shelf, latest: quote, watch }
   }
 
@@ -274,7 +277,7 @@ pub fn Sighting.shelf_after(self, link: Link) -> Shelf {
     latest: quote,
     watch,
     baseline_week: week,
-    last_match: if @shelf is none { @last_match } else { week },
+    last_match: if @shelf() is none { @saved?.last_match } else { week },
   }
 }
 
@@ -334,9 +337,9 @@ pub spec fn Sighting.is_marked_up(self, plain: Sighting, markup: Ratio) -> Bool 
   @category == plain.category
     and @entry.date == plain.entry.date
     and @entry.review == plain.entry.review
-    and @last_match == plain.last_match
+    and @saved?.last_match == plain.saved?.last_match
     and quotes.is_marked_up(@entry.quote, plain.entry.quote, markup)
-    and match (@shelf, plain.shelf) {
+    and match (@shelf(), plain.shelf()) {
       (none, none) => true
       (some(dear), some(usual)) => is_shelf_marked_up(dear, usual, markup)
       else => false
@@ -359,7 +362,7 @@ pub spec fn is_shelf_marked_up(dear: Shelf, plain: Shelf, markup: Ratio) -> Bool
 spec fn Sighting.compares_like(self, other: Sighting) -> Bool {
   @suspicion() == other.suspicion()
     and (@shrink() is none) == (other.shrink() is none)
-    and if @shelf is some(own) and other.shelf is some(its) {
+    and if @shelf() is some(own) and other.shelf() is some(its) {
       quotes.price_ratio(own.baseline.quote, @entry.quote)
         == quotes.price_ratio(its.baseline.quote, other.entry.quote)
     }
@@ -369,7 +372,7 @@ proof fn markup_cancels(plain: Sighting, dear: Sighting, markup: Ratio) {
   require dear.is_marked_up(plain, markup)
   claim dear.compares_like(plain)
 
-  if plain.shelf is some(usual) and dear.shelf is some(shelf) {
+  if plain.shelf() is some(usual) and dear.shelf() is some(shelf) {
     quotes.markup_cancels(usual.latest, plain.entry.quote, shelf.latest, dear.entry.quote, markup)
     quotes.markup_cancels(
       usual.baseline.quote, plain.entry.quote, shelf.baseline.quote, dear.entry.quote, markup,

@@ -24,7 +24,7 @@ pub fn should_wait(
   if earlier.is_empty() { return false }
 
   categories = Set.of((last.basket + basket).map(item => item.category))
-  matched = Set.of(week.filter_map(one => one.shelf.map(_ => shelves.shelf_key(one.entry))))
+  matched = Set.of(week.filter_map(one => one.shelf().map(_ => shelves.shelf_key(one.entry))))
   back = week.count(one => categories.has(one.category) and one.is_back_since(figure_week))
   lost = earlier.count((key, category) => categories.has(category) and not matched.has(key))
   back > lost
