@@ -9,7 +9,7 @@ import ./calendar { Week }
 import ./names { Slug }
 import ./quotes { Quote }
 import ./sheet_format { Unchecked }
-import ./shelves
+import ./sightings
 import ./state { database, Entry, ShelfKey, State }
 
 pub fn add_routes(edit router: http.Router<Text>) {
@@ -99,8 +99,8 @@ fn prices_in(state: State, city: Str, week: Week, weeks_ago: Int) -> Map<ShelfKe
 
   // The calendar starts in the year 0.
   monday = week.plus_days(-7 * weeks_ago) else return Map<ShelfKey, Quote>()
-  chosen = shelves.sightings(state, city, Week(monday))
-  Map.of(chosen, one => (shelves.shelf_key(one.entry), one.entry.quote))
+  chosen = sightings.in_week(state, city, Week(monday))
+  Map.of(chosen, one => (sightings.shelf_key(one.entry), one.entry.quote))
 }
 
 // Whether a price is for this shelf, isn't rejected, and is from `fewest` to `most` weeks before

@@ -3,7 +3,9 @@ import error
 import ./calendar { Week }
 import ./chain { BasketItem, Chain, Link, Minimums, OutOfRange }
 import ./quotes { Quote }
-import ./shelves { Sighting }
+import ./shelves
+import ./shrinks
+import ./sightings { Sighting }
 import ./state {
   City, ClosedWeek, Coverage, Entry, Shelf, ShelfKey, ShelfTable, Shrink, ShrinkKey, ShrinkTable,
   State, Watch,
@@ -14,7 +16,7 @@ import ./weighting
 pub data Draft { closed: ClosedWeek, link: Link, sightings: List<Sighting> }
 
 pub fn draft(state: State, city: Str, week: Week) -> Draft {
-  claim if succeeds { shelves.stand_for(result.sightings, state, city, week) }
+  claim if succeeds { sightings.stand_for(result.sightings, state, city, week) }
 
   // No suspicious price gets through without a verdict.
   claim if succeeds {
@@ -38,7 +40,7 @@ pub fn draft(state: State, city: Str, week: Week) -> Draft {
 
   // If new weights wait, it's just the figure that the last one's weights would have given.
   claim if succeeds and state.cities.row(city) is some(saved) {
-    (basket, observations) = (basket_in(state), shelves.observations(result.sightings))
+    (basket, observations) = (basket_in(state), sightings.observations(result.sightings))
     last = chain_of(state, city)
     minimums = Minimums { matches: saved.min_matches, coverage: saved.min_coverage }
     not basket.is_empty()
@@ -58,7 +60,7 @@ pub fn draft(state: State, city: Str, week: Week) -> Draft {
   claim if succeeds and result.closed.figure is none {
     last = chain_of(state, city)
     identical(result.link.chain, last) and every one in result.sightings {
-      baseline = one.shelf_after(result.link).baseline
+      baseline = shelves.after(one, result.link).baseline
       match one.shelf() {
         some(known) => baseline == known.baseline
         none => baseline.quote == one.entry.quote
@@ -79,22 +81,22 @@ pub fn draft(state: State, city: Str, week: Week) -> Draft {
     fail error.conflict("that week has no prices, or only rejected ones", code: "no_prices")
   }
 
-  sightings = shelves.sightings(state, city, week)
-  if sightings.any(sighting => sighting.suspicion() is not none) {
+  chosen = sightings.in_week(state, city, week)
+  if chosen.any(sighting => sighting.suspicion() is not none) {
     fail error.conflict("that week has suspicious prices to review", code: "needs_review")
   }
 
   chain = state.chains.get(city) else Chain.new()
   minimums = Minimums { matches: min_matches, coverage: min_coverage }
-  should_wait = weighting.should_wait(state, city, chain, basket, sightings)
-  observations = shelves.observations(sightings)
+  should_wait = weighting.should_wait(state, city, chain, basket, chosen)
+  observations = sightings.observations(chosen)
   link = weighting.link(chain, basket, should_wait, minimums, observations) catch OutOfRange(_) {
     fail error.conflict("these prices move the index further than it can go", code: "out_of_range")
   }
 
   coverage = Coverage { percent: link.coverage, minimum: min_coverage }
   closed = ClosedWeek { matched: link.matched, min_matches, figure: link.figure, coverage }
-  Draft { closed, link, sightings }
+  Draft { closed, link, sightings: chosen }
 }
 
 fn basket_in(state: State) -> List<BasketItem> {
@@ -129,8 +131,8 @@ pub fn close(edit state: State, city: Str, week: Week) -> ClosedWeek {
     if draft(old state, city, week) returns drafted {
       result == drafted.closed
         and identical(chain_of(state, city), drafted.link.chain)
-        and are_shelves_saved(state.shelves, (old state).shelves, drafted.sightings, drafted.link)
-        and are_shrinks_saved(state.shrinks, (old state).shrinks, drafted.sightings, week)
+        and shelves.are_saved(state.shelves, (old state).shelves, drafted.sightings, drafted.link)
+        and shrinks.are_saved(state.shrinks, (old state).shrinks, drafted.sightings, week)
     }
   }
 
@@ -148,7 +150,7 @@ pub fn close(edit state: State, city: Str, week: Week) -> ClosedWeek {
   claim if succeeds and result.figure is none {
     identical(chain_of(state, city), chain_of(old state, city)) and every key: ShelfKey {
       if (old state).shelves.row(key) is some(known)
-          and not shelves.is_restarted(old state, key, week) {
+          and not sightings.is_restarted(old state, key, week) {
         state.shelves.row(key) is some(kept)
           and kept == Shelf { ..known, latest: kept.latest, watch: kept.watch }
       }
@@ -173,7 +175,7 @@ pub fn close(edit state: State, city: Str, week: Week) -> ClosedWeek {
 
   // A package that's smaller than when that store last had it, and no cheaper, is listed, unless
   // an editor has said otherwise.
-  claim if succeeds and shelves.sightings(old state, city, week) returns chosen {
+  claim if succeeds and sightings.in_week(old state, city, week) returns chosen {
     every one in chosen {
       after = one.entry.quote
       if one.shelf()?.latest is some(before)
@@ -187,26 +189,26 @@ pub fn close(edit state: State, city: Str, week: Week) -> ClosedWeek {
   }
 
   // So is one that's being watched and is back at the larger package's price, and only once.
-  claim if succeeds and shelves.sightings(old state, city, week) returns chosen {
+  claim if succeeds and sightings.in_week(old state, city, week) returns chosen {
     every one in chosen {
       after = one.entry.quote
-      if one.watched_for() is some(before)
+      if shrinks.watched_for(one) is some(before)
           and after.price >= before.price
           and not one.is_unlisted() {
         state.shrinks.row((city, week, one.entry.store, one.entry.product))
             == some(Shrink { date: one.entry.date, before, after })
-          and state.shelves.row(shelves.shelf_key(one.entry))?.watch is none
+          and state.shelves.row(sightings.shelf_key(one.entry))?.watch is none
       }
     }
   }
 
   // An unlisted price is never listed, and leaves no watch that could list it later.
-  claim if succeeds and shelves.sightings(old state, city, week) returns chosen {
+  claim if succeeds and sightings.in_week(old state, city, week) returns chosen {
     every one in chosen {
       key: ShrinkKey = (city, week, one.entry.store, one.entry.product)
       if one.entry.review?.verdict == some(:unlisted) {
         state.shrinks.row(key) == (old state).shrinks.row(key)
-          and state.shelves.row(shelves.shelf_key(one.entry))?.watch is none
+          and state.shelves.row(sightings.shelf_key(one.entry))?.watch is none
       }
     }
   }
@@ -222,28 +224,32 @@ pub fn close(edit state: State, city: Str, week: Week) -> ClosedWeek {
         and quotes.is_quiet_shrink(shrink.before, shrink.after)
         and ((old state).shelves.row(shelf)?.latest == some(shrink.before)
           or (old state).shelves.row(shelf)?.watch?.larger == some(shrink.before))
-        and not shelves.is_restarted(old state, shelf, week)
+        and not sightings.is_restarted(old state, shelf, week)
         and was_posted(old state, shelf, week, shrink.after)
     }
   }
 
-  Draft { closed, link, sightings } = draft(state, city, week)
-  prove every one in sightings {
+  Draft { closed, link, sightings: chosen } = draft(state, city, week)
+  prove every one in chosen {
     after = one.entry.quote
-    if one.watched_for() is some(before) and after.price >= before.price and not one.is_unlisted() {
-      one.shrink() == some(Shrink { date: one.entry.date, before, after })
-        and one.shelf_after(link).watch is none
+    if shrinks.watched_for(one) is some(before)
+        and after.price >= before.price
+        and not one.is_unlisted() {
+      shrinks.found_in(one) == some(Shrink { date: one.entry.date, before, after })
+        and shelves.after(one, link).watch is none
     }
   }
 
-  prove every one in sightings {
-    if one.is_unlisted() { one.shrink() is none and one.shelf_after(link).watch is none }
+  prove every one in chosen {
+    if one.is_unlisted() {
+      shrinks.found_in(one) is none and shelves.after(one, link).watch is none
+    }
   }
 
-  prove every one in sightings { one.entry.city == city }
+  prove every one in chosen { one.entry.city == city }
 
-  prove every one in sightings {
-    if one.shrink() is some(shrink) {
+  prove every one in chosen {
+    if shrinks.found_in(one) is some(shrink) {
       quotes.is_quiet_shrink(shrink.before, shrink.after)
         and shrink.after == one.entry.quote
         and one.shelf() is some(shelf)
@@ -253,8 +259,8 @@ pub fn close(edit state: State, city: Str, week: Week) -> ClosedWeek {
 
   state.closed_weeks.insert((city, week), closed)
   state.chains.put(city, link.chain)
-  save_shelves(edit state.shelves, sightings, link)
-  save_shrinks(edit state.shrinks, sightings, week)
+  shelves.save(edit state.shelves, chosen, link)
+  shrinks.save(edit state.shrinks, chosen, week)
   closed
 }
 
@@ -262,64 +268,9 @@ pub fn close(edit state: State, city: Str, week: Week) -> ClosedWeek {
 spec fn was_posted(state: State, shelf: ShelfKey, week: Week, quote: Quote) -> Bool {
   any id: Text {
     state.entries.row(id) is some(entry)
-      and shelves.counts_for(entry, shelf, week)
+      and sightings.counts_for(entry, shelf, week)
       and entry.quote == quote
   }
 }
 
 spec fn chain_of(state: State, city: Str) -> Chain { state.chains.row(city) else Chain.new() }
-
-fn save_shelves(edit table: ShelfTable, sightings: [Sighting], link: Link) {
-  proved require shelves.are_on_different_shelves(sightings)
-  claim are_shelves_saved(table, old table, sightings, link)
-
-  for one in sightings {
-    table.put(shelves.shelf_key(one.entry), one.shelf_after(link))
-  }
-}
-
-// Whether each sighting's shelf has been saved, and every other is as it was.
-spec fn are_shelves_saved(
-  now: ShelfTable,
-  was: ShelfTable,
-  sightings: [Sighting],
-  link: Link,
-) -> Bool {
-  (every one in sightings {
-    now.row(shelves.shelf_key(one.entry)) == some(one.shelf_after(link))
-  })
-    and every key: ShelfKey {
-      now.row(key) == was.row(key) or any one in sightings { shelves.shelf_key(one.entry) == key }
-    }
-}
-
-fn save_shrinks(edit table: ShrinkTable, sightings: [Sighting], week: Week) {
-  claim are_shrinks_saved(table, old table, sightings, week)
-
-  for one in sightings {
-    if one.shrink() is some(shrink) { table.insert(shrink_key(one.entry, week), shrink) }
-  }
-}
-
-fn shrink_key(entry: Entry, week: Week) -> ShrinkKey {
-  (entry.city, week, entry.store, entry.product)
-}
-
-// Whether the list has gained the sightings' shrinks, and nothing else.
-spec fn are_shrinks_saved(
-  now: ShrinkTable,
-  was: ShrinkTable,
-  sightings: [Sighting],
-  week: Week,
-) -> Bool {
-  (every one in sightings {
-    if one.shrink() is some(shrink) { now.row(shrink_key(one.entry, week)) == some(shrink) }
-  })
-    and every key: ShrinkKey {
-      now.row(key) == was.row(key) or any one in sightings {
-        shrink_key(one.entry, week) == key
-          and one.shrink() is some(shrink)
-          and now.row(key) == some(shrink)
-      }
-    }
-}

@@ -15,12 +15,14 @@ import ./basket
 import ./catalog
 import ./checklist
 import ./cities
+import ./expensive_stores
 import ./prices
 import ./privacy
 import ./publishing
 import ./review
 import ./shrinks
 import ./state { database }
+import ./unlisting
 import ./uploads
 
 // That function's own claim says who gets this permission, which is the only one over an editor.

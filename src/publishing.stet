@@ -14,7 +14,7 @@ import ./closing { Draft }
 import ./names { Slug }
 import ./paging { Page, Wanted }
 import ./points { Points }
-import ./shelves { Sighting }
+import ./sightings { Sighting }
 import ./shrinks { ShrinkReply }
 import ./spans { ContributionReply, Span }
 import ./state { ClosedWeek, database, Shrink, ShrinkKey, ShrinkTable, State }
@@ -40,10 +40,10 @@ fn draft_reply(state: State, city: Str, week: Week) -> DraftReply {
       and are_shown(drafted.sightings, result.shrinks)
   }
 
-  Draft { closed, sightings, .. } = closing.draft(state, city, week)
+  Draft { closed, sightings: chosen, .. } = closing.draft(state, city, week)
   summary = reply(city, week, closed)
-  shrunk = sightings.filter_map(one => {
-    shrinks.reply(state, city, one.entry.store, one.entry.product, try one.shrink())
+  shrunk = chosen.filter_map(one => {
+    shrinks.reply(state, city, one.entry.store, one.entry.product, try shrinks.found_in(one))
   })
 
   stamp = stamp_of(summary, shrunk)
@@ -51,18 +51,19 @@ fn draft_reply(state: State, city: Str, week: Week) -> DraftReply {
 }
 
 // Whether `shown` has the sightings' shrinks, and no others.
-spec fn are_shown(sightings: [Sighting], shown: [ShrinkReply]) -> Bool {
-  (every one in sightings {
-    one.shrink() is none or any line in shown { shows(line, one) }
+spec fn are_shown(chosen: [Sighting], shown: [ShrinkReply]) -> Bool {
+  (every one in chosen {
+    shrinks.found_in(one) is none or any line in shown { shows(line, one) }
   })
     and every line in shown {
-      any one in sightings { shows(line, one) }
+      any one in chosen { shows(line, one) }
     }
 }
 
 spec fn shows(line: ShrinkReply, one: Sighting) -> Bool {
   (line.store, line.product) == (one.entry.store, one.entry.product)
-    and one.shrink() == some(Shrink { date: line.date, before: line.before, after: line.after })
+    and shrinks.found_in(one)
+      == some(Shrink { date: line.date, before: line.before, after: line.after })
 }
 
 // A stamp is a hash of all that a draft shows, so nothing has to be saved for it. The shrinks are

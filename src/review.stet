@@ -9,7 +9,7 @@ import ./names { Slug }
 import ./prices { EntryReply }
 import ./quotes { Quote, Suspicion }
 import ./state { database, Review, Verdict }
-import ./shelves
+import ./sightings
 
 pub fn add_routes(edit router: http.Router<Text>) {
   router.read("GET /cities/:city/weeks/:week/suspicious", list)
@@ -24,7 +24,7 @@ fn list(_: Editor, request: Request, city: Slug, week: Week) -> SuspiciousReply 
   database.read(request, state => {
     _ = error.found(state.cities.get(city))
     state.check_is_open(city, week)
-    items = shelves.sightings(state, city, week).filter_map(sighting => {
+    items = sightings.in_week(state, city, week).filter_map(sighting => {
       reason = try sighting.suspicion()
       entry = prices.reply(state, sighting.id, sighting.entry)
       SuspiciousEntry { reason, previous: try sighting.shelf()?.latest, entry }

@@ -11,7 +11,7 @@ import ./names { Slug }
 import ./prices { PriceForm }
 import ./quotes { Quote }
 import ./sheet_format { BadRow, FilledRow, max_bad_rows, Sheet }
-import ./shelves
+import ./sightings
 import ./state { database, Entry, max_weekly_prices, State, week_is_full }
 
 pub fn add_routes(edit router: http.Router<Text>) {
@@ -291,7 +291,7 @@ type Standing = counted | suspicious | not_counted
 fn standings_of(state: State, city: Str, week: Week, entries: [Entry]) -> List<Standing> {
   ids = latest_ids(state, city, week)
   var counting = Map<Text, Standing>()
-  for one in shelves.sightings(state, city, week) {
+  for one in sightings.in_week(state, city, week) {
     counting[one.id] = if one.suspicion() is none { :counted } else { :suspicious }
   }
 

@@ -2,7 +2,7 @@
 // under the weights that it was made with, so new ones wait while checking recovers.
 import time { Date }
 import ./chain { BasketItem, Chain, Link, Minimums, Observation, OutOfRange }
-import ./shelves { Sighting }
+import ./sightings { Sighting }
 import ./state { ShelfKey, State }
 
 // Returns whether `basket` differs from that of the city's `last` figure, and more of the products
@@ -24,7 +24,7 @@ pub fn should_wait(
   if earlier.is_empty() { return false }
 
   categories = Set.of((last.basket + basket).map(item => item.category))
-  matched = Set.of(week.filter_map(one => one.shelf().map(_ => shelves.shelf_key(one.entry))))
+  matched = Set.of(week.filter_map(one => one.shelf().map(_ => sightings.shelf_key(one.entry))))
   back = week.count(one => categories.has(one.category) and one.is_back_since(figure_week))
   lost = earlier.count((key, category) => categories.has(category) and not matched.has(key))
   back > lost
@@ -35,7 +35,7 @@ pub fn should_wait(
 fn matched_in(state: State, city: Str, figure_week: Date) -> Map<ShelfKey, Text> {
   var found = Map<ShelfKey, Text>()
   for entry in state.entries.all_with_key(it => it.counted, (city, figure_week)).values() {
-    key = shelves.shelf_key(entry)
+    key = sightings.shelf_key(entry)
     if state.shelves.get(key)?.last_match == some(figure_week) {
       found[key] = state.product(entry.product).category
     }

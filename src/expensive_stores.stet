@@ -1,0 +1,98 @@
+// Adding an expensive store never raises the index by itself. Nothing calls these theorems, which
+// are here to be proved.
+import ./chain { BasketItem, Chain, Minimums }
+import ./quotes { Ratio }
+import ./shelves
+import ./shrinks
+import ./sightings { observations, Sighting }
+import ./state { Shelf }
+
+// Suppose that some stores had always charged more, each shelf by its own factor. Then the week has
+// the same figure, the same prices to review and the same shrinks. And it leaves the same chain,
+// and shelves that differ by just those factors, so this holds for every later week too.
+pub proof fn being_expensive_never_matters(
+  last: Chain,
+  basket: [BasketItem],
+  minimums: Minimums,
+  plain: [Sighting],
+  dear: [Sighting],
+  markups: [Ratio],
+) {
+  require not basket.is_empty(), dear.size == plain.size, markups.size == plain.size
+  require every at, one in dear { is_marked_up(one, plain[at], markups[at]) }
+  claim every at, one in dear {
+    one.suspicion() == plain[at].suspicion()
+      and (shrinks.found_in(one) is none) == (shrinks.found_in(plain[at]) is none)
+  }
+
+  claim if last.link(basket, minimums, observations(plain)) returns link {
+    if last.link(basket, minimums, observations(dear)) returns dear_link {
+      identical(dear_link, link) and every at, one in dear {
+        is_shelf_marked_up(
+          shelves.after(one, dear_link),
+          shelves.after(plain[at], link),
+          markups[at],
+        )
+      }
+    }
+  }
+
+  prove every at in 0..dear.size { compare_alike(dear[at], plain[at]) } by {
+    markup_cancels(plain[at], dear[at], markups[at])
+  }
+
+  chain.only_changes_matter(last, basket, minimums, observations(plain), observations(dear))
+}
+
+pub spec fn is_marked_up(dear: Sighting, plain: Sighting, markup: Ratio) -> Bool {
+  dear.category == plain.category
+    and dear.entry.date == plain.entry.date
+    and dear.entry.review == plain.entry.review
+    and dear.saved?.last_match == plain.saved?.last_match
+    and quotes.is_marked_up(dear.entry.quote, plain.entry.quote, markup)
+    and match (dear.shelf(), plain.shelf()) {
+      (none, none) => true
+      (some(own), some(usual)) => is_shelf_marked_up(own, usual, markup)
+      else => false
+    }
+}
+
+pub spec fn is_shelf_marked_up(dear: Shelf, plain: Shelf, markup: Ratio) -> Bool {
+  dear.baseline.level == plain.baseline.level
+    and (dear.baseline_week, dear.last_match) == (plain.baseline_week, plain.last_match)
+    and quotes.is_marked_up(dear.baseline.quote, plain.baseline.quote, markup)
+    and quotes.is_marked_up(dear.latest, plain.latest, markup)
+    and match (dear.watch, plain.watch) {
+      (none, none) => true
+      (some(own), some(usual)) =>
+        own.since == usual.since and quotes.is_marked_up(own.larger, usual.larger, markup)
+      else => false
+    }
+}
+
+spec fn compare_alike(dear: Sighting, plain: Sighting) -> Bool {
+  dear.suspicion() == plain.suspicion()
+    and (shrinks.found_in(dear) is none) == (shrinks.found_in(plain) is none)
+    and if dear.shelf() is some(own) and plain.shelf() is some(its) {
+      quotes.price_ratio(own.baseline.quote, dear.entry.quote)
+        == quotes.price_ratio(its.baseline.quote, plain.entry.quote)
+    }
+}
+
+proof fn markup_cancels(plain: Sighting, dear: Sighting, markup: Ratio) {
+  require is_marked_up(dear, plain, markup)
+  claim compare_alike(dear, plain)
+
+  if plain.shelf() is some(usual) and dear.shelf() is some(shelf) {
+    quotes.markup_cancels(usual.latest, plain.entry.quote, shelf.latest, dear.entry.quote, markup)
+    quotes.markup_cancels(
+      usual.baseline.quote, plain.entry.quote, shelf.baseline.quote, dear.entry.quote, markup,
+    )
+
+    if usual.watch is some(plain_watch) and shelf.watch is some(watch) {
+      quotes.markup_cancels(
+        plain_watch.larger, plain.entry.quote, watch.larger, dear.entry.quote, markup,
+      )
+    }
+  }
+}
