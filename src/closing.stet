@@ -38,21 +38,13 @@ pub fn draft(state: State, city: Str, week: Week) -> Draft {
       and result.closed.matched == result.link.matched
   }
 
-  // If new weights wait, it's just the figure that the last one's weights would have given.
+  // It's worked out under the saved weights, or the last figure's if those have to wait.
   claim if succeeds and state.cities.row(city) is some(saved) {
-    (basket, observations) = (basket_in(state), sightings.observations(result.sightings))
-    last = chain_of(state, city)
+    (last, basket) = (chain_of(state, city), basket_in(state))
     minimums = Minimums { matches: saved.min_matches, coverage: saved.min_coverage }
     not basket.is_empty()
-      and if weighting.should_wait(state, city, last, basket, result.sightings) returns waits {
-        if waits
-            and last.link(last.basket, minimums, observations) returns unchanged
-            and unchanged.figure is not none {
-          identical(result.link, unchanged)
-        } else if last.link(basket, minimums, observations) returns link {
-          identical(result.link, link)
-        }
-      }
+      and weighting.link(state, city, last, basket, minimums, result.sightings) returns link
+      and identical(result.link, link)
   }
 
   // Later figures start from the chain and the shelves' baselines. A week with no figure leaves
@@ -70,30 +62,21 @@ pub fn draft(state: State, city: Str, week: Week) -> Draft {
     }
   }
 
-  City { min_matches, min_coverage, .. } = error.found(state.cities.get(city))
+  saved = error.found(state.cities.get(city))
   check_is_next(state, city, week)
-  basket = basket_in(state)
-  if basket.is_empty() {
-    fail error.conflict("the basket has no weights yet", code: "no_basket")
-  }
-
-  if state.entries.count_by(it => it.counted, (city, week)) == 0 {
-    fail error.conflict("that week has no prices, or only rejected ones", code: "no_prices")
-  }
-
+  check_has_weights_and_prices(state, city, week)
   chosen = sightings.in_week(state, city, week)
-  if chosen.any(sighting => sighting.suspicion() is not none) {
-    fail error.conflict("that week has suspicious prices to review", code: "needs_review")
-  }
-
-  chain = state.chains.get(city) else Chain.new()
-  minimums = Minimums { matches: min_matches, coverage: min_coverage }
-  should_wait = weighting.should_wait(state, city, chain, basket, chosen)
-  observations = sightings.observations(chosen)
-  link = weighting.link(chain, basket, should_wait, minimums, observations) catch OutOfRange(_) {
+  check_is_reviewed(chosen)
+  calculate(state, city, saved, chosen) catch OutOfRange(_) {
     fail error.conflict("these prices move the index further than it can go", code: "out_of_range")
   }
+}
 
+fn calculate(state: State, city: Str, saved: City, take chosen: List<Sighting>) -> Draft {
+  City { min_matches, min_coverage, .. } = saved
+  last = state.chains.get(city) else Chain.new()
+  minimums = Minimums { matches: min_matches, coverage: min_coverage }
+  link = weighting.link(state, city, last, basket_in(state), minimums, chosen)
   coverage = Coverage { percent: link.coverage, minimum: min_coverage }
   closed = ClosedWeek { matched: link.matched, min_matches, figure: link.figure, coverage }
   Draft { closed, link, sightings: chosen }
@@ -118,6 +101,22 @@ fn check_is_next(state: State, city: Str, week: Week) {
     // This is logged too, which is harmless for a date.
     reason = error.any_text("publish the week of {entry.date.monday()} first")
     fail error.conflict(reason, code: "earlier_week_open")
+  }
+}
+
+fn check_has_weights_and_prices(state: State, city: Str, week: Week) {
+  if state.weights.size() == 0 {
+    fail error.conflict("the basket has no weights yet", code: "no_basket")
+  }
+
+  if state.entries.count_by(it => it.counted, (city, week)) == 0 {
+    fail error.conflict("that week has no prices, or only rejected ones", code: "no_prices")
+  }
+}
+
+fn check_is_reviewed(chosen: [Sighting]) {
+  if chosen.any(one => one.suspicion() is not none) {
+    fail error.conflict("that week has suspicious prices to review", code: "needs_review")
   }
 }
 

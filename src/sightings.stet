@@ -1,5 +1,4 @@
 // Choosing the prices that count for a week: one for each shelf, which is a product in a store.
-import time { Date }
 import ./calendar { Week }
 import ./chain { Observation }
 import ./quotes { Suspicion }
@@ -97,13 +96,6 @@ fn restarted_among(prices: [(Text, Entry)]) -> Set<ShelfKey> {
 pub fn Sighting.suspicion(self) -> Suspicion? {
   if @entry.review is not none { return none }
   quotes.suspicion(try @shelf()?.latest, @entry.quote)
-}
-
-// Returns whether its match is with a price from before that week.
-pub fn Sighting.is_back_since(self, week: Date) -> Bool {
-  shelf = @shelf() else return false
-  baseline_week = shelf.baseline_week else return true
-  baseline_week < week
 }
 
 pub fn Sighting.is_unlisted(self) -> Bool { @entry.review?.verdict == some(:unlisted) }

@@ -1,33 +1,67 @@
 // Which weights a week is published under. A guess at an unchecked price is only taken back exactly
 // under the weights that it was made with, so new ones wait while checking recovers.
 import time { Date }
-import ./chain { BasketItem, Chain, Link, Minimums, Observation, OutOfRange }
+import ./chain { BasketItem, Chain, Link, Minimums, OutOfRange }
 import ./sightings { Sighting }
 import ./state { ShelfKey, State }
 
-// Returns whether `basket` differs from that of the city's `last` figure, and more of the products
-// in either are back since then than are lost.
-pub fn should_wait(
+// Links a week to the city's `last` figure under `basket`, unless those weights are new and have to
+// wait. They wait if checking is recovering, and the last figure's weights give the week a figure.
+pub fn link(
   state: State,
   city: Str,
   last: Chain,
   basket: [BasketItem],
+  minimums: Minimums,
   week: [Sighting],
-) -> Bool {
-  claim if result { not last.basket.is_empty() and last.basket != basket }
+) -> Link {
+  require not basket.is_empty()
 
-  if last.basket.is_empty() or last.basket == basket { return false }
+  // If new weights wait, it's just the figure that the last one's weights would have given.
+  claim if succeeds {
+    observed = sightings.observations(week)
+    if not last.basket.is_empty()
+        and last.basket != basket
+        and is_recovering(state, city, last.basket + basket, week)
+        and last.link(last.basket, minimums, observed) returns unchanged
+        and unchanged.figure is not none {
+      identical(result, unchanged)
+    } else {
+      last.link(basket, minimums, observed) returns link and identical(result, link)
+    }
+  }
+
+  observations = sightings.observations(week)
+  are_new = not last.basket.is_empty() and last.basket != basket  // A first figure replaces none.
+  if are_new and is_recovering(state, city, last.basket + basket, week) {
+    under_old: Link? = last.link(last.basket, minimums, observations) catch OutOfRange(_) { none }
+    if under_old is some(waited) and waited.figure is not none { return waited }
+  }
+
+  last.link(basket, minimums, observations)
+}
+
+// Returns whether more of the products in these categories are back since the city's last figure
+// than are lost.
+fn is_recovering(state: State, city: Str, items: [BasketItem], week: [Sighting]) -> Bool {
   figure_week = state.last_figure_week(city) else panic("only a figure gives a chain its basket")
 
   // Every figure has a match, so this one is from before they were recorded.
   earlier = matched_in(state, city, figure_week)
   if earlier.is_empty() { return false }
 
-  categories = Set.of((last.basket + basket).map(item => item.category))
+  categories = Set.of(items.map(item => item.category))
   matched = Set.of(week.filter_map(one => one.shelf().map(_ => sightings.shelf_key(one.entry))))
-  back = week.count(one => categories.has(one.category) and one.is_back_since(figure_week))
+  back = week.count(one => categories.has(one.category) and is_back_since(one, figure_week))
   lost = earlier.count((key, category) => categories.has(category) and not matched.has(key))
   back > lost
+}
+
+// Returns whether its match is with a price from before that week.
+fn is_back_since(one: Sighting, week: Date) -> Bool {
+  shelf = one.shelf() else return false
+  baseline_week = shelf.baseline_week else return true
+  baseline_week < week
 }
 
 // Returns the shelves that had a match in the city's last figure, with their categories. It goes by
@@ -42,26 +76,4 @@ fn matched_in(state: State, city: Str, figure_week: Date) -> Map<ShelfKey, Text>
   }
 
   found
-}
-
-// Links a week under the last figure's weights if it should wait and they give it a figure, and
-// otherwise under `basket`.
-pub fn link(
-  last: Chain,
-  basket: [BasketItem],
-  should_wait: Bool,
-  minimums: Minimums,
-  week: [Observation],
-) -> Link {
-  require not basket.is_empty(), not (should_wait and last.basket.is_empty())
-
-  if should_wait and unchanged_figure(last, minimums, week) is some(waited) { return waited }
-  last.link(basket, minimums, week)
-}
-
-fn unchanged_figure(last: Chain, minimums: Minimums, week: [Observation]) -> Link? {
-  require not last.basket.is_empty()
-
-  unchanged = last.link(last.basket, minimums, week) catch OutOfRange(_) { return none }
-  if unchanged.figure is none { none } else { unchanged }
 }

@@ -1,13 +1,10 @@
 // When new weights start, and when they wait for checking to recover.
 import random
 import server/scenarios { TestClient, anonymous, start }
-import ./chain { Baseline }
-import ./levels
 import ./newsroom {
-  add_city, date_in, give_verdict, ham, index_after, indexes, gourmet_ham, milk_and_ham, milk_at,
-  post_prices, set_basket, set_random_basket, week_path, with_puebla,
+  add_city, publish_week, date_in, give_verdict, ham, index_after, indexes, gourmet_ham,
+  milk_and_ham, milk_at, post_prices, set_basket, set_random_basket, week_path, with_puebla,
 }
-import ./quotes { Quote }
 
 with scenarios
 
@@ -176,22 +173,24 @@ test "the basket shows new weights at once, and each city starts them in its own
   })
 }
 
-// A product whose price has stayed the same since its category was at this many points.
-fn steady_at(category: Str, points: Int) -> Observation {
-  quote = Quote { price: 20, size: 1000 }
-  Observation { category, quote, baseline: Baseline { quote, level: points * levels.point } }
-}
-
 test "new weights don't wait if the old ones would take the index out of range" {
-  (dairy, minimums) =
-    (BasketItem { category: "dairy", weight: 1 }, Minimums { matches: 1, coverage: 0 })
-  both = [dairy, BasketItem { category: "meat", weight: 999 }]
-  cheap = [steady_at("dairy", 1), steady_at("meat", 100)]
-  last = Chain.new().link(both, minimums, cheap).chain.link([dairy], minimums, cheap).chain
+  // Ham is back in the last week, so the new weights wait unless milk's rise is too much.
+  (pesos, index, weights) =
+    each((1, "9990.100", "dairy 1"), (1000, "10089.901", "dairy 1, meat 999"))
+  with_puebla(basket: "dairy 1, meat 999", (elena, _) => {
+    cheap_milk: List<Text> = ["centro milk 0.01 1000: accept"]
+    _ = indexes(elena, [milk_at(1) + ham, cheap_milk + ham])
+    set_basket(elena, "dairy 1")
+    expect indexes(elena, [cheap_milk], from: 2) == ["99.901"]
 
-  dear = [steady_at("dairy", 100_000), steady_at("meat", 100)]
-  expect last.link([dairy], minimums, dear) fails OutOfRange {}
-  expect link(last, both, should_wait: true, minimums, dear) == last.link(both, minimums, dear)
+    _ = post_prices(elena, 3, ["centro milk {pesos} 1000: accept", "centro ham 20 1000"])
+    if pesos == 1000 {
+      expect publish_week(elena, 3).text_at("error") == "out_of_range"
+    }
+
+    set_basket(elena, "dairy 1, meat 999")
+    expect index_after(elena, 3, []) == index and weights_in(3) == weights
+  })
 }
 
 // What one product cost in one store when it was first seen, and what it costs now.
