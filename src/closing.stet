@@ -1,4 +1,6 @@
 // Closing a city's weeks, one after another.
+part specs/closing
+
 import error
 import ./calendar { Week }
 import ./chain { BasketItem, Chain, Link, Minimums, OutOfRange }
@@ -144,117 +146,30 @@ pub fn close(edit state: State, city: Str, week: Week) -> ClosedWeek {
     shrinks: state.shrinks,
   })
 
-  // After a week with no figure, later ones start from the same chain, baselines and matches, apart
-  // from those of the shelves that are new or restarted.
+  // What later weeks start from. specs/closing.stet says what each of these means.
+  claim if succeeds {
+    keeps_only_posted_prices(state.shelves, old state, city, week)
+  }
+
   claim if succeeds and result.figure is none {
-    identical(chain_of(state, city), chain_of(old state, city)) and every key: ShelfKey {
-      if (old state).shelves.row(key) is some(known)
-          and not sightings.is_restarted(old state, key, week) {
-        state.shelves.row(key) is some(kept)
-          and kept == Shelf { ..known, latest: kept.latest, watch: kept.watch }
-      }
-    }
+    identical(chain_of(state, city), chain_of(old state, city))
+      and keeps_known_baselines(state.shelves, old state, week)
   }
 
-  // A rejected price isn't kept for a later week to compare with, and nor is another shelf's.
-  claim every key: ShelfKey {
-    if succeeds
-        and state.shelves.row(key) is some(shelf)
-        and (old state).shelves.row(key) != some(shelf) {
-      key.0 == city
-        and was_posted(old state, key, week, shelf.latest)
-        and (shelf.baseline.quote == shelf.latest
-          or some(shelf.baseline) == (old state).shelves.row(key)?.baseline)
-        and if shelf.watch is some(watch) {
-          (old state).shelves.row(key) is some(known)
-            and (known.watch == some(watch) or watch == Watch { larger: known.latest, since: week })
-        }
-    }
+  // Which packages are listed.
+  claim if succeeds {
+    lists_only_real_shrinks(state.shrinks, old state, city, week)
   }
 
-  // A package that's smaller than when that store last had it, and no cheaper, is listed, unless
-  // an editor has said otherwise.
   claim if succeeds and sightings.in_week(old state, city, week) returns chosen {
-    every one in chosen {
-      after = one.entry.quote
-      if one.shelf()?.latest is some(before)
-          and after.size < before.size
-          and after.price >= before.price
-          and not one.is_unlisted() {
-        state.shrinks.row((city, week, one.entry.store, one.entry.product))
-          == some(Shrink { date: one.entry.date, before, after })
-      }
-    }
-  }
-
-  // So is one that's being watched and is back at the larger package's price, and only once.
-  claim if succeeds and sightings.in_week(old state, city, week) returns chosen {
-    every one in chosen {
-      after = one.entry.quote
-      if shrinks.watched_for(one) is some(before)
-          and after.price >= before.price
-          and not one.is_unlisted() {
-        state.shrinks.row((city, week, one.entry.store, one.entry.product))
-            == some(Shrink { date: one.entry.date, before, after })
-          and state.shelves.row(sightings.shelf_key(one.entry))?.watch is none
-      }
-    }
-  }
-
-  // An unlisted price is never listed, and leaves no watch that could list it later.
-  claim if succeeds and sightings.in_week(old state, city, week) returns chosen {
-    every one in chosen {
-      key: ShrinkKey = (city, week, one.entry.store, one.entry.product)
-      if one.entry.review?.verdict == some(:unlisted) {
-        state.shrinks.row(key) == (old state).shrinks.row(key)
-          and state.shelves.row(sightings.shelf_key(one.entry))?.watch is none
-      }
-    }
-  }
-
-  // No brand is named but for its own shrink in that store, by a price that wasn't rejected.
-  claim every key: ShrinkKey {
-    shelf: ShelfKey = (city, key.2, key.3)
-    if succeeds
-        and state.shrinks.row(key) is some(shrink)
-        and (old state).shrinks.row(key) != some(shrink) {
-      key.0 == city
-        and key.1 == week
-        and quotes.is_quiet_shrink(shrink.before, shrink.after)
-        and ((old state).shelves.row(shelf)?.latest == some(shrink.before)
-          or (old state).shelves.row(shelf)?.watch?.larger == some(shrink.before))
-        and not sightings.is_restarted(old state, shelf, week)
-        and was_posted(old state, shelf, week, shrink.after)
-    }
+    lists_smaller_packages(state, chosen, city, week)
+      and lists_watched_packages(state, chosen, city, week)
+      and leaves_out_unlisted(state, old state, chosen, city, week)
   }
 
   Draft { closed, link, sightings: chosen } = draft(state, city, week)
-  prove every one in chosen {
-    after = one.entry.quote
-    if shrinks.watched_for(one) is some(before)
-        and after.price >= before.price
-        and not one.is_unlisted() {
-      shrinks.found_in(one) == some(Shrink { date: one.entry.date, before, after })
-        and shelves.after(one, link).watch is none
-    }
-  }
-
-  prove every one in chosen {
-    if one.is_unlisted() {
-      shrinks.found_in(one) is none and shelves.after(one, link).watch is none
-    }
-  }
-
+  proof shrinks_follow_the_rule(chosen, link)
   prove every one in chosen { one.entry.city == city }
-
-  prove every one in chosen {
-    if shrinks.found_in(one) is some(shrink) {
-      quotes.is_quiet_shrink(shrink.before, shrink.after)
-        and shrink.after == one.entry.quote
-        and one.shelf() is some(shelf)
-        and (shelf.latest == shrink.before or shelf.watch?.larger == some(shrink.before))
-    }
-  }
 
   state.closed_weeks.insert((city, week), closed)
   state.chains.put(city, link.chain)
@@ -262,14 +177,3 @@ pub fn close(edit state: State, city: Str, week: Week) -> ClosedWeek {
   shrinks.save(edit state.shrinks, chosen, week)
   closed
 }
-
-// Whether this price was posted for that shelf and week, and hasn't been rejected.
-spec fn was_posted(state: State, shelf: ShelfKey, week: Week, quote: Quote) -> Bool {
-  any id: Text {
-    state.entries.row(id) is some(entry)
-      and sightings.counts_for(entry, shelf, week)
-      and entry.quote == quote
-  }
-}
-
-spec fn chain_of(state: State, city: Str) -> Chain { state.chains.row(city) else Chain.new() }
