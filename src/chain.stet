@@ -258,6 +258,9 @@ pub proof fn new_prices_change_nothing(
     if chain.link(basket, minimums, without) returns other { identical(one, other) }
   }
 
+  claim (chain.link(basket, minimums, with_new) returns _)
+    == (chain.link(basket, minimums, without) returns _)
+
   same_matches(with_new)
 }
 
@@ -286,6 +289,9 @@ pub proof fn only_changes_matter(
   claim if chain.link(basket, minimums, week) returns one {
     if chain.link(basket, minimums, other) returns another { identical(one, another) }
   }
+
+  claim (chain.link(basket, minimums, week) returns _)
+    == (chain.link(basket, minimums, other) returns _)
 
   alike_matches(week, other)
 }

@@ -5,12 +5,62 @@ import ./quotes { Ratio }
 import ./shelves
 import ./shrinks
 import ./sightings { observations, Sighting }
-import ./state { Shelf }
+import ./state { Shelf, State }
+import ./weighting
+
+// Add any first prices to a week, such as a new store's. Then it's published under the same
+// weights, has the same figure and leaves the same chain.
+pub proof fn first_prices_never_matter(
+  state: State,
+  fuller_state: State,
+  city: Str,
+  last: Chain,
+  basket: [BasketItem],
+  minimums: Minimums,
+  without: [Sighting],
+  with_new: [Sighting],
+) {
+  require not basket.is_empty(), weighting.have_same_past(state, fuller_state)
+  require with_new.filter(one => one.shelf() is not none) == without
+  claim if weighting.link(state, city, last, basket, minimums, without) returns link {
+    if weighting.link(fuller_state, city, last, basket, minimums, with_new) returns fuller_link {
+      identical(fuller_link, link)
+    }
+  }
+
+  weighting.first_prices_are_not_counted(state, fuller_state, city, last, basket, without, with_new)
+  same_observations(with_new, without)
+  chain.new_prices_change_nothing(
+    last,
+    basket,
+    minimums,
+    observations(without),
+    observations(with_new),
+  )
+  if not last.basket.is_empty() {
+    chain.new_prices_change_nothing(
+      last,
+      last.basket,
+      minimums,
+      observations(without),
+      observations(with_new),
+    )
+  }
+}
+
+proof fn same_observations(with_new: [Sighting], without: [Sighting]) {
+  require with_new.filter(one => one.shelf() is not none) == without
+  claim observations(with_new).filter(one => one.baseline is not none) == observations(without)
+}
 
 // Suppose that some stores had always charged more, each shelf by its own factor. Then the week has
-// the same figure, the same prices to review and the same shrinks. And it leaves the same chain,
-// and shelves that differ by just those factors, so this holds for every later week too.
+// the same weights, the same figure, the same prices to review and the same shrinks. And it leaves
+// the same chain, and shelves that differ by just those factors, so this holds for every later week
+// too.
 pub proof fn being_expensive_never_matters(
+  state: State,
+  dear_state: State,
+  city: Str,
   last: Chain,
   basket: [BasketItem],
   minimums: Minimums,
@@ -18,15 +68,16 @@ pub proof fn being_expensive_never_matters(
   dear: [Sighting],
   markups: [Ratio],
 ) {
-  require not basket.is_empty(), dear.size == plain.size, markups.size == plain.size
+  require not basket.is_empty(), weighting.have_same_past(state, dear_state)
+  require dear.size == plain.size, markups.size == plain.size
   require every at, one in dear { is_marked_up(one, plain[at], markups[at]) }
   claim every at, one in dear {
     one.suspicion() == plain[at].suspicion()
       and (shrinks.found_in(one) is none) == (shrinks.found_in(plain[at]) is none)
   }
 
-  claim if last.link(basket, minimums, observations(plain)) returns link {
-    if last.link(basket, minimums, observations(dear)) returns dear_link {
+  claim if weighting.link(state, city, last, basket, minimums, plain) returns link {
+    if weighting.link(dear_state, city, last, basket, minimums, dear) returns dear_link {
       identical(dear_link, link) and every at, one in dear {
         is_shelf_marked_up(
           shelves.after(one, dear_link),
@@ -41,11 +92,16 @@ pub proof fn being_expensive_never_matters(
     markup_cancels(plain[at], dear[at], markups[at])
   }
 
+  weighting.prices_are_not_compared(state, dear_state, city, last, basket, plain, dear)
   chain.only_changes_matter(last, basket, minimums, observations(plain), observations(dear))
+  if not last.basket.is_empty() {
+    chain.only_changes_matter(last, last.basket, minimums, observations(plain), observations(dear))
+  }
 }
 
 pub spec fn is_marked_up(dear: Sighting, plain: Sighting, markup: Ratio) -> Bool {
-  dear.category == plain.category
+  sightings.shelf_key(dear.entry) == sightings.shelf_key(plain.entry)
+    and dear.category == plain.category
     and dear.entry.date == plain.entry.date
     and dear.entry.review == plain.entry.review
     and dear.saved?.last_match == plain.saved?.last_match
