@@ -24,6 +24,7 @@ import ./shrinks
 import ./state { database }
 import ./unlisting
 import ./uploads
+import ./weeks
 
 // That function's own claim says who gets this permission, which is the only one over an editor.
 claim never uses members.allowed_by_app except [accounts.permission_over]
@@ -39,6 +40,7 @@ fn add_routes(edit router: http.Router<Text>) {
   review.add_routes(edit router)
   shrinks.add_routes(edit router)
   uploads.add_routes(edit router)
+  weeks.add_routes(edit router)
   router.health("/healthz", () => true)
 }
 

@@ -3,9 +3,9 @@
 import time { Date }
 import ./calendar { Week }
 import ./paging { Wanted }
-import ./publishing
 import ./shrinks
 import ./state { Entry, State }
+import ./weeks
 
 pub fn a_week_hides_prices(
   edit state: State,
@@ -17,9 +17,9 @@ pub fn a_week_hides_prices(
 ) -> ProofOnly<Bool> fails nothing {
   claim result
 
-  before = outcome(() => publishing.published_week(state, city, week, since))
+  before = outcome(() => weeks.published_week(state, city, week, since))
   state.entries.put(id, entry)
-  after = outcome(() => publishing.published_week(state, city, week, since))
+  after = outcome(() => weeks.published_week(state, city, week, since))
   proof_only(identical(before, after))
 }
 
@@ -32,9 +32,9 @@ pub fn the_weeks_hide_prices(
 ) -> ProofOnly<Bool> fails nothing {
   claim result
 
-  before = outcome(() => publishing.published_weeks(state, city, wanted))
+  before = outcome(() => weeks.published_weeks(state, city, wanted))
   state.entries.put(id, entry)
-  after = outcome(() => publishing.published_weeks(state, city, wanted))
+  after = outcome(() => weeks.published_weeks(state, city, wanted))
   proof_only(identical(before, after))
 }
 

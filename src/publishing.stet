@@ -1,27 +1,21 @@
-// Publishing a city's weeks, and showing readers the figures.
+// An editor's last steps in a week: checking its draft, and publishing it with the draft's stamp.
 import codec
 import error
 import json { Json }
 import sha256
-import time { Date }
 import url
-import server/http { Anyone, Created, Reply, Request, Response }
+import server/http { Created, Reply, Request, Response }
 import server/verbs { Verbs }
 import ./access { Editor }
 import ./calendar { Week }
-import ./chain { Percent, WholePercent }
 import ./closing { Draft }
 import ./names { Slug }
-import ./paging { Page, Wanted }
-import ./points { Points }
 import ./sightings { Sighting }
 import ./shrinks { ShrinkReply }
-import ./spans { ContributionReply, Span }
-import ./state { ClosedWeek, database, Shrink, ShrinkKey, ShrinkTable, State }
+import ./state { database, Shrink, ShrinkKey, ShrinkTable, State }
+import ./summaries { WeekReply }
 
 pub fn add_routes(edit router: http.Router<Text>) {
-  router.read("GET /cities/:city/weeks", list)
-  router.read("GET /cities/:city/weeks/:week", show)
   router.read("GET /cities/:city/weeks/:week/draft", preview)
   router.write("POST /cities/:city/weeks/:week/publish", publish)
 }
@@ -36,12 +30,12 @@ fn preview(_: Editor, request: Request, city: Slug, week: Week) -> DraftReply {
 fn draft_reply(state: State, city: Str, week: Week) -> DraftReply {
   claim if succeeds { result.stamp == stamp_of(result.summary, result.shrinks) }
   claim if succeeds and closing.draft(state, city, week) returns drafted {
-    result.summary == reply(city, week, drafted.closed)
+    result.summary == summaries.reply(city, week, drafted.closed)
       and are_shown(drafted.sightings, result.shrinks)
   }
 
   Draft { closed, sightings: chosen, .. } = closing.draft(state, city, week)
-  summary = reply(city, week, closed)
+  summary = summaries.reply(city, week, closed)
   shrunk = chosen.filter_map(one => {
     shrinks.reply(state, city, one.entry.store, one.entry.product, try shrinks.found_in(one))
   })
@@ -82,12 +76,14 @@ fn stamp_of(summary: WeekReply, shrunk: [ShrinkReply]) -> Text {
 data Seen { stamp: Text? }
 Seen is http.Query { null_is_none = false }
 
-// Whatever else is sent may be a misplaced stamp, and a week can't be opened again.
-fn check_has_nothing_but(seen: Seen, request: Request, body: http.Body) {
+// Whatever else is sent may be a misplaced stamp, and a week can't be opened again. `Seen` ignores
+// the parameters that it doesn't know, so this looks at the address itself.
+fn check_has_only_a_stamp(request: Request, body: http.Body) {
   parameters = url.parse_query(request.target().cut('?').1 else "")
+  is_only_a_stamp = parameters.size <= 1 and parameters.all(one => one.name == "stamp")
   text = body.bytes.utf8_lossy()
   is_blank = text.is_empty() or json.try_decode<Map<Text, json.RawJson>>(text)?.size == some(0)
-  if parameters.size != (if seen.stamp is none { 0 } else { 1 }) or not is_blank {
+  if not (is_only_a_stamp and is_blank) {
     fail error.bad_request(
       "a stamp goes in the address, as ?stamp=, and publishing takes nothing else"
     )
@@ -102,7 +98,7 @@ fn publish(
   seen: Seen,
   body: http.Body,
 ) -> Response {
-  check_has_nothing_but(seen, request, body)
+  check_has_only_a_stamp(request, body)
   database.write(request, editor, (state, tx) => {
     access.permit(tx, :editor)
     if not calendar.has_ended(week, tx.now) {
@@ -122,7 +118,7 @@ fn close_as_seen(edit state: State, city: Str, week: Week, stamp: Text?) -> Week
     (stamp is none or stamp == some(shown.stamp))
       and result == shown.summary
       and (state.closed_weeks.row((city, week)) is some(closed)
-        and reply(city, week, closed) == shown.summary)
+        and summaries.reply(city, week, closed) == shown.summary)
       and are_listed(shown.shrinks, state.shrinks, (old state).shrinks, city, week)
   }
 
@@ -130,7 +126,7 @@ fn close_as_seen(edit state: State, city: Str, week: Week, stamp: Text?) -> Week
     fail error.conflict("that isn't the stamp of this week's draft now", code: "draft_changed")
   }
 
-  reply(city, week, closing.close(edit state, city, week))
+  summaries.reply(city, week, closing.close(edit state, city, week))
 }
 
 // Whether the list has gained these shrinks for the week, and nothing else.
@@ -149,83 +145,4 @@ spec fn are_listed(
       now.row(key) == was.row(key)
         or any one in shown { key == (city, week, one.store, one.product) }
     }
-}
-
-pub data WeekReply {
-  city: Text,
-  week: Date,
-  since: Date?? = none,  // This is left out, and isn't null, unless a reader has asked for it.
-  matched: Int,
-  min_matches: Int,
-  coverage: WholePercent?,
-  min_coverage: WholePercent?,
-  index: Points?,
-  change: Points?,
-  percent_change: Percent?,
-  contributions: List<ContributionReply>,
-}
-
-WeekReply is Json { writes_null = true }
-
-fn reply(city: Str, week: Date, closed: ClosedWeek) -> WeekReply {
-  claim result.coverage == closed.coverage?.percent
-  claim result.min_coverage == closed.coverage?.minimum
-  claim (result.index is none)
-    == (closed.matched < closed.min_matches
-      or (closed.coverage is some(coverage) and coverage.percent < coverage.minimum))
-
-  claim if closed.figure is some(figure) {
-    result.index == some(figure.index)
-      and result.change == some(figure.change)
-      and result.percent_change == some(figure.percent_change)
-      and result.contributions.size == figure.contributions.size
-      and every at, one in figure.contributions {
-        shown = result.contributions[at]
-        (shown.category, shown.weight, shown.matched, shown.points)
-          == (one.category, one.weight, one.matched, one.points)
-      }
-  }
-
-  WeekReply {
-    city,
-    week,
-    matched: closed.matched,
-    min_matches: closed.min_matches,
-    coverage: closed.coverage?.percent,
-    min_coverage: closed.coverage?.minimum,
-    index: closed.figure?.index,
-    change: closed.figure?.change,
-    percent_change: closed.figure?.percent_change,
-    contributions: (closed.figure?.contributions else []).map(one => ContributionReply.of(one)),
-  }
-}
-
-// An empty `since` is refused, or a week's change could be taken for a year's.
-data Compared { since: Date? }
-Compared is http.Query { null_is_none = false }
-
-fn show(_: Anyone, request: Request, city: Slug, week: Week, compared: Compared) -> WeekReply {
-  database.read(request, state => published_week(state, city, week, compared.since))
-}
-
-pub fn published_week(state: State, city: Str, week: Week, since: Date?) -> WeekReply {
-  if since is some(earlier) and not (earlier.weekday() == 1 and earlier < week) {
-    fail error.with_field(error.bad_request("it must be the Monday of an earlier week"), "since")
-  }
-
-  usual = reply(city, week, error.found(state.closed_weeks.get((city, week))))
-  earlier = since else return usual
-  Span { change, percent_change, contributions } =
-    spans.between(state.closed_weeks, city, Week(earlier), week)
-  WeekReply { ..usual, since: some(some(earlier)), change, percent_change, contributions }
-}
-
-fn list(_: Anyone, request: Request, city: Slug, wanted: Wanted) -> Page<WeekReply> {
-  database.read(request, state => published_weeks(state, city, wanted))
-}
-
-pub fn published_weeks(state: State, city: Str, wanted: Wanted) -> Page<WeekReply> {
-  _ = error.found(state.cities.get(city))
-  rows = state.closed_weeks.all().under(city).reversed()
-  Page.of(rows.page(wanted.from, wanted.limit, ((_, week), closed) => reply(city, week, closed)))
 }

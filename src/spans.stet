@@ -2,25 +2,26 @@
 // from the figures as readers were given them, so anyone can check it.
 import error
 import time { Date }
-import server/store
 import ./calendar { Week }
 import ./chain { Contribution, Figure, Percent }
 import ./points { Points }
-import ./state { ClosedWeek }
+import ./state { ClosedWeeks }
+import ./summaries { ContributionReply, WeekReply }
 
-type ClosedWeeks = store.Table<(Text, Date), ClosedWeek>  // by city and Monday
+// Returns a week's usual reply, but with the changes since an earlier week.
+pub fn reply(weeks: ClosedWeeks, city: Str, since: Date, week: Week) -> WeekReply {
+  if not (since.weekday() == 1 and since < week) {
+    fail error.with_field(error.bad_request("it must be the Monday of an earlier week"), "since")
+  }
 
-// A contribution as readers see it. Its weight is 0 if the category has left the basket.
-pub data ContributionReply { category: Text, weight: Size, matched: Size, points: Points }
-
-pub fn ContributionReply.of(one: Contribution) -> ContributionReply {
-  Contribution { category, weight, matched, points } = one
-  ContributionReply { category, weight, matched, points }
+  usual = summaries.published(weeks, city, week)
+  Span { change, percent_change, contributions } = between(weeks, city, Week(since), week)
+  WeekReply { ..usual, since: some(some(since)), change, percent_change, contributions }
 }
 
-pub data Span { change: Points, percent_change: Percent?, contributions: List<ContributionReply> }
+data Span { change: Points, percent_change: Percent?, contributions: List<ContributionReply> }
 
-pub fn between(weeks: ClosedWeeks, city: Str, since: Week, week: Week) -> Span {
+fn between(weeks: ClosedWeeks, city: Str, since: Week, week: Week) -> Span {
   require since < week
   spec first = weeks.row((city, since))?.figure
   spec last = weeks.row((city, week))?.figure

@@ -1,6 +1,7 @@
 import tasks
 import server/scenarios { Reply, TestClient, anonymous, start }
 import ./newsroom { add_city, index_after, indexes, post_prices, set_basket, week_of, with_puebla }
+import ./state { ClosedWeek }
 
 with scenarios
 

@@ -94,7 +94,8 @@ pub data ClosedWeek {
 // `date` is when the smaller package was seen at the price in `after`.
 pub data Shrink { date: Date, before: Quote, after: Quote }
 
-pub type ShelfKey = (Text, Text, Text)  // city, store and product
+pub type ClosedWeeks = store.Table<(Text, Date), ClosedWeek>  // by city and Monday
+pub type ShelfKey = (Text, Text, Text)                        // city, store and product
 pub type ShelfTable = store.Table<ShelfKey, Shelf>
 pub type ShrinkKey = (Text, Date, Text, Text)  // city, Monday, store and product
 pub type ShrinkTable = store.Table<ShrinkKey, Shrink>
@@ -106,8 +107,8 @@ pub type State {
   pub products: store.Table<Text, Product> = store.Table(),
   // By id, which is the order that they were posted in.
   pub entries: store.Table<Text, Entry, store.InMemory, EntryIndexes> = store.Table(),
-  pub closed_weeks: store.Table<(Text, Date), ClosedWeek> = store.Table(),  // by city and Monday
-  pub chains: store.Table<Text, Chain> = store.Table(),                     // by city
+  pub closed_weeks: ClosedWeeks = store.Table(),
+  pub chains: store.Table<Text, Chain> = store.Table(),  // by city
   pub shelves: ShelfTable = store.Table(),
   pub shrinks: ShrinkTable = store.Table(),
 }
