@@ -2,6 +2,8 @@
 //
 // An arithmetic mean would creep upward each time a price went on sale and came back. A geometric
 // one doesn't. It's taken in whole numbers of any size, so the only rounding is of the answer.
+part specs/levels, proofs/levels
+
 import big { Nat }
 import ./quotes { Ratio }
 
@@ -26,38 +28,6 @@ pub fn geometric_mean(estimates: [Estimate]) -> Level? {
 
   whole = multiply(estimates)
   Level.of(root(whole, estimates.size, rough_mean(estimates)))
-}
-
-// Whether `level` is the exact geometric mean, rounded down.
-pub spec fn is_mean(estimates: [Estimate], level: Int) -> Bool {
-  mean_reaches(estimates, level) and not mean_reaches(estimates, level + 1)
-}
-
-// Whether the exact geometric mean is at least `level`.
-spec fn mean_reaches(estimates: [Estimate], level: Int) -> Bool {
-  big.power(level, estimates.size) * denominators(estimates) <= numerators(estimates)
-}
-
-spec fn numerators(estimates: [Estimate]) -> Int {
-  claim result >= 1
-
-  last = estimates.last() else return 1
-  numerators(estimates[..estimates.size - 1]) * (last.level * last.ratio.numerator)
-}
-
-spec fn denominators(estimates: [Estimate]) -> Int {
-  claim result >= 1
-
-  last = estimates.last() else return 1
-  denominators(estimates[..estimates.size - 1]) * last.ratio.denominator
-}
-
-proof fn products_split(estimates: [Estimate], at: Int) {
-  require 0 <= at <= estimates.size
-  claim numerators(estimates) == numerators(estimates[..at]) * numerators(estimates[at..])
-  claim denominators(estimates) == denominators(estimates[..at]) * denominators(estimates[at..])
-
-  if at < estimates.size { products_split(estimates[..estimates.size - 1], at) }
 }
 
 data Fraction { numerator: Nat, denominator: Nat }
@@ -122,10 +92,6 @@ fn root(whole: Fraction, degree: Size, guess: Int) -> Int {
   low
 }
 
-spec fn root_reaches(whole: Fraction, degree: Int, level: Int) -> Bool {
-  big.power(level, degree) * whole.denominator.value() <= whole.numerator.value()
-}
-
 fn rough_mean(estimates: [Estimate]) -> Int {
   claim 0 <= result <= highest_level
 
@@ -137,139 +103,4 @@ fn rough_mean(estimates: [Estimate]) -> Int {
   }
 
   (F64(starting_level) * (logarithms / F64(estimates.size)).exp()).to_int_clamped(0, highest_level)
-}
-
-// The mean is never below all of its estimates.
-pub proof fn mean_is_at_least(estimates: [Estimate], level: Level) {
-  require not estimates.is_empty()
-  require every one in estimates {
-    one.level * one.ratio.numerator >= level * one.ratio.denominator
-  }
-
-  claim if geometric_mean(estimates) is some(mean) { mean >= level }
-
-  reaches_lowest(estimates, level)
-}
-
-// Nor is it above them all. So if no price changes, the level stays exactly where it was.
-pub proof fn mean_is_at_most(estimates: [Estimate], level: Level) {
-  require not estimates.is_empty()
-  require every one in estimates {
-    one.level * one.ratio.numerator <= level * one.ratio.denominator
-  }
-
-  claim if geometric_mean(estimates) is some(mean) { mean <= level }
-
-  if geometric_mean(estimates) is some(mean) { mean_stays_under(estimates, mean, level) }
-}
-
-// Whether each of `lower` is at most the one in its place in `higher`.
-pub spec fn are_at_most(lower: [Estimate], higher: [Estimate]) -> Bool {
-  lower.size == higher.size and every at, one in lower {
-    one.level * one.ratio.numerator * higher[at].ratio.denominator
-      <= higher[at].level * higher[at].ratio.numerator * one.ratio.denominator
-  }
-}
-
-// Higher estimates never have a lower mean.
-pub proof fn mean_grows(lower: [Estimate], higher: [Estimate], low: Level, high: Level) {
-  require are_at_most(lower, higher), is_mean(lower, low), is_mean(higher, high)
-  claim low <= high
-
-  products_grow(lower, higher)
-  if low > high {
-    reaches_lower(lower, high + 1, low)
-    order_carries(
-      big.power(high + 1, lower.size),
-      numerators(lower),
-      denominators(lower),
-      numerators(higher),
-      denominators(higher),
-    )
-  }
-}
-
-proof fn order_carries(bound: Int, a: Int, b: Int, c: Int, d: Int) {
-  require b >= 1, d >= 1, bound * b <= a, a * d <= c * b
-  claim bound * d <= c
-}
-
-proof fn products_grow(lower: [Estimate], higher: [Estimate]) {
-  require are_at_most(lower, higher)
-  claim numerators(lower) * denominators(higher) <= numerators(higher) * denominators(lower)
-
-  if not lower.is_empty() {
-    at = lower.size - 1
-    products_grow(lower[..at], higher[..at])
-    product_grows(
-      numerators(lower[..at]) * denominators(higher[..at]),
-      lower[at].level * lower[at].ratio.numerator * higher[at].ratio.denominator,
-      numerators(higher[..at]) * denominators(lower[..at]),
-      higher[at].level * higher[at].ratio.numerator * lower[at].ratio.denominator,
-    )
-  }
-}
-
-pub proof fn mean_stays_under(estimates: [Estimate], mean: Level, level: Level) {
-  require not estimates.is_empty(), is_mean(estimates, mean)
-  require every one in estimates {
-    one.level * one.ratio.numerator <= level * one.ratio.denominator
-  }
-
-  claim mean <= level
-
-  stays_under_highest(estimates, level)
-  if mean > level { reaches_lower(estimates, level + 1, mean) }
-}
-
-proof fn reaches_lowest(estimates: [Estimate], level: Level) {
-  require every one in estimates {
-    one.level * one.ratio.numerator >= level * one.ratio.denominator
-  }
-
-  claim mean_reaches(estimates, level)
-
-  if estimates.last() is some(last) {
-    rest = estimates[..estimates.size - 1]
-    reaches_lowest(rest, level)
-    product_grows(
-      big.power(level, rest.size) * denominators(rest),
-      level * last.ratio.denominator,
-      numerators(rest),
-      last.level * last.ratio.numerator,
-    )
-  }
-}
-
-proof fn stays_under_highest(estimates: [Estimate], level: Level) {
-  require every one in estimates {
-    one.level * one.ratio.numerator <= level * one.ratio.denominator
-  }
-
-  claim estimates.is_empty() or not mean_reaches(estimates, level + 1)
-
-  if estimates.last() is some(last) {
-    rest = estimates[..estimates.size - 1]
-    stays_under_highest(rest, level)
-    product_grows(
-      numerators(rest),
-      last.level * last.ratio.numerator,
-      big.power(level + 1, rest.size) * denominators(rest),
-      level * last.ratio.denominator,
-    )
-  }
-}
-
-proof fn reaches_lower(estimates: [Estimate], lower: Int, level: Int) {
-  require 1 <= lower <= level
-  claim if mean_reaches(estimates, level) { mean_reaches(estimates, lower) }
-
-  power_grows(lower, level, estimates.size)
-}
-
-proof fn power_grows(lower: Int, higher: Int, degree: Int) {
-  require 1 <= lower <= higher
-  claim big.power(lower, degree) <= big.power(higher, degree)
-
-  if degree > 0 { power_grows(lower, higher, degree - 1) }
 }

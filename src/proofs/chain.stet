@@ -1,4 +1,4 @@
-// The lemmas behind the claims in chain.stet.
+// The lemmas behind the claims in chain.stet and specs/chain.stet.
 part of chain
 
 proof fn same_matches(week: [Observation]) {
