@@ -4,6 +4,9 @@
 // has a share of the index's points, which starts from its weight and then moves with its level, as
 // the cost of a fixed amount of it would. The index is the sum of the shares. Applying the weights
 // afresh each week would make the index creep upward whenever prices bounced.
+//
+// A category is "matched" in a week if one of its prices has an earlier one to be compared with,
+// and each such match gives an `Estimate` of its level. Any other category's level is "guessed".
 part specs/chain, proofs/chain
 
 import decimal
@@ -52,7 +55,7 @@ pub fn Chain.new() -> Chain {
   Chain {}
 }
 
-// How many points a category added to the index. With no matched prices, that's an estimate.
+// How many points a category added to the index. With no matched prices, that's a guess.
 pub data Contribution { category: Text, weight: Weight, matched: Size, points: Points }
 
 pub type Percent = Decimal(3)
@@ -140,15 +143,17 @@ fn Chain.link_matches(self, basket: [BasketItem], minimums: Minimums, matches: [
     result.chain.is_explained_by(figure.contributions, @shares_in(basket), matches)
   }
 
-  matched = matches.count(one => covers(basket, one.category))
-  measured = measure(matches)  // Prices that are out of range are refused, however few they are.
-  coverage = coverage_of(basket, measured)
-  if matched < minimums.matches or coverage < minimums.coverage {
-    return Link { matched, coverage, figure: none, chain: self }
+  count = matches.count(one => covers(basket, one.category))
+
+  // Prices that are out of range are refused, however few they are.
+  matched = matched_levels(matches)
+  coverage = coverage_of(basket, matched)
+  if count < minimums.matches or coverage < minimums.coverage {
+    return Link { matched: count, coverage, figure: none, chain: self }
   }
 
   shares = @shares_in(basket)
-  levels = @impute(basket, shares, measured)
+  levels = @with_guesses(basket, shares, matched)
   moved = List<Size>.filled_by(basket.size, at => {
     category = basket[at].category
     scale(shares[at], levels.of_category(category), @levels.of_category(category))
@@ -159,14 +164,14 @@ fn Chain.link_matches(self, basket: [BasketItem], minimums: Minimums, matches: [
     moved[at] == scaled(shares[at], levels.of_category(category), @levels.of_category(category))
   }
 
-  prove every category: Text { measured.has(category) == has_match(matches, category) }
-  prove measured_before(basket, shares, measured, basket.size)
+  prove every category: Text { matched.has(category) == has_match(matches, category) }
+  prove matched_before(basket, shares, matched, basket.size)
     == matched_points(basket, shares, matches)
 
   index = to_level(moved.sum())
   chain = Chain { index, levels, basket: copy basket, shares: moved }
   spec factor = @index / max(matched_points(basket, shares, matches), 1)
-  prove measured_now(basket, shares, measured, @levels, factor, basket.size)
+  prove matched_now(basket, shares, matched, @levels, factor, basket.size)
     == @matched_points_in(chain, shares, matches, factor)
 
   figure = Figure {
@@ -177,7 +182,7 @@ fn Chain.link_matches(self, basket: [BasketItem], minimums: Minimums, matches: [
     contributions: contributions(basket, matches, points.rounded_changes(shares, moved)),
   }
 
-  Link { matched, coverage, figure, chain }
+  Link { matched: count, coverage, figure, chain }
 }
 
 data Match { category: Text, estimate: Estimate }
@@ -205,7 +210,7 @@ fn covers(basket: [BasketItem], category: Str) -> Bool {
 }
 
 // Returns the level of each category that has a matched price.
-fn measure(matches: [Match]) -> Map<Text, Level> {
+fn matched_levels(matches: [Match]) -> Map<Text, Level> {
   claim every category: Text {
     if succeeds {
       found = estimates_in(matches, category)
@@ -216,7 +221,7 @@ fn measure(matches: [Match]) -> Map<Text, Level> {
     }
   }
 
-  var estimates = Map<Text, List<Estimate>>(), measured = Map<Text, Level>()
+  var estimates = Map<Text, List<Estimate>>(), matched = Map<Text, Level>()
   for at, one in matches {
     invariant every category: Text {
       found = estimates_in(matches[..at], category)
@@ -230,20 +235,20 @@ fn measure(matches: [Match]) -> Map<Text, Level> {
   }
 
   for category, found in estimates {
-    measured[category] = levels.geometric_mean(found) else fail OutOfRange {}
+    matched[category] = levels.geometric_mean(found) else fail OutOfRange {}
   }
 
-  measured
+  matched
 }
 
 // This goes by the weights as the editor set them, and not by the shares, which drift with prices.
-fn coverage_of(basket: [BasketItem], measured: Map<Text, Level>) -> WholePercent {
+fn coverage_of(basket: [BasketItem], matched: Map<Text, Level>) -> WholePercent {
   require not basket.is_empty()
   spec total = basket.sum(item => item.weight)
-  spec exact = 100 * basket.sum(item => if measured.has(item.category) { item.weight } else { 0 })
+  spec exact = 100 * basket.sum(item => if matched.has(item.category) { item.weight } else { 0 })
   claim result * total <= exact < (result + 1) * total
 
-  covered = basket.sum(item => if measured.has(item.category) { Int(item.weight) } else { 0 })
+  covered = basket.sum(item => if matched.has(item.category) { Int(item.weight) } else { 0 })
   WholePercent(100 * covered / basket.sum(item => Int(item.weight)))
 }
 
@@ -265,48 +270,53 @@ fn Chain.shares_in(self, basket: [BasketItem]) -> List<Size> {
   shares.map(share => Size(share))
 }
 
-// Returns every category's new level. One that wasn't measured moves as the measured part of the
-// basket did, since holding it still would understate every change.
-fn Chain.impute(self, basket: [BasketItem], shares: [Size], measured: Map<Text, Level>) -> Levels {
+// Returns every category's new level. One with no match is guessed to move as the matched part of
+// the basket did, since holding it still would understate every change.
+fn Chain.with_guesses(
+  self,
+  basket: [BasketItem],
+  shares: [Size],
+  matched: Map<Text, Level>,
+) -> Levels {
   require shares.size == basket.size
   claim every category: Text {
-    total = measured_before(basket, shares, measured, basket.size)
+    total = matched_before(basket, shares, matched, basket.size)
     times = @index / max(total, 1)
     if succeeds {
       result.of_category(category)
-        == (measured.get(category) else scaled(
+        == (matched.get(category) else scaled(
           @levels.of_category(category),
-          measured_now(basket, shares, measured, @levels, times, basket.size),
+          matched_now(basket, shares, matched, @levels, times, basket.size),
           total * times,
         ))
     }
   }
 
-  var measured_points = 0
+  var points_before = 0
   for at, item in basket {
-    invariant measured_points == measured_before(basket, shares, measured, at)
+    invariant points_before == matched_before(basket, shares, matched, at)
 
-    if measured.has(item.category) { measured_points += shares[at] }
+    if matched.has(item.category) { points_before += shares[at] }
   }
 
   // A light category's share has so few digits that a small move would be rounded away, for the
-  // whole basket. So the measured shares are multiplied up to about the size of the index.
-  factor = @index / max(measured_points, 1)
-  cost_before = measured_points * factor
+  // whole basket. So the matched shares are multiplied up to about the size of the index.
+  factor = @index / max(points_before, 1)
+  cost_before = points_before * factor
   var cost_now = 0
   for at, item in basket {
-    invariant cost_now == measured_now(basket, shares, measured, @levels, factor, at)
+    invariant cost_now == matched_now(basket, shares, matched, @levels, factor, at)
 
-    level = measured.get(item.category) else continue
+    level = matched.get(item.category) else continue
     cost_now += scale(shares[at] * factor, level, @levels.of_category(item.category))
   }
 
-  var by_category = copy measured
+  var by_category = copy matched
   for category, level in @levels.by_category {
     invariant every other: Text {
       by_category.get(other)
-        == if measured.has(other) {
-          measured.get(other)
+        == if matched.has(other) {
+          matched.get(other)
         } else if @levels.by_category.get(other) is some(was) and not _rest.has(other) {
           Level.of(scaled(was, cost_now, cost_before))
         } else {
@@ -316,7 +326,7 @@ fn Chain.impute(self, basket: [BasketItem], shares: [Size], measured: Map<Text, 
 
     invariant every other, _ in @levels.by_category { _rest.has(other) or by_category.has(other) }
 
-    if measured.has(category) { continue }
+    if matched.has(category) { continue }
     by_category[category] = to_level(scale(level, cost_now, cost_before))
   }
 

@@ -9,7 +9,7 @@ import ./calendar { Week }
 import ./names { Slug }
 import ./paging { Page, Wanted }
 import ./quotes { PackageSize, Price, Quote, Unit }
-import ./state { database, Entry, Review, State }
+import ./state { database, earliest_year, Entry, Review, State }
 
 pub fn add_routes(edit router: http.Router<Text>) {
   router.write("POST /prices", post)
@@ -78,7 +78,7 @@ pub fn checked_entry(state: State, form: PriceForm, contributor: Str, now: Momen
   }
 
   size = error.check_field("size", form.unit.convert(form.size), "is too large")
-  if form.date.year < 1900 {
+  if form.date.year < earliest_year {
     fail error.with_field(error.bad_request("the date is before 1900"), "date")
   }
 

@@ -115,7 +115,6 @@ pub proof fn markup_cancels(
 
 // A package has quietly shrunk if it's smaller, and its price hasn't fallen in proportion.
 pub fn has_quietly_shrunk(before: Quote, now: Quote) -> Bool {
-  claim if now.size < before.size and now.price >= before.price { result }
   claim result == is_quiet_shrink(before, now)
 
   now.size < before.size and price_ratio(before, now).is_rise()

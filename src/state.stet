@@ -60,6 +60,9 @@ pub EntryIndexes is store.Indexes<Text, Entry> {
   }
 }
 
+// An earlier date is most likely mistyped, and its week would hold up all of the later ones.
+pub const earliest_year = 1900
+
 pub const max_weekly_prices = 10_000
 pub const week_is_full: Literal = "That city already has 10,000 prices for that week."
 
@@ -94,8 +97,8 @@ pub data ClosedWeek {
 // `date` is when the smaller package was seen at the price in `after`.
 pub data Shrink { date: Date, before: Quote, after: Quote }
 
-pub type ClosedWeeks = store.Table<(Text, Date), ClosedWeek>  // by city and Monday
-pub type ShelfKey = (Text, Text, Text)                        // city, store and product
+pub type ClosedWeeks = store.Table<(Text, Date), ClosedWeek>
+pub type ShelfKey = (Text, Text, Text)  // city, store and product
 pub type ShelfTable = store.Table<ShelfKey, Shelf>
 pub type ShrinkKey = (Text, Date, Text, Text)  // city, Monday, store and product
 pub type ShrinkTable = store.Table<ShrinkKey, Shrink>
@@ -107,8 +110,8 @@ pub type State {
   pub products: store.Table<Text, Product> = store.Table(),
   // By id, which is the order that they were posted in.
   pub entries: store.Table<Text, Entry, store.InMemory, EntryIndexes> = store.Table(),
-  pub closed_weeks: ClosedWeeks = store.Table(),
-  pub chains: store.Table<Text, Chain> = store.Table(),  // by city
+  pub closed_weeks: store.Table<(Text, Date), ClosedWeek> = store.Table(),  // by city and Monday
+  pub chains: store.Table<Text, Chain> = store.Table(),                     // by city
   pub shelves: ShelfTable = store.Table(),
   pub shrinks: ShrinkTable = store.Table(),
 }
@@ -133,7 +136,6 @@ pub fn State.last_figure_week(self, city: Str) -> Date? {
 
 // Closing a week also closes those before it.
 pub fn State.is_open(self, city: Str, week: Date) -> Bool {
-  claim if result { not @closed_weeks.has((city, week)) }
   claim result == every other: Date { other < week or @closed_weeks.row((city, other)) is none }
 
   last = @last_closed_week(city) else return true
@@ -156,11 +158,18 @@ pub State is saved_state.Stored {
   keeps_members = true
 
   // This runs after every change, whichever route made it. If a rule is broken, nothing is saved.
+  //
+  // Most rules end in two steps. `keeps_rule` tests the rule on each write, and gives a `kept_`
+  // value. The `proved require` on that never runs, but has the prover show that no route can break
+  // the rule. That only works in this function itself, so the groups can't be functions of their
+  // own.
   fn rules(before: State, after: State, edit tx: Tx) {
     // A new table won't compile until it's listed here.
     State { cities, weights, stores, products, entries, closed_weeks, chains, shelves, shrinks } =
       after
     (is_contributor, is_editor) = (has_role(tx, :contributor), has_role(tx, :editor))
+
+    // -- The catalog: who may change the cities, the basket, the stores and the products.
 
     cities_by_editors = cities.all_changes(before.cities, (_, _, _) => is_editor)
     kept_cities_by_editors = tx.keeps_rule("only an editor changes a city", cities_by_editors)
@@ -191,6 +200,8 @@ pub State is saved_state.Stored {
       tx.keeps_rule("a contributor adds a product, and an editor only renames it", products_kept)
     proved require kept_products
 
+    // -- Prices: which may be posted or reviewed, and by whom.
+
     entries_kept = entries.all_changes(before.entries, (_, was, now) => match (was, now) {
       (none, some(posted)) =>
         is_contributor and posted.contributor == tx.user_id and posted.review is none
@@ -206,12 +217,12 @@ pub State is saved_state.Stored {
     proved require kept_entries
 
     // Earlier versions took older dates, and an editor has to be able to reject those.
-    dated_since_1900 = entries.all_changes(before.entries, (_, was, now) => {
-      was is not none or (now is some(posted) and posted.date.year >= 1900)
+    dates_allowed = entries.all_changes(before.entries, (_, was, now) => {
+      was is not none or (now is some(posted) and posted.date.year >= earliest_year)
     })
 
-    kept_dated_since_1900 = tx.keeps_rule("no new price is dated before 1900", dated_since_1900)
-    proved require kept_dated_since_1900
+    kept_dates = tx.keeps_rule("no new price is dated before 1900", dates_allowed)
+    proved require kept_dates
 
     in_open_weeks = entries.all_changes(
       before.entries,
@@ -221,8 +232,9 @@ pub State is saved_state.Stored {
     kept_in_open_weeks = tx.keeps_rule("a closed week's prices never change", in_open_weeks)
     proved require kept_in_open_weeks
 
-    // A week is closed in one change, which other writers wait for. A request may break this rule,
-    // so it has a message, and gets 409.
+    // Closing a week works through all of its prices in one change, which other writers wait for,
+    // and this limit keeps that wait short. An ordinary request can reach it, so it isn't proved,
+    // and has a message that's sent with a 409.
     within_limit = entries.all_changes(before.entries, (_, _, now) => {
       now is some(entry)
         and entries.count_by(it => it.counted, entry.city_week()) <= max_weekly_prices
@@ -233,6 +245,8 @@ pub State is saved_state.Stored {
       within_limit,
       message: week_is_full,
     )
+
+    // -- Weeks: when one may close, and that it then stays as it is.
 
     weeks_are_final = closed_weeks.all_old_rows(before.closed_weeks, _ => false)
     kept_weeks_are_final = tx.keeps_rule("a closed week never changes", weeks_are_final)
@@ -257,6 +271,8 @@ pub State is saved_state.Stored {
     kept_weeks_have_prices =
       tx.keeps_rule("a week is published only with a price that isn't rejected", weeks_have_prices)
     proved require kept_weeks_have_prices
+
+    // -- What changes only as a week closes.
 
     chains_by_closing =
       chains.all_changes(before.chains, (city, _, _) => after.has_closed_a_week(before, city))

@@ -214,7 +214,7 @@ proof fn index_grows(
     }
   }
 
-  // So the move that's filled in for the other categories is no lower either.
+  // So the move that's guessed for the other categories is no lower either.
   prove low_cost <= high_cost
   prove every at in 0..basket.size {
     if not has_match(matches, basket[at].category) { low.shares[at] <= high.shares[at] }
@@ -240,22 +240,22 @@ proof fn alike_matches(week: [Observation], other: [Observation]) {
   if not week.is_empty() { alike_matches(week[..week.size - 1], other[..week.size - 1]) }
 }
 
-// What the first `count` items add to `measured_points` and `cost_now` in `Chain.impute`.
-spec fn measured_before(
+// What the first `count` items add to `points_before` and `cost_now` in `Chain.with_guesses`.
+spec fn matched_before(
   basket: [BasketItem],
   shares: [Size],
-  measured: Map<Text, Level>,
+  matched: Map<Text, Level>,
   count: Int,
 ) -> Int {
   require count <= basket.size, count <= shares.size
 
-  range_list(0, count).sum(at => if measured.has(basket[at].category) { shares[at] } else { 0 })
+  range_list(0, count).sum(at => if matched.has(basket[at].category) { shares[at] } else { 0 })
 }
 
-spec fn measured_now(
+spec fn matched_now(
   basket: [BasketItem],
   shares: [Size],
-  measured: Map<Text, Level>,
+  matched: Map<Text, Level>,
   before: Levels,
   factor: Int,
   count: Int,
@@ -264,7 +264,7 @@ spec fn measured_now(
 
   range_list(0, count).sum(at => {
     category = basket[at].category
-    if measured.get(category) is some(level) {
+    if matched.get(category) is some(level) {
       scaled(shares[at] * factor, level, before.of_category(category))
     } else {
       0
