@@ -30,21 +30,10 @@ pub proof fn first_prices_never_matter(
 
   weighting.first_prices_are_not_counted(state, fuller_state, city, last, basket, without, with_new)
   same_observations(with_new, without)
-  chain.new_prices_change_nothing(
-    last,
-    basket,
-    minimums,
-    observations(without),
-    observations(with_new),
-  )
+  (fewer, more) = (observations(without), observations(with_new))
+  chain.new_prices_change_nothing(last, basket, minimums, fewer, more)
   if not last.basket.is_empty() {
-    chain.new_prices_change_nothing(
-      last,
-      last.basket,
-      minimums,
-      observations(without),
-      observations(with_new),
-    )
+    chain.new_prices_change_nothing(last, last.basket, minimums, fewer, more)
   }
 }
 

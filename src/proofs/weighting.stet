@@ -1,15 +1,6 @@
 // The lemmas behind the theorems in specs/weighting.stet.
 part of weighting
 
-proof fn same_back(items: [BasketItem], week: [Sighting], other: [Sighting], since: Date) {
-  require have_same_shelves(week, other)
-  claim count_back(items, week, since) == count_back(items, other, since)
-
-  if not week.is_empty() {
-    same_back(items, week[..week.size - 1], other[..week.size - 1], since)
-  }
-}
-
 // The two states may list their matches in different orders.
 proof fn same_lost(
   state: State,
@@ -29,9 +20,6 @@ proof fn same_lost(
   }
 
   if matched_in(state, city, since) returns ours and matched_in(other, city, since) returns theirs {
-    prove ours == theirs
     permutation_of_equal_maps(ours, theirs)
-    prove count_lost(items, week, ours) == count_lost(items, week, theirs)
-    prove count_lost(items, week, theirs) == count_lost(items, other_week, theirs)
   }
 }

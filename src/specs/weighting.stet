@@ -74,12 +74,8 @@ pub proof fn first_prices_are_not_counted(
     if is_recovering(other, city, last, basket, with_new) returns another { one == another }
   }
 
-  prove state.last_figure_week(city) == other.last_figure_week(city)
-  prove every shelf: ShelfKey { has_match(without, shelf) == has_match(with_new, shelf) }
-
   if state.last_figure_week(city) is some(since) {
     items = last.basket + basket
-    prove count_back(items, without, since) == count_back(items, with_new, since)
     same_lost(state, other, city, since, items, without, with_new)
   }
 }
@@ -99,12 +95,8 @@ pub proof fn prices_are_not_compared(
     if is_recovering(other, city, last, basket, dearer) returns another { one == another }
   }
 
-  prove state.last_figure_week(city) == other.last_figure_week(city)
-  prove every shelf: ShelfKey { has_match(week, shelf) == has_match(dearer, shelf) }
-
   if state.last_figure_week(city) is some(since) {
     items = last.basket + basket
-    same_back(items, week, dearer, since)
     same_lost(state, other, city, since, items, week, dearer)
   }
 }
