@@ -304,5 +304,5 @@ The proofs trust the store's tables and indexes. They share these gaps, which ar
 The tests also compare the whole server with separate models of the method, of sheets and of `since`.
 They try each route as each role, and try races, crashes and disk failures while posting and
 publishing. The built program is given weeks of 10,000 prices, sheets of 4 MB, a download of 80,000
-rows and a `since` across 2,600 figures of 200 categories. Publishing takes about a tenth of a second,
-that `since` takes less, and those sheets take a few tenths at most.
+rows and a `since` across 2,600 figures of 200 categories. None of those requests takes more than a
+few tenths of a second.
