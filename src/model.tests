@@ -3,8 +3,8 @@
 import random
 import server/scenarios { TestClient, anonymous }
 import ./newsroom {
-  categories, set_random_basket, stores, date_in, expect_no_prices, give_verdict, post_price,
-  products, publish_week, week_path, with_puebla,
+  categories, full_basket, set_random_basket, stores, date_in, expect_no_prices, give_verdict,
+  post_price, products, publish_week, week_path, with_puebla,
 }
 
 with scenarios
@@ -278,7 +278,7 @@ test "the server publishes what a plain model works out" (seed: u64) {
     min_coverage: [0, 0, 50, 75, 100][rng.below(5)],
   }
 
-  with_puebla(min_matches: model.min_matches, min_coverage: model.min_coverage, (elena, _) => {
+  with_puebla(full_basket, model.min_matches, model.min_coverage, (elena, _) => {
     var all_shrinks = List<Text>()
     for week in 0..8 {
       if week == 0 or rng.below(3) == 0 { model.weights = set_random_basket(elena, edit rng) }

@@ -22,19 +22,22 @@ pub fn log_in(name: Str) -> TestClient {
 pub fn editor() -> TestClient { log_in("elena") }
 
 // Signs someone up, has the editor make them a contributor, and returns them with their id.
-pub fn hire(name: Str) -> (TestClient, Text) {
+pub fn hire(name: Str, by: TestClient? = none) -> (TestClient, Text) {
   joined = anonymous().post("/join", "name={name}&password={name}+password", :form)
   id = joined.text_at("id")
-  expect editor().put("/members/{id}/role", `{"role":"contributor"}`).status() == 200
+  expect (by else editor()).put("/members/{id}/role", `{"role":"contributor"}`).status() == 200
   (as_user(name).with_login(joined), id)
 }
 
 pub fn contributor(name: Str) -> TestClient { hire(name).0 }
 
-// Every scene's newsroom has these. A product has its id, its category and its measure.
+const usual_basket = "dairy 1, grains 3"
+pub const full_basket = "dairy 1, grains 3, meat 1"
+
 pub const categories: List<Text> = ["dairy", "grains", "meat"]
 pub const stores: List<Text> = ["centro", "norte", "gourmet"]
 
+// Each has its id, its category and its measure.
 pub const products: List<(Text, Text, Text)> = [
   ("milk", "dairy", "ml"),
   ("eggs", "dairy", "piece"),
@@ -45,26 +48,28 @@ pub const products: List<(Text, Text, Text)> = [
 
 // Runs a scene in Puebla, which is given the editor and a contributor. A test names only the
 // settings that it depends on. By default one match makes a figure, whatever it covers, so that a
-// test needn't check every category.
+// test needn't check every category. Keep this short, since a longer scene's races are tried in
+// fewer orders.
 pub fn with_puebla(
-  basket: Str = "dairy 1, grains 3",
+  basket: Str = usual_basket,
   min_matches: Int = 1,
   min_coverage: Int = 0,
   scene: fn(TestClient, TestClient),
 ) {
   with_server(() => {
     elena = editor()
-    add_catalog(elena)
-    set_basket(elena, basket)
+    add_catalog(elena, basket)
     add_city(elena, "puebla", min_matches, min_coverage)
-    scene(elena, contributor("ana"))
+    scene(elena, hire("ana", by: elena).0)
   })
 }
 
-// A new product's category has to be in the basket, so this leaves them all there.
-pub fn add_catalog(elena: TestClient) {
-  set_basket(elena, categories.map(category => "{category} 1").join(", "))
-  for (id, category, measure) in products { put_product(elena, id, category, measure) }
+// Sets the basket, and adds the products in its categories.
+pub fn add_catalog(elena: TestClient, basket: Str = usual_basket) {
+  set_basket(elena, basket)
+  for (id, category, measure) in products {
+    if basket.words().has(category) { put_product(elena, id, category, measure) }
+  }
 }
 
 // Adds or renames a product. Like a city or a store, it's named by its id in capitals by default.

@@ -1,8 +1,8 @@
 import tasks
 import server/scenarios { TestClient, anonymous, start }
 import ./newsroom {
-  add_city, put_product, date_in, editor, give_verdict, set_basket, set_min_coverage, index_after,
-  post_price, post_prices, publish_week, week_path, with_puebla, with_server,
+  full_basket, add_city, put_product, date_in, editor, give_verdict, set_basket, set_min_coverage,
+  index_after, post_price, post_prices, publish_week, week_path, with_puebla, with_server,
 }
 
 with scenarios
@@ -91,7 +91,7 @@ test "a product that comes back doesn't count its category's rise a second time"
 test "a category that comes back to the basket doesn't count the others' rise a second time" {
   // It leaves either before the city's first figure, or after it.
   leaves_in = each(1, 2)
-  with_puebla(basket: "dairy 1, grains 3, meat 1", (elena, _) => {
+  with_puebla(basket: full_basket, (elena, _) => {
     for week in 0..leaves_in {
       _ = index_after(elena, week, ["centro milk 20 1000", "centro ham 20 1000"])
     }

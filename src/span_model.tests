@@ -3,7 +3,8 @@
 import random
 import server/scenarios { Reply, TestClient, anonymous }
 import ./newsroom {
-  date_in, expect_no_prices, post_prices, publish_week, set_random_basket, week_path, with_puebla,
+  full_basket, date_in, expect_no_prices, post_prices, publish_week, set_random_basket, week_path,
+  with_puebla,
 }
 
 with scenarios
@@ -85,7 +86,7 @@ fn play_week(elena: TestClient, week: Int, edit rng: random.Rng) {
 
 test "any two weeks compare as their published figures add up, and always will" (seed: u64) {
   var rng = random.new(seed)
-  with_puebla(basket: "dairy 1, grains 3, meat 1", (elena, _) => {
+  with_puebla(basket: full_basket, (elena, _) => {
     var usual = List<Reply>(), answers = Map<Text, Text>()
     for week in 0..8 {
       play_week(elena, week, edit rng)

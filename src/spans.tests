@@ -1,6 +1,9 @@
 import tasks
 import server/scenarios { Reply, TestClient, anonymous, start }
-import ./newsroom { add_city, index_after, indexes, post_prices, set_basket, week_of, with_puebla }
+import ./newsroom {
+  add_city, index_after, indexes, post_prices, publish_week, set_basket, week_of, weekly,
+  with_puebla,
+}
 import ./state { ClosedWeek }
 
 with scenarios
@@ -231,18 +234,24 @@ test listed_for {
   [("meat", -2), ("fruit", 0), ("grains", 5), ("dairy", 0.001)] => ["grains", "dairy", "meat"]
 }
 
+// This has a short history of its own, so that the race is tried in more orders.
 test "readers who race with publishing get a whole answer or none" {
-  with_six_weeks(elena => {
-    _ = post_prices(elena, seventh, seventh_prices)
+  with_puebla(basket: "dairy 1, grains 1", (elena, _) => {
+    _ = indexes(
+      elena,
+      [rice_and_milk("30", "20")] + weekly("centro rice", ["30 1000", "33 1000"]),
+      first,
+    )
+    _ = post_prices(elena, first + 3, ["centro rice 36 1000", "centro milk 21 1000"])
     replies = simulate(only: [], () => tasks.map_index(3, caller => match caller {
-      0 => elena.post("/cities/puebla/weeks/2026-12-21/publish", "")
-      1 => week_since("2026-12-21", "2026-11-16")
-      else => week_since("2026-12-14", "2026-11-16")
+      0 => publish_week(elena, first + 3)
+      1 => week_since("2026-11-23", "2026-11-09")
+      else => week_since("2026-11-16", "2026-11-09")
     }))
 
     expect replies[0].status() == 201
     expect replies[1].status() == 404
-      or figures(replies[1]) == "9.474 9.023%: dairy 1 1 3.712, grains 3 1 5.762"
-    expect figures(replies[2]) == "5.500 5.238%: dairy 1 1 2.167, grains 3 1 3.333"
+      or figures(replies[1]) == "12.500 12.500%: dairy 1 1 2.500, grains 1 1 10.000"
+    expect figures(replies[2]) == "10.000 10.000%: dairy 1 0 5.000, grains 1 1 5.000"
   })
 }

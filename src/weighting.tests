@@ -2,8 +2,9 @@
 import random
 import server/scenarios { TestClient, anonymous, start }
 import ./newsroom {
-  add_city, publish_week, date_in, give_verdict, ham, index_after, indexes, gourmet_ham,
-  milk_and_ham, milk_at, post_prices, set_basket, set_random_basket, week_path, with_puebla,
+  add_city, full_basket, publish_week, date_in, give_verdict, ham, index_after, indexes,
+  gourmet_ham, milk_and_ham, milk_at, post_prices, set_basket, set_random_basket, week_path,
+  with_puebla,
 }
 
 with scenarios
@@ -224,7 +225,7 @@ test "once all is checked again, the index is where the prices went, whatever th
     }
   }
 
-  with_puebla((elena, _) => {
+  with_puebla(basket: full_basket, (elena, _) => {
     weights = set_random_basket(elena, edit rng)
     _ = indexes(elena, [lines_for(shelves), lines_for(shelves)])
 
